@@ -1,0 +1,71 @@
+// Systems for the other tests to study.
+import random
+import ./description
+import ./model { Bounds, Job, Pool, Spawn, System }
+
+const photos_json: [u8] = embed "../examples/photos.json"
+
+pub fn photos() -> System { description.parse(photos_json) }
+
+pub fn pool(name: Str, workers: Int) -> Pool {
+  Pool { name, workers, bounds: Bounds { low: 1, high: model.most_workers } }
+}
+
+// A job in the first pool that takes a second.
+pub fn job(per_second: F64, timeout_seconds: model.Seconds?, retries: Int) -> Job {
+  Job {
+    name: "job",
+    pool: 0,
+    per_second,
+    work_seconds: 1.0,
+    timeout_seconds,
+    retries,
+    bounds: Bounds { low: 0, high: model.most_retries },
+    spawns: [],
+  }
+}
+
+pub fn one_pool(workers: Int, jobs: [Job]) -> System {
+  System { pools: [pool("main", workers)], jobs }
+}
+
+// Up to three pools and five jobs, with spawns in any direction and bounds that may exclude the
+// present values.
+pub fn generated(seed: u32) -> System {
+  var rng = random.new(u64(seed))
+  pool_count = rng.between(1, 3)
+  job_count = rng.between(1, 5)
+
+  var pools = List<Pool>(), jobs = List<Job>()
+  for position in 0..pool_count {
+    low = rng.between(1, 6)
+    bounds = Bounds { low, high: low + rng.below(80) }
+    pools.push(Pool { name: "p{position}", workers: rng.between(1, 30), bounds })
+  }
+
+  for position in 0..job_count {
+    var spawns = List<Spawn>()
+    for child in 0..job_count {
+      most = if child > position { 3.0 } else { 0.2 }
+      if rng.chance(0.25) {
+        spawns.push(Spawn { job: child, count: most * (0.01 + rng.float()) })
+      }
+    }
+
+    work_seconds = (rng.float() * 4.0 - 3.0).exp()
+    timeout_seconds = work_seconds * (rng.float() * 5.0).exp()
+    low = rng.below(3) / 2
+    jobs.push(Job {
+      name: "j{position}",
+      pool: rng.below(pool_count),
+      per_second: if position == 0 or rng.chance(0.5) { 0.01 + rng.float() * 4.0 } else { 0.0 },
+      work_seconds,
+      timeout_seconds: if rng.chance(0.85) { timeout_seconds } else { none },
+      retries: rng.below(6),
+      bounds: Bounds { low, high: low + rng.below(6) },
+      spawns,
+    })
+  }
+
+  System { pools, jobs }
+}

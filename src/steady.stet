@@ -1,0 +1,110 @@
+// Solves the feedback at one traffic level: attempts make waits, waits make timeouts, and timeouts
+// make attempts. It goes around that loop until the rates stop changing, which finds the stable
+// state that the starting point leads to.
+import ./model { Job, System }
+import ./queueing { Queue, Wait }
+
+// The rates have settled when a round changes none by more than this share.
+const tolerance = 1e-10
+
+// Moving only part of the way in each round stops a chain of spawns from echoing forever.
+const damping = 0.8
+
+// Some systems swing between collapse and recovery, and never settle.
+const most_rounds = 100_000
+
+// Only `settle` makes one of these, so it's always steady.
+pub type State {
+  pub readonly attempts: List<F64>,  // Attempts per second, for each job.
+  pub readonly queues: List<Queue>,  // One for each pool.
+}
+
+pub fn State.is_swamped(self) -> Bool { @queues.any(queue => queue.is_overloaded()) }
+
+// Where a spike has left so long a backlog that every attempt times out.
+pub type Backlog = nowhere | in_pool(Size) | everywhere
+
+fn Backlog.covers(self, pool: Size) -> Bool {
+  match self {
+    :nowhere => false
+    :in_pool(only) => pool == only
+    :everywhere => true
+  }
+}
+
+// Returns the state that the system reaches from an earlier one, or none if it doesn't settle.
+pub fn continue_from(system: System, traffic: F64, earlier: State) -> State? {
+  settle(system, traffic, earlier.attempts)
+}
+
+// Returns the state that the system reaches after a spike, or none if it doesn't settle. With no
+// backlog, that's the state that it reaches from idle.
+pub fn after_spike(system: System, traffic: F64, backlog: Backlog) -> State? {
+  var attempts = List.filled(system.jobs.size, 0.0)
+
+  // This only makes a starting point, which needn't be steady.
+  if backlog is not :nowhere { _ = iterate(system, traffic, backlog, edit attempts) }
+
+  settle(system, traffic, attempts)
+}
+
+fn settle(system: System, traffic: F64, take attempts: List<F64>) -> State? {
+  if not iterate(system, traffic, :nowhere, edit attempts) { return none }
+  queues = queues_under(system, attempts)
+  State { attempts, queues }
+}
+
+// Returns whether the rates settled.
+fn iterate(system: System, traffic: F64, backlog: Backlog, edit attempts: [F64]) -> Bool {
+  for _ in 0..most_rounds {
+    caused = attempts_caused(system, traffic, backlog, attempts)
+    var has_settled = true
+    for job, rate in caused {
+      change = rate - attempts[job]
+      if change.abs() > tolerance * rate { has_settled = false }
+      attempts[job] += damping * change
+    }
+
+    if has_settled { return true }
+  }
+
+  false
+}
+
+// One trip around the feedback loop.
+fn attempts_caused(system: System, traffic: F64, backlog: Backlog, attempts: [F64]) -> List<F64> {
+  queues = queues_under(system, attempts)
+  var rates = system.jobs.map(job => traffic * job.per_second)
+
+  // An attempt that timed out still runs and spawns, but a pool can't run more than its capacity.
+  for position, job in system.jobs {
+    runs = attempts[position] * queues[job.pool].served_share()
+    for spawn in job.spawns { rates[spawn.job] += runs * spawn.count }
+  }
+
+  for position, job in system.jobs {
+    wait: Wait = if backlog.covers(job.pool) { :unbounded } else { queues[job.pool].wait }
+    rates[position] *= queueing.mean_attempts(timeout_chance(job, wait), job.retries)
+  }
+
+  rates
+}
+
+fn queues_under(system: System, attempts: [F64]) -> List<Queue> {
+  var loads = List.filled(system.pools.size, 0.0), weighted = List.filled(system.pools.size, 0.0)
+  for position, job in system.jobs {
+    load = attempts[position] * job.work_seconds
+    loads[job.pool] += load
+    weighted[job.pool] += load * job.work_seconds
+  }
+
+  List.filled_by(system.pools.size, pool => {
+    work_seconds = if loads[pool] == 0.0 { 0.0 } else { weighted[pool] / loads[pool] }
+    Queue.new(F64(system.pools[pool].workers), loads[pool], work_seconds)
+  })
+}
+
+pub fn timeout_chance(job: Job, wait: Wait) -> F64 {
+  timeout_seconds = job.timeout_seconds else return 0.0
+  wait.timeout_chance(job.work_seconds, timeout_seconds)
+}

@@ -1,0 +1,107 @@
+import ./model { Spawn }
+import ./samples { job, one_pool, pool }
+
+fn is_close(a: F64, b: F64) -> Bool { (a - b).abs() <= 1e-7 * b.abs() }
+
+fn reached(system: System, traffic: F64, backlog: Backlog) -> State {
+  after_spike(system, traffic, backlog) else panic("the system didn't settle")
+}
+
+test "one traffic level can have a healthy and a swamped state" {
+  system = one_pool(1, [job(0.5, 20.0, 2)])
+
+  healthy = reached(system, 1.0, :nowhere)
+  chance = (-(1.0 - healthy.attempts[0]) * 20.0).exp()
+  expect not healthy.is_swamped()
+  expect is_close(healthy.attempts[0], 0.5 * (1.0 + chance + chance * chance))
+
+  swamped = reached(system, 1.0, :everywhere)
+  expect swamped.is_swamped() and is_close(swamped.attempts[0], 1.5)
+}
+
+test "a backlog clears if the pool can keep up with every retry" {
+  expect not reached(one_pool(1, [job(0.33, 20.0, 2)]), 1.0, :everywhere).is_swamped()
+}
+
+test "a job with no timeout is never retried" {
+  expect is_close(reached(one_pool(1, [job(2.0, none, 9)]), 1.0, :everywhere).attempts[0], 2.0)
+}
+
+test "a pool at exactly its capacity is overloaded" {
+  expect reached(one_pool(3, [job(3.0, none, 0)]), 1.0, :nowhere).is_swamped()
+}
+
+test "an overloaded pool spawns only as fast as it can run" {
+  parent = Job { ..job(10.0, 5.0, 1), spawns: [Spawn { job: 1, count: 3.0 }] }
+  child = Job { ..job(0.0, none, 0), pool: 1 }
+  system = System { pools: [pool("a", 2), pool("b", 7)], jobs: [parent, child] }
+  state = reached(system, 1.0, :nowhere)
+  expect is_close(state.attempts[0], 20.0) and is_close(state.attempts[1], 6.0)
+  expect state.queues.map(queue => queue.is_overloaded()) == [true, false]
+}
+
+test "a job may spawn itself" {
+  page = Job { ..job(1.0, none, 0), spawns: [Spawn { job: 0, count: 0.99 }] }
+  expect is_close(reached(one_pool(200, [page]), 1.0, :nowhere).attempts[0], 100.0)
+}
+
+// The model below follows README.md's words with textbook formulas, and calls none of the code.
+fn plain_load(system: System, attempts: [F64], in_pool: Int, power: Int = 1) -> F64 {
+  var load = 0.0
+  for position, kind in system.jobs {
+    if kind.pool == in_pool { load += attempts[position] * kind.work_seconds.powi(power) }
+  }
+
+  load
+}
+
+fn plain_timeout_chance(system: System, attempts: [F64], kind: Job) -> F64 {
+  timeout = kind.timeout_seconds else return 0.0
+  workers = system.pools[kind.pool].workers
+  load = plain_load(system, attempts, kind.pool)
+  if load >= F64(workers) { return 1.0 }
+
+  var term = 1.0, below = 0.0
+  for count in 1..=workers {
+    below += term
+    term *= load / F64(count)
+  }
+
+  busy = term / (1.0 - load / F64(workers))
+  waiting = busy / (below + busy)
+  drain = (F64(workers) - load) * load / plain_load(system, attempts, kind.pool, 2)
+  serve = 1.0 / kind.work_seconds
+  both = (drain * (-serve * timeout).exp() - serve * (-drain * timeout).exp()) / (drain - serve)
+  (1.0 - waiting) * (-serve * timeout).exp() + waiting * both
+}
+
+test "every state that's reached is steady by a plain model" (seed: u32, level: u8, spike: Bool) {
+  system = samples.generated(seed)
+  traffic = 0.02 * (F64(level) + 1.0)
+  state = after_spike(system, traffic, if spike { :everywhere } else { :nowhere }) else return
+
+  for position, kind in system.jobs {
+    var new_jobs = traffic * kind.per_second
+    for from, parent in system.jobs {
+      workers = F64(system.pools[parent.pool].workers)
+      runs =
+        state.attempts[from] / max(1.0, plain_load(system, state.attempts, parent.pool) / workers)
+      for spawn in parent.spawns {
+        if spawn.job == position { new_jobs += runs * spawn.count }
+      }
+    }
+
+    var expected = 0.0
+    if new_jobs > 0.0 {
+      chance = plain_timeout_chance(system, state.attempts, kind)
+      for retry in 0..=kind.retries { expected += new_jobs * chance.powi(retry) }
+    }
+
+    expect is_close(state.attempts[position], expected)
+  }
+
+  for position, queue in state.queues {
+    expect is_close(queue.load, plain_load(system, state.attempts, position))
+    expect queue.is_overloaded() == (queue.load >= F64(system.pools[position].workers))
+  }
+}
