@@ -1,0 +1,119 @@
+// Follows the healthy state upward in traffic until it's lost, and the swamped states downward
+// until they clear. Traffic is a multiple of the described rates.
+import ./model { System }
+import ./steady { Backlog, State }
+
+// Nothing below this level is looked at.
+pub const least_traffic = 1e-6
+
+// A threshold is found to within about this share of its value.
+const resolution = 1e-5
+
+// A gap that's narrower than this share of the collapse level counts as closed.
+const least_gap = 1e-3
+
+// The state is none if the system doesn't settle.
+pub data Point { traffic: F64, state: State? }
+
+// The last point of a branch, and what the system does just past it.
+pub data End { last: Point, beyond: State? }
+
+pub type Thresholds = never_healthy | no_gap(collapse: End) | gap(recovery: End, collapse: End)
+
+// A system that never settles hasn't recovered, so that isn't healthy either.
+pub fn is_healthy(outcome: State?) -> Bool { outcome is some(state) and not state.is_swamped() }
+
+// The spikes to try. One pool's storm can starve another pool and hide that pool's own storm, so
+// each pool gets a backlog alone too.
+pub fn spikes(system: System) -> List<Backlog> {
+  var backlogs: List<Backlog> = [:everywhere]
+  if system.pools.size > 1 {
+    for pool in 0..system.pools.size { backlogs.push(:in_pool(pool)) }
+  }
+
+  backlogs
+}
+
+pub fn thresholds(system: System) -> Thresholds {
+  collapse = find_collapse(system) else return :never_healthy
+
+  var recovery = follow_a_storm(system, just_below(collapse)) else return :no_gap(collapse)
+
+  // Another storm may outlast the one that was followed, so try every spike again below its end.
+  while recovery.last.traffic > least_traffic {
+    below = recovery.last.traffic * (1.0 - 4.0 * resolution)
+    recovery = follow_a_storm(system, below) else break
+  }
+
+  :gap(recovery, collapse)
+}
+
+fn follow_a_storm(system: System, top: F64) -> End? {
+  (start, backlog) = try find_storm(system, top)
+  follow(system, start, backlog)
+}
+
+// Looks for a spike that doesn't clear, at this traffic or below. Less traffic nearly always makes
+// recovery easier. But a storm that feeds on a loop of spawns can be crowded out by new jobs, and
+// last only when traffic is low.
+fn find_storm(system: System, top: F64) -> (Point, Backlog)? {
+  for traffic in [top, least_traffic] {
+    for backlog in spikes(system) {
+      state = steady.after_spike(system, traffic, backlog)
+      if not is_healthy(state) { return (Point { traffic, state }, backlog) }
+    }
+  }
+
+  none
+}
+
+fn just_below(collapse: End) -> F64 { collapse.last.traffic * (1.0 - least_gap) }
+
+fn find_collapse(system: System) -> End? {
+  state = steady.after_spike(system, least_traffic, :nowhere)
+  if not is_healthy(state) { return none }
+  follow(system, Point { traffic: least_traffic, state }, :nowhere)
+}
+
+// Follows a healthy state upward, or any other downward, starting each step from the state before.
+// A step that leaves the branch is taken again at half the size, so a long step that overshoots
+// doesn't end the branch early. `backlog` is where to start if the step before didn't settle.
+fn follow(system: System, start: Point, backlog: Backlog) -> End {
+  is_rising = is_healthy(start.state)
+  var end = End { last: start, beyond: none }, step = 1.0
+  while step > resolution and (is_rising or end.last.traffic > least_traffic) {
+    traffic = if is_rising {
+      end.last.traffic * (1.0 + step)
+    } else {
+      max(end.last.traffic / (1.0 + step), least_traffic)
+    }
+
+    state = match end.last.state {
+      some(earlier) => steady.continue_from(system, traffic, earlier)
+      none => steady.after_spike(system, traffic, backlog)
+    }
+
+    if is_healthy(state) == is_rising {
+      end.last = Point { traffic, state }
+    } else {
+      end.beyond = state
+      step /= 2.0
+    }
+  }
+
+  end
+}
+
+// The highest traffic at which a healthy state was found, or 0 if there's none.
+pub fn Thresholds.collapse(self) -> F64 {
+  match self {
+    :never_healthy => 0.0
+    :no_gap(collapse) | :gap(_, collapse) => collapse.last.traffic
+  }
+}
+
+// The traffic below which no swamped state was found, or 0 if one lasts at any traffic.
+pub fn Thresholds.recovery(self) -> F64 {
+  :gap(recovery, _) = self else return @collapse()
+  if recovery.last.traffic > least_traffic { recovery.last.traffic } else { 0.0 }
+}
