@@ -21,6 +21,15 @@ pub type State {
 
 pub fn State.is_swamped(self) -> Bool { @queues.any(queue => queue.is_overloaded()) }
 
+pub fn State.overloaded_pools(self) -> List<Size> {
+  var pools = List<Size>()
+  for pool, queue in @queues {
+    if queue.is_overloaded() { pools.push(pool) }
+  }
+
+  pools
+}
+
 // Where a spike has left so long a backlog that every attempt times out.
 pub type Backlog = nowhere | in_pool(Size) | everywhere
 

@@ -117,3 +117,14 @@ pub fn Thresholds.recovery(self) -> F64 {
   :gap(recovery, _) = self else return @collapse()
   if recovery.last.traffic > least_traffic { recovery.last.traffic } else { 0.0 }
 }
+
+// The last state of each branch, with the healthy one first.
+pub fn Thresholds.end_states(self) -> List<State> {
+  ends: List<End> = match self {
+    :never_healthy => []
+    :no_gap(collapse) => [collapse]
+    :gap(recovery, collapse) => [collapse, recovery]
+  }
+
+  ends.filter_map(end => end.last.state)
+}

@@ -1,0 +1,63 @@
+// Gathers every state that can be found at one traffic level.
+import ./model { System }
+import ./steady { State }
+import ./sweep { Thresholds }
+
+// `can_swing` means that some start never settled.
+pub data Level { traffic: F64, states: List<State>, can_swing: Bool }
+
+pub fn Level.has_healthy(self) -> Bool { @states.any(state => not state.is_swamped()) }
+pub fn Level.has_swamped(self) -> Bool { @states.any(state => state.is_swamped()) }
+
+// Starts from idle, from the ends of both branches, and from each spike.
+pub fn at(system: System, thresholds: Thresholds, traffic: F64) -> Level {
+  var outcomes: List<State?> = [steady.after_spike(system, traffic, :nowhere)]
+  for state in thresholds.end_states() {
+    outcomes.push(steady.continue_from(system, traffic, state))
+  }
+
+  for backlog in sweep.spikes(system) {
+    outcomes.push(steady.after_spike(system, traffic, backlog))
+  }
+
+  gather(traffic, outcomes)
+}
+
+// Many starts lead to the same state, which is kept once.
+fn gather(traffic: F64, outcomes: [State?]) -> Level {
+  // No healthy or swamped state is hidden by one of the other kind, and neither kind is made up.
+  claim result.has_healthy()
+    == outcomes.any(found => found is some(state) and not state.is_swamped())
+  claim result.has_swamped() == outcomes.any(found => found is some(state) and state.is_swamped())
+
+  var states = List<State>()
+  for outcome in outcomes {
+    state = outcome else continue
+    if not states.any(kept => is_same(kept, state)) { states.push(state) }
+  }
+
+  Level { traffic, states, can_swing: outcomes.any(found => found is none) }
+}
+
+fn is_same(a: State, b: State) -> Bool {
+  a.is_swamped() == b.is_swamped() and a.overloaded_pools() == b.overloaded_pools()
+}
+
+// Round traffic levels from near zero to just past collapse, with at least one inside the gap.
+pub fn worth_showing(thresholds: Thresholds) -> List<F64> {
+  if thresholds is :never_healthy { return [] }
+  (recovery, collapse) = (thresholds.recovery(), thresholds.collapse())
+
+  unit = F64(10).pow((collapse / 10.0).log10().floor())
+  step = unit * ([1.0, 2.0, 5.0].first_where(size => unit * size * 10.0 >= collapse) else 10.0)
+  var traffic = List<F64>()
+  while not traffic.any(level => level > collapse * 1.001) {
+    traffic.push(step * F64(traffic.size + 1))
+  }
+
+  if thresholds is :gap(_, _) and not traffic.any(level => recovery < level < collapse) {
+    traffic.push((recovery + collapse) / 2.0)
+  }
+
+  traffic.sorted_by(level => level)
+}

@@ -1,0 +1,43 @@
+import ./model { Job }
+import ./samples { job, one_pool, pool }
+
+fn overloaded_at(system: System, traffic: F64) -> List<List<Size>> {
+  at(system, sweep.thresholds(system), traffic).states.map(state => state.overloaded_pools())
+}
+
+test "there's one state on either side of the gap, and two inside it" {
+  system = one_pool(8, [job(4.0, 20.0, 3)])
+  expect overloaded_at(system, 0.499) == [[]]
+  expect overloaded_at(system, 0.5) == [[], [0]]
+  expect overloaded_at(system, 2.0) == [[0]]
+}
+
+test "pools that can be swamped apart give a state for each" {
+  jobs: List<Job> = [job(4.0, 20.0, 3), Job { ..job(4.0, 20.0, 3), pool: 1 }]
+  system = System { pools: [pool("a", 8), pool("b", 8)], jobs }
+  expect overloaded_at(system, 1.0).sorted() == [[], [0], [0, 1], [1]]
+}
+
+test "both states are found at both ends of the gap" (seed: u32) {
+  system = samples.generated(seed)
+  thresholds = sweep.thresholds(system)
+
+  // A storm that lasts with no traffic needn't last all the way up to collapse.
+  if thresholds is not :gap(_, _) or thresholds.recovery() == 0.0 { return }
+  level = at(system, thresholds, each(thresholds.recovery(), thresholds.collapse()))
+  expect level.has_healthy() and (level.has_swamped() or level.can_swing)
+}
+
+test "the levels shown are round, and pass collapse" {
+  expect worth_showing(sweep.thresholds(one_pool(6, [job(2.0, none, 0)])))
+    == [0.5, 1.0, 1.5, 2.0, 2.5, 3.0, 3.5]
+}
+
+test "the levels shown are few, and never step over a gap" (seed: u32) {
+  thresholds = sweep.thresholds(samples.generated(seed))
+  shown = worth_showing(thresholds)
+  expect shown.size <= 12
+  if thresholds is :gap(_, _) {
+    expect shown.any(level => thresholds.recovery() < level < thresholds.collapse())
+  }
+}
