@@ -117,3 +117,8 @@ pub fn timeout_chance(job: Job, wait: Wait) -> F64 {
   timeout_seconds = job.timeout_seconds else return 0.0
   wait.timeout_chance(job.work_seconds, timeout_seconds)
 }
+
+// The chance that a job times out on its first attempt and on every retry.
+pub fn give_up_chance(job: Job, wait: Wait) -> F64 {
+  timeout_chance(job, wait).powi(job.retries + 1)
+}

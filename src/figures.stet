@@ -1,0 +1,62 @@
+// How numbers are written in the report.
+import ./queueing { Queue }
+
+// Rounds to some significant digits, but never before the decimal point.
+pub fn significant(value: F64, digits: Int) -> Text {
+  if value == 0.0 { return "0" }
+  magnitude = value.log10().floor().to_int() else panic("the report's numbers are finite")
+  places = digits - 1 - magnitude
+  if places <= 0 { return value.to_fixed(0) }
+  if places > 20 { return "0" }
+  value.to_fixed(places).without_trailing_zeros()
+}
+
+pub fn traffic(level: F64) -> Text { "{significant(level, 4)}x" }
+
+// Only a certainty is written as 100%, and only an impossibility as 0%.
+pub fn chance(share: F64) -> Text {
+  if share == 0.0 { return "0%" }
+  if share < 0.0001 { return "<0.01%" }
+  if 0.999 < share < 1.0 { return ">99.9%" }
+  "{significant(share * 100.0, 3)}%"
+}
+
+// A pool that keeps up is never rounded to 100%, which would look like overload.
+pub fn load(queue: Queue) -> Text {
+  if not queue.is_overloaded() and queue.utilization() > 0.999 { return ">99.9%" }
+  "{(queue.utilization() * 100.0).to_fixed(1)}%"
+}
+
+pub fn mean_wait(queue: Queue) -> Text {
+  // An overloaded pool is never given a finite waiting time.
+  claim if queue.load >= queue.workers { result == "unbounded" }
+
+  :finite(chance_of_waiting, seconds_if_waiting) = queue.wait else return "unbounded"
+  seconds = chance_of_waiting * seconds_if_waiting
+  if seconds < 0.001 { return "<1 ms" }
+  if seconds < 1.0 { return "{significant(seconds * 1000.0, 3)} ms" }
+  "{significant(seconds, 3)} s"
+}
+
+test "numbers keep their leading digits" {
+  expect traffic(0.999992) == "1x" and traffic(0.74074) == "0.7407x"
+  expect traffic(1e-6) == "0.000001x" and traffic(120_000.4) == "120000x"
+  expect significant(100.0, 4) == "100"
+}
+
+test "rounding never makes a chance look certain" {
+  expect [0.0, 1e-9, 0.01234, 0.99999, 1.0].map(share => chance(share))
+    == ["0%", "<0.01%", "1.23%", ">99.9%", "100%"]
+}
+
+test "a load of 100% or more goes with an unbounded wait" {
+  queues = [0.0, 0.2, 0.5, 0.9999, 1.0, 2.5].map(busy => Queue.new(1.0, busy, 1.0))
+  expect queues.map(queue => "{load(queue)} {mean_wait(queue)}") == [
+    "0.0% <1 ms",
+    "20.0% 250 ms",
+    "50.0% 1 s",
+    ">99.9% 9999 s",
+    "100.0% unbounded",
+    "250.0% unbounded",
+  ]
+}

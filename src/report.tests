@@ -1,0 +1,65 @@
+import ./model { Job, Spawn }
+import ./samples { job, one_pool, pool }
+
+fn first_lines(system: System, traffic: F64, count: Size) -> List<Text> {
+  write(system, traffic).lines().first_items(count).map(line => Text(line))
+}
+
+test "a system with no gap says so" {
+  expect first_lines(one_pool(8, [job(2.0, 10.0, 0)]), 1.0, 4) == [
+    "Collapse begins at 4x normal traffic: main can't keep up.",
+    "Recovery begins at the same level, so there's no gap.",
+    "",
+    "At 1x the system is SAFE: it's healthy, and recovers after a spike.",
+  ]
+}
+
+test "a storm that needs no traffic is given no recovery level" {
+  page = Job { ..job(1.0, 30.0, 3), spawns: [Spawn { job: 0, count: 0.5 }] }
+  expect first_lines(one_pool(8, [page]), 1.0, 2)[1]
+    == "Recovery never begins: with no traffic, main can't keep up."
+}
+
+test "a system that's never healthy is given no thresholds" {
+  page = Job { ..job(1.0, none, 0), spawns: [Spawn { job: 0, count: 2.0 }] }
+  expect first_lines(one_pool(8, [page]), 1.0, 3) == [
+    "No healthy state was found, even at 0.000001x normal traffic.",
+    "",
+    "At 1x the system is FAILING: no healthy state was found.",
+  ]
+}
+
+test "a load that swings is reported, and isn't shown as a state" {
+  // The second pool's retries flood the first, which starves the second until it recovers.
+  jobs: List<Job> = [
+    Job { ..job(1.0, none, 0), spawns: [Spawn { job: 1, count: 11.0 }] },
+    Job { ..job(0.0, none, 0), pool: 1 },
+    Job { ..job(0.1, 100.0, 50), pool: 1, spawns: [Spawn { job: 3, count: 20.0 }] },
+    job(0.0, none, 0),
+  ]
+  system = System { pools: [pool("a", 10), pool("b", 10)], jobs }
+  level = levels.at(system, :never_healthy, 1.0)
+  expect verdict(level)
+    == "At 1x the system is FAILING: no healthy state was found.\n"
+      + "From some starts, the load never settles.\n"
+  expect overview_rows(system, level) == [["1x", "never settles"]]
+}
+
+test "the report shows each state, and no finite wait beside an overload" (seed: u32, level: u8) {
+  system = samples.generated(seed)
+  traffic = 0.02 * (F64(level) + 1.0)
+  lines = write(system, traffic).lines().map(line => Text(line))
+
+  states = levels.at(system, sweep.thresholds(system), traffic).states
+  swamped = states.count(state => state.is_swamped())
+  expect lines.count(line => line.starts_with("Swamped state")) == swamped
+  expect lines.count(line => line.starts_with("Healthy state")) == states.size - swamped
+
+  // A pool's rows are the only ones with a wait, which comes after the load.
+  for line in lines {
+    words = line.words().list()
+    wait = words.find_where(word => word == "ms" or word == "s") else continue
+    load = words[wait - 2].trim_prefix(">").trim_suffix("%").to_float()
+    expect load is some(percent) and percent < 100.0
+  }
+}
