@@ -1,0 +1,59 @@
+// Finds whole-number settings that pass a test and stay close to the ones that the user has.
+import ./model { Bounds }
+
+// One setting, and the value inside its bounds that the user would rather keep.
+pub data Dial { bounds: Bounds, wanted: Int } where bounds.low <= wanted <= bounds.high
+
+pub spec fn is_within(dials: [Dial], values: [Int]) -> Bool {
+  values.size == dials.size
+    and every at in 0..dials.size { dials[at].bounds.low <= values[at] <= dials[at].bounds.high }
+}
+
+// Starts from values that pass, and moves each in turn as far toward its wanted value as still
+// passes. Whatever is returned has passed, even if `passes` isn't monotonic.
+pub fn relax(dials: [Dial], take values: List<Int>, passes: fn([Int]) -> Bool) -> List<Int> {
+  proved require is_within(dials, values)
+
+  claim is_within(dials, result)
+
+  // The test is slow and most settings needn't change, so restore whole runs of them at a time.
+  var at = 0, width = dials.size
+  while at < dials.size {
+    invariant 0 <= at and (width >= 1 or dials.is_empty()) and is_within(dials, values)
+
+    end = min(at + width, dials.size)
+    restored = restore(dials, values, at, end)
+    if restored == values or passes(restored) {
+      values = restored
+      width = 2 * (end - at)
+      at = end
+    } else if end - at > 1 {
+      width = (end - at) / 2
+    } else {
+      values[at] = nearest_passing(values, at, dials[at].wanted, passes)
+      at += 1
+    }
+  }
+
+  values
+}
+
+fn restore(dials: [Dial], values: [Int], from: Int, to: Int) -> List<Int> {
+  List.filled_by(values.size, at => if from <= at < to { dials[at].wanted } else { values[at] })
+}
+
+// Bisects one setting between its present value, which passes, and one that fails.
+fn nearest_passing(values: [Int], at: Size, failing: Int, passes: fn([Int]) -> Bool) -> Int {
+  claim min(values[at], failing) <= result <= max(values[at], failing)
+
+  var good = values[at], bad = failing, trial = copy values
+  while (good - bad).abs() > 1 {
+    invariant values[at] <= good <= bad <= failing or failing <= bad <= good <= values[at]
+
+    middle = good + (bad - good) / 2
+    trial[at] = middle
+    if passes(trial) { good = middle } else { bad = middle }
+  }
+
+  good
+}
