@@ -8,6 +8,7 @@ pub data Level { traffic: F64, states: List<State>, can_swing: Bool }
 
 pub fn Level.has_healthy(self) -> Bool { @states.any(state => not state.is_swamped()) }
 pub fn Level.has_swamped(self) -> Bool { @states.any(state => state.is_swamped()) }
+pub fn Level.is_safe(self) -> Bool { @has_healthy() and not @has_swamped() and not @can_swing }
 
 // Starts from idle, from the ends of both branches, and from each spike.
 pub fn at(system: System, thresholds: Thresholds, traffic: F64) -> Level {

@@ -15,6 +15,8 @@ pub type Amount = F64
 // The values that the user would accept in a suggestion.
 pub data Bounds { low: Int, high: Int } where low <= high
 
+pub fn Bounds.nearest(self, value: Int) -> Int { value.clamp(@low, @high) }
+
 pub data Pool { name: Text, workers: Workers, bounds: Bounds }
 
 // Each run of the parent adds `count` of this job, on average.

@@ -48,6 +48,15 @@ pub fn thresholds(system: System) -> Thresholds {
   :gap(recovery, collapse)
 }
 
+// A quicker way to ask whether `thresholds` would be `:no_gap`.
+pub fn has_no_gap(system: System) -> Bool {
+  find_collapse(system) is some(collapse) and clears_every_spike(system, just_below(collapse))
+}
+
+pub fn clears_every_spike(system: System, traffic: F64) -> Bool {
+  find_storm(system, traffic) is none
+}
+
 fn follow_a_storm(system: System, top: F64) -> End? {
   (start, backlog) = try find_storm(system, top)
   follow(system, start, backlog)

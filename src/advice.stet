@@ -1,0 +1,114 @@
+// Suggests retry limits and worker counts that meet a goal, and stay close to the present ones.
+import ./levels
+import ./model { Bounds, Job, Pool, System }
+import ./search { Dial }
+import ./sweep
+
+pub type Goal = close_the_gap | be_safe_at(F64)
+
+// What a suggestion may change.
+pub table Lever | moves_retries: Bool | moves_workers: Bool {
+  retries       | true                | false
+  workers       | false               | true
+  both          | true                | true
+}
+
+// Returns the system with the suggested settings, or none if the search finds none.
+pub fn suggest(system: System, goal: Goal, lever: Lever) -> System? {
+  // Each setting that the lever covers is within the user's bounds, and the others are unchanged.
+  claim if result is some(changed) {
+    changed.jobs.size == system.jobs.size and every at, job in system.jobs {
+      if lever.moves_retries {
+        job.bounds.low <= changed.jobs[at].retries <= job.bounds.high
+      } else {
+        changed.jobs[at].retries == job.retries
+      }
+    }
+  }
+
+  claim if result is some(changed) {
+    changed.pools.size == system.pools.size and every at, pool in system.pools {
+      if lever.moves_workers {
+        pool.bounds.low <= changed.pools[at].workers <= pool.bounds.high
+      } else {
+        changed.pools[at].workers == pool.workers
+      }
+    }
+  }
+
+  dials = dials_of(system, lever)
+
+  // Starting from one cap for every job shares the retries out evenly.
+  for cap in reverse retry_caps(system) {
+    start = capped(system, dials, cap)
+    if not goal.is_met(with_settings(system, start)) { continue }
+
+    values = search.relax(dials, start, tried => goal.seems_met(with_settings(system, tried)))
+    if goal.is_met(with_settings(system, values)) { return with_settings(system, values) }
+
+    // The quick test missed a state that the whole analysis finds.
+    return with_settings(
+      system,
+      search.relax(dials, start, tried => goal.is_met(with_settings(system, tried))),
+    )
+  }
+
+  none
+}
+
+// A quick test, which nearly always agrees with `is_met`.
+fn Goal.seems_met(self, system: System) -> Bool {
+  match self {
+    :close_the_gap => sweep.has_no_gap(system)
+    :be_safe_at(traffic) => sweep.clears_every_spike(system, traffic)
+  }
+}
+
+// Whether a report on this system would say that it meets the goal.
+fn Goal.is_met(self, system: System) -> Bool {
+  if not @seems_met(system) { return false }
+  :be_safe_at(traffic) = self else return true
+  levels.at(system, sweep.thresholds(system), traffic).is_safe()
+}
+
+// Settings are listed as each job's retry limit, and then each pool's worker count.
+fn dials_of(system: System, lever: Lever) -> List<Dial> {
+  system.jobs.map(job => dial(job.retries, job.bounds, lever.moves_retries))
+    + system.pools.map(pool => dial(pool.workers, pool.bounds, lever.moves_workers))
+}
+
+fn dial(present: Int, bounds: Bounds, can_move: Bool) -> Dial {
+  if can_move {
+    Dial { bounds, wanted: bounds.nearest(present) }
+  } else {
+    Dial { bounds: Bounds { low: present, high: present }, wanted: present }
+  }
+}
+
+fn with_settings(system: System, values: [Int]) -> System {
+  System {
+    jobs: List.filled_by(system.jobs.size, at => Job { ..system.jobs[at], retries: values[at] }),
+    pools: List.filled_by(system.pools.size, at => Pool {
+      ..system.pools[at],
+      workers: values[system.jobs.size + at],
+    }),
+  }
+}
+
+// No more retries than the cap and as many workers as possible, as far as the dials allow.
+fn capped(system: System, dials: [Dial], cap: Int) -> List<Int> {
+  List.filled_by(dials.size, at => {
+    bounds = dials[at].bounds
+    if at < system.jobs.size { bounds.nearest(min(dials[at].wanted, cap)) } else { bounds.high }
+  })
+}
+
+// The caps that are worth trying, from the lowest that the bounds allow to one that cuts nothing.
+fn retry_caps(system: System) -> List<Int> {
+  lowest = system.jobs.map(job => job.bounds.low).min() else panic("a system has a job")
+  highest =
+    system.jobs.map(job => job.bounds.nearest(job.retries)).max() else panic("a system has a job")
+  var caps = [lowest] + [1, 2, 3, 5, 10, 20, 50, 100].filter(cap => lowest < cap < highest)
+  caps.push_unique(highest)
+  caps
+}

@@ -1,0 +1,71 @@
+import ./samples { job, one_pool }
+
+fn retries(system: System, goal: Goal, lever: Lever) -> List<Int>? {
+  suggest(system, goal, lever).map(changed => changed.jobs.map(each => Int(each.retries)))
+}
+
+fn workers(system: System, lever: Lever) -> Int? {
+  suggest(system, :be_safe_at(1.0), lever).map(changed => Int(changed.pools[0].workers))
+}
+
+test "the gap closes when a busy job stops retrying, and other jobs keep their retries" {
+  system = one_pool(8, [job(4.0, 20.0, 3), job(1.0, none, 7), job(0.0001, 20.0, 2)])
+  expect retries(system, :close_the_gap, :retries) == [0, 7, 2]
+}
+
+test "nothing is suggested if the bounds rule out every answer" {
+  var system = one_pool(8, [Job { ..job(4.0, 20.0, 3), bounds: Bounds { low: 1, high: 3 } }])
+  system.pools[0].bounds.high = 8
+  expect suggest(system, each(Goal.close_the_gap, Goal.be_safe_at(1.0)), each(Lever.all)) is none
+}
+
+test "a pool is safe only if it has room to spare when every retry is used" {
+  system = one_pool(8, [job(2.0, 20.0, 25)])
+  expect retries(system, :be_safe_at(1.0), :retries) == [2]  // Three would fill the pool exactly.
+  expect workers(system, :workers) == 53
+}
+
+test "retries are shared out evenly" {
+  system = one_pool(9, [job(1.0, 20.0, 25), job(1.0, 20.0, 25)])
+  expect retries(system, :be_safe_at(1.0), :retries) == [3, 3]
+}
+
+test "both settings can do what neither can alone" {
+  var system = one_pool(4, [Job { ..job(2.0, 20.0, 9), bounds: Bounds { low: 2, high: 9 } }])
+  system.pools[0].bounds.high = 10
+  expect workers(system, each(Lever.retries, Lever.workers)) is none
+  expect workers(system, :both) == 9 and retries(system, :be_safe_at(1.0), :both) == [3]
+}
+
+test "a present value outside its bounds isn't suggested" {
+  var system = one_pool(100, [Job { ..job(2.0, 20.0, 9), bounds: Bounds { low: 0, high: 4 } }])
+  system.pools[0].bounds.high = 50
+  expect workers(system, :both) == 50 and retries(system, :be_safe_at(1.0), :both) == [4]
+}
+
+test "suggested retry limits close the gap" (seed: u32) {
+  changed = suggest(samples.generated(seed), :close_the_gap, :retries) else return
+  expect sweep.thresholds(changed) is :no_gap(_)
+}
+
+test "a suggestion is safe, and none is missed that the bounds' ends give" (
+  seed: u32,
+  lever: Lever,
+) {
+  var system = samples.generated(seed)
+  if suggest(system, :be_safe_at(1.0), lever) is some(changed) {
+    thresholds = sweep.thresholds(changed)
+    expect levels.at(changed, thresholds, 1.0).is_safe() and thresholds.recovery() > 0.999
+    return
+  }
+
+  for edit each in system.jobs {
+    if lever.moves_retries { each.retries = each.bounds.low }
+  }
+
+  for edit pool in system.pools {
+    if lever.moves_workers { pool.workers = pool.bounds.high }
+  }
+
+  expect sweep.thresholds(system).recovery() < 1.001
+}
