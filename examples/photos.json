@@ -1,6 +1,6 @@
 {
   "pools": [
-    { "name": "media", "workers": 20, "max_workers": 64 },
+    { "name": "media", "workers": 20, "max_workers": 100 },
     { "name": "mail", "workers": 4, "max_workers": 16 }
   ],
   "jobs": [

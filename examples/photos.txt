@@ -3,6 +3,26 @@ Recovery begins below 0.2469x. Until then, media can't keep up.
 
 At 1x the system is AT RISK: it's healthy, but may not recover after a spike.
 
+Retry limits that close the gap
+  setting            now  suggested
+  upload retries       2          0
+  thumbnail retries    3          0
+  notify retries       5          1
+  Then collapse and recovery both begin at 2.222x.
+
+Retry limits that make 1x safe
+  setting            now  suggested
+  upload retries       2          1
+  thumbnail retries    3          0
+  notify retries       5          4
+  Then collapse begins at 2.202x, and recovery below 1.111x.
+
+Worker counts that make 1x safe
+  setting        now  suggested
+  media workers   20         82
+  mail workers     4          5
+  Then collapse begins at 4.677x, and recovery below 1.012x.
+
 Healthy state at 1x
   pool   workers   load  mean wait
   media       20  45.0%      <1 ms

@@ -13,10 +13,13 @@ pub fn significant(value: F64, digits: Int) -> Text {
 
 pub fn traffic(level: F64) -> Text { "{significant(level, 4)}x" }
 
+// A smaller chance than this isn't given digits.
+pub const least_chance = 0.0001
+
 // Only a certainty is written as 100%, and only an impossibility as 0%.
 pub fn chance(share: F64) -> Text {
   if share == 0.0 { return "0%" }
-  if share < 0.0001 { return "<0.01%" }
+  if share < least_chance { return "<0.01%" }
   if 0.999 < share < 1.0 { return ">99.9%" }
   "{significant(share * 100.0, 3)}%"
 }

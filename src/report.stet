@@ -1,5 +1,6 @@
 // Writes the report. Each section is a text that ends with a newline.
 import unicode { Align }
+import ./advice
 import ./figures
 import ./levels { Level }
 import ./model { System }
@@ -11,6 +12,13 @@ pub fn write(system: System, traffic: F64) -> Text {
   level = levels.at(system, thresholds, traffic)
 
   var sections: List<Text> = [summary(system, thresholds), verdict(level)]
+  if thresholds is not :no_gap(_) {
+    closing = advice.suggest(system, :close_the_gap, :retries)
+    sections.push(suggestion("Retry limits that close the gap", system, traffic, closing))
+  }
+
+  if not level.is_safe() { sections.append(ways_to_be_safe(system, traffic)) }
+
   for state in level.states { sections.push(details(system, level.traffic, state)) }
 
   shown = levels.worth_showing(thresholds).map(each => levels.at(system, thresholds, each))
@@ -123,6 +131,71 @@ fn overview_row(system: System, traffic: F64, state: State) -> List<Text> {
     figures.mean_wait(state.queues[busiest]),
     overloaded_names(system, state),
   ]
+}
+
+// Changing both kinds of setting is only offered if neither is enough alone.
+fn ways_to_be_safe(system: System, traffic: F64) -> List<Text> {
+  by_retries = advice.suggest(system, :be_safe_at(traffic), :retries)
+  by_workers = advice.suggest(system, :be_safe_at(traffic), :workers)
+  purpose = "that make {figures.traffic(traffic)} safe"
+  var sections: List<Text> = [
+    suggestion("Retry limits {purpose}", system, traffic, by_retries),
+    suggestion("Worker counts {purpose}", system, traffic, by_workers),
+  ]
+
+  if by_retries is none and by_workers is none {
+    by_both = advice.suggest(system, :be_safe_at(traffic), :both)
+    sections.push(
+      suggestion("Retry limits and worker counts {purpose} together", system, traffic, by_both)
+    )
+  }
+
+  sections
+}
+
+fn suggestion(title: Str, system: System, traffic: F64, suggested: System?) -> Text {
+  changed = suggested else return "{title}\n  None were found within your bounds.\n"
+
+  var rows: List<List<Text>> = [["setting", "now", "suggested"]]
+  for position, job in system.jobs {
+    retries = changed.jobs[position].retries
+    if retries != job.retries {
+      rows.push(["{job.name} retries", "{job.retries}", "{retries}"])
+    }
+  }
+
+  for position, pool in system.pools {
+    workers = changed.pools[position].workers
+    if workers != pool.workers {
+      rows.push(["{pool.name} workers", "{pool.workers}", "{workers}"])
+    }
+  }
+
+  thresholds = sweep.thresholds(changed)
+  changes = indented_table(rows, [:left, :right, :right])
+  "{title}\n{changes}{outlook(thresholds)}{cost(changed, levels.at(changed, thresholds, traffic))}"
+}
+
+fn outlook(thresholds: Thresholds) -> Text {
+  collapse = figures.traffic(thresholds.collapse())
+  if thresholds is :no_gap(_) {
+    return "  Then collapse and recovery both begin at {collapse}.\n"
+  }
+
+  recovery = figures.traffic(thresholds.recovery())
+  "  Then collapse begins at {collapse}, and recovery below {recovery}.\n"
+}
+
+// Fewer retries mean that more jobs are given up, so this names the worst case if it's noticeable.
+fn cost(system: System, level: Level) -> Text {
+  at = figures.traffic(level.traffic)
+  healthy = level.states.first_where(state => not state.is_swamped())
+    else return "  There would be no healthy state at {at}.\n"
+
+  chances = system.jobs.map(job => steady.give_up_chance(job, healthy.queues[job.pool].wait))
+  worst = chances.find_max_by(chance => chance) else panic("a system has a job")
+  if chances[worst] < figures.least_chance { return "" }
+  "  At {at}, {figures.chance(chances[worst])} of {system.jobs[worst].name} jobs would be given up.\n"
 }
 
 fn indented_table(rows: [List<Text>], alignments: [Align]) -> Text {

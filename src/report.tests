@@ -45,6 +45,52 @@ test "a load that swings is reported, and isn't shown as a state" {
   expect overview_rows(system, level) == [["1x", "never settles"]]
 }
 
+test "a safe system with no gap gets no suggestions" {
+  expect not write(one_pool(8, [job(2.0, 10.0, 0)]), 1.0).contains("Retry limits")
+}
+
+test "both kinds of setting are changed when neither is enough" {
+  var system = one_pool(4, [Job { ..job(2.0, 20.0, 9), bounds: model.Bounds { low: 2, high: 9 } }])
+  system.pools[0].bounds.high = 10
+  expect write(system, 1.0).contains("""
+    Retry limits that close the gap
+      None were found within your bounds.
+
+    Retry limits that make 1x safe
+      None were found within your bounds.
+
+    Worker counts that make 1x safe
+      None were found within your bounds.
+
+    Retry limits and worker counts that make 1x safe together
+      setting       now  suggested
+      job retries     9          3
+      main workers    4          9
+      Then collapse begins at 4.341x, and recovery below 1.125x.
+
+    """)
+}
+
+test "a suggestion says what it costs, and when it isn't enough" {
+  // With one worker that's half busy, an attempt outlasts 6 s with a chance of e^-3.
+  system = one_pool(1, [job(0.5, 6.0, 3)])
+  expect write(system, 1.0)
+    .contains("both begin at 2x.\n  At 1x, 4.98% of job jobs would be given up.")
+  expect write(system, 3.0).contains("both begin at 2x.\n  There would be no healthy state at 3x.")
+}
+
+test "every suggestion that's printed is a whole number within its bounds" (seed: u32) {
+  system = samples.generated(seed)
+  for line in write(system, 1.0).lines() {
+    [name, "retries" | "workers", _, suggested] = line.words().list() else continue
+    bounds = system.jobs.first_where(each => each.name == name)?.bounds
+      else system.pools.first_where(each => each.name == name)?.bounds
+    expect bounds is some(allowed)
+      and suggested.to_int() is some(value)
+      and allowed.low <= value <= allowed.high
+  }
+}
+
 test "the report shows each state, and no finite wait beside an overload" (seed: u32, level: u8) {
   system = samples.generated(seed)
   traffic = 0.02 * (F64(level) + 1.0)
