@@ -1,17 +1,9 @@
 // Solves the feedback at one traffic level: attempts make waits, waits make timeouts, and timeouts
 // make attempts. It goes around that loop until the rates stop changing, which finds the stable
 // state that the starting point leads to.
+import ./fixed_point
 import ./model { Job, System }
 import ./queueing { Queue, Wait }
-
-// The rates have settled when a round changes none by more than this share.
-const tolerance = 1e-10
-
-// Moving only part of the way in each round stops a chain of spawns from echoing forever.
-const damping = 0.8
-
-// Some systems swing between collapse and recovery, and never settle.
-const most_rounds = 100_000
 
 // Only `settle` makes one of these, so it's always steady.
 pub type State {
@@ -65,19 +57,7 @@ fn settle(system: System, traffic: F64, take attempts: List<F64>) -> State? {
 
 // Returns whether the rates settled.
 fn iterate(system: System, traffic: F64, backlog: Backlog, edit attempts: [F64]) -> Bool {
-  for _ in 0..most_rounds {
-    caused = attempts_caused(system, traffic, backlog, attempts)
-    var has_settled = true
-    for job, rate in caused {
-      change = rate - attempts[job]
-      if change.abs() > tolerance * rate { has_settled = false }
-      attempts[job] += damping * change
-    }
-
-    if has_settled { return true }
-  }
-
-  false
+  fixed_point.settle(edit attempts, rates => attempts_caused(system, traffic, backlog, rates))
 }
 
 // One trip around the feedback loop.

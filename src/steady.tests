@@ -45,6 +45,11 @@ test "a job may spawn itself" {
   expect is_close(reached(one_pool(200, [page]), 1.0, :nowhere).attempts[0], 100.0)
 }
 
+test "a loop of ten thousand spawns settles" {
+  page = Job { ..job(0.01, none, 0), spawns: [Spawn { job: 0, count: 0.9999 }] }
+  expect (reached(one_pool(200, [page]), 1.0, :nowhere).attempts[0] - 100.0).abs() < 0.001
+}
+
 // The model below follows README.md's words with textbook formulas, and calls none of the code.
 fn plain_load(system: System, attempts: [F64], in_pool: Int, power: Int = 1) -> F64 {
   var load = 0.0

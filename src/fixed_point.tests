@@ -1,0 +1,27 @@
+test "a slow approach settles" {
+  gain = each(0.5, 0.999, 0.99999)
+  var rates: List<F64> = [0.0, 0.0]
+  expect settle(edit rates, now => [1.0 + gain * now[1], now[0]])
+  expect (rates[0] * (1.0 - gain) - 1.0).abs() < 1e-4
+}
+
+test "of two solutions that almost touch, the stable one is found" {
+  apart = each(1e-1, 1e-2, 1e-3, 1e-4)
+  var rates: List<F64> = [0.5]
+  expect settle(edit rates, now => [now[0] + (now[0] - 1.0) * (now[0] - 1.0 - apart)])
+  expect (rates[0] - 1.0).abs() < apart / 10.0
+}
+
+test "a solution that long steps ring around is reached" {
+  var rates: List<F64> = [1.01]
+  expect settle(edit rates, now => [now[0].powi(-5)])
+  expect (rates[0] - 1.0).abs() < 1e-9
+}
+
+test "rates that circle forever don't settle" {
+  var rates: List<F64> = [1.0, 1.0]
+  expect not settle(edit rates, now => [
+    if now[1] > 2.0 { 1.0 } else { 3.0 },
+    if now[0] > 2.0 { 3.0 } else { 1.0 },
+  ])
+}
