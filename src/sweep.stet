@@ -86,7 +86,7 @@ fn find_collapse(system: System) -> End? {
 
 // Follows a healthy state upward, or any other downward, starting each step from the state before.
 // A step that leaves the branch is taken again at half the size, so a long step that overshoots
-// doesn't end the branch early. `backlog` is where to start if the step before didn't settle.
+// doesn't end the branch early.
 fn follow(system: System, start: Point, backlog: Backlog) -> End {
   is_rising = is_healthy(start.state)
   var end = End { last: start, beyond: none }, step = 1.0
@@ -97,11 +97,7 @@ fn follow(system: System, start: Point, backlog: Backlog) -> End {
       max(end.last.traffic / (1.0 + step), least_traffic)
     }
 
-    state = match end.last.state {
-      some(earlier) => steady.continue_from(system, traffic, earlier)
-      none => steady.after_spike(system, traffic, backlog)
-    }
-
+    state = step_to(system, traffic, end.last.state, backlog)
     if is_healthy(state) == is_rising {
       end.last = Point { traffic, state }
     } else {
@@ -111,6 +107,16 @@ fn follow(system: System, start: Point, backlog: Backlog) -> End {
   }
 
   end
+}
+
+// A storm hasn't ended while the spike that began it can still bring it back.
+fn step_to(system: System, traffic: F64, from: State?, backlog: Backlog) -> State? {
+  if from is some(earlier) {
+    state = steady.continue_from(system, traffic, earlier)
+    if not (earlier.is_swamped() and is_healthy(state)) { return state }
+  }
+
+  steady.after_spike(system, traffic, backlog)
 }
 
 // The highest traffic at which a healthy state was found, or 0 if there's none.

@@ -1,3 +1,4 @@
+import ./description
 import ./model { Job, Spawn }
 import ./samples { job, one_pool, pool }
 
@@ -52,6 +53,46 @@ test "a storm that's lost on the way down is found again" {
 
 test "a storm that lasts only at low traffic is found" {
   expect thresholds(samples.generated(each(2810, 12893, 57775))).recovery() == 0.0
+}
+
+test "a storm is found where two pools push back on each other hard" {
+  system = description.parse("""
+    \{"pools": [\{"name": "a", "workers": 30}, \{"name": "b", "workers": 30}], "jobs": [
+      \{"name": "j1", "pool": "a", "per_second": 0.1, "work_seconds": 8.12,
+        "spawns": [\{"job": "j2", "count": 4.35}, \{"job": "j3", "count": 3}]},
+      \{"name": "j2", "pool": "b", "per_second": 2.427, "work_seconds": 3.905,
+        "spawns": [\{"job": "j3", "count": 0.27}]},
+      \{"name": "j3", "pool": "b", "per_second": 0.149, "work_seconds": 0.083,
+        "timeout_seconds": 1.7, "retries": 2, "spawns": [\{"job": "j4", "count": 7.9}]},
+      \{"name": "j4", "pool": "a", "work_seconds": 0.293, "timeout_seconds": 43, "retries": 2}
+    ]}
+    """)
+
+  found = thresholds(system)
+  expect found.recovery() < 2.5 < found.collapse()
+}
+
+test "a storm that's easily knocked out is followed to its end in one go" {
+  system = description.parse("""
+    \{"pools": [\{"name": "a", "workers": 1}, \{"name": "b", "workers": 2}], "jobs": [
+      \{"name": "j0", "pool": "a", "per_second": 0.165, "work_seconds": 0.078,
+        "timeout_seconds": 63, "retries": 25,
+        "spawns": [\{"job": "j2", "count": 0.297}, \{"job": "j3", "count": 0.212}]},
+      \{"name": "j1", "pool": "b", "work_seconds": 2.914, "timeout_seconds": 1.391, "retries": 1,
+        "spawns": [\{"job": "j3", "count": 0.731}]},
+      \{"name": "j2", "pool": "a", "work_seconds": 0.164, "timeout_seconds": 108, "retries": 25,
+        "spawns": [\{"job": "j3", "count": 0.365}, \{"job": "j4", "count": 7.88}]},
+      \{"name": "j3", "pool": "a", "work_seconds": 7.775, "timeout_seconds": 1.42, "retries": 25},
+      \{"name": "j4", "pool": "b", "work_seconds": 0.313, "timeout_seconds": 63, "retries": 1,
+        "spawns": [\{"job": "j1", "count": 0.484}]}
+    ]}
+    """)
+
+  backlog = each(spikes(system))
+  state = steady.after_spike(system, 0.02, backlog)
+  if is_healthy(state) { return }
+  end = follow(system, Point { traffic: 0.02, state }, backlog)
+  expect is_healthy(steady.after_spike(system, end.last.traffic * 0.999, backlog))
 }
 
 test "jobs that replace themselves are never healthy" {
