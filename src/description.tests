@@ -22,6 +22,14 @@ test "names become positions, and missing fields take their defaults" {
   }
 }
 
+test "bounds are read as given" {
+  source = photos
+    .replace(`"workers": 4`, `"workers": 4, "min_workers": 2`)
+    .replace(`"retries": 5`, `"retries": 5, "min_retries": 1, "max_retries": 3`)
+  expect parse(source).pools[1].bounds == Bounds { low: 2, high: 16 }
+  expect parse(source).jobs[2].bounds == Bounds { low: 1, high: 3 }
+}
+
 test "names must be unique, printable and known" {
   expect complaint(`"name": "mail"`, `"name": "media"`) == `two pools are named "media"`
   expect complaint(`"digest"`, `"upload"`) == `two jobs are named "upload"`
