@@ -17,3 +17,20 @@
 5. I'm not told that my system recovers at a traffic level where it stays swamped.
 6. If I apply a suggestion and run the command again, it does what was promised.
 7. A mistake in my description is pointed out, and never guessed at.
+
+## Other rules
+- A load of 99.9999% or more counts as overload, so rounding can't give a full pool a finite wait.
+- Thresholds are found to about 0.001%. A gap under 0.1% of the collapse level counts as closed.
+- The thresholds are the whole system's: the lowest level with any swamped state, and the end of the
+  healthy one. A pool's own gap above the system's collapse isn't counted.
+- Traffic below 0.000001x isn't examined. A storm that lasts there is said never to recover. It needs
+  a loop of spawns, and may be absent at higher traffic, so such a system can still be safe at 1x.
+- States with the same overloaded pools are shown once.
+- If the load never settles from some start, the report says so, and that level isn't safe.
+- A suggestion never raises a retry limit or lowers a worker count, except to bring it within its
+  bounds. The present values may be outside their bounds. Only changed settings are listed.
+- Retries are cut evenly across jobs first, and what's left over goes to the jobs listed earlier.
+- Retry limits and worker counts are changed together only if neither is enough alone.
+- Workers and retries go up to 1,000,000. Times are 0.000001 to 1,000,000,000 seconds. Rates and
+  spawn counts are 0, or 0.000000001 to 1,000,000,000. `--traffic` is 0.000001 to 1,000,000.
+- Unknown fields, repeated or unknown names, and a system with no traffic are refused.
