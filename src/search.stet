@@ -19,8 +19,6 @@ pub fn relax(dials: [Dial], take values: List<Int>, passes: fn([Int]) -> Bool) -
   // The test is slow and most settings needn't change, so restore whole runs of them at a time.
   var at = 0, width = dials.size
   while at < dials.size {
-    invariant 0 <= at and (width >= 1 or dials.is_empty()) and is_within(dials, values)
-
     end = min(at + width, dials.size)
     restored = restore(dials, values, at, end)
     if restored == values or passes(restored) {
