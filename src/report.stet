@@ -195,7 +195,8 @@ fn cost(system: System, level: Level) -> Text {
   chances = system.jobs.map(job => steady.give_up_chance(job, healthy.queues[job.pool].wait))
   worst = chances.find_max_by(chance => chance) else panic("a system has a job")
   if chances[worst] < figures.least_chance { return "" }
-  "  At {at}, {figures.chance(chances[worst])} of {system.jobs[worst].name} jobs would be given up.\n"
+  share = figures.chance(chances[worst])
+  "  At {at}, {share} of {system.jobs[worst].name} jobs would be given up.\n"
 }
 
 fn indented_table(rows: [List<Text>], alignments: [Align]) -> Text {
