@@ -1,4 +1,5 @@
 import ./model { Job }
+import ./plain
 import ./samples { job, one_pool, pool }
 
 fn overloaded_at(system: System, traffic: F64) -> List<List<Size>> {
@@ -26,6 +27,15 @@ test "both states are found at both ends of the gap" (seed: u32) {
   if thresholds is not :gap(_, _) or thresholds.recovery() == 0.0 { return }
   level = at(system, thresholds, each(thresholds.recovery(), thresholds.collapse()))
   expect level.has_healthy() and (level.has_swamped() or level.can_swing)
+}
+
+test "every state at a level is steady at that level, wherever it started" (seed: u32, level: u8) {
+  system = samples.tangled(seed)
+  thresholds = sweep.thresholds(system)
+  traffic = max(thresholds.collapse(), 0.001) * (F64(level) + 1.0) / 200.0
+  for state in at(system, thresholds, traffic).states {
+    plain.expect_steady(system, traffic, state.attempts)
+  }
 }
 
 test "the levels shown are round, and pass collapse" {

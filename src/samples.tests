@@ -69,3 +69,43 @@ pub fn generated(seed: u32) -> System {
 
   System { pools, jobs }
 }
+
+// A number between the two, with each order of magnitude as likely.
+fn spread(edit rng: random.Rng, low: F64, high: F64) -> F64 { low * (high / low).pow(rng.float()) }
+
+// Two to four pools whose jobs spawn each other heavily, so that one pool's storm often feeds or
+// starves another's.
+pub fn tangled(seed: u32) -> System {
+  var rng = random.new(u64(seed))
+  pool_count = rng.between(2, 4)
+  job_count = rng.between(pool_count, 8)
+
+  var pools = List<Pool>(), jobs = List<Job>()
+  for position in 0..pool_count { pools.push(pool("p{position}", rng.between(1, 30))) }
+
+  for position in 0..job_count {
+    var spawns = List<Spawn>()
+    for child in 0..job_count {
+      if child > position and rng.chance(0.35) {
+        spawns.push(Spawn { job: child, count: spread(edit rng, 0.2, 8.0) })
+      } else if rng.chance(0.05) {
+        spawns.push(Spawn { job: child, count: spread(edit rng, 0.005, 0.3) })
+      }
+    }
+
+    work_seconds = spread(edit rng, 0.05, 5.0)
+    timeout_seconds = work_seconds * spread(edit rng, 3.0, 300.0)
+    jobs.push(Job {
+      name: "j{position}",
+      pool: rng.below(pool_count),
+      per_second: if position == 0 or rng.chance(0.4) { spread(edit rng, 0.02, 3.0) } else { 0.0 },
+      work_seconds,
+      timeout_seconds: if rng.chance(0.75) { timeout_seconds } else { none },
+      retries: [0, 1, 2, 3, 5, 10, 25][rng.below(7)],
+      bounds: Bounds { low: 0, high: model.most_retries },
+      spawns,
+    })
+  }
+
+  System { pools, jobs }
+}

@@ -1,4 +1,5 @@
 import ./model { Spawn }
+import ./plain
 import ./samples { job, one_pool, pool }
 
 fn is_close(a: F64, b: F64) -> Bool { (a - b).abs() <= 1e-7 * b.abs() }
@@ -50,63 +51,14 @@ test "a loop of ten thousand spawns settles" {
   expect (reached(one_pool(200, [page]), 1.0, :nowhere).attempts[0] - 100.0).abs() < 0.001
 }
 
-// The model below follows README.md's words with textbook formulas, and calls none of the code.
-fn plain_load(system: System, attempts: [F64], in_pool: Int, power: Int = 1) -> F64 {
-  var load = 0.0
-  for position, kind in system.jobs {
-    if kind.pool == in_pool { load += attempts[position] * kind.work_seconds.powi(power) }
-  }
-
-  load
-}
-
-fn plain_timeout_chance(system: System, attempts: [F64], kind: Job) -> F64 {
-  timeout = kind.timeout_seconds else return 0.0
-  workers = system.pools[kind.pool].workers
-  load = plain_load(system, attempts, kind.pool)
-  if load >= F64(workers) { return 1.0 }
-
-  var term = 1.0, below = 0.0
-  for count in 1..=workers {
-    below += term
-    term *= load / F64(count)
-  }
-
-  busy = term / (1.0 - load / F64(workers))
-  waiting = busy / (below + busy)
-  drain = (F64(workers) - load) * load / plain_load(system, attempts, kind.pool, 2)
-  serve = 1.0 / kind.work_seconds
-  both = (drain * (-serve * timeout).exp() - serve * (-drain * timeout).exp()) / (drain - serve)
-  (1.0 - waiting) * (-serve * timeout).exp() + waiting * both
-}
-
 test "every state that's reached is steady by a plain model" (seed: u32, level: u8, spike: Bool) {
   system = samples.generated(seed)
   traffic = 0.02 * (F64(level) + 1.0)
   state = after_spike(system, traffic, if spike { :everywhere } else { :nowhere }) else return
-
-  for position, kind in system.jobs {
-    var new_jobs = traffic * kind.per_second
-    for from, parent in system.jobs {
-      workers = F64(system.pools[parent.pool].workers)
-      runs =
-        state.attempts[from] / max(1.0, plain_load(system, state.attempts, parent.pool) / workers)
-      for spawn in parent.spawns {
-        if spawn.job == position { new_jobs += runs * spawn.count }
-      }
-    }
-
-    var expected = 0.0
-    if new_jobs > 0.0 {
-      chance = plain_timeout_chance(system, state.attempts, kind)
-      for retry in 0..=kind.retries { expected += new_jobs * chance.powi(retry) }
-    }
-
-    expect is_close(state.attempts[position], expected)
-  }
+  plain.expect_steady(system, traffic, state.attempts)
 
   for position, queue in state.queues {
-    expect is_close(queue.load, plain_load(system, state.attempts, position))
-    expect queue.is_overloaded() == (queue.load >= F64(system.pools[position].workers))
+    expect is_close(queue.load, plain.load(system, state.attempts, position))
+    expect queue.is_overloaded() == plain.is_overloaded(system, state.attempts, position)
   }
 }

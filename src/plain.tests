@@ -1,0 +1,66 @@
+// A slow model for the tests to judge the program by. It follows README.md's words with textbook
+// formulas, and calls none of the program's code.
+import ./model { Job, System }
+
+pub fn load(system: System, attempts: [F64], pool: Int, power: Int = 1) -> F64 {
+  var sum = 0.0
+  for position, job in system.jobs {
+    if job.pool == pool { sum += attempts[position] * job.work_seconds.powi(power) }
+  }
+
+  sum
+}
+
+pub fn is_overloaded(system: System, attempts: [F64], pool: Int) -> Bool {
+  load(system, attempts, pool) >= F64(system.pools[pool].workers)
+}
+
+fn timeout_chance(system: System, attempts: [F64], job: Job) -> F64 {
+  timeout = job.timeout_seconds else return 0.0
+  if is_overloaded(system, attempts, job.pool) { return 1.0 }
+  workers = system.pools[job.pool].workers
+  offered = load(system, attempts, job.pool)
+  serve = 1.0 / job.work_seconds
+  if offered == 0.0 { return (-serve * timeout).exp() }
+
+  var term = 1.0, below = 0.0
+  for count in 1..=workers {
+    below += term
+    term *= offered / F64(count)
+  }
+
+  busy = term / (1.0 - offered / F64(workers))
+  waiting = busy / (below + busy)
+  drain = (F64(workers) - offered) * offered / load(system, attempts, job.pool, 2)
+  both = (drain * (-serve * timeout).exp() - serve * (-drain * timeout).exp()) / (drain - serve)
+  (1.0 - waiting) * (-serve * timeout).exp() + waiting * both
+}
+
+// The attempts per second that these ones cause. In a steady state, they're the same.
+pub fn caused(system: System, traffic: F64, attempts: [F64]) -> List<F64> {
+  var new_jobs = system.jobs.map(job => traffic * job.per_second)
+  for position, parent in system.jobs {
+    workers = F64(system.pools[parent.pool].workers)
+    runs = attempts[position] / max(1.0, load(system, attempts, parent.pool) / workers)
+    for spawn in parent.spawns { new_jobs[spawn.job] += runs * spawn.count }
+  }
+
+  List.filled_by(system.jobs.size, position => {
+    job = system.jobs[position]
+    chance = timeout_chance(system, attempts, job)
+    var sum = 0.0, still_trying = new_jobs[position]
+    for _ in 0..=job.retries {
+      sum += still_trying
+      still_trying *= chance
+    }
+
+    sum
+  })
+}
+
+// Checks that these attempts cause themselves.
+pub fn expect_steady(system: System, traffic: F64, attempts: [F64]) {
+  for position, expected in caused(system, traffic, attempts) {
+    expect (attempts[position] - expected).abs() <= 1e-7 * expected
+  }
+}
