@@ -20,7 +20,11 @@ pub fn settle(edit rates: [F64], caused_by: fn([F64]) -> List<F64>) -> Bool {
     for _ in 0..stage.stretches {
       start = copy rates
       for _ in 0..rounds_per_stretch {
-        if step(edit rates, caused_by(rates), stage.damping) { return true }
+        // Settled rates aren't moved again. That could unsettle them, and then a later call's long
+        // steps could ring away from a solution that only short steps reach.
+        caused = caused_by(rates)
+        if is_settled(rates, caused) { return true }
+        for at, target in caused { rates[at] += stage.damping * (target - rates[at]) }
       }
 
       moved = List.filled_by(rates.size, at => rates[at] - start[at])
@@ -36,16 +40,12 @@ pub fn settle(edit rates: [F64], caused_by: fn([F64]) -> List<F64>) -> Bool {
   false
 }
 
-// Returns whether the rates had already settled.
-fn step(edit rates: [F64], caused: [F64], damping: F64) -> Bool {
-  var has_settled = true
+fn is_settled(rates: [F64], caused: [F64]) -> Bool {
   for at, target in caused {
-    change = target - rates[at]
-    if not (change.abs() <= tolerance * target) { has_settled = false }
-    rates[at] += damping * change
+    if not ((target - rates[at]).abs() <= tolerance * target) { return false }
   }
 
-  has_settled
+  true
 }
 
 // Near a threshold, or in a long loop of spawns, the rates creep along a straight line. If these

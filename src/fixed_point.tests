@@ -16,6 +16,10 @@ test "a solution that long steps ring around is reached" {
   var rates: List<F64> = [1.01]
   expect settle(edit rates, now => [now[0].powi(-5)])
   expect (rates[0] - 1.0).abs() < 1e-9
+
+  reached = copy rates
+  expect settle(edit rates, now => [now[0].powi(-5)])
+  expect rates == reached
 }
 
 test "rates that circle forever don't settle" {

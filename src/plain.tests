@@ -1,5 +1,6 @@
 // A slow model for the tests to judge the program by. It follows README.md's words with textbook
 // formulas, and calls none of the program's code.
+import random
 import ./model { Job, System }
 
 pub fn load(system: System, attempts: [F64], pool: Int, power: Int = 1) -> F64 {
@@ -36,8 +37,9 @@ fn timeout_chance(system: System, attempts: [F64], job: Job) -> F64 {
   (1.0 - waiting) * (-serve * timeout).exp() + waiting * both
 }
 
-// The attempts per second that these ones cause. In a steady state, they're the same.
-pub fn caused(system: System, traffic: F64, attempts: [F64]) -> List<F64> {
+// The attempts per second that these ones cause. In a steady state, they're the same. Every attempt
+// that has a timeout times out in the backlogged pools, whatever their load.
+fn caused(system: System, traffic: F64, attempts: [F64], backlogged: [Int] = []) -> List<F64> {
   var new_jobs = system.jobs.map(job => traffic * job.per_second)
   for position, parent in system.jobs {
     workers = F64(system.pools[parent.pool].workers)
@@ -47,7 +49,8 @@ pub fn caused(system: System, traffic: F64, attempts: [F64]) -> List<F64> {
 
   List.filled_by(system.jobs.size, position => {
     job = system.jobs[position]
-    chance = timeout_chance(system, attempts, job)
+    is_stuck = backlogged.has(job.pool) and job.timeout_seconds is not none
+    chance = if is_stuck { 1.0 } else { timeout_chance(system, attempts, job) }
     var sum = 0.0, still_trying = new_jobs[position]
     for _ in 0..=job.retries {
       sum += still_trying
@@ -63,4 +66,63 @@ pub fn expect_steady(system: System, traffic: F64, attempts: [F64]) {
   for position, expected in caused(system, traffic, attempts) {
     expect (attempts[position] - expected).abs() <= 1e-7 * expected
   }
+}
+
+// Moves the attempts in short steps toward those that they cause, and returns whether they came to
+// rest.
+fn drift(system: System, traffic: F64, edit attempts: [F64], backlogged: [Int] = []) -> Bool {
+  for _ in 0..1000 {
+    var is_at_rest = true
+    for position, target in caused(system, traffic, attempts, backlogged) {
+      change = target - attempts[position]
+      if not (change.abs() <= 1e-6 * target) { is_at_rest = false }
+      attempts[position] += 0.25 * change
+    }
+
+    if is_at_rest { return true }
+  }
+
+  false
+}
+
+fn pools_where(system: System, is_wanted: fn(Int) -> Bool) -> List<Int> {
+  List.filled_by(system.pools.size, pool => pool).filter(pool => is_wanted(pool))
+}
+
+// A backlog in every combination of pools, and some random rates for the jobs that ever run.
+fn starts(system: System, traffic: F64) -> List<List<F64>> {
+  var found = List<List<F64>>()
+  for combination in 0..(1 << system.pools.size) {
+    var attempts = List.filled(system.jobs.size, 0.0)
+    backlogged = pools_where(system, pool => ((combination >> pool) & 1) == 1)
+    _ = drift(system, traffic, edit attempts, backlogged)
+    found.push(attempts)
+  }
+
+  var rng = random.new(1)
+  for _ in 0..4 {
+    var attempts = copy found[0]
+    for position, job in system.jobs {
+      capacity = F64(system.pools[job.pool].workers) / job.work_seconds
+      if attempts[position] > 0.0 {
+        attempts[position] = capacity * (rng.float() * 8.0 - 5.0).exp()
+      }
+    }
+
+    found.push(attempts)
+  }
+
+  found
+}
+
+// Returns the overloaded pools of a steady swamped state, if any start leads to one.
+pub fn lasting_storm(system: System, traffic: F64) -> List<Int>? {
+  for start in starts(system, traffic) {
+    var attempts = copy start
+    if not drift(system, traffic, edit attempts) { continue }
+    overloaded = pools_where(system, pool => is_overloaded(system, attempts, pool))
+    if not overloaded.is_empty() { return overloaded }
+  }
+
+  none
 }

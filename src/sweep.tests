@@ -1,5 +1,6 @@
 import ./description
 import ./model { Job, Spawn }
+import ./plain
 import ./samples { job, one_pool, pool }
 
 fn is_close(a: F64, b: F64) -> Bool { (a - b).abs() <= 3e-5 * b }
@@ -93,6 +94,17 @@ test "a storm that's easily knocked out is followed to its end in one go" {
   if is_healthy(state) { return }
   end = follow(system, Point { traffic: 0.02, state }, backlog)
   expect is_healthy(steady.after_spike(system, end.last.traffic * 0.999, backlog))
+}
+
+// Checks that the plain model finds a storm at the recovery level, and none just under it.
+fn expect_exact_recovery(system: System) {
+  recovery = thresholds(system).recovery()
+  expect plain.lasting_storm(system, recovery * 1.001) is not none
+  expect plain.lasting_storm(system, recovery * 0.999) is none
+}
+
+test "a storm that's barely overloaded isn't shaken off by the solver's own steps" {
+  expect_exact_recovery(samples.tangled(each(2476, 9639, 11843)))
 }
 
 test "jobs that replace themselves are never healthy" {
