@@ -19,6 +19,15 @@ test "pools that can be swamped apart give a state for each" {
   expect overloaded_at(system, 1.0).sorted() == [[], [0], [0, 1], [1]]
 }
 
+test "a level isn't safe if a backlog in only some of the pools lasts" {
+  system = samples.two_of_three()
+  expect overloaded_at(system, 1.49) == [[]]
+  expect overloaded_at(system, 2.0) == [[], [0, 1]]
+
+  // The level finds that storm by itself, with no branch to start from.
+  expect at(system, :never_healthy, 2.0).has_swamped()
+}
+
 test "both states are found at both ends of the gap" (seed: u32) {
   system = samples.generated(seed)
   thresholds = sweep.thresholds(system)

@@ -29,6 +29,23 @@ pub fn one_pool(workers: Int, jobs: [Job]) -> System {
   System { pools: [pool("main", workers)], jobs }
 }
 
+// From 1.5x, pools a and b keep each other swamped. A backlog in one of them alone clears until
+// 2.25x. So does one in all three, since c then starves the job that feeds the other two.
+pub fn two_of_three() -> System {
+  feeder = Job { ..job(1.0, none, 0), pool: 2, spawns: [Spawn { job: 1, count: 1.0 }] }
+  first = Job { ..job(0.0, 1000.0, 3), spawns: [Spawn { job: 2, count: 1.0 }] }
+  second = Job {
+    ..job(0.0, 1000.0, 3),
+    pool: 1,
+    spawns: [Spawn { job: 3, count: 1.0 }, Spawn { job: 4, count: 1.0 }],
+  }
+
+  System {
+    pools: [pool("a", 18), pool("b", 12), pool("c", 20)],
+    jobs: [feeder, first, second, job(0.0, none, 0), Job { ..job(0.0, 1000.0, 3), pool: 2 }],
+  }
+}
+
 // Up to three pools and five jobs, with spawns in any direction and bounds that may exclude the
 // present values.
 pub fn generated(seed: u32) -> System {

@@ -13,9 +13,11 @@ pub type State {
 
 pub fn State.is_swamped(self) -> Bool { @queues.any(queue => queue.is_overloaded()) }
 
-pub fn State.overloaded_pools(self) -> List<Size> {
+pub fn State.overloaded_pools(self) -> List<Size> { overloaded(@queues) }
+
+fn overloaded(queues: [Queue]) -> List<Size> {
   var pools = List<Size>()
-  for pool, queue in @queues {
+  for pool, queue in queues {
     if queue.is_overloaded() { pools.push(pool) }
   }
 
@@ -23,12 +25,12 @@ pub fn State.overloaded_pools(self) -> List<Size> {
 }
 
 // Where a spike has left so long a backlog that every attempt times out.
-pub type Backlog = nowhere | in_pool(Size) | everywhere
+pub type Backlog = nowhere | in_pools(List<Size>) | everywhere
 
 fn Backlog.covers(self, pool: Size) -> Bool {
   match self {
     :nowhere => false
-    :in_pool(only) => pool == only
+    :in_pools(pools) => pools.has(pool)
     :everywhere => true
   }
 }
@@ -55,19 +57,54 @@ fn settle(system: System, traffic: F64, take attempts: List<F64>) -> State? {
   State { attempts, queues }
 }
 
+// The pools that a storm could overload at this traffic or below. It's worked out as if no job were
+// ever crowded out by another, since less traffic or a smaller backlog then never adds work.
+pub fn pools_at_risk(system: System, traffic: F64) -> List<Size> {
+  var attempts = List.filled(system.jobs.size, 0.0)
+  for backlog in [Backlog.everywhere, :nowhere] {
+    // The rates come down from above, so they're high enough even if they don't settle.
+    _ = iterate(system, traffic, backlog, edit attempts, :uncrowded)
+  }
+
+  overloaded(queues_under(system, attempts))
+}
+
+// How many of a job's attempts an overloaded pool runs: its share of them, which is what happens,
+// or as many as it could if the job had the pool to itself.
+type Service = fair_share | uncrowded
+
 // Returns whether the rates settled.
-fn iterate(system: System, traffic: F64, backlog: Backlog, edit attempts: [F64]) -> Bool {
-  fixed_point.settle(edit attempts, rates => attempts_caused(system, traffic, backlog, rates))
+fn iterate(
+  system: System,
+  traffic: F64,
+  backlog: Backlog,
+  edit attempts: [F64],
+  service: Service = :fair_share,
+) -> Bool {
+  fixed_point.settle(
+    edit attempts,
+    rates => attempts_caused(system, traffic, backlog, service, rates),
+  )
 }
 
 // One trip around the feedback loop.
-fn attempts_caused(system: System, traffic: F64, backlog: Backlog, attempts: [F64]) -> List<F64> {
+fn attempts_caused(
+  system: System,
+  traffic: F64,
+  backlog: Backlog,
+  service: Service,
+  attempts: [F64],
+) -> List<F64> {
   queues = queues_under(system, attempts)
   var rates = system.jobs.map(job => traffic * job.per_second)
 
   // An attempt that timed out still runs and spawns, but a pool can't run more than its capacity.
   for position, job in system.jobs {
-    runs = attempts[position] * queues[job.pool].served_share()
+    runs = match service {
+      :fair_share => attempts[position] * queues[job.pool].served_share()
+      :uncrowded => min(attempts[position], queues[job.pool].workers / job.work_seconds)
+    }
+
     for spawn in job.spawns { rates[spawn.job] += runs * spawn.count }
   }
 

@@ -62,3 +62,15 @@ test "every state that's reached is steady by a plain model" (seed: u32, level: 
     expect queue.is_overloaded() == plain.is_overloaded(system, state.attempts, position)
   }
 }
+
+test "no pool is overloaded that isn't at risk, at that traffic or below" (
+  seed: u32,
+  level: u8,
+  share: u8,
+) {
+  system = samples.tangled(seed)
+  top = 0.02 * (F64(level) + 1.0)
+  at_risk = pools_at_risk(system, top)
+  storm = plain.lasting_storm(system, top * (F64(share) + 1.0) / 256.0) else return
+  expect storm.all(pool => at_risk.has(pool))
+}

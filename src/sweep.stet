@@ -28,10 +28,23 @@ pub fn is_healthy(outcome: State?) -> Bool { outcome is some(state) and not stat
 pub fn spikes(system: System) -> List<Backlog> {
   var backlogs: List<Backlog> = [:everywhere]
   if system.pools.size > 1 {
-    for pool in 0..system.pools.size { backlogs.push(:in_pool(pool)) }
+    for pool in 0..system.pools.size { backlogs.push(:in_pools([pool])) }
   }
 
   backlogs
+}
+
+// Some storms need a backlog in several pools, but not in all. This lists every group of up to
+// eight pools. Of more pools, it lists only the small groups, so that there are a few hundred at
+// most.
+pub fn group_spikes(pools: [Size]) -> List<Backlog> {
+  largest = if pools.size <= 8 { 8 } else if pools.size <= 11 { 3 } else { 2 }
+  var groups: List<List<Size>> = [[]]
+  for pool in pools {
+    groups += groups.filter(group => group.size < largest).map(group => group + [pool])
+  }
+
+  groups[1..].map(group => Backlog.in_pools(group))
 }
 
 pub fn thresholds(system: System) -> Thresholds {
@@ -54,7 +67,7 @@ pub fn has_no_gap(system: System) -> Bool {
 }
 
 pub fn clears_every_spike(system: System, traffic: F64) -> Bool {
-  find_storm(system, traffic) is none
+  steady.pools_at_risk(system, traffic).is_empty() or find_storm(system, traffic) is none
 }
 
 fn follow_a_storm(system: System, top: F64) -> End? {
@@ -66,11 +79,22 @@ fn follow_a_storm(system: System, top: F64) -> End? {
 // recovery easier. But a storm that feeds on a loop of spawns can be crowded out by new jobs, and
 // last only when traffic is low.
 fn find_storm(system: System, top: F64) -> (Point, Backlog)? {
+  if first_storm(system, top, spikes(system)) is some(found) { return found }
+
   for traffic in [top, least_traffic] {
-    for backlog in spikes(system) {
-      state = steady.after_spike(system, traffic, backlog)
-      if not is_healthy(state) { return (Point { traffic, state }, backlog) }
-    }
+    at_risk = steady.pools_at_risk(system, traffic)
+    if at_risk.is_empty() { break }
+    backlogs = [Backlog.everywhere] + group_spikes(at_risk)
+    if first_storm(system, traffic, backlogs) is some(found) { return found }
+  }
+
+  none
+}
+
+pub fn first_storm(system: System, traffic: F64, backlogs: [Backlog]) -> (Point, Backlog)? {
+  for backlog in backlogs {
+    state = steady.after_spike(system, traffic, backlog)
+    if not is_healthy(state) { return (Point { traffic, state }, backlog) }
   }
 
   none

@@ -103,6 +103,18 @@ fn expect_exact_recovery(system: System) {
   expect plain.lasting_storm(system, recovery * 0.999) is none
 }
 
+test "a storm is found that needs a backlog in two pools out of three" {
+  expect is_close(thresholds(samples.two_of_three()).recovery(), 1.5)
+  expect_exact_recovery(samples.two_of_three())
+  expect_exact_recovery(samples.tangled(each(2836, 3145, 3704, 6647, 24253)))
+}
+
+test "every group of a few pools is tried, and only small groups of many" {
+  expect group_spikes([4, 7]) == [:in_pools([4]), :in_pools([7]), :in_pools([4, 7])]
+  counts = [0, 8, 9, 11, 12, 20].map(size => group_spikes(List.filled_by(size, pool => pool)).size)
+  expect counts == [0, 255, 129, 231, 78, 210]
+}
+
 test "a storm that's barely overloaded isn't shaken off by the solver's own steps" {
   expect_exact_recovery(samples.tangled(each(2476, 9639, 11843)))
 }
