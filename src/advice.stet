@@ -59,7 +59,7 @@ pub fn suggest(system: System, goal: Goal, lever: Lever) -> System? {
 // A quick test, which nearly always agrees with `is_met`.
 fn Goal.seems_met(self, system: System) -> Bool {
   match self {
-    :close_the_gap => sweep.has_no_gap(system)
+    :close_the_gap => sweep.seems_to_have_no_gap(system)
     :be_safe_at(traffic) => sweep.clears_every_spike(system, traffic)
   }
 }
@@ -67,8 +67,11 @@ fn Goal.seems_met(self, system: System) -> Bool {
 // Whether a report on this system would say that it meets the goal.
 fn Goal.is_met(self, system: System) -> Bool {
   if not @seems_met(system) { return false }
-  :be_safe_at(traffic) = self else return true
-  levels.at(system, sweep.thresholds(system), traffic).is_safe()
+  thresholds = sweep.thresholds(system)
+  match self {
+    :close_the_gap => thresholds is :no_gap(_)
+    :be_safe_at(traffic) => levels.at(system, thresholds, traffic).is_safe()
+  }
 }
 
 // Settings are listed as each job's retry limit, and then each pool's worker count.

@@ -12,6 +12,9 @@ const resolution = 1e-5
 // A gap that's narrower than this share of the collapse level counts as closed.
 const least_gap = 1e-3
 
+// Storms are looked for at this many evenly spaced levels, and at the least traffic.
+const search_levels = 20
+
 // The state is none if the system doesn't settle.
 pub data Point { traffic: F64, state: State? }
 
@@ -61,27 +64,29 @@ pub fn thresholds(system: System) -> Thresholds {
   :gap(recovery, collapse)
 }
 
-// A quicker way to ask whether `thresholds` would be `:no_gap`.
-pub fn has_no_gap(system: System) -> Bool {
+// A quick test, which nearly always agrees with whether `thresholds` would be `:no_gap`.
+pub fn seems_to_have_no_gap(system: System) -> Bool {
   find_collapse(system) is some(collapse) and clears_every_spike(system, just_below(collapse))
 }
 
+// This is a quick test too. It looks at this traffic and the least, but not between them.
 pub fn clears_every_spike(system: System, traffic: F64) -> Bool {
-  steady.pools_at_risk(system, traffic).is_empty() or find_storm(system, traffic) is none
+  steady.pools_at_risk(system, traffic).is_empty() or find_storm(system, traffic, 1) is none
 }
 
 fn follow_a_storm(system: System, top: F64) -> End? {
-  (start, backlog) = try find_storm(system, top)
+  (start, backlog) = try find_storm(system, top, search_levels)
   follow(system, start, backlog)
 }
 
 // Looks for a spike that doesn't clear, at this traffic or below. Less traffic nearly always makes
-// recovery easier. But a storm that feeds on a loop of spawns can be crowded out by new jobs, and
-// last only when traffic is low.
-fn find_storm(system: System, top: F64) -> (Point, Backlog)? {
+// recovery easier. But new jobs can crowd out the ones that feed a storm, which then lasts only
+// when traffic is lower.
+fn find_storm(system: System, top: F64, level_count: Int) -> (Point, Backlog)? {
   if first_storm(system, top, spikes(system)) is some(found) { return found }
 
-  for traffic in [top, least_traffic] {
+  for level in reverse 0..=level_count {
+    traffic = max(top * F64(level) / F64(level_count), least_traffic)
     at_risk = steady.pools_at_risk(system, traffic)
     if at_risk.is_empty() { break }
     backlogs = [Backlog.everywhere] + group_spikes(at_risk)

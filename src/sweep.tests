@@ -109,6 +109,14 @@ test "a storm is found that needs a backlog in two pools out of three" {
   expect_exact_recovery(samples.tangled(each(2836, 3145, 3704, 6647, 24253)))
 }
 
+test "a storm is found that lasts only in a middle range of traffic" {
+  (seed, traffic) = each((158, 0.0229), (194, 0.348), (13443, 2.81), (14459, 0.374), (17882, 0.112))
+  system = samples.tangled(u32(seed))
+  expect plain.lasting_storm(system, traffic) is not none
+  expect thresholds(system).recovery() < traffic
+  expect_exact_recovery(system)
+}
+
 test "every group of a few pools is tried, and only small groups of many" {
   expect group_spikes([4, 7]) == [:in_pools([4]), :in_pools([7]), :in_pools([4, 7])]
   counts = [0, 8, 9, 11, 12, 20].map(size => group_spikes(List.filled_by(size, pool => pool)).size)
@@ -137,5 +145,14 @@ test "no spike outlasts recovery, and nothing is healthy past collapse" (seed: u
 
     above = max(found.collapse(), least_traffic) / factor
     expect not is_healthy(steady.after_spike(system, above, backlog))
+  }
+}
+
+test "the plain model finds no storm below recovery, from any start" (seed: u32, share: u8) {
+  system = samples.tangled(seed)
+  recovery = thresholds(system).recovery()
+  for factor in [0.999, 0.999 * (F64(share) + 1.0) / 256.0] {
+    if recovery * factor < least_traffic { continue }
+    expect plain.lasting_storm(system, recovery * factor) is none
   }
 }
