@@ -5,6 +5,9 @@ import ./fixed_point
 import ./model { Job, System }
 import ./queueing { Queue, Wait }
 
+// Jobs that spawn this share of their own attempts are taken to replace themselves.
+const self_fed_share = 0.99999999
+
 // Only `settle` makes one of these, so it's always steady.
 pub type State {
   pub readonly attempts: List<F64>,  // Attempts per second, for each job.
@@ -54,7 +57,32 @@ pub fn after_spike(system: System, traffic: F64, backlog: Backlog) -> State? {
 fn settle(system: System, traffic: F64, take attempts: List<F64>) -> State? {
   if not iterate(system, traffic, :nowhere, edit attempts) { return none }
   queues = queues_under(system, attempts)
+  if is_still_growing(system, attempts, queues) { return none }
   State { attempts, queues }
+}
+
+// Jobs that replace themselves pile up until a pool is full. But once they far outnumber the new
+// ones, a round adds so little that the rates seem to have settled. This looks for jobs in pools
+// with room whose attempts are all spawned by each other.
+fn is_still_growing(system: System, attempts: [F64], queues: [Queue]) -> Bool {
+  var suspects = List.filled_by(attempts.size, position => {
+    attempts[position] > 0.0 and not queues[system.jobs[position].pool].is_overloaded()
+  })
+
+  loop {
+    var spawned = List.filled(attempts.size, 0.0)
+    for position, job in system.jobs {
+      if not suspects[position] { continue }
+      for spawn in job.spawns { spawned[spawn.job] += attempts[position] * spawn.count }
+    }
+
+    remaining = List.filled_by(attempts.size, position => {
+      suspects[position] and spawned[position] >= attempts[position] * self_fed_share
+    })
+
+    if remaining == suspects { return suspects.has(true) }
+    suspects = remaining
+  }
 }
 
 // The pools that a storm could overload at this traffic or below. It's worked out as if no job were

@@ -132,6 +132,22 @@ test "jobs that replace themselves are never healthy" {
   expect thresholds(one_pool(8, [page])) is :never_healthy
 }
 
+test "jobs that replace themselves are never healthy, however much room there is to grow" {
+  // Each round adds so little to a large rate that it looks steady.
+  poll = Job { ..job(0.001, none, 0), work_seconds: each(0.01, 1e-6) }
+  jobs: List<Job> = each(
+    [Job { ..poll, spawns: [Spawn { job: 0, count: 1.0 }] }],
+    [
+      Job { ..poll, spawns: [Spawn { job: 1, count: 4.0 }] },
+      Job { ..poll, spawns: [Spawn { job: 0, count: 0.25 }] },
+    ],
+  )
+
+  system = one_pool(100, jobs)
+  expect thresholds(system) is :never_healthy
+  expect not is_healthy(steady.after_spike(system, 1.0, :nowhere))
+}
+
 test "no spike outlasts recovery, and nothing is healthy past collapse" (seed: u32, share: u8) {
   system = samples.generated(seed)
   found = thresholds(system)
