@@ -1,5 +1,6 @@
 // How numbers are written in the report.
 import ./queueing { Queue }
+import ./steady { Chance }
 
 // Rounds to some significant digits, but never before the decimal point.
 pub fn significant(value: F64, digits: Int) -> Text {
@@ -17,11 +18,14 @@ pub fn traffic(level: F64) -> Text { "{significant(level, 4)}x" }
 pub const least_chance = 0.0001
 
 // Only a certainty is written as 100%, and only an impossibility as 0%.
-pub fn chance(share: F64) -> Text {
-  if share == 0.0 { return "0%" }
-  if share < least_chance { return "<0.01%" }
-  if 0.999 < share < 1.0 { return ">99.9%" }
-  "{significant(share * 100.0, 3)}%"
+pub fn chance(odds: Chance) -> Text {
+  match odds {
+    :impossible => "0%"
+    :possible(share) if share < least_chance => "<0.01%"
+    :possible(share) if share > 0.999 => ">99.9%"
+    :possible(share) => "{significant(share * 100.0, 3)}%"
+    :certain => "100%"
+  }
 }
 
 // A pool that keeps up is never rounded to 100%, which would look like overload.
@@ -48,8 +52,9 @@ test "numbers keep their leading digits" {
 }
 
 test "rounding never makes a chance look certain" {
-  expect [0.0, 1e-9, 0.01234, 0.99999, 1.0].map(share => chance(share))
-    == ["0%", "<0.01%", "1.23%", ">99.9%", "100%"]
+  expect chance(:impossible) == "0%" and chance(:certain) == "100%"
+  expect [0.0, 1e-9, 0.0001, 0.01234, 0.999, 0.99999, 1.0].map(share => chance(:possible(share)))
+    == ["<0.01%", "<0.01%", "0.01%", "1.23%", "99.9%", ">99.9%", ">99.9%"]
 }
 
 test "a load of 100% or more goes with an unbounded wait" {

@@ -85,7 +85,7 @@ fn details(system: System, traffic: F64, state: State) -> Text {
     jobs.push([
       job.name,
       figures.significant(state.attempts[position], 4),
-      figures.chance(steady.timeout_chance(job, wait)),
+      figures.chance(steady.chance_of_timeouts(job, wait, 1)),
       figures.chance(steady.give_up_chance(job, wait)),
     ])
   }
@@ -193,8 +193,8 @@ fn cost(system: System, level: Level) -> Text {
     else return "  There would be no healthy state at {at}.\n"
 
   chances = system.jobs.map(job => steady.give_up_chance(job, healthy.queues[job.pool].wait))
-  worst = chances.find_max_by(chance => chance) else panic("a system has a job")
-  if chances[worst] < figures.least_chance { return "" }
+  worst = chances.find_max_by(chance => chance.share()) else panic("a system has a job")
+  if chances[worst].share() < figures.least_chance { return "" }
   share = figures.chance(chances[worst])
   "  At {at}, {share} of {system.jobs[worst].name} jobs would be given up.\n"
 }

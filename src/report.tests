@@ -79,6 +79,25 @@ test "a suggestion says what it costs, and when it isn't enough" {
   expect write(system, 3.0).contains("both begin at 2x.\n  There would be no healthy state at 3x.")
 }
 
+// The job's chances of timing out and of being given up, in each state.
+fn printed_chances(system: System) -> List<Text> {
+  write(system, 1.0).lines().filter_map(line => {
+    ["job", _, timed_out, given_up] = line.words().list() else return none
+    if given_up.ends_with("%") { "{timed_out} {given_up}" } else { none }
+  })
+}
+
+test "a chance that's too small for a float isn't shown as impossible" {
+  rare = Job { ..job(20.0, each(30.0, 3000.0), 25), work_seconds: 0.5 }
+  expect printed_chances(one_pool(25, [rare])) == ["<0.01% <0.01%", "100% 100%"]
+  expect printed_chances(one_pool(25, [job(20.0, none, 25)])) == ["0% 0%"]
+}
+
+test "a chance that rounds to 1 isn't shown as certain" {
+  hopeless = Job { ..job(1e-9, 1e-6, 0), work_seconds: 0.999e9 }
+  expect printed_chances(one_pool(1, [hopeless])) == [">99.9% >99.9%"]
+}
+
 test "every suggestion that's printed is a whole number within its bounds" (seed: u32) {
   system = samples.generated(seed)
   for line in write(system, 1.0).lines() {

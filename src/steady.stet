@@ -158,12 +158,34 @@ fn queues_under(system: System, attempts: [F64]) -> List<Queue> {
   })
 }
 
-pub fn timeout_chance(job: Job, wait: Wait) -> F64 {
+fn timeout_chance(job: Job, wait: Wait) -> F64 {
   timeout_seconds = job.timeout_seconds else return 0.0
   wait.timeout_chance(job.work_seconds, timeout_seconds)
 }
 
+// The share of a possible event can round to 0 or 1, so it can't tell these cases apart.
+pub type Chance = impossible | possible(F64) | certain
+
+pub fn Chance.share(self) -> F64 {
+  match self {
+    :impossible => 0.0
+    :possible(share) => share
+    :certain => 1.0
+  }
+}
+
+// The chance that this many attempts at a job all time out.
+pub fn chance_of_timeouts(job: Job, wait: Wait, count: Int) -> Chance {
+  // Only a job with no timeout is sure to finish in time, and only an overload is sure to stop it.
+  claim (result is :impossible) == (job.timeout_seconds is none)
+  claim (result is :certain) == (job.timeout_seconds is not none and wait is :unbounded)
+
+  if job.timeout_seconds is none { return :impossible }
+  if wait is :unbounded { return :certain }
+  :possible(timeout_chance(job, wait).powi(count))
+}
+
 // The chance that a job times out on its first attempt and on every retry.
-pub fn give_up_chance(job: Job, wait: Wait) -> F64 {
-  timeout_chance(job, wait).powi(job.retries + 1)
+pub fn give_up_chance(job: Job, wait: Wait) -> Chance {
+  chance_of_timeouts(job, wait, job.retries + 1)
 }
