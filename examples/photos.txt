@@ -21,7 +21,7 @@ Worker counts that make 1x safe
   setting        now  suggested
   media workers   20         82
   mail workers     4          5
-  Then collapse begins at 4.677x, and recovery below 1.012x.
+  Then collapse begins at 4.676x, and recovery below 1.012x.
 
 Healthy state at 1x
   pool   workers   load  mean wait

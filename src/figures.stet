@@ -12,7 +12,23 @@ pub fn significant(value: F64, digits: Int) -> Text {
   value.to_fixed(places).without_trailing_zeros()
 }
 
-pub fn traffic(level: F64) -> Text { "{significant(level, 4)}x" }
+// Cuts a positive number to some significant digits, but never before the decimal point.
+pub fn rounded_down(value: F64, digits: Int) -> F64 {
+  (all_digits, last_place) = value.decimal_digits() else panic("the report's numbers are finite")
+  var kept = all_digits, place = last_place
+  while place < 0 and kept >= Int(10).pow(digits) {
+    kept /= 10
+    place += 1
+  }
+
+  F64.from_decimal(kept, place)
+}
+
+// A level that was examined is written in full, since what's true there may not be true nearby.
+pub fn traffic(level: F64) -> Text { "{level.without_exponent()}x" }
+
+// A threshold is rounded down, so that it never promises more than was found.
+pub fn threshold(level: F64) -> Text { traffic(rounded_down(level, 4)) }
 
 // A smaller chance than this isn't given digits.
 pub const least_chance = 0.0001
@@ -46,9 +62,16 @@ pub fn mean_wait(queue: Queue) -> Text {
 }
 
 test "numbers keep their leading digits" {
-  expect traffic(0.999992) == "1x" and traffic(0.74074) == "0.7407x"
-  expect traffic(1e-6) == "0.000001x" and traffic(120_000.4) == "120000x"
-  expect significant(100.0, 4) == "100"
+  expect threshold(0.999992) == "0.9999x" and threshold(0.74074) == "0.7407x"
+  expect threshold(1e-6) == "0.000001x" and threshold(120_000.9) == "120000x"
+  expect significant(100.0, 4) == "100" and significant(0.999992, 4) == "1"
+}
+
+test "a level reads back exactly, and a threshold a little lower at most" (digits: u32, scale: u8) {
+  level = (F64(digits) + 1.0) / 3.0 * F64(10).powi(Int(scale) % 30 - 16)
+  expect traffic(level).trim_suffix("x").to_float() == level
+  expect threshold(level).trim_suffix("x").to_float() is some(shown)
+    and level * 0.999 < shown <= level
 }
 
 test "rounding never makes a chance look certain" {

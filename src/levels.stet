@@ -1,4 +1,5 @@
 // Gathers every state that can be found at one traffic level.
+import ./figures
 import ./model { System }
 import ./steady { State }
 import ./sweep { Thresholds }
@@ -55,15 +56,16 @@ pub fn worth_showing(thresholds: Thresholds) -> List<F64> {
   if thresholds is :never_healthy { return [] }
   (recovery, collapse) = (thresholds.recovery(), thresholds.collapse())
 
-  unit = F64(10).pow((collapse / 10.0).log10().floor())
-  step = unit * ([1.0, 2.0, 5.0].first_where(size => unit * size * 10.0 >= collapse) else 10.0)
+  // Levels are printed in full, so they're made from decimal digits.
+  place = (collapse / 10.0).log10().floor().to_int() else panic("collapse is at some traffic")
+  step = [1, 2, 5].first_where(size => F64.from_decimal(size * 10, place) >= collapse) else 10
   var traffic = List<F64>()
   while not traffic.any(level => level > collapse * 1.001) {
-    traffic.push(step * F64(traffic.size + 1))
+    traffic.push(F64.from_decimal(step * (traffic.size + 1), place))
   }
 
   if thresholds is :gap(_, _) and not traffic.any(level => recovery < level < collapse) {
-    traffic.push((recovery + collapse) / 2.0)
+    traffic.push(figures.rounded_down((recovery + collapse) / 2.0, 5))
   }
 
   traffic.sorted_by(level => level)

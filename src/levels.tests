@@ -50,6 +50,8 @@ test "every state at a level is steady at that level, wherever it started" (seed
 test "the levels shown are round, and pass collapse" {
   expect worth_showing(sweep.thresholds(one_pool(6, [job(2.0, none, 0)])))
     == [0.5, 1.0, 1.5, 2.0, 2.5, 3.0, 3.5]
+  expect worth_showing(sweep.thresholds(one_pool(3, [job(4.0, none, 0)])))
+    == [0.1, 0.2, 0.3, 0.4, 0.5, 0.6, 0.7, 0.8]
 }
 
 test "the levels shown are few, and never step over a gap" (seed: u32) {

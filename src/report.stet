@@ -31,20 +31,28 @@ fn summary(system: System, thresholds: Thresholds) -> Text {
   match thresholds {
     :never_healthy => "No healthy state was found, even at {figures.traffic(sweep.least_traffic)} "
       + "normal traffic.\n"
-    :no_gap(collapse) =>
-      collapse_line(system, collapse) + "Recovery begins at the same level, so there's no gap.\n"
-    :gap(recovery, collapse) => collapse_line(system, collapse)
+    :no_gap(collapse) => collapse_line(system, thresholds, collapse)
+      + "Recovery begins at the same level, so there's no gap.\n"
+    :gap(recovery, collapse) => collapse_line(system, thresholds, collapse)
       + if thresholds.recovery() == 0.0 {
         "Recovery never begins: with no traffic, {trouble(system, recovery.last.state)}.\n"
       } else {
-        "Recovery begins below {figures.traffic(recovery.last.traffic)}. "
+        "Recovery begins below {recovery_figure(thresholds)}. "
           + "Until then, {trouble(system, recovery.last.state)}.\n"
       }
   }
 }
 
-fn collapse_line(system: System, collapse: sweep.End) -> Text {
-  "Collapse begins at {figures.traffic(collapse.last.traffic)} normal traffic: "
+fn recovery_figure(thresholds: Thresholds) -> Text { figures.threshold(thresholds.cleared()) }
+
+// With no gap, one figure stands for both thresholds.
+fn collapse_figure(thresholds: Thresholds) -> Text {
+  if thresholds is :no_gap(_) { return recovery_figure(thresholds) }
+  figures.threshold(thresholds.collapse())
+}
+
+fn collapse_line(system: System, thresholds: Thresholds, collapse: sweep.End) -> Text {
+  "Collapse begins at {collapse_figure(thresholds)} normal traffic: "
     + "{trouble(system, collapse.beyond)}.\n"
 }
 
@@ -177,13 +185,12 @@ fn suggestion(title: Str, system: System, traffic: F64, suggested: System?) -> T
 }
 
 fn outlook(thresholds: Thresholds) -> Text {
-  collapse = figures.traffic(thresholds.collapse())
+  collapse = collapse_figure(thresholds)
   if thresholds is :no_gap(_) {
     return "  Then collapse and recovery both begin at {collapse}.\n"
   }
 
-  recovery = figures.traffic(thresholds.recovery())
-  "  Then collapse begins at {collapse}, and recovery below {recovery}.\n"
+  "  Then collapse begins at {collapse}, and recovery below {recovery_figure(thresholds)}.\n"
 }
 
 // Fewer retries mean that more jobs are given up, so this names the worst case if it's noticeable.

@@ -1,4 +1,5 @@
 import ./model { Job, Spawn }
+import ./plain
 import ./samples { job, one_pool, pool }
 
 fn first_lines(system: System, traffic: F64, count: Size) -> List<Text> {
@@ -7,11 +8,47 @@ fn first_lines(system: System, traffic: F64, count: Size) -> List<Text> {
 
 test "a system with no gap says so" {
   expect first_lines(one_pool(8, [job(2.0, 10.0, 0)]), 1.0, 4) == [
-    "Collapse begins at 4x normal traffic: main can't keep up.",
+    "Collapse begins at 3.999x normal traffic: main can't keep up.",
     "Recovery begins at the same level, so there's no gap.",
     "",
     "At 1x the system is SAFE: it's healthy, and recovers after a spike.",
   ]
+}
+
+// The level under which the report says that the system recovers, if it gives one.
+fn printed_recovery(system: System) -> F64? {
+  lines = first_lines(system, 1.0, 2)
+  figure = match lines[1].words().list() {
+    ["Recovery", "begins", "below", level, ..] => level
+    ["Recovery", "begins", "at", "the", "same", ..] => try lines[0].words().get(3)
+    else => return none
+  }
+
+  figure.trim_suffix(".").trim_suffix("x").to_float()
+}
+
+test "a recovery level of two thirds is rounded down, and the level asked about isn't rounded" {
+  system = one_pool(2, [job(1.0, 30.0, 2)])
+  expect printed_recovery(system) == 0.6666
+  expect first_lines(system, 0.66666, 4)[3].starts_with("At 0.66666x the system is SAFE")
+  expect first_lines(system, 0.66668, 4)[3].starts_with("At 0.66668x the system is AT RISK")
+}
+
+test "a gap that's too narrow to report is given by its lower end" {
+  // The pool is full at 1x, or at 0.9995x once the rare job uses its retry.
+  system = one_pool(1000, [job(999.5, none, 0), job(0.5, 1e6, 1)])
+  expect first_lines(system, 1.0, 2)[1] == "Recovery begins at the same level, so there's no gap."
+  expect printed_recovery(system) == 0.9994
+}
+
+test "at the printed recovery level, the report and the plain model agree that it's safe" (
+  seed: u32,
+  is_tangled: Bool,
+) {
+  system = if is_tangled { samples.tangled(seed) } else { samples.generated(seed) }
+  recovery = printed_recovery(system) else return
+  expect first_lines(system, recovery, 4)[3].contains("SAFE")
+  expect plain.lasting_storm(system, recovery) is none
 }
 
 test "a storm that needs no traffic is given no recovery level" {
@@ -66,7 +103,7 @@ test "both kinds of setting are changed when neither is enough" {
       setting       now  suggested
       job retries     9          3
       main workers    4          9
-      Then collapse begins at 4.341x, and recovery below 1.125x.
+      Then collapse begins at 4.34x, and recovery below 1.124x.
 
     """)
 }
@@ -75,8 +112,9 @@ test "a suggestion says what it costs, and when it isn't enough" {
   // With one worker that's half busy, an attempt outlasts 6 s with a chance of e^-3.
   system = one_pool(1, [job(0.5, 6.0, 3)])
   expect write(system, 1.0)
-    .contains("both begin at 2x.\n  At 1x, 4.98% of job jobs would be given up.")
-  expect write(system, 3.0).contains("both begin at 2x.\n  There would be no healthy state at 3x.")
+    .contains("both begin at 1.999x.\n  At 1x, 4.98% of job jobs would be given up.")
+  expect write(system, 3.0)
+    .contains("both begin at 1.999x.\n  There would be no healthy state at 3x.")
 }
 
 // The job's chances of timing out and of being given up, in each state.

@@ -53,20 +53,27 @@ pub fn group_spikes(pools: [Size]) -> List<Backlog> {
 pub fn thresholds(system: System) -> Thresholds {
   collapse = find_collapse(system) else return :never_healthy
 
-  var recovery = follow_a_storm(system, just_below(collapse)) else return :no_gap(collapse)
+  var recovery =
+    follow_a_storm(system, just_under(collapse.last.traffic)) else return :no_gap(collapse)
 
   // Another storm may outlast the one that was followed, so try every spike again below its end.
   while recovery.last.traffic > least_traffic {
-    below = recovery.last.traffic * (1.0 - 4.0 * resolution)
-    recovery = follow_a_storm(system, below) else break
+    recovery = follow_a_storm(system, just_under(recovery.last.traffic)) else break
   }
 
-  :gap(recovery, collapse)
+  traffic = recovery.last.traffic
+  if traffic <= max(closed_gap_floor(collapse), least_traffic) { return :gap(recovery, collapse) }
+
+  // A gap this narrow is reported as one level, which has to be its lower end.
+  :no_gap(End {
+    ..collapse,
+    last: Point { traffic, state: steady.after_spike(system, traffic, :nowhere) },
+  })
 }
 
 // A quick test, which nearly always agrees with whether `thresholds` would be `:no_gap`.
 pub fn seems_to_have_no_gap(system: System) -> Bool {
-  find_collapse(system) is some(collapse) and clears_every_spike(system, just_below(collapse))
+  find_collapse(system) is some(collapse) and clears_every_spike(system, closed_gap_floor(collapse))
 }
 
 // This is a quick test too. It looks at this traffic and the least, but not between them.
@@ -105,7 +112,11 @@ pub fn first_storm(system: System, traffic: F64, backlogs: [Backlog]) -> (Point,
   none
 }
 
-fn just_below(collapse: End) -> F64 { collapse.last.traffic * (1.0 - least_gap) }
+// A level that's past the end of a branch, allowing for how closely that end was found.
+fn just_under(traffic: F64) -> F64 { traffic * (1.0 - 4.0 * resolution) }
+
+// A storm that ends above this level leaves no gap worth the name.
+fn closed_gap_floor(collapse: End) -> F64 { collapse.last.traffic * (1.0 - least_gap) }
 
 fn find_collapse(system: System) -> End? {
   state = steady.after_spike(system, least_traffic, :nowhere)
@@ -161,6 +172,9 @@ pub fn Thresholds.recovery(self) -> F64 {
   :gap(recovery, _) = self else return @collapse()
   if recovery.last.traffic > least_traffic { recovery.last.traffic } else { 0.0 }
 }
+
+// A storm may last a little below `recovery`. This is the level at which every spike cleared.
+pub fn Thresholds.cleared(self) -> F64 { just_under(@recovery()) }
 
 // The last state of each branch, with the healthy one first.
 pub fn Thresholds.end_states(self) -> List<State> {

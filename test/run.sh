@@ -25,7 +25,7 @@ END
 }
 
 describe 1000000 400000 1 30 3
-expect 0 'Recovery begins below 0.625x.'
+expect 0 'Recovery begins below 0.6249x.'
 
 describe 1000000 1e-9 1e-6 1e9 1000000
 expect 0 'At 1000000x the system is SAFE' --traffic 1e6
@@ -47,5 +47,5 @@ awk 'BEGIN {
   }
   print "]}"
 }' > in
-expect 0 'Recovery begins below 0.5x.'
+expect 0 'Recovery begins below 0.4999x.'
 [ "$(grep -c ' workers  *20  *41$' out)" = 10 ] || { echo "expected 41 workers a pool"; exit 1; }
