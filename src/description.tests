@@ -1,3 +1,5 @@
+import ./samples
+
 const photos: [u8] = embed "../examples/photos.json"
 
 // Returns what's said about the example after one piece of it is replaced.
@@ -28,6 +30,11 @@ test "bounds are read as given" {
     .replace(`"retries": 5`, `"retries": 5, "min_retries": 1, "max_retries": 3`)
   expect parse(source).pools[1].bounds == Bounds { low: 2, high: 16 }
   expect parse(source).jobs[2].bounds == Bounds { low: 1, high: 3 }
+}
+
+test "every field of a generated system is read as it was written" (seed: u32) {
+  system = samples.generated(seed)
+  expect parse(samples.described(system)) == system
 }
 
 test "names must be unique, printable and known" {

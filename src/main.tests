@@ -1,5 +1,7 @@
 // These tests run the real main on a simulated machine.
 import server/scenarios { CommandResult, run_command, start_command }
+import ./model { Bounds, Job, System }
+import ./samples
 
 const photos: [u8] = embed "../examples/photos.json"
 const photos_report: [u8] = embed "../examples/photos.txt"
@@ -46,5 +48,126 @@ test "a reader that goes away ends the tool with 141" with scenarios {
     process = start_command("photos.json")
     process.close_output()
     expect process.wait_for_exit(1m) == 141
+  })
+}
+
+// The helpers below know only what a user does: the description and the printed report.
+fn report_on(described: System, traffic: F64) -> Text {
+  outcome = run_command("- --traffic {traffic}", input: samples.described(described))
+  expect outcome.exit_code == 0
+  outcome.stdout
+}
+
+// Makes the changes in a suggestion's rows, each of which has to be a change within the bounds.
+fn applied(take changed: System, suggestion: Str) -> System {
+  for line in suggestion.lines() {
+    [name, kind, now, suggested] = line.words().list() else continue
+    value = suggested.to_int() else panic("{suggested} isn't a whole number")
+    expect suggested != now
+
+    if kind == "retries" {
+      edit job = changed.jobs.first_where(each => each.name == name) else panic("no job is {name}")
+      expect now == "{job.retries}" and job.bounds.low <= value <= job.bounds.high
+      job.retries = value
+    } else {
+      edit pool =
+        changed.pools.first_where(each => each.name == name) else panic("no pool is {name}")
+      expect kind == "workers"
+      expect now == "{pool.workers}" and pool.bounds.low <= value <= pool.bounds.high
+      pool.workers = value
+    }
+  }
+
+  changed
+}
+
+// The "Then" line that would have foretold this report.
+fn thresholds_in(printed: Str) -> Text {
+  lines = printed.lines()
+  ["Collapse", "begins", "at", collapse, ..] = lines[0].words().list() else return "never healthy"
+  match lines[1].words().list() {
+    ["Recovery", "begins", "below", recovery, ..] =>
+      "  Then collapse begins at {collapse}, and recovery below {recovery}"
+    ["Recovery", "begins", "at", "the", "same", ..] =>
+      "  Then collapse and recovery both begin at {collapse}."
+    else => "  Then collapse begins at {collapse}, and recovery never does."
+  }
+}
+
+// Each job's name and its share given up, in the report's healthy state.
+fn given_up_in(printed: Str) -> List<(Text, Text)>? {
+  sections = printed.split_text("\n\n").list()
+  healthy = try sections.find_where(section => section.starts_with("Healthy state"))
+  sections[healthy + 1].lines()[1..].map(line => {
+    [name, _, _, share] = line.words().list() else panic("a job's row has four cells")
+    (Text(name), Text(share))
+  })
+}
+
+fn percent(share: Str) -> F64 {
+  if share == "<0.01%" { return 0.0 }
+  share.trim_prefix(">").trim_suffix("%").to_float() else panic("{share} isn't a percentage")
+}
+
+fn expect_cost_was_told(suggestion: Str, printed: Str, traffic: F64) {
+  last_line = suggestion.lines().last() else panic("a suggestion has lines")
+  shares = given_up_in(printed) else {
+    expect last_line == "  There would be no healthy state at {traffic.without_exponent()}x."
+    return
+  }
+
+  worst = shares.map(((_, share)) => percent(share)).max() else panic("a system has a job")
+  if worst == 0.0 {
+    expect last_line.starts_with("  Then ")
+    return
+  }
+
+  expect shares.any(((name, share)) => {
+    percent(share) == worst
+      and last_line
+        == "  At {traffic.without_exponent()}x, {share} of {name} jobs would be given up."
+  })
+}
+
+// Applies each suggestion, runs the command again, and returns how many suggestions there were.
+fn expect_promises_kept(described: System, traffic: F64) -> Int {
+  var count = 0
+  for section in report_on(described, traffic).split_text("\n\n") {
+    if not section.contains("  suggested\n") { continue }
+    count += 1
+    printed = report_on(applied(described, section), traffic)
+    expect section.lines().has(thresholds_in(printed))
+    expect_cost_was_told(section, printed, traffic)
+
+    if section.starts_with("Retry limits that close the gap\n") {
+      expect printed.contains("so there's no gap.")
+    } else {
+      expect section.contains(" that make {traffic.without_exponent()}x safe")
+      expect printed.contains("At {traffic.without_exponent()}x the system is SAFE")
+    }
+  }
+
+  count
+}
+
+test "each kind of suggestion does what it says when it's applied" with scenarios {
+  with_tool(() => {
+    expect expect_promises_kept(samples.photos(), 1.0) == 3
+    expect expect_promises_kept(samples.photos(), 3.0) == 2
+    expect expect_promises_kept(samples.one_pool(1, [samples.job(0.5, 6.0, 3)]), 0.66666) == 3
+
+    // Only retry limits and worker counts together are enough here.
+    limited = Job { ..samples.job(2.0, 20.0, 9), bounds: Bounds { low: 2, high: 9 } }
+    var tight = samples.one_pool(4, [limited])
+    tight.pools[0].bounds.high = 10
+    expect expect_promises_kept(tight, 1.0) == 1
+  })
+}
+
+test "suggestions for generated systems do what they say" (seed: u32, is_tangled: Bool, level: u8)
+    with scenarios {
+  described = if is_tangled { samples.tangled(seed) } else { samples.generated(seed) }
+  with_tool(() => {
+    _ = expect_promises_kept(described, F64(Int(level) + 1) / 50.0)
   })
 }

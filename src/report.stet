@@ -190,6 +190,10 @@ fn outlook(thresholds: Thresholds) -> Text {
     return "  Then collapse and recovery both begin at {collapse}.\n"
   }
 
+  if thresholds.recovery() == 0.0 {
+    return "  Then collapse begins at {collapse}, and recovery never does.\n"
+  }
+
   "  Then collapse begins at {collapse}, and recovery below {recovery_figure(thresholds)}.\n"
 }
 

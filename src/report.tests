@@ -55,6 +55,7 @@ test "a storm that needs no traffic is given no recovery level" {
   page = Job { ..job(1.0, 30.0, 3), spawns: [Spawn { job: 0, count: 0.5 }] }
   expect first_lines(one_pool(8, [page]), 1.0, 2)[1]
     == "Recovery never begins: with no traffic, main can't keep up."
+  expect outlook(sweep.thresholds(one_pool(8, [page]))).ends_with("and recovery never does.\n")
 }
 
 test "a system that's never healthy is given no thresholds" {

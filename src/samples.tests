@@ -126,3 +126,40 @@ pub fn tangled(seed: u32) -> System {
 
   System { pools, jobs }
 }
+
+// The system as the command reads it.
+pub fn described(system: System) -> Text {
+  pools = system.pools.map(each => object([
+    ("name", "\"{each.name}\""),
+    ("workers", "{each.workers}"),
+    ("min_workers", "{each.bounds.low}"),
+    ("max_workers", "{each.bounds.high}"),
+  ]))
+
+  jobs = system.jobs.map(each => described_job(system, each))
+  object([("pools", "[{pools.join(", ")}]"), ("jobs", "[{jobs.join(", ")}]")])
+}
+
+fn described_job(system: System, kind: Job) -> Text {
+  spawns = kind.spawns.map(spawn => {
+    object([("job", "\"{system.jobs[spawn.job].name}\""), ("count", "{spawn.count}")])
+  })
+
+  var fields: List<(Text, Text)> = [
+    ("name", "\"{kind.name}\""),
+    ("pool", "\"{system.pools[kind.pool].name}\""),
+    ("per_second", "{kind.per_second}"),
+    ("work_seconds", "{kind.work_seconds}"),
+    ("retries", "{kind.retries}"),
+    ("min_retries", "{kind.bounds.low}"),
+    ("max_retries", "{kind.bounds.high}"),
+    ("spawns", "[{spawns.join(", ")}]"),
+  ]
+
+  if kind.timeout_seconds is some(seconds) { fields.push(("timeout_seconds", "{seconds}")) }
+  object(fields)
+}
+
+fn object(fields: [(Text, Text)]) -> Text {
+  "\{{fields.map(((name, value)) => "\"{name}\": {value}").join(", ")}}"
+}
