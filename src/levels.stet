@@ -13,19 +13,36 @@ pub fn Level.is_safe(self) -> Bool { @has_healthy() and not @has_swamped() and n
 
 // Starts from idle, from the ends of both branches, and from each spike.
 pub fn at(system: System, thresholds: Thresholds, traffic: F64) -> Level {
+  claim identical(result.traffic, traffic)
+
+  // What idle and each spike lead to is kept.
+  claim if sweep.is_healthy(steady.after_spike(system, traffic, :nowhere)) { result.has_healthy() }
+  claim every backlog in sweep.spikes(system) {
+    if steady.after_spike(system, traffic, backlog) is some(state) and state.is_swamped() {
+      result.has_swamped()
+    }
+  }
+
   var outcomes: List<State?> = [steady.after_spike(system, traffic, :nowhere)]
   for state in thresholds.end_states() {
     outcomes.push(steady.continue_from(system, traffic, state))
   }
 
-  for backlog in sweep.spikes(system) {
-    outcomes.push(steady.after_spike(system, traffic, backlog))
+  spikes = sweep.spikes(system)
+  spec first = outcomes.size
+  outcomes.append(spikes.map(backlog => steady.after_spike(system, traffic, backlog)))
+  prove every position, backlog in spikes {
+    identical(outcomes[first + position], steady.after_spike(system, traffic, backlog))
   }
 
   // There are many groups of pools, so they're only tried if the level would otherwise be safe.
   if outcomes.all(found => sweep.is_healthy(found)) {
     groups = sweep.group_spikes(steady.pools_at_risk(system, traffic))
     if sweep.first_storm(system, traffic, groups) is some((storm, _)) { outcomes.push(storm.state) }
+  }
+
+  prove every position, backlog in spikes {
+    identical(outcomes[first + position], steady.after_spike(system, traffic, backlog))
   }
 
   gather(traffic, outcomes)
@@ -37,6 +54,8 @@ fn gather(traffic: F64, outcomes: [State?]) -> Level {
   claim result.has_healthy()
     == outcomes.any(found => found is some(state) and not state.is_swamped())
   claim result.has_swamped() == outcomes.any(found => found is some(state) and state.is_swamped())
+  claim result.can_swing == outcomes.any(found => found is none)
+  claim identical(result.traffic, traffic)
 
   var states = List<State>()
   for outcome in outcomes {
@@ -49,6 +68,11 @@ fn gather(traffic: F64, outcomes: [State?]) -> Level {
 
 fn is_same(a: State, b: State) -> Bool {
   a.is_swamped() == b.is_swamped() and a.overloaded_pools() == b.overloaded_pools()
+}
+
+// The levels for the table of states by traffic.
+pub fn listed(system: System, thresholds: Thresholds) -> List<Level> {
+  worth_showing(thresholds).map(traffic => at(system, thresholds, traffic))
 }
 
 // Round traffic levels from near zero to just past collapse, with at least one inside the gap.

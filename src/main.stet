@@ -19,6 +19,18 @@ fn read_input(file: cli.FileOrDash) -> List<u8> { io.reader_or_stdin(file.path()
 
 fn main() -> u8 {
   options = cli.read<Options>("retrystorm") catch e { return cli.report(e) }
+  run(options)
+}
+
+fn run(options: Options) -> u8 {
+  // A run that succeeds has printed just the report on what it read, at the level it was given.
+  claim if result == 0 {
+    any read_input(_) returned source {
+      description.parse(source) returns described
+        and io.printed() == report.write(described, options.traffic)
+    }
+  }
+
   source = read_input(options.file) catch e { return io.report(2, "retrystorm: {e}") }
   described = description.parse(source) catch mistake {
     return io.report(1, "retrystorm: {system.unquoted_line(mistake.message)}")

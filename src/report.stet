@@ -8,6 +8,17 @@ import ./steady { State }
 import ./sweep { Thresholds }
 
 pub fn write(system: System, traffic: F64) -> Text {
+  // Each state that's found at the level that was asked about has its section in the report.
+  claim every state in levels.at(system, sweep.thresholds(system), traffic).states {
+    result.contains(details(system, traffic, state))
+  }
+
+  // So do the verdict on that level, and the table of states at other levels.
+  claim result.contains(verdict(levels.at(system, sweep.thresholds(system), traffic)))
+  claim if not levels.listed(system, sweep.thresholds(system)).is_empty() {
+    result.contains(overview(system, levels.listed(system, sweep.thresholds(system))))
+  }
+
   thresholds = sweep.thresholds(system)
   level = levels.at(system, thresholds, traffic)
 
@@ -19,12 +30,41 @@ pub fn write(system: System, traffic: F64) -> Text {
 
   if not level.is_safe() { sections.append(ways_to_be_safe(system, traffic)) }
 
-  for state in level.states { sections.push(details(system, level.traffic, state)) }
+  spec first = sections.size
+  for done, state in level.states {
+    invariant sections.size == first + done
+    invariant every at in 0..done {
+      sections[first + at] == details(system, traffic, level.states[at])
+    }
 
-  shown = levels.worth_showing(thresholds).map(each => levels.at(system, thresholds, each))
+    sections.push(details(system, traffic, state))
+  }
+
+  shown = levels.listed(system, thresholds)
   if not shown.is_empty() { sections.push(overview(system, shown)) }
 
+  prove every at, state in level.states { sections[first + at] == details(system, traffic, state) }
+  joined(sections)
+}
+
+fn joined(sections: [Text]) -> Text {
+  claim every section in sections { result.contains(section) }
+
+  proof join_keeps_each(sections, "\n")
   sections.join("\n")
+}
+
+proof fn join_keeps_each(parts: [[u8]], separator: [u8]) {
+  claim every part in parts { parts.join(separator).contains(part) }
+
+  if parts.size > 1 {
+    join_keeps_each(parts[..parts.size - 1], separator)
+    prove appears_at(
+      parts.join(separator),
+      parts[parts.size - 1],
+      parts.join(separator).size - parts[parts.size - 1].size,
+    )
+  }
 }
 
 fn summary(system: System, thresholds: Thresholds) -> Text {
@@ -65,14 +105,22 @@ fn overloaded_names(system: System, state: State) -> Text {
   state.overloaded_pools().map(pool => system.pools[pool].name).join(", ")
 }
 
-fn verdict(level: Level) -> Text {
-  finding = match (level.has_healthy(), level.has_swamped() or level.can_swing) {
-    (true, false) => "the system is SAFE: it's healthy, and recovers after a spike"
-    (true, true) => "the system is AT RISK: it's healthy, but may not recover after a spike"
-    (false, _) => "the system is FAILING: no healthy state was found"
-  }
+fn finding(level: Level) -> Str {
+  // A level is called safe just when it has states, none is swamped, and every start settled.
+  claim result.starts_with("SAFE")
+    == (not level.states.is_empty()
+      and not level.can_swing
+      and every state in level.states { not state.is_swamped() })
 
-  line = "At {figures.traffic(level.traffic)} {finding}.\n"
+  match (level.has_healthy(), level.has_swamped() or level.can_swing) {
+    (true, false) => "SAFE: it's healthy, and recovers after a spike"
+    (true, true) => "AT RISK: it's healthy, but may not recover after a spike"
+    (false, _) => "FAILING: no healthy state was found"
+  }
+}
+
+fn verdict(level: Level) -> Text {
+  line = "At {figures.traffic(level.traffic)} the system is {finding(level)}.\n"
   if level.can_swing { line + "From some starts, the load never settles.\n" } else { line }
 }
 
@@ -81,6 +129,10 @@ fn label(state: State) -> Str {
 }
 
 fn details(system: System, traffic: F64, state: State) -> Text {
+  claim result.starts_with(
+    if state.is_swamped() { "Swamped state at " } else { "Healthy state at " }
+  )
+
   var pools: List<List<Text>> = [["pool", "workers", "load", "mean wait"]]
   for position, pool in system.pools {
     queue = state.queues[position]
@@ -109,11 +161,24 @@ fn details(system: System, traffic: F64, state: State) -> Text {
 }
 
 fn overview(system: System, shown: [Level]) -> Text {
+  claim result.ends_with(indented_table(overview_table(system, shown), overview_alignments))
+
+  "States by traffic\n" + indented_table(overview_table(system, shown), overview_alignments)
+}
+
+const overview_alignments: List<Align> = [:right, :left, :left, :right, :right, :left]
+
+fn overview_table(system: System, shown: [Level]) -> List<List<Text>> {
+  // No level's rows are left out.
+  claim every level in shown {
+    every row in overview_rows(system, level) { result.has(row) }
+  }
+
   var rows: List<List<Text>> = [
     ["traffic", "state", "busiest pool", "load", "mean wait", "overloaded"],
   ]
   for level in shown { rows.append(overview_rows(system, level)) }
-  "States by traffic\n" + indented_table(rows, [:right, :left, :left, :right, :right, :left])
+  rows
 }
 
 fn overview_rows(system: System, level: Level) -> List<List<Text>> {
