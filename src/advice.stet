@@ -36,6 +36,17 @@ pub fn suggest(system: System, goal: Goal, lever: Lever) -> System? {
     }
   }
 
+  // Nothing else changes, so it's the system that the user gets by applying the suggestion.
+  claim if result is some(changed) { differs_only_in_settings(system, changed) }
+
+  // The analysis that a new report would make of that system meets the goal.
+  claim if result is some(changed) {
+    match goal {
+      :close_the_gap => sweep.thresholds(changed) is :no_gap(_)
+      :be_safe_at(traffic) => levels.at(changed, sweep.thresholds(changed), traffic).is_safe()
+    }
+  }
+
   dials = dials_of(system, lever)
 
   // Starting from one cap for every job shares the retries out evenly.
@@ -54,6 +65,17 @@ pub fn suggest(system: System, goal: Goal, lever: Lever) -> System? {
   }
 
   none
+}
+
+spec fn differs_only_in_settings(before: System, after: System) -> Bool {
+  after.jobs.size == before.jobs.size
+    and after.pools.size == before.pools.size
+    and (every at, job in before.jobs {
+      identical(after.jobs[at], Job { ..job, retries: after.jobs[at].retries })
+    })
+    and (every at, pool in before.pools {
+      identical(after.pools[at], Pool { ..pool, workers: after.pools[at].workers })
+    })
 }
 
 // A quick test, which nearly always agrees with `is_met`.

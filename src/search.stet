@@ -15,10 +15,13 @@ pub fn relax(dials: [Dial], take values: List<Int>, passes: fn([Int]) -> Bool) -
   proved require is_within(dials, values)
 
   claim is_within(dials, result)
+  claim if passes(old values) { passes(result) }
 
   // The test is slow and most settings needn't change, so restore whole runs of them at a time.
   var at = 0, width = dials.size
   while at < dials.size {
+    invariant if passes(old values) { passes(values) }
+
     end = min(at + width, dials.size)
     restored = restore(dials, values, at, end)
     if restored == values or passes(restored) {
@@ -43,13 +46,17 @@ fn restore(dials: [Dial], values: [Int], from: Int, to: Int) -> List<Int> {
 // Bisects one setting between its present value, which passes, and one that fails.
 fn nearest_passing(values: [Int], at: Size, failing: Int, passes: fn([Int]) -> Bool) -> Int {
   claim min(values[at], failing) <= result <= max(values[at], failing)
+  claim result == values[at] or passes(values.with_item_at(at, result))
 
   var good = values[at], bad = failing, trial = copy values
   while (good - bad).abs() > 1 {
     invariant values[at] <= good <= bad <= failing or failing <= bad <= good <= values[at]
+    invariant trial.size == values.size and trial == values.with_item_at(at, trial[at])
+    invariant good == values[at] or passes(values.with_item_at(at, good))
 
     middle = good + (bad - good) / 2
     trial[at] = middle
+    prove trial == values.with_item_at(at, middle)
     if passes(trial) { good = middle } else { bad = middle }
   }
 

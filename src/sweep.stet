@@ -51,6 +51,13 @@ pub fn group_spikes(pools: [Size]) -> List<Backlog> {
 }
 
 pub fn thresholds(system: System) -> Thresholds {
+  // Recovery is only announced at a level where a search for storms came back empty.
+  claim if result is :gap(recovery, _) and recovery.last.traffic > least_traffic {
+    find_storm(system, result.cleared(), search_levels) is none
+  }
+
+  claim if result is :no_gap(_) { find_storm(system, result.cleared(), search_levels) is none }
+
   collapse = find_collapse(system) else return :never_healthy
 
   var recovery =
@@ -62,7 +69,8 @@ pub fn thresholds(system: System) -> Thresholds {
   }
 
   traffic = recovery.last.traffic
-  if traffic <= max(closed_gap_floor(collapse), least_traffic) { return :gap(recovery, collapse) }
+  is_narrow = traffic > closed_gap_floor(collapse) and traffic > least_traffic
+  if not is_narrow { return :gap(recovery, collapse) }
 
   // A gap this narrow is reported as one level, which has to be its lower end.
   :no_gap(End {
@@ -90,6 +98,10 @@ fn follow_a_storm(system: System, top: F64) -> End? {
 // recovery easier. But new jobs can crowd out the ones that feed a storm, which then lasts only
 // when traffic is lower.
 fn find_storm(system: System, top: F64, level_count: Int) -> (Point, Backlog)? {
+  claim if result is none {
+    every backlog in spikes(system) { is_healthy(steady.after_spike(system, top, backlog)) }
+  }
+
   if first_storm(system, top, spikes(system)) is some(found) { return found }
 
   for level in reverse 0..=level_count {
