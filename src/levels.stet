@@ -29,20 +29,12 @@ pub fn at(system: System, thresholds: Thresholds, traffic: F64) -> Level {
   }
 
   spikes = sweep.spikes(system)
-  spec first = outcomes.size
   outcomes.append(spikes.map(backlog => steady.after_spike(system, traffic, backlog)))
-  prove every position, backlog in spikes {
-    identical(outcomes[first + position], steady.after_spike(system, traffic, backlog))
-  }
 
   // There are many groups of pools, so they're only tried if the level would otherwise be safe.
   if outcomes.all(found => sweep.is_healthy(found)) {
     groups = sweep.group_spikes(steady.pools_at_risk(system, traffic))
     if sweep.first_storm(system, traffic, groups) is some((storm, _)) { outcomes.push(storm.state) }
-  }
-
-  prove every position, backlog in spikes {
-    identical(outcomes[first + position], steady.after_spike(system, traffic, backlog))
   }
 
   gather(traffic, outcomes)

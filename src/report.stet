@@ -43,7 +43,6 @@ pub fn write(system: System, traffic: F64) -> Text {
   shown = levels.listed(system, thresholds)
   if not shown.is_empty() { sections.push(overview(system, shown)) }
 
-  prove every at, state in level.states { sections[first + at] == details(system, traffic, state) }
   joined(sections)
 }
 

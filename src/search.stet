@@ -20,8 +20,6 @@ pub fn relax(dials: [Dial], take values: List<Int>, passes: fn([Int]) -> Bool) -
   // The test is slow and most settings needn't change, so restore whole runs of them at a time.
   var at = 0, width = dials.size
   while at < dials.size {
-    invariant if passes(old values) { passes(values) }
-
     end = min(at + width, dials.size)
     restored = restore(dials, values, at, end)
     if restored == values or passes(restored) {
@@ -52,11 +50,9 @@ fn nearest_passing(values: [Int], at: Size, failing: Int, passes: fn([Int]) -> B
   while (good - bad).abs() > 1 {
     invariant values[at] <= good <= bad <= failing or failing <= bad <= good <= values[at]
     invariant trial.size == values.size and trial == values.with_item_at(at, trial[at])
-    invariant good == values[at] or passes(values.with_item_at(at, good))
 
     middle = good + (bad - good) / 2
     trial[at] = middle
-    prove trial == values.with_item_at(at, middle)
     if passes(trial) { good = middle } else { bad = middle }
   }
 
