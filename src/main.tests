@@ -166,7 +166,11 @@ test "each kind of suggestion does what it says when it's applied" with scenario
 
 test "suggestions for generated systems do what they say" (seed: u32, is_tangled: Bool, level: u8)
     with scenarios {
-  described = if is_tangled { samples.tangled(seed) } else { samples.generated(seed) }
+  var described = if is_tangled { samples.tangled(seed) } else { samples.generated(seed) }
+
+  // A search through a million workers can take half a minute if the load is slow to settle.
+  for edit pool in described.pools { pool.bounds.high = min(pool.bounds.high, 1000) }
+
   with_tool(() => {
     _ = expect_promises_kept(described, F64(Int(level) + 1) / 50.0)
   })

@@ -17,8 +17,9 @@ test "a system with no gap says so" {
 
 // The level under which the report says that the system recovers, if it gives one.
 fn printed_recovery(system: System) -> F64? {
-  lines = first_lines(system, 1.0, 2)
-  figure = match lines[1].words().list() {
+  text = summary(system, sweep.thresholds(system))
+  lines = text.lines()
+  figure = match (try lines.get(1)).words().list() {
     ["Recovery", "begins", "below", level, ..] => level
     ["Recovery", "begins", "at", "the", "same", ..] => try lines[0].words().get(3)
     else => return none
@@ -47,7 +48,7 @@ test "at the printed recovery level, the report and the plain model agree that i
 ) {
   system = if is_tangled { samples.tangled(seed) } else { samples.generated(seed) }
   recovery = printed_recovery(system) else return
-  expect first_lines(system, recovery, 4)[3].contains("SAFE")
+  expect verdict(levels.at(system, sweep.thresholds(system), recovery)).contains("SAFE")
   expect plain.lasting_storm(system, recovery) is none
 }
 
