@@ -119,6 +119,8 @@ fn finding(level: Level) -> Str {
 }
 
 fn verdict(level: Level) -> Text {
+  claim result.starts_with("At {figures.traffic(level.traffic)} the system is {finding(level)}")
+
   line = "At {figures.traffic(level.traffic)} the system is {finding(level)}.\n"
   if level.can_swing { line + "From some starts, the load never settles.\n" } else { line }
 }

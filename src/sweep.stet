@@ -38,8 +38,7 @@ pub fn spikes(system: System) -> List<Backlog> {
 }
 
 // Some storms need a backlog in several pools, but not in all. This lists every group of up to
-// eight pools. Of more pools, it lists only the small groups, so that there are a few hundred at
-// most.
+// eight pools. Of more pools, it lists only the small groups, since there are too many to try.
 pub fn group_spikes(pools: [Size]) -> List<Backlog> {
   largest = if pools.size <= 8 { 8 } else if pools.size <= 11 { 3 } else { 2 }
   var groups: List<List<Size>> = [[]]
