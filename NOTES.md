@@ -8,6 +8,8 @@
 - **What is "swamped"?** Here it's a steady state in which at least one pool is overloaded.
 - **What are the suggested worker counts for?** Here they're the fewest with which no swamped state
   is found at normal traffic, so that the system recovers by itself after a spike.
+- **Can a spike start a job that no traffic reaches?** Here it can't. A job with no rate that no
+  running job spawns never runs, even if a batch of them would keep itself going.
 
 ## Rules that must always hold
 1. If a healthy and a swamped state are both found at one traffic level, I see both.
@@ -20,7 +22,16 @@
 
 ## Other rules
 - A load of 99.9999% or more counts as overload, so rounding can't give a full pool a finite wait.
-- Thresholds are found to about 0.001%. A gap under 0.1% of the collapse level counts as closed.
+- Thresholds are found to about 0.001%. A gap under 0.1% of the collapse level counts as closed, and
+  both thresholds are then given as its lower end.
+- A traffic level that was examined is printed in full. A threshold is cut to four digits, or to a
+  whole number if that's longer.
+- Only a job with no timeout is shown as timing out 0% of the time, and only one in an overloaded
+  pool as 100%.
+- Jobs that spawn 99.999999% or more of their own attempts count as replacing themselves. They're
+  shown as overloading a pool or as a load that never settles, and never as healthy.
+- Backlogs are tried in every group of up to 8 pools at risk. With 9 to 11 at risk, groups have up
+  to three pools, and with more, two.
 - The thresholds are the whole system's: the lowest level with any swamped state, and the end of the
   healthy one. A pool's own gap above the system's collapse isn't counted.
 - Traffic below 0.000001x isn't examined. A storm that lasts there is said never to recover. It needs
@@ -33,4 +44,5 @@
 - Retry limits and worker counts are changed together only if neither is enough alone.
 - Workers and retries go up to 1,000,000. Times are 0.000001 to 1,000,000,000 seconds. Rates and
   spawn counts are 0, or 0.000000001 to 1,000,000,000. `--traffic` is 0.000001 to 1,000,000.
+- A job that's listed twice in one job's spawns gets both counts.
 - Unknown fields, repeated or unknown names, and a system with no traffic are refused.
