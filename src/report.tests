@@ -59,6 +59,14 @@ test "a storm that needs no traffic is given no recovery level" {
   expect outlook(sweep.thresholds(one_pool(8, [page]))).ends_with("and recovery never does.\n")
 }
 
+test "a storm that needs a trickle of traffic isn't said to last with none" {
+  // A million retries of five millionths of a job a second are more than four workers can run.
+  system = one_pool(4, [job(5.0, 30.0, 1_000_000)])
+  expect first_lines(system, 0.5, 2)[1]
+    == "No recovery was found: even at 0.000001x, main can't keep up."
+  expect outlook(sweep.thresholds(system)).ends_with("and no recovery is found.\n")
+}
+
 test "a system that's never healthy is given no thresholds" {
   page = Job { ..job(1.0, none, 0), spawns: [Spawn { job: 0, count: 2.0 }] }
   expect first_lines(one_pool(8, [page]), 1.0, 3) == [
