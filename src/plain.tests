@@ -126,3 +126,9 @@ pub fn lasting_storm(system: System, traffic: F64) -> List<Int>? {
 
   none
 }
+
+// Whether these attempts still overload a pool long after all traffic has stopped.
+pub fn outlasts_traffic(system: System, take attempts: List<F64>) -> Bool {
+  _ = drift(system, 0.0, edit attempts)
+  not pools_where(system, pool => is_overloaded(system, attempts, pool)).is_empty()
+}

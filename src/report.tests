@@ -67,6 +67,18 @@ test "a storm that needs a trickle of traffic isn't said to last with none" {
   expect outlook(sweep.thresholds(system)).ends_with("and no recovery is found.\n")
 }
 
+test "the report says that a storm lasts with no traffic just when it does" (seed: u32, scale: u8) {
+  // Higher rates bring the least traffic that's examined into the gap.
+  var system = samples.generated(seed)
+  for edit each in system.jobs { each.per_second *= F64(10).powi(Int(scale) % 8) }
+
+  thresholds = sweep.thresholds(system)
+  :gap(recovery, _) = thresholds else return
+  storm = recovery.last.state else return
+  expect summary(system, thresholds).contains("with no traffic")
+    == plain.outlasts_traffic(system, storm.attempts)
+}
+
 test "a system that's never healthy is given no thresholds" {
   page = Job { ..job(1.0, none, 0), spawns: [Spawn { job: 0, count: 2.0 }] }
   expect first_lines(one_pool(8, [page]), 1.0, 3) == [
