@@ -34,8 +34,9 @@
   to three pools, and with more, two.
 - The thresholds are the whole system's: the lowest level with any swamped state, and the end of the
   healthy one. A pool's own gap above the system's collapse isn't counted.
-- Traffic below 0.000001x isn't examined. A storm that lasts there is said never to recover. It needs
-  a loop of spawns, and may be absent at higher traffic, so such a system can still be safe at 1x.
+- No threshold is looked for below 0.000001x. If a storm lasts there, no recovery is found. It's
+  only said never to begin if the storm goes on when traffic is then cut off. Such a storm may be
+  absent at higher traffic, so the system can still be safe at 1x.
 - States with the same overloaded pools are shown once.
 - If the load never settles from some start, the report says so, and that level isn't safe.
 - A suggestion never raises a retry limit or lowers a worker count, except to bring it within its

@@ -90,7 +90,7 @@ fn thresholds_in(printed: Str) -> Text {
       "  Then collapse begins at {collapse}, and recovery below {recovery}"
     ["Recovery", "begins", "at", "the", "same", ..] =>
       "  Then collapse and recovery both begin at {collapse}."
-    else => "  Then collapse begins at {collapse}, and recovery never does."
+    else => "  Then collapse begins at {collapse}, and no recovery is found."
   }
 }
 

@@ -33,7 +33,12 @@ fn timeout_chance(system: System, attempts: [F64], job: Job) -> F64 {
   busy = term / (1.0 - offered / F64(workers))
   waiting = busy / (below + busy)
   drain = (F64(workers) - offered) * offered / load(system, attempts, job.pool, 2)
-  both = (drain * (-serve * timeout).exp() - serve * (-drain * timeout).exp()) / (drain - serve)
+  both = if drain == serve {
+    (1.0 + serve * timeout) * (-serve * timeout).exp()
+  } else {
+    (drain * (-serve * timeout).exp() - serve * (-drain * timeout).exp()) / (drain - serve)
+  }
+
   (1.0 - waiting) * (-serve * timeout).exp() + waiting * both
 }
 

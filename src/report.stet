@@ -74,12 +74,27 @@ fn summary(system: System, thresholds: Thresholds) -> Text {
       + "Recovery begins at the same level, so there's no gap.\n"
     :gap(recovery, collapse) => collapse_line(system, thresholds, collapse)
       + if thresholds.recovery() == 0.0 {
-        "Recovery never begins: with no traffic, {trouble(system, recovery.last.state)}.\n"
+        no_recovery_line(system, recovery.last.state)
       } else {
         "Recovery begins below {recovery_figure(thresholds)}. "
           + "Until then, {trouble(system, recovery.last.state)}.\n"
       }
   }
+}
+
+// This stands for zero, where rates that are dying away would shrink forever and never settle.
+const no_traffic = 1e-100
+
+// A storm that lasts at the least traffic may still clear once traffic is stopped altogether.
+fn no_recovery_line(system: System, storm: State?) -> Text {
+  if storm is some(state)
+      and steady.continue_from(system, no_traffic, state) is some(unfed)
+      and unfed.is_swamped() {
+    return "Recovery never begins: with no traffic, {trouble(system, unfed)}.\n"
+  }
+
+  "No recovery was found: even at {figures.traffic(sweep.least_traffic)}, "
+    + "{trouble(system, storm)}.\n"
 }
 
 fn recovery_figure(thresholds: Thresholds) -> Text { figures.threshold(thresholds.cleared()) }
@@ -257,7 +272,7 @@ fn outlook(thresholds: Thresholds) -> Text {
   }
 
   if thresholds.recovery() == 0.0 {
-    return "  Then collapse begins at {collapse}, and recovery never does.\n"
+    return "  Then collapse begins at {collapse}, and no recovery is found.\n"
   }
 
   "  Then collapse begins at {collapse}, and recovery below {recovery_figure(thresholds)}.\n"

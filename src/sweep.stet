@@ -178,7 +178,7 @@ pub fn Thresholds.collapse(self) -> F64 {
   }
 }
 
-// The traffic below which no swamped state was found, or 0 if one lasts at any traffic.
+// The traffic below which no swamped state was found, or 0 if one lasts at the least traffic.
 pub fn Thresholds.recovery(self) -> F64 {
   :gap(recovery, _) = self else return @collapse()
   if recovery.last.traffic > least_traffic { recovery.last.traffic } else { 0.0 }
