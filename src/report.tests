@@ -146,6 +146,12 @@ test "a suggestion says what it costs, and when it isn't enough" {
     .contains("both begin at 1.999x.\n  There would be no healthy state at 3x.")
 }
 
+test "a job that never runs doesn't hide what a suggestion costs" {
+  unused = Job { ..job(0.0, 1.0, 0), name: "unused" }
+  expect write(one_pool(1, [job(0.5, 6.0, 3), unused]), 1.0)
+    .contains("both begin at 1.999x.\n  At 1x, 4.98% of job jobs would be given up.")
+}
+
 // The job's chances of timing out and of being given up, in each state.
 fn printed_chances(system: System) -> List<Text> {
   write(system, 1.0).lines().filter_map(line => {
