@@ -94,13 +94,13 @@ fn thresholds_in(printed: Str) -> Text {
   }
 }
 
-// Each job's name and its share given up, in the report's healthy state.
+// The name and the share given up of each job that runs in the report's healthy state.
 fn given_up_in(printed: Str) -> List<(Text, Text)>? {
   sections = printed.split_text("\n\n").list()
   healthy = try sections.find_where(section => section.starts_with("Healthy state"))
-  sections[healthy + 1].lines()[1..].map(line => {
-    [name, _, _, share] = line.words().list() else panic("a job's row has four cells")
-    (Text(name), Text(share))
+  sections[healthy + 1].lines()[1..].filter_map(line => {
+    [name, attempts, _, share] = line.words().list() else panic("a job's row has four cells")
+    if attempts == "0" { none } else { (Text(name), Text(share)) }
   })
 }
 
