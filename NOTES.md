@@ -41,6 +41,7 @@
 - If the load never settles from some start, the report says so, and that level isn't safe.
 - A suggestion never raises a retry limit or lowers a worker count, except to bring it within its
   bounds. The present values may be outside their bounds. Only changed settings are listed.
+- A suggestion's cost is the highest share given up of any job that runs, if that's 0.01% or more.
 - Retries are cut evenly across jobs first, and what's left over goes to the jobs listed earlier.
 - Retry limits and worker counts are changed together only if neither is enough alone.
 - Workers and retries go up to 1,000,000. Times are 0.000001 to 1,000,000,000 seconds. Rates and

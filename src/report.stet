@@ -285,7 +285,8 @@ fn cost(system: System, level: Level) -> Text {
     else return "  There would be no healthy state at {at}.\n"
 
   chances = system.jobs.map(job => steady.give_up_chance(job, healthy.queues[job.pool].wait))
-  worst = chances.find_max_by(chance => chance.share()) else panic("a system has a job")
+  running = List.filled_by(system.jobs.size, job => job).filter(job => healthy.attempts[job] > 0.0)
+  worst = running.max_by(job => chances[job].share()) else panic("a system has traffic")
   if chances[worst].share() < figures.least_chance { return "" }
   share = figures.chance(chances[worst])
   "  At {at}, {share} of {system.jobs[worst].name} jobs would be given up.\n"
