@@ -127,6 +127,28 @@ test "a storm that's barely overloaded isn't shaken off by the solver's own step
   expect_exact_recovery(samples.tangled(each(2476, 9639, 11843)))
 }
 
+test "two long loops of spawns don't make a quiet system look broken" {
+  // One crawl has 500 pages and the other 1,000, which together keep 1.5 workers busy.
+  crawl = Job { ..job(0.01, none, 0), work_seconds: 0.1 }
+  system = one_pool(20, [
+    Job { ..crawl, spawns: [Spawn { job: 0, count: 0.998 }] },
+    Job { ..crawl, spawns: [Spawn { job: 1, count: 0.999 }] },
+  ])
+
+  found = thresholds(system)
+  expect found is :no_gap(_) and is_close(found.collapse(), 20.0 / 1.5)
+}
+
+test "a loop through fifty kinds of job doesn't either" {
+  steps = List.filled_by(50, step => Job {
+    ..job(if step == 0 { 1.0 } else { 0.0 }, none, 0),
+    spawns: [Spawn { job: (step + 1) % 50, count: if step == 49 { 0.9 } else { 1.0 } }],
+  })
+
+  expect steady.after_spike(one_pool(1000, steps), 1.0, :nowhere) is some(state)
+    and is_close(state.queues[0].load, 500.0)
+}
+
 test "jobs that replace themselves are never healthy" {
   page = Job { ..job(1.0, none, 0), spawns: [Spawn { job: 0, count: each(1.0, 2.0) }] }
   expect thresholds(one_pool(8, [page])) is :never_healthy
