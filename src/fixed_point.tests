@@ -1,8 +1,37 @@
+import random
+
 test "a slow approach settles" {
   gain = each(0.5, 0.999, 0.99999)
   var rates: List<F64> = [0.0, 0.0]
   expect settle(edit rates, now => [1.0 + gain * now[1], now[0]])
   expect (rates[0] * (1.0 - gain) - 1.0).abs() < 1e-4
+}
+
+test "any mix of slow loops settles at its exact answer" (seed: u32) {
+  // Each rate passes a share of itself on to one other, so the rates form loops of any length.
+  var rng = random.new(u64(seed))
+  size = rng.between(1, 24)
+  var sources = List.filled_by(size, at => at)
+  rng.shuffle(edit sources)
+  shares = List.filled_by(size, _ => 1.0 - F64(10).pow(-1.0 - 4.0 * rng.float()))
+  inputs = List.filled_by(size, _ => 0.01 + rng.float())
+
+  var rates = List.filled(size, each(0.0, 1e9))
+  expect settle(edit rates, now => {
+    List.filled_by(size, at => inputs[at] + shares[at] * now[sources[at]])
+  })
+
+  for first, rate in rates {
+    var at = first, one_lap = 0.0, kept = 1.0
+    loop {
+      one_lap += kept * inputs[at]
+      kept *= shares[at]
+      at = sources[at]
+      if at == first { break }
+    }
+
+    expect (rate * (1.0 - kept) / one_lap - 1.0).abs() < 1e-4
+  }
 }
 
 test "of two solutions that almost touch, the stable one is found" {
