@@ -6,11 +6,14 @@ const tolerance = 1e-10
 
 const rounds_per_stretch = 40
 
+// This many doublings make enough rounds for the slowest creep that `tolerance` can tell from rest.
+const most_doublings = 37
+
 // Each round moves only part of the way. Long steps settle most systems quickly, but they can ring
-// around a solution that short steps reach.
-table Stage | damping: F64 | stretches: Int {
-  quick     | 0.8          | 50
-  careful   | 0.1          | 400
+// around a solution that short steps reach. Looking ahead is costly, so it's left until then too.
+table Stage | damping: F64 | stretches: Int | looks_ahead: Bool {
+  quick     | 0.8          | 50             | false
+  careful   | 0.1          | 400            | true
 }
 
 // Returns whether the rates settled. They may instead swing forever.
@@ -28,7 +31,10 @@ pub fn settle(edit rates: [F64], caused_by: fn([F64]) -> List<F64>) -> Bool {
       }
 
       moved = List.filled_by(rates.size, at => rates[at] - start[at])
-      if earlier is some(before) and creep_ratio(rates, before, moved) is some(ratio) {
+      if stage.looks_ahead and is_within(moved, 0.05, rates) {
+        look_ahead(edit rates, stage.damping, caused_by)
+        earlier = none
+      } else if earlier is some(before) and creep_ratio(rates, before, moved) is some(ratio) {
         leap(edit rates, moved, ratio)
         earlier = none
       } else {
@@ -70,4 +76,52 @@ fn leap(edit rates: [F64], moved: [F64], ratio: F64) {
   }
 
   for at, distance in moved { rates[at] += length * distance }
+}
+
+// Whether a move changes no rate by more than this share.
+fn is_within(move: [F64], share: F64, rates: [F64]) -> Bool {
+  for at, distance in move {
+    if not (distance.abs() <= share * rates[at]) { return false }
+  }
+
+  true
+}
+
+// Loops that creep at different speeds don't move along one line. This takes many rounds at once,
+// as if the rates' effects on each other stayed as they are now. It doubles the number of rounds
+// until that makes no difference, or would change some rate by more than half.
+fn look_ahead(edit rates: [F64], damping: F64, caused_by: fn([F64]) -> List<F64>) {
+  caused = caused_by(rates)
+  var move = List.filled_by(rates.size, at => damping * (caused[at] - rates[at]))
+
+  // `effects[a][b]` is how much a change in rate a has changed rate b by the end of the move.
+  var effects = List.filled_by(rates.size, source => {
+    var nudged = copy rates, row = List.filled(rates.size, 0.0)
+    nudged[source] *= 1.0 + 1e-6
+    nudge = nudged[source] - rates[source]
+    if nudge == 0.0 { return row }
+    for at, target in caused_by(nudged) { row[at] = damping * (target - caused[at]) / nudge }
+    row[source] += 1.0 - damping
+    row
+  })
+
+  for _ in 0..most_doublings {
+    further = effect_of(move, effects)
+    doubled = List.filled_by(rates.size, at => move[at] + further[at])
+    if doubled == move or not is_within(doubled, 0.5, rates) { break }
+    move = doubled
+    effects = effects.map(row => effect_of(row, effects))
+  }
+
+  for at, distance in move { rates[at] += distance }
+}
+
+fn effect_of(changes: [F64], effects: [List<F64>]) -> List<F64> {
+  var total = List.filled(changes.size, 0.0)
+  for source, change in changes {
+    if change == 0.0 { continue }
+    for at, effect in effects[source] { total[at] += change * effect }
+  }
+
+  total
 }
