@@ -25,6 +25,17 @@ test "a pool is safe only if it has room to spare when every retry is used" {
   expect workers(system, :workers) == 53
 }
 
+fn worker_counts(system: System) -> List<Int>? {
+  suggest(system, :be_safe_at(1.0), :workers)
+    .map(changed => { changed.pools.map(pool => Int(pool.workers)) })
+}
+
+test "one pool isn't sized for workers that another is never given" {
+  var system = samples.crawler()
+  system.pools[1].bounds.high = each(4, 10, 1000)
+  expect worker_counts(system) == [25, 4]
+}
+
 test "retries are shared out evenly" {
   system = one_pool(9, [job(1.0, 20.0, 25), job(1.0, 20.0, 25)])
   expect retries(system, :be_safe_at(1.0), :retries) == [3, 3]

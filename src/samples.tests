@@ -46,6 +46,21 @@ pub fn two_of_three() -> System {
   }
 }
 
+// A fetch leads to a parse, and half of the parses to another fetch. In a storm, parsers run flat
+// out, so with n of them the fetchers need more than 4 * (2 + n) workers to clear it.
+pub fn crawler() -> System {
+  fetch = Job { ..job(2.0, 30.0, 3), name: "fetch", spawns: [Spawn { job: 1, count: 1.0 }] }
+  parse = Job {
+    ..job(0.0, none, 0),
+    name: "parse",
+    pool: 1,
+    work_seconds: 0.5,
+    spawns: [Spawn { job: 0, count: 0.5 }],
+  }
+
+  System { pools: [pool("fetchers", 10), pool("parsers", 4)], jobs: [fetch, parse] }
+}
+
 // Up to three pools and five jobs, with spawns in any direction and bounds that may exclude the
 // present values.
 pub fn generated(seed: u32) -> System {
