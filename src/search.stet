@@ -17,6 +17,12 @@ pub fn relax(dials: [Dial], take values: List<Int>, passes: fn([Int]) -> Bool) -
   claim is_within(dials, result)
   claim if passes(old values) { passes(result) }
 
+  // No change is larger than it has to be: taking back one step of it would fail.
+  claim every at in 0..dials.size {
+    result[at] == dials[at].wanted
+      or not passes(result.with_item_at(at, result[at] + (dials[at].wanted - result[at]).sign()))
+  }
+
   // The test is slow and most settings needn't change, so restore whole runs of them at a time.
   var at = 0, width = dials.size
   while at < dials.size {
