@@ -9,7 +9,7 @@ pub spec fn is_within(dials: [Dial], values: [Int]) -> Bool {
     and every at in 0..dials.size { dials[at].bounds.low <= values[at] <= dials[at].bounds.high }
 }
 
-// Starts from values that pass, and moves each in turn as far toward its wanted value as still
+// Starts from values that pass, and moves each of them as far toward its wanted value as still
 // passes. Whatever is returned has passed, even if `passes` isn't monotonic.
 pub fn relax(dials: [Dial], take values: List<Int>, passes: fn([Int]) -> Bool) -> List<Int> {
   proved require is_within(dials, values)
@@ -22,6 +22,52 @@ pub fn relax(dials: [Dial], take values: List<Int>, passes: fn([Int]) -> Bool) -
     result[at] == dials[at].wanted
       or not passes(result.with_item_at(at, result[at] + (dials[at].wanted - result[at]).sign()))
   }
+
+  values = relax_in_turn(dials, values, passes)
+
+  // Moving one setting can make room for another that was moved before it.
+  while find_slack(dials, values, passes) is some(at) {
+    values[at] = dials[at].step_from(values[at])
+    values[at] = nearest_passing(values, at, dials[at].wanted, passes)
+  }
+
+  values
+}
+
+fn Dial.step_from(self, value: Int) -> Int {
+  if value < @wanted { value + 1 } else { value - 1 }
+}
+
+// Finds a setting that can move a step toward its wanted value.
+fn find_slack(dials: [Dial], values: [Int], passes: fn([Int]) -> Bool) -> Size? {
+  claim if result is some(at) {
+    at < dials.size
+      and values[at] != dials[at].wanted
+      and passes(values.with_item_at(at, dials[at].step_from(values[at])))
+  }
+
+  claim if result is none {
+    every at in 0..dials.size {
+      values[at] == dials[at].wanted
+        or not passes(values.with_item_at(at, dials[at].step_from(values[at])))
+    }
+  }
+
+  for at, dial in dials {
+    if values[at] == dial.wanted { continue }
+    var trial = copy values
+    trial[at] = dial.step_from(values[at])
+    if passes(trial) { return at }
+  }
+
+  none
+}
+
+fn relax_in_turn(dials: [Dial], take values: List<Int>, passes: fn([Int]) -> Bool) -> List<Int> {
+  proved require is_within(dials, values)
+
+  claim is_within(dials, result)
+  claim if passes(old values) { passes(result) }
 
   // The test is slow and most settings needn't change, so restore whole runs of them at a time.
   var at = 0, width = dials.size
@@ -47,7 +93,7 @@ fn restore(dials: [Dial], values: [Int], from: Int, to: Int) -> List<Int> {
   List.filled_by(values.size, at => if from <= at < to { dials[at].wanted } else { values[at] })
 }
 
-// Bisects one setting between its present value, which passes, and one that fails.
+// Bisects one setting between its present value, which passes, and one that's taken to fail.
 fn nearest_passing(values: [Int], at: Size, failing: Int, passes: fn([Int]) -> Bool) -> Int {
   claim min(values[at], failing) <= result <= max(values[at], failing)
   claim result == values[at] or passes(values.with_item_at(at, result))
