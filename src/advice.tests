@@ -36,6 +36,15 @@ test "one pool isn't sized for workers that another is never given" {
   expect worker_counts(system) == [25, 4]
 }
 
+test "worker counts are found when giving every pool its most would feed the storm" {
+  expect worker_counts(samples.crawler()) == [25, 4]
+
+  // One parser isn't enough for a healthy state, and two are just full.
+  var system = samples.crawler()
+  system.pools[1].workers = 1
+  expect worker_counts(system) == [21, 3]
+}
+
 test "retries are shared out evenly" {
   system = one_pool(9, [job(1.0, 20.0, 25), job(1.0, 20.0, 25)])
   expect retries(system, :be_safe_at(1.0), :retries) == [3, 3]
