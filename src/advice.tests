@@ -89,3 +89,18 @@ test "a suggestion is safe, and none is missed that the bounds' ends give" (
 
   expect sweep.thresholds(system).recovery() < 1.001
 }
+
+test "no worker counts are missed in a loop, anywhere on a grid of them" (seed: u32) {
+  system = samples.ring(seed)
+  if worker_counts(system) is not none { return }
+
+  var trial = copy system
+  for point in 0..Int(5).pow(system.pools.size) {
+    for position, pool in system.pools {
+      notch = point / Int(5).pow(position) % 5
+      trial.pools[position].workers = min(pool.workers * Int(4).pow(notch), pool.bounds.high)
+    }
+
+    expect not Goal.be_safe_at(1.0).is_met(trial)
+  }
+}

@@ -142,6 +142,33 @@ pub fn tangled(seed: u32) -> System {
   System { pools, jobs }
 }
 
+// Two or three pools with a job each, which spawn each other in a loop that dies out unless retries
+// keep it going.
+pub fn ring(seed: u32) -> System {
+  var rng = random.new(u64(seed))
+  size = rng.between(2, 3)
+
+  var pools = List<Pool>(), jobs = List<Job>()
+  for position in 0..size {
+    bounds = Bounds { low: 1, high: 1000 }
+    pools.push(Pool { name: "p{position}", workers: rng.between(1, 20), bounds })
+
+    count = if position == 0 { spread(edit rng, 0.1, 0.8) } else { 1.0 }
+    work_seconds = spread(edit rng, 0.1, 2.0)
+    jobs.push(Job {
+      ..job(if position == 0 { spread(edit rng, 0.1, 5.0) } else { 0.0 }, none, 0),
+      name: "j{position}",
+      pool: position,
+      work_seconds,
+      timeout_seconds: work_seconds * spread(edit rng, 10.0, 300.0),
+      retries: [0, 0, 1, 3, 5][rng.below(5)],
+      spawns: [Spawn { job: (position + 1) % size, count }],
+    })
+  }
+
+  System { pools, jobs }
+}
+
 // The system as the command reads it.
 pub fn described(system: System) -> Text {
   pools = system.pools.map(each => object([
