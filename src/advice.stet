@@ -48,10 +48,7 @@ pub fn suggest(system: System, goal: Goal, lever: Lever) -> System? {
   }
 
   dials = dials_of(system, lever)
-
-  // Starting from one cap for every job shares the retries out evenly.
-  for cap in reverse retry_caps(system) {
-    start = capped(system, dials, cap)
+  for start in starts(system, dials) {
     if not goal.is_met(with_settings(system, start)) { continue }
 
     values = search.relax(dials, start, tried => goal.seems_met(with_settings(system, tried)))
@@ -120,8 +117,42 @@ fn with_settings(system: System, values: [Int]) -> System {
   }
 }
 
+// The settings to search from, with the best first.
+fn starts(system: System, dials: [Dial]) -> List<List<Int>> {
+  claim every start in result { search.is_within(dials, start) }
+
+  // Starting from one cap for every job shares the retries out evenly.
+  var found = List<List<Int>>()
+  for cap in reverse retry_caps(system) {
+    invariant every values in found { search.is_within(dials, values) }
+
+    found.push_unique(capped(system, dials, cap))
+  }
+
+  // In a loop of pools, more workers also spawn more work. Then one pool has to stay small, so that
+  // the others can keep up with it even when it runs flat out.
+  for at in system.jobs.size..dials.size {
+    invariant every values in found { search.is_within(dials, values) }
+
+    var workers = dials[at].wanted
+    while 0 < workers < dials[at].bounds.high {
+      invariant every values in found { search.is_within(dials, values) }
+      invariant workers >= dials[at].bounds.low
+
+      var start = capped(system, dials, 0)
+      start[at] = workers
+      found.push(start)
+      workers *= 2
+    }
+  }
+
+  found
+}
+
 // No more retries than the cap and as many workers as possible, as far as the dials allow.
 fn capped(system: System, dials: [Dial], cap: Int) -> List<Int> {
+  claim search.is_within(dials, result)
+
   List.filled_by(dials.size, at => {
     bounds = dials[at].bounds
     if at < system.jobs.size { bounds.nearest(min(dials[at].wanted, cap)) } else { bounds.high }
