@@ -117,6 +117,13 @@ test "a storm is found that lasts only in a middle range of traffic" {
   expect_exact_recovery(system)
 }
 
+test "a storm is found that one more overloaded pool would starve" {
+  system = samples.tangled(129900)
+  expect plain.lasting_storm(system, 0.11) == [2, 3]
+  expect thresholds(system).recovery() < 0.11
+  expect_exact_recovery(system)
+}
+
 test "every group of a few pools is tried, and only small groups of many" {
   expect group_spikes([4, 7]) == [:in_pools([4]), :in_pools([7]), :in_pools([4, 7])]
   counts = [0, 8, 9, 11, 12, 20].map(size => group_spikes(List.filled_by(size, pool => pool)).size)
