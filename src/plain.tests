@@ -120,20 +120,25 @@ fn starts(system: System, traffic: F64) -> List<List<F64>> {
   found
 }
 
-// Returns the overloaded pools of a steady swamped state, if any start leads to one.
-pub fn lasting_storm(system: System, traffic: F64) -> List<Int>? {
-  for start in starts(system, traffic) {
-    var attempts = copy start
-    if not drift(system, traffic, edit attempts) { continue }
-    overloaded = pools_where(system, pool => is_overloaded(system, attempts, pool))
-    if not overloaded.is_empty() { return overloaded }
-  }
-
-  none
-}
-
 // Whether these attempts still overload a pool long after all traffic has stopped.
 pub fn outlasts_traffic(system: System, take attempts: List<F64>) -> Bool {
   _ = drift(system, 0.0, edit attempts)
   not pools_where(system, pool => is_overloaded(system, attempts, pool)).is_empty()
+}
+
+// The overloaded pools of each steady swamped state that some start leads to.
+pub fn lasting_storms(system: System, traffic: F64) -> List<List<Size>> {
+  var storms = List<List<Size>>()
+  for start in starts(system, traffic) {
+    var attempts = copy start
+    if not drift(system, traffic, edit attempts) { continue }
+    overloaded = pools_where(system, pool => is_overloaded(system, attempts, pool))
+    if not overloaded.is_empty() { storms.push_unique(overloaded.map(pool => Size(pool))) }
+  }
+
+  storms
+}
+
+pub fn lasting_storm(system: System, traffic: F64) -> List<Size>? {
+  lasting_storms(system, traffic).first()
 }

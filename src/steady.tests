@@ -74,3 +74,19 @@ test "no pool is overloaded that isn't at risk, at that traffic or below" (
   storm = plain.lasting_storm(system, top * (F64(share) + 1.0) / 256.0) else return
   expect storm.all(pool => at_risk.has(pool))
 }
+
+test "a backlog in just the pools of a lasting storm leads to that storm" {
+  var missed = List<Int>()
+  for seed in 0..2000 {
+    system = samples.tangled(u32(seed))
+    traffic = F64(10).pow(F64(seed * 37 % 256) / 85.0 - 2.0)
+    for storm in plain.lasting_storms(system, traffic) {
+      state = after_spike(system, traffic, :in_pools(storm))
+      if state.map(found => found.overloaded_pools()) != storm { missed.push_unique(seed) }
+    }
+  }
+
+  // That system's storm also needs a flood of one job that spawns itself, so only the sweep finds
+  // it.
+  expect missed == [195]
+}
