@@ -48,7 +48,12 @@ pub fn continue_from(system: System, traffic: F64, earlier: State) -> State? {
 pub fn after_spike(system: System, traffic: F64, backlog: Backlog) -> State? {
   var attempts = List.filled(system.jobs.size, 0.0)
 
-  // This only makes a starting point, which needn't be steady.
+  // These only make a starting point, which needn't be steady. The rates overshoot on their way up,
+  // so at first the other pools are spared, or that could leave them with a backlog too.
+  if backlog is :in_pools(_) {
+    _ = iterate(system, traffic, backlog, edit attempts, :spare_others)
+  }
+
   if backlog is not :nowhere { _ = iterate(system, traffic, backlog, edit attempts) }
 
   settle(system, traffic, attempts)
@@ -97,9 +102,11 @@ pub fn pools_at_risk(system: System, traffic: F64) -> List<Size> {
   overloaded(queues_under(system, attempts))
 }
 
-// How many of a job's attempts an overloaded pool runs: its share of them, which is what happens,
-// or as many as it could if the job had the pool to itself.
-type Service = fair_share | uncrowded
+// How the pools serve their attempts.
+type Service =
+  | fair_share    // An overloaded pool runs each job's share of them, which is what happens.
+  | uncrowded     // It runs as many as it could if the job had the pool to itself.
+  | spare_others  // It runs each job's share, but nothing waits in a pool without a backlog.
 
 // Returns whether the rates settled.
 fn iterate(
@@ -129,7 +136,7 @@ fn attempts_caused(
   // An attempt that timed out still runs and spawns, but a pool can't run more than its capacity.
   for position, job in system.jobs {
     runs = match service {
-      :fair_share => attempts[position] * queues[job.pool].served_share()
+      :fair_share | :spare_others => attempts[position] * queues[job.pool].served_share()
       :uncrowded => min(attempts[position], queues[job.pool].workers / job.work_seconds)
     }
 
@@ -137,7 +144,14 @@ fn attempts_caused(
   }
 
   for position, job in system.jobs {
-    wait: Wait = if backlog.covers(job.pool) { :unbounded } else { queues[job.pool].wait }
+    wait: Wait = if backlog.covers(job.pool) {
+      :unbounded
+    } else if service is :spare_others {
+      :finite(0.0, 0.0)
+    } else {
+      queues[job.pool].wait
+    }
+
     rates[position] *= queueing.mean_attempts(timeout_chance(job, wait), job.retries)
   }
 
