@@ -46,6 +46,40 @@ pub fn two_of_three() -> System {
   }
 }
 
+// The same with one more pool. From 1x, pools a, b and c keep each other swamped, but it takes a
+// backlog in all three of them and none in d.
+pub fn three_of_four() -> System {
+  retried = job(0.0, 1000.0, 3)
+  System {
+    pools: [pool("a", 40), pool("b", 12), pool("c", 36), pool("d", 50)],
+    jobs: [
+      Job { ..job(1.0, none, 0), pool: 3, spawns: [Spawn { job: 1, count: 1.0 }] },
+      Job { ..retried, spawns: [Spawn { job: 2, count: 1.0 }] },
+      Job { ..retried, pool: 1, spawns: [Spawn { job: 3, count: 1.0 }] },
+      Job { ..retried, pool: 2, spawns: [Spawn { job: 4, count: 1.0 }, Spawn { job: 5, count: 1.0 }] },
+      job(0.0, none, 0),
+      Job { ..retried, pool: 3 },
+    ],
+  }
+}
+
+// One description of several systems that have nothing to do with each other.
+pub fn side_by_side(parts: [System]) -> System {
+  var whole = System { pools: [], jobs: [] }
+  for part in parts {
+    var jobs = copy part.jobs
+    for edit each in jobs {
+      each.pool += whole.pools.size
+      for edit spawn in each.spawns { spawn.job += whole.jobs.size }
+    }
+
+    whole.pools.extend(part.pools)
+    whole.jobs.append(jobs)
+  }
+
+  whole
+}
+
 // A fetch leads to a parse, and half of the parses to another fetch. In a storm, parsers run flat
 // out, so with n of them the fetchers need more than 4 * (2 + n) workers to clear it.
 pub fn crawler() -> System {

@@ -124,6 +124,11 @@ test "a storm is found that one more overloaded pool would starve" {
   expect_exact_recovery(system)
 }
 
+test "a storm is still found when its system is described three times over" {
+  system = samples.side_by_side(List.filled(each(1, 3), samples.three_of_four()))
+  expect is_close(thresholds(system).recovery(), 1.0)
+}
+
 test "every group of a few pools is tried, and only small groups of many" {
   expect group_spikes([4, 7]) == [:in_pools([4]), :in_pools([7]), :in_pools([4, 7])]
   counts = [0, 8, 9, 11, 12, 20].map(size => group_spikes(List.filled_by(size, pool => pool)).size)
