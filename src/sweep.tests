@@ -129,6 +129,17 @@ test "a storm is still found when its system is described three times over" {
   expect is_close(thresholds(system).recovery(), 1.0)
 }
 
+test "unrelated systems recover when the slowest of them does" (picks: [(Bool, u8); 4]) {
+  parts = picks.map(((is_larger, share)) => {
+    var part = if is_larger { samples.three_of_four() } else { samples.two_of_three() }
+    part.jobs[0].per_second *= 1.0 + F64(share) / 256.0
+    part
+  })
+
+  lowest = parts.map(part => thresholds(part).recovery()).min() else panic("there are four parts")
+  expect is_close(thresholds(samples.side_by_side(parts)).recovery(), lowest)
+}
+
 test "every group of a few pools is tried, and only small groups of many" {
   expect group_spikes([4, 7]) == [:in_pools([4]), :in_pools([7]), :in_pools([4, 7])]
   counts = [0, 8, 9, 11, 12, 20].map(size => group_spikes(List.filled_by(size, pool => pool)).size)
