@@ -30,8 +30,8 @@
   pool as 100%.
 - Jobs that spawn 99.999999% or more of their own attempts count as replacing themselves. They're
   shown as overloading a pool or as a load that never settles, and never as healthy.
-- Backlogs are tried in every group of up to 8 pools at risk. With 9 to 11 at risk, groups have up
-  to three pools, and with more, two.
+- Among pools that spawns link, backlogs are tried in every group of up to 8 at risk. With 9 to 11
+  at risk, groups have up to three pools, and with more, two.
 - The thresholds are the whole system's: the lowest level with any swamped state, and the end of the
   healthy one. A pool's own gap above the system's collapse isn't counted.
 - No threshold is looked for below 0.000001x. If a storm lasts there, no recovery is found. It's

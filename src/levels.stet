@@ -33,7 +33,7 @@ pub fn at(system: System, thresholds: Thresholds, traffic: F64) -> Level {
 
   // There are many groups of pools, so they're only tried if the level would otherwise be safe.
   if outcomes.all(found => sweep.is_healthy(found)) {
-    groups = sweep.group_spikes(steady.pools_at_risk(system, traffic))
+    groups = sweep.linked_spikes(system, steady.pools_at_risk(system, traffic))
     if sweep.first_storm(system, traffic, groups) is some((storm, _)) { outcomes.push(storm.state) }
   }
 

@@ -56,7 +56,11 @@ pub fn three_of_four() -> System {
       Job { ..job(1.0, none, 0), pool: 3, spawns: [Spawn { job: 1, count: 1.0 }] },
       Job { ..retried, spawns: [Spawn { job: 2, count: 1.0 }] },
       Job { ..retried, pool: 1, spawns: [Spawn { job: 3, count: 1.0 }] },
-      Job { ..retried, pool: 2, spawns: [Spawn { job: 4, count: 1.0 }, Spawn { job: 5, count: 1.0 }] },
+      Job {
+        ..retried,
+        pool: 2,
+        spawns: [Spawn { job: 4, count: 1.0 }, Spawn { job: 5, count: 1.0 }],
+      },
       job(0.0, none, 0),
       Job { ..retried, pool: 3 },
     ],

@@ -37,9 +37,23 @@ pub fn spikes(system: System) -> List<Backlog> {
   backlogs
 }
 
-// Some storms need a backlog in several pools, but not in all. This lists every group of up to
-// eight pools. Of more pools, it lists only the small groups, since there are too many to try.
-pub fn group_spikes(pools: [Size]) -> List<Backlog> {
+// Some storms need a backlog in several pools, but not in all. Pools that no spawns link can't
+// affect each other, so they needn't be tried together.
+pub fn linked_spikes(system: System, pools: [Size]) -> List<Backlog> {
+  var families = List.filled_by(system.pools.size, pool => pool)
+  for job in system.jobs {
+    for spawn in job.spawns {
+      (kept, merged) = (families[job.pool], families[system.jobs[spawn.job].pool])
+      families = families.map(family => if family == merged { kept } else { family })
+    }
+  }
+
+  pools.group_by(pool => families[pool]).values().flat_map(family => group_spikes(family))
+}
+
+// This lists every group of up to eight pools. Of more pools, it lists only the small groups, since
+// there are too many to try.
+fn group_spikes(pools: [Size]) -> List<Backlog> {
   largest = if pools.size <= 8 { 8 } else if pools.size <= 11 { 3 } else { 2 }
   var groups: List<List<Size>> = [[]]
   for pool in pools {
@@ -107,7 +121,7 @@ fn find_storm(system: System, top: F64, level_count: Int) -> (Point, Backlog)? {
     traffic = max(top * F64(level) / F64(level_count), least_traffic)
     at_risk = steady.pools_at_risk(system, traffic)
     if at_risk.is_empty() { break }
-    backlogs = [Backlog.everywhere] + group_spikes(at_risk)
+    backlogs = [Backlog.everywhere] + linked_spikes(system, at_risk)
     if first_storm(system, traffic, backlogs) is some(found) { return found }
   }
 
