@@ -28,6 +28,11 @@ test "a level isn't safe if a backlog in only some of the pools lasts" {
   expect at(system, :never_healthy, 2.0).has_swamped()
 }
 
+test "a storm is shown where a sudden start would tip another pool and starve it" {
+  expect plain.lasting_storm(samples.relay(), 1.0) == [1]
+  expect overloaded_at(samples.relay(), 1.0) == [[], [1]]
+}
+
 test "both states are found at both ends of the gap" (seed: u32) {
   system = samples.generated(seed)
   thresholds = sweep.thresholds(system)

@@ -67,6 +67,30 @@ pub fn three_of_four() -> System {
   }
 }
 
+// Pool b's storm lasts from 0.83x to just over 1x, where it begins to tip pool a over. Then pool a's
+// storm starves it, and that one doesn't last by itself until a little higher.
+pub fn relay() -> System {
+  System {
+    pools: [pool("a", 525), pool("b", 795)],
+    jobs: [
+      Job {
+        ..job(4.8, none, 0),
+        work_seconds: 0.029,
+        spawns: [Spawn { job: 1, count: 7.1 }, Spawn { job: 2, count: 0.39 }],
+      },
+      Job {
+        ..job(0.0, 0.27, 3),
+        pool: 1,
+        work_seconds: 0.027,
+        spawns: [Spawn { job: 3, count: 0.33 }, Spawn { job: 4, count: 7.4 }],
+      },
+      Job { ..job(0.0, 6.1, 25), work_seconds: 1.9, spawns: [Spawn { job: 3, count: 0.24 }] },
+      Job { ..job(3.1, 3.6, 25), pool: 1, work_seconds: 0.76 },
+      Job { ..job(0.49, 230.0, 2), work_seconds: 0.57 },
+    ],
+  }
+}
+
 // One description of several systems that have nothing to do with each other.
 pub fn side_by_side(parts: [System]) -> System {
   var whole = System { pools: [], jobs: [] }
