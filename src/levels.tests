@@ -33,6 +33,19 @@ test "a storm is shown where a sudden start would tip another pool and starve it
   expect overloaded_at(samples.relay(), 1.0) == [[], [1]]
 }
 
+test "no level inside a gap is called safe where the plain model finds a storm" {
+  // These systems have storms that come and go as traffic rises.
+  systems = [158, 194, 13443, 14459, 17882, 129900].map(seed => samples.tangled(u32(seed)))
+  system = (systems + [samples.relay()])[each(0..7)]
+  thresholds = sweep.thresholds(system)
+  for step in 1..1000 {
+    traffic = thresholds.recovery() * F64(1.001).powi(step)
+    if at(system, thresholds, traffic).is_safe() {
+      expect plain.lasting_storm(system, traffic) is none
+    }
+  }
+}
+
 test "both states are found at both ends of the gap" (seed: u32) {
   system = samples.generated(seed)
   thresholds = sweep.thresholds(system)
