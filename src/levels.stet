@@ -31,8 +31,13 @@ pub fn at(system: System, thresholds: Thresholds, traffic: F64) -> Level {
   spikes = sweep.spikes(system)
   outcomes.append(spikes.map(backlog => steady.after_spike(system, traffic, backlog)))
 
-  // There are many groups of pools, so they're only tried if the level would otherwise be safe.
+  // These searches are slower, so they're only made if the level would otherwise be safe.
   if outcomes.all(found => sweep.is_healthy(found)) {
+    // One long step from the end of its branch can knock out a storm that short steps keep.
+    if sweep.last_storm_raised_to(system, thresholds, traffic) is some(storm) {
+      outcomes.push(storm)
+    }
+
     groups = sweep.linked_spikes(system, steady.pools_at_risk(system, traffic))
     if sweep.first_storm(system, traffic, groups) is some((storm, _)) { outcomes.push(storm.state) }
   }

@@ -1,3 +1,4 @@
+import ./description
 import ./model { Job }
 import ./plain
 import ./samples { job, one_pool, pool }
@@ -31,6 +32,27 @@ test "a level isn't safe if a backlog in only some of the pools lasts" {
 test "a storm is shown where a sudden start would tip another pool and starve it" {
   expect plain.lasting_storm(samples.relay(), 1.0) == [1]
   expect overloaded_at(samples.relay(), 1.0) == [[], [1]]
+}
+
+test "a storm is shown that long steps would ring out of" {
+  system = description.parse("""
+    \{"pools": [\{"name": "a", "workers": 97}, \{"name": "b", "workers": 99}], "jobs": [
+      \{"name": "j0", "pool": "a", "per_second": 6, "work_seconds": 0.38,
+        "timeout_seconds": 160, "retries": 3, "spawns": [\{"job": "j1", "count": 0.42},
+          \{"job": "j3", "count": 0.36}, \{"job": "j5", "count": 0.31}]},
+      \{"name": "j1", "pool": "b", "per_second": 0.26, "work_seconds": 0.17,
+        "timeout_seconds": 7.5, "retries": 1, "spawns": [\{"job": "j4", "count": 7.7}]},
+      \{"name": "j2", "pool": "b", "work_seconds": 2.4, "timeout_seconds": 55, "retries": 3},
+      \{"name": "j3", "pool": "b", "work_seconds": 0.12, "timeout_seconds": 4.4, "retries": 1,
+        "spawns": [\{"job": "j1", "count": 0.019}]},
+      \{"name": "j4", "pool": "a", "work_seconds": 0.54, "timeout_seconds": 21, "retries": 2,
+        "spawns": [\{"job": "j2", "count": 0.21}]},
+      \{"name": "j5", "pool": "b", "work_seconds": 2, "timeout_seconds": 140, "retries": 1,
+        "spawns": [\{"job": "j0", "count": 0.009}, \{"job": "j4", "count": 0.022}]}
+    ]}
+    """)
+
+  expect overloaded_at(system, 1.0) == [[], [0]]
 }
 
 test "no level inside a gap is called safe where the plain model finds a storm" {

@@ -67,8 +67,8 @@ pub fn three_of_four() -> System {
   }
 }
 
-// Pool b's storm lasts from 0.83x to just over 1x, where it begins to tip pool a over. Then pool a's
-// storm starves it, and that one doesn't last by itself until a little higher.
+// Pool b's storm lasts from 0.83x to just over 1x, where it begins to tip pool a over. Then pool
+// a's storm starves it, and that one doesn't last by itself until a little higher.
 pub fn relay() -> System {
   System {
     pools: [pool("a", 525), pool("b", 795)],

@@ -39,8 +39,14 @@ fn Backlog.covers(self, pool: Size) -> Bool {
 }
 
 // Returns the state that the system reaches from an earlier one, or none if it doesn't settle.
-pub fn continue_from(system: System, traffic: F64, earlier: State) -> State? {
-  settle(system, traffic, earlier.attempts)
+// Going gently is several times slower, but keeps a storm that's easily knocked out.
+pub fn continue_from(
+  system: System,
+  traffic: F64,
+  earlier: State,
+  is_gentle: Bool = false,
+) -> State? {
+  settle(system, traffic, earlier.attempts, is_gentle)
 }
 
 // Returns the state that the system reaches after a spike, or none if it doesn't settle. With no
@@ -59,8 +65,13 @@ pub fn after_spike(system: System, traffic: F64, backlog: Backlog) -> State? {
   settle(system, traffic, attempts)
 }
 
-fn settle(system: System, traffic: F64, take attempts: List<F64>) -> State? {
-  if not iterate(system, traffic, :nowhere, edit attempts) { return none }
+fn settle(
+  system: System,
+  traffic: F64,
+  take attempts: List<F64>,
+  is_gentle: Bool = false,
+) -> State? {
+  if not iterate(system, traffic, :nowhere, edit attempts, :fair_share, is_gentle) { return none }
   queues = queues_under(system, attempts)
   if is_still_growing(system, attempts, queues) { return none }
   State { attempts, queues }
@@ -115,10 +126,12 @@ fn iterate(
   backlog: Backlog,
   edit attempts: [F64],
   service: Service = :fair_share,
+  is_gentle: Bool = false,
 ) -> Bool {
   fixed_point.settle(
     edit attempts,
     rates => attempts_caused(system, traffic, backlog, service, rates),
+    is_gentle,
   )
 }
 

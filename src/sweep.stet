@@ -184,6 +184,27 @@ fn step_to(system: System, traffic: F64, from: State?, backlog: Backlog) -> Stat
   steady.after_spike(system, traffic, backlog)
 }
 
+// Follows the storm that's last to clear upward to this traffic, and returns it if it lasts that
+// far.
+pub fn last_storm_raised_to(system: System, thresholds: Thresholds, top: F64) -> State? {
+  :gap(recovery, _) = thresholds else return none
+  var storm = try recovery.last.state, reached = recovery.last.traffic, step = 1.0
+  while step > resolution and reached < top {
+    traffic = min(reached * (1.0 + step), top)
+    outcome = steady.continue_from(system, traffic, storm, is_gentle: true)
+    if outcome is some(state) and state.is_swamped() {
+      if traffic == top { return state }
+      storm = state
+      reached = traffic
+      step = min(2.0 * step, 1.0)
+    } else {
+      step /= 2.0
+    }
+  }
+
+  none
+}
+
 // The highest traffic at which a healthy state was found, or 0 if there's none.
 pub fn Thresholds.collapse(self) -> F64 {
   match self {
