@@ -45,6 +45,13 @@ test "worker counts are found when giving every pool its most would feed the sto
   expect worker_counts(system) == [21, 3]
 }
 
+test "a suggestion isn't safe at just its own level, with a storm below it" {
+  var system = samples.tangled(each(98, 196, 216))
+  for edit pool in system.pools { pool.bounds.high = 1000 }
+  expect suggest(system, :be_safe_at(1.0), :workers) is some(changed)
+    and sweep.thresholds(changed).recovery() > 0.999
+}
+
 test "retries are shared out evenly" {
   system = one_pool(9, [job(1.0, 20.0, 25), job(1.0, 20.0, 25)])
   expect retries(system, :be_safe_at(1.0), :retries) == [3, 3]
