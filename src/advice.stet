@@ -47,6 +47,11 @@ pub fn suggest(system: System, goal: Goal, lever: Lever) -> System? {
     }
   }
 
+  // A system that's made safe at some traffic also recovers whenever there's less.
+  claim if result is some(changed) and goal is :be_safe_at(traffic) {
+    sweep.thresholds(changed).recovery() >= traffic * 0.999
+  }
+
   dials = dials_of(system, lever)
   for start in starts(system, dials) {
     if not goal.is_met(with_settings(system, start)) { continue }
