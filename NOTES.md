@@ -43,7 +43,8 @@
   bounds. The present values may be outside their bounds. Only changed settings are listed.
 - A suggestion's cost is the highest share given up of any job that runs, if that's 0.01% or more.
 - Retries are cut evenly across jobs first, and what's left over goes to the jobs listed earlier.
-- No suggested change can be cut by one and still clear every spike, though changing other settings
+- A suggestion that makes a level safe also puts recovery at that level or above, to within 0.1%.
+- No suggested change can be cut by one and still meet its goal, though changing other settings
   might need less. Worker counts are searched for from every pool's upper bound, and then with one
   pool at a time held at its present count, at twice that, and so on.
 - Retry limits and worker counts are changed together only if neither is enough alone.

@@ -47,7 +47,7 @@ pub fn suggest(system: System, goal: Goal, lever: Lever) -> System? {
     }
   }
 
-  // A system that's made safe at some traffic also recovers whenever there's less.
+  // A system that's made safe at some traffic has its recovery level there too, or above.
   claim if result is some(changed) and goal is :be_safe_at(traffic) {
     sweep.thresholds(changed).recovery() >= traffic * 0.999
   }
@@ -94,7 +94,9 @@ fn Goal.is_met(self, system: System) -> Bool {
   thresholds = sweep.thresholds(system)
   match self {
     :close_the_gap => thresholds is :no_gap(_)
-    :be_safe_at(traffic) => levels.at(system, thresholds, traffic).is_safe()
+    // New jobs can crowd out a storm at this level that lasts whenever traffic dips.
+    :be_safe_at(traffic) =>
+      thresholds.recovery() >= traffic * 0.999 and levels.at(system, thresholds, traffic).is_safe()
   }
 }
 
