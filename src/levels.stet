@@ -23,6 +23,19 @@ pub fn at(system: System, thresholds: Thresholds, traffic: F64) -> Level {
     }
   }
 
+  // A level is only safe once idle and every spike have settled in a healthy state, and neither of
+  // the slower searches has found a storm.
+  claim if result.is_safe() {
+    sweep.is_healthy(steady.after_spike(system, traffic, :nowhere))
+      and (every backlog in sweep.spikes(system) {
+        sweep.is_healthy(steady.after_spike(system, traffic, backlog))
+      })
+      and sweep.last_storm_raised_to(system, thresholds, traffic) is none
+      and (every backlog in sweep.linked_spikes(system, steady.pools_at_risk(system, traffic)) {
+        sweep.is_healthy(steady.after_spike(system, traffic, backlog))
+      })
+  }
+
   var outcomes: List<State?> = [steady.after_spike(system, traffic, :nowhere)]
   for state in thresholds.end_states() {
     outcomes.push(steady.continue_from(system, traffic, state))

@@ -29,6 +29,11 @@ pub fn is_healthy(outcome: State?) -> Bool { outcome is some(state) and not stat
 // The spikes to try. One pool's storm can starve another pool and hide that pool's own storm, so
 // each pool gets a backlog alone too.
 pub fn spikes(system: System) -> List<Backlog> {
+  claim result.has(:everywhere)
+  claim if system.pools.size > 1 {
+    every pool in 0..system.pools.size { result.has(:in_pools([pool])) }
+  }
+
   var backlogs: List<Backlog> = [:everywhere]
   if system.pools.size > 1 {
     for pool in 0..system.pools.size { backlogs.push(:in_pools([pool])) }
@@ -129,6 +134,11 @@ fn find_storm(system: System, top: F64, level_count: Int) -> (Point, Backlog)? {
 }
 
 pub fn first_storm(system: System, traffic: F64, backlogs: [Backlog]) -> (Point, Backlog)? {
+  claim match result {
+    some((storm, _)) => not is_healthy(storm.state)
+    none => every backlog in backlogs { is_healthy(steady.after_spike(system, traffic, backlog)) }
+  }
+
   for backlog in backlogs {
     state = steady.after_spike(system, traffic, backlog)
     if not is_healthy(state) { return (Point { traffic, state }, backlog) }
@@ -187,6 +197,8 @@ fn step_to(system: System, traffic: F64, from: State?, backlog: Backlog) -> Stat
 // Follows the storm that's last to clear upward to this traffic, and returns it if it lasts that
 // far.
 pub fn last_storm_raised_to(system: System, thresholds: Thresholds, top: F64) -> State? {
+  claim if result is some(state) { state.is_swamped() }
+
   :gap(recovery, _) = thresholds else return none
   var storm = try recovery.last.state, reached = recovery.last.traffic, step = 1.0
   while step > resolution and reached < top {
