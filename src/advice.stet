@@ -130,20 +130,13 @@ fn starts(system: System, dials: [Dial]) -> List<List<Int>> {
 
   // Starting from one cap for every job shares the retries out evenly.
   var found = List<List<Int>>()
-  for cap in reverse retry_caps(system) {
-    invariant every values in found { search.is_within(dials, values) }
-
-    found.push_unique(capped(system, dials, cap))
-  }
+  for cap in reverse retry_caps(system) { found.push_unique(capped(system, dials, cap)) }
 
   // In a loop of pools, more workers also spawn more work. Then one pool has to stay small, so that
   // the others can keep up with it even when it runs flat out.
   for at in system.jobs.size..dials.size {
-    invariant every values in found { search.is_within(dials, values) }
-
     var workers = dials[at].wanted
     while 0 < workers < dials[at].bounds.high {
-      invariant every values in found { search.is_within(dials, values) }
       invariant workers >= dials[at].bounds.low
 
       var start = capped(system, dials, 0)

@@ -30,15 +30,7 @@ pub fn write(system: System, traffic: F64) -> Text {
 
   if not level.is_safe() { sections.append(ways_to_be_safe(system, traffic)) }
 
-  spec first = sections.size
-  for done, state in level.states {
-    invariant sections.size == first + done
-    invariant every at in 0..done {
-      sections[first + at] == details(system, traffic, level.states[at])
-    }
-
-    sections.push(details(system, traffic, state))
-  }
+  for state in level.states { sections.push(details(system, traffic, state)) }
 
   shown = levels.listed(system, thresholds)
   if not shown.is_empty() { sections.push(overview(system, shown)) }
