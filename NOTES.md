@@ -1,6 +1,16 @@
 # Notes
 
 ## Open questions about the spec
+- **Should SAFE be withheld when the search was cut short?** With more than 8 linked pools at risk,
+  only small groups get a backlog, and the report doesn't say so. Three copies of
+  `samples.three_of_four` that share a few spawns are called SAFE at 1.5x, and stay swamped there,
+  which breaks rule 5. Trying every group doubles the time with each pool. A warning would be cheap.
+- **Does a load that swings forever count as a storm?** The spec asks for steady states, and whether
+  a load swings depends on delays that it doesn't describe. Here a swing counts if the solver meets
+  it, but its long steps pass over some, and recovery is then put too high. Shorter steps find more
+  of them, and would make every run slower.
+- **Is a level safe if a storm lasts at lower traffic, but not at that level?** Here it is, so a
+  report can say SAFE above its recovery level. The alternative is to call the whole gap AT RISK.
 - **What happens to an attempt that times out?** The spec says only that timeouts add work. Here the
   caller gives up and retries, but the attempt stays in the queue, runs, and spawns its children.
   A system that drops stale attempts or removes duplicates is safer than this command says.
@@ -23,7 +33,8 @@
 ## Other rules
 - A load of 99.9999% or more counts as overload, so rounding can't give a full pool a finite wait.
 - Thresholds are found to about 0.001%. A gap under 0.1% of the collapse level counts as closed, and
-  both thresholds are then given as its lower end.
+  both thresholds are then given as its lower end. They're less exact if a job goes around a loop of
+  spawns over 100,000 times. At ten million they're 0.1% off, and a narrow gap may not be real.
 - A traffic level that was examined is printed in full. A threshold is cut to four digits, or to a
   whole number if that's longer.
 - Only a job with no timeout is shown as timing out 0% of the time, and only one in an overloaded
