@@ -5,21 +5,8 @@
   only small groups get a backlog, and the report doesn't say so. Three copies of
   `samples.three_of_four` that share a few spawns are called SAFE at 1.5x, and stay swamped there,
   which breaks rule 5. Trying every group doubles the time with each pool. A warning would be cheap.
-- **Does a load that swings forever count as a storm?** The spec asks for steady states, and whether
-  a load swings depends on delays that it doesn't describe. Here a swing counts if the solver meets
-  it, but its long steps pass over some, and recovery is then put too high. Shorter steps find more
-  of them, and would make every run slower.
 - **Is a level safe if a storm lasts at lower traffic, but not at that level?** Here it is, so a
   report can say SAFE above its recovery level. The alternative is to call the whole gap AT RISK.
-- **What happens to an attempt that times out?** The spec says only that timeouts add work. Here the
-  caller gives up and retries, but the attempt stays in the queue, runs, and spawns its children.
-  A system that drops stale attempts or removes duplicates is safer than this command says.
-- **What does a timeout cover?** Here it runs from joining the queue to the end of the work.
-- **What is "swamped"?** Here it's a steady state in which at least one pool is overloaded.
-- **What are the suggested worker counts for?** Here they're the fewest with which no swamped state
-  is found at normal traffic, so that the system recovers by itself after a spike.
-- **Can a spike start a job that no traffic reaches?** Here it can't. A job with no rate that no
-  running job spawns never runs, even if a batch of them would keep itself going.
 
 ## Rules that must always hold
 1. If a healthy and a swamped state are both found at one traffic level, I see both.
@@ -31,6 +18,14 @@
 7. A mistake in my description is pointed out, and never guessed at.
 
 ## Other rules
+- An attempt that times out is retried, but it stays in the queue, runs, and spawns its children.
+- A timeout runs from joining the queue to the end of the work.
+- A state is swamped if it's steady and at least one pool is overloaded.
+- A load that swings forever counts as a storm when the solver meets it. Its long steps pass over
+  some, and recovery is then put too high.
+- Suggested worker counts make the chosen level safe.
+- A spike can't start a job that no traffic reaches. A job with no rate that no running job spawns
+  never runs, even if a batch of them would keep itself going.
 - A load of 99.9999% or more counts as overload, so rounding can't give a full pool a finite wait.
 - Thresholds are found to about 0.001%. A gap under 0.1% of the collapse level counts as closed, and
   both thresholds are then given as its lower end. They're less exact if a job goes around a loop of
