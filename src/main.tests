@@ -5,6 +5,7 @@ import ./samples
 
 const photos: [u8] = embed "../examples/photos.json"
 const photos_report: [u8] = embed "../examples/photos.txt"
+const reports = embed "reports/"
 
 fn with_tool(scene: fn()) {
   scenarios.run(main, autostart: false, files: [("photos.json", photos.utf8_lossy())], scene)
@@ -56,6 +57,33 @@ fn report_on(described: System, traffic: F64) -> Text {
   outcome = run_command("- --traffic {traffic}", input: samples.described(described))
   expect outcome.exit_code == 0
   outcome.stdout
+}
+
+fn expect_report(described: System, traffic: F64, name: Str) {
+  (_, expected) = reports.first_where(file => file.0 == name) else panic("no report is {name}")
+  with_tool(() => {
+    expect report_on(described, traffic) == expected.utf8_lossy()
+  })
+}
+
+test "twelve linked pools at risk make a healthy level UNSURE" with scenarios {
+  expect_report(samples.pinned(samples.linked(samples.three_copies())), 1.5, "linked_unsure.txt")
+}
+
+test "a level with few pools at risk is SAFE, though recovery has a warning" with scenarios {
+  expect_report(samples.linked(samples.three_copies()), 0.5, "linked_safe.txt")
+}
+
+test "twelve pools at risk get no warning if they aren't all linked" with scenarios {
+  expect_report(samples.pinned(samples.side_by_side(samples.three_copies())), 0.9, "unlinked.txt")
+}
+
+test "a suggestion has the warning that the changed system's report would have" with scenarios {
+  send = Job { ..samples.job(1.0, 1000.0, 25), name: "send" }
+  mail = System { pools: [samples.pool("mail", 13)], jobs: [send] }
+  var whole = samples.pinned(samples.side_by_side([samples.linked(samples.three_copies()), mail]))
+  whole.jobs[whole.jobs.size - 1].bounds = Bounds { low: 0, high: 0 }
+  expect_report(whole, 0.8, "linked_with_mail.txt")
 }
 
 // Makes the changes in a suggestion's rows, each of which has to be a change within the bounds.

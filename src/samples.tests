@@ -108,6 +108,39 @@ pub fn side_by_side(parts: [System]) -> System {
   whole
 }
 
+// The same, except that each part's first job now and then spawns the next part's last but one.
+// That links all of the pools, and hardly changes their loads.
+pub fn linked(parts: [System]) -> System {
+  var whole = side_by_side(parts), first = 0
+  for position in 1..parts.size {
+    next = first + parts[position - 1].jobs.size
+    whole.jobs[first].spawns.push(Spawn { job: next + parts[position].jobs.size - 2, count: 0.001 })
+    first = next
+  }
+
+  whole
+}
+
+// Three copies of `three_of_four`, with the copy's number in each name.
+pub fn three_copies() -> List<System> {
+  List.filled_by(3, position => {
+    var part = three_of_four()
+    for edit each in part.pools { each.name += "{position + 1}" }
+    for at, name in ["feed", "first", "second", "third", "log", "audit"] {
+      part.jobs[at].name = "{name}{position + 1}"
+    }
+
+    part
+  })
+}
+
+// The system with bounds that allow no more workers and no fewer retries.
+pub fn pinned(take system: System) -> System {
+  for edit each in system.pools { each.bounds.high = each.workers }
+  for edit each in system.jobs { each.bounds.low = each.retries }
+  system
+}
+
 // A fetch leads to a parse, and half of the parses to another fetch. In a storm, parsers run flat
 // out, so with n of them the fetchers need more than 4 * (2 + n) workers to clear it.
 pub fn crawler() -> System {
