@@ -52,6 +52,31 @@ test "at the printed recovery level, the report and the plain model agree that i
   expect plain.lasting_storm(system, recovery) is none
 }
 
+test "a storm among many linked pools is either found or warned of" (
+  picks: [(Bool, u8); 4],
+  has_fourth: Bool,
+  level: u8,
+) {
+  parts = picks[..if has_fourth { 4 } else { 3 }].map(((is_larger, share)) => {
+    var part = if is_larger { samples.three_of_four() } else { samples.two_of_three() }
+    part.jobs[0].per_second *= 1.0 + F64(share) / 256.0
+    part
+  })
+
+  // The plain model is too slow for the whole, so it judges each part alone.
+  system = samples.linked(parts)
+  thresholds = sweep.thresholds(system)
+  traffic = 0.5 + F64(level) / 100.0
+  if verdict(levels.at(system, thresholds, traffic)).contains("SAFE") {
+    expect parts.all(part => plain.lasting_storm(part, traffic * 0.99) is none)
+  }
+
+  if not summary(system, thresholds).contains("recovery may begin lower") {
+    expect printed_recovery(system) is some(recovery)
+      and parts.all(part => plain.lasting_storm(part, recovery * 0.99) is none)
+  }
+}
+
 test "a storm that needs no traffic is given no recovery level" {
   page = Job { ..job(1.0, 30.0, 3), spawns: [Spawn { job: 0, count: 0.5 }] }
   expect first_lines(one_pool(8, [page]), 1.0, 2)[1]
