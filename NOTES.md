@@ -1,10 +1,6 @@
 # Notes
 
 ## Open questions about the spec
-- **Should SAFE be withheld when the search was cut short?** With more than 8 linked pools at risk,
-  only small groups get a backlog, and the report doesn't say so. Three copies of
-  `samples.three_of_four` that share a few spawns are called SAFE at 1.5x, and stay swamped there,
-  which breaks rule 5. Trying every group doubles the time with each pool. A warning would be cheap.
 - **Is a level safe if a storm lasts at lower traffic, but not at that level?** Here it is, so a
   report can say SAFE above its recovery level. The alternative is to call the whole gap AT RISK.
 
@@ -13,9 +9,12 @@
 2. An overloaded pool is never given a finite waiting time.
 3. Every worker count and retry limit that's suggested to me is a whole number within my bounds.
 4. Every state that I'm shown is steady: its waits cause just the retries that cause those waits.
-5. I'm not told that my system recovers at a traffic level where it stays swamped.
+5. I'm not told that my system recovers at a traffic level where it stays swamped, unless I'm also
+   warned that backlogs were skipped.
 6. If I apply a suggestion and run the command again, it does what was promised.
 7. A mistake in my description is pointed out, and never guessed at.
+8. I'm never told SAFE at a level where the search was cut short.
+9. A recovery level from a search that was cut short always comes with its warning.
 
 ## Other rules
 - An attempt that times out is retried, but it stays in the queue, runs, and spawns its children.
@@ -37,7 +36,11 @@
 - Jobs that spawn 99.999999% or more of their own attempts count as replacing themselves. They're
   shown as overloading a pool or as a load that never settles, and never as healthy.
 - Among pools that spawns link, backlogs are tried in every group of up to 8 at risk. With 9 to 11
-  at risk, groups have up to three pools, and with more, two.
+  at risk, groups have up to three pools, and with more, two. Any spawn links two pools, even
+  through pools that aren't at risk.
+- The recovery warning goes by the pools at risk where every spike cleared, which is just under the
+  last storm. It also comes, indented, straight after a suggestion's "Then" line, just when the
+  report on the changed system would have it. It's left out where no recovery is found.
 - The thresholds are the whole system's: the lowest level with any swamped state, and the end of the
   healthy one. A pool's own gap above the system's collapse isn't counted.
 - No threshold is looked for below 0.000001x. If a storm lasts there, no recovery is found. It's

@@ -84,7 +84,7 @@ spec fn differs_only_in_settings(before: System, after: System) -> Bool {
 fn Goal.seems_met(self, system: System) -> Bool {
   match self {
     :close_the_gap => sweep.seems_to_have_no_gap(system)
-    :be_safe_at(traffic) => sweep.clears_every_spike(system, traffic)
+    :be_safe_at(traffic) => sweep.seems_safe(system, traffic)
   }
 }
 

@@ -4,12 +4,20 @@ import ./model { System }
 import ./steady { State }
 import ./sweep { Thresholds }
 
-// `can_swing` means that some start never settled.
-pub data Level { traffic: F64, states: List<State>, can_swing: Bool }
+pub data Level {
+  traffic: F64,
+  states: List<State>,
+  can_swing: Bool,             // Some start never settled.
+  is_cut_short: Bool = false,  // Backlogs were tried in groups of pools, but not in every group.
+}
 
 pub fn Level.has_healthy(self) -> Bool { @states.any(state => not state.is_swamped()) }
 pub fn Level.has_swamped(self) -> Bool { @states.any(state => state.is_swamped()) }
-pub fn Level.is_safe(self) -> Bool { @has_healthy() and not @has_swamped() and not @can_swing }
+
+// Whether every start came out healthy.
+pub fn Level.is_clear(self) -> Bool { @has_healthy() and not @has_swamped() and not @can_swing }
+
+pub fn Level.is_safe(self) -> Bool { @is_clear() and not @is_cut_short }
 
 // Starts from idle, from the ends of both branches, and from each spike.
 pub fn at(system: System, thresholds: Thresholds, traffic: F64) -> Level {
@@ -23,9 +31,9 @@ pub fn at(system: System, thresholds: Thresholds, traffic: F64) -> Level {
     }
   }
 
-  // A level is only safe once idle and every spike have settled in a healthy state, and neither of
+  // A level is only clear once idle and every spike have settled in a healthy state, and neither of
   // the slower searches has found a storm.
-  claim if result.is_safe() {
+  claim if result.is_clear() {
     sweep.is_healthy(steady.after_spike(system, traffic, :nowhere))
       and (every backlog in sweep.spikes(system) {
         sweep.is_healthy(steady.after_spike(system, traffic, backlog))
@@ -36,6 +44,11 @@ pub fn at(system: System, thresholds: Thresholds, traffic: F64) -> Level {
       })
   }
 
+  // A clear level is marked just when some groups of pools weren't tried there.
+  claim if result.is_clear() {
+    result.is_cut_short == sweep.is_cut_short(system, steady.pools_at_risk(system, traffic))
+  }
+
   var outcomes: List<State?> = [steady.after_spike(system, traffic, :nowhere)]
   for state in thresholds.end_states() {
     outcomes.push(steady.continue_from(system, traffic, state))
@@ -44,18 +57,21 @@ pub fn at(system: System, thresholds: Thresholds, traffic: F64) -> Level {
   spikes = sweep.spikes(system)
   outcomes.append(spikes.map(backlog => steady.after_spike(system, traffic, backlog)))
 
-  // These searches are slower, so they're only made if the level would otherwise be safe.
+  // These searches are slower, so they're only made if the level would otherwise be clear.
+  var is_cut_short = false
   if outcomes.all(found => sweep.is_healthy(found)) {
     // One long step from the end of its branch can knock out a storm that short steps keep.
     if sweep.last_storm_raised_to(system, thresholds, traffic) is some(storm) {
       outcomes.push(storm)
     }
 
-    groups = sweep.linked_spikes(system, steady.pools_at_risk(system, traffic))
+    at_risk = steady.pools_at_risk(system, traffic)
+    is_cut_short = sweep.is_cut_short(system, at_risk)
+    groups = sweep.linked_spikes(system, at_risk)
     if sweep.first_storm(system, traffic, groups) is some((storm, _)) { outcomes.push(storm.state) }
   }
 
-  gather(traffic, outcomes)
+  Level { ..gather(traffic, outcomes), is_cut_short }
 }
 
 // Many starts lead to the same state, which is kept once.

@@ -109,6 +109,8 @@ fn applied(take changed: System, suggestion: Str) -> System {
   changed
 }
 
+const recovery_warning = "Not every backlog was tried, so recovery may begin lower."
+
 // The "Then" line that would have foretold this report.
 fn thresholds_in(printed: Str) -> Text {
   lines = printed.lines()
@@ -137,23 +139,21 @@ fn percent(share: Str) -> F64 {
   share.trim_prefix(">").trim_suffix("%").to_float() else panic("{share} isn't a percentage")
 }
 
-fn expect_cost_was_told(suggestion: Str, printed: Str, traffic: F64) {
-  last_line = suggestion.lines().last() else panic("a suggestion has lines")
+fn expect_cost_was_told(notes: [Text], printed: Str, traffic: F64) {
   shares = given_up_in(printed) else {
-    expect last_line == "  There would be no healthy state at {traffic.without_exponent()}x."
+    expect notes == ["  There would be no healthy state at {traffic.without_exponent()}x."]
     return
   }
 
   worst = shares.map(((_, share)) => percent(share)).max() else panic("a system has a job")
   if worst == 0.0 {
-    expect last_line.starts_with("  Then ")
+    expect notes.is_empty()
     return
   }
 
   expect shares.any(((name, share)) => {
     percent(share) == worst
-      and last_line
-        == "  At {traffic.without_exponent()}x, {share} of {name} jobs would be given up."
+      and notes == ["  At {traffic.without_exponent()}x, {share} of {name} jobs would be given up."]
   })
 }
 
@@ -164,8 +164,15 @@ fn expect_promises_kept(described: System, traffic: F64) -> Int {
     if not section.contains("  suggested\n") { continue }
     count += 1
     printed = report_on(applied(described, section), traffic)
-    expect section.lines().has(thresholds_in(printed))
-    expect_cost_was_told(section, printed, traffic)
+    (_, some(ending)) =
+      section.cut_text("\n{thresholds_in(printed)}") else panic("the thresholds weren't foretold")
+    var notes = ending.lines().filter(line => not line.is_empty()).map(line => Text(line))
+    if printed.lines()[2] == recovery_warning {
+      expect notes.first() == "  {recovery_warning}"
+      notes.remove(0)
+    }
+
+    expect_cost_was_told(notes, printed, traffic)
 
     if section.starts_with("Retry limits that close the gap\n") {
       expect printed.contains("so there's no gap.")
@@ -189,6 +196,12 @@ test "each kind of suggestion does what it says when it's applied" with scenario
     var tight = samples.one_pool(4, [limited])
     tight.pools[0].bounds.high = 10
     expect expect_promises_kept(tight, 1.0) == 1
+  })
+}
+
+test "each suggestion for an UNSURE level makes it SAFE" with scenarios {
+  with_tool(() => {
+    expect expect_promises_kept(samples.linked(samples.three_copies()), 1.5) == 3
   })
 }
 

@@ -19,6 +19,9 @@ pub fn write(system: System, traffic: F64) -> Text {
     result.contains(overview(system, levels.listed(system, sweep.thresholds(system))))
   }
 
+  // The thresholds are given with any warning about them.
+  claim result.contains(summary(system, sweep.thresholds(system)))
+
   thresholds = sweep.thresholds(system)
   level = levels.at(system, thresholds, traffic)
 
@@ -58,7 +61,17 @@ proof fn join_keeps_each(parts: [[u8]], separator: [u8]) {
   }
 }
 
+const recovery_warning = "Not every backlog was tried, so recovery may begin lower.\n"
+
 fn summary(system: System, thresholds: Thresholds) -> Text {
+  // A recovery level from a search that was cut short comes with its warning.
+  claim if sweep.is_recovery_unsure(system, thresholds) { result.ends_with(recovery_warning) }
+
+  lines = threshold_lines(system, thresholds)
+  if sweep.is_recovery_unsure(system, thresholds) { lines + recovery_warning } else { lines }
+}
+
+fn threshold_lines(system: System, thresholds: Thresholds) -> Text {
   match thresholds {
     :never_healthy => "No healthy state was found, even at {figures.traffic(sweep.least_traffic)} "
       + "normal traffic.\n"
@@ -112,16 +125,22 @@ fn overloaded_names(system: System, state: State) -> Text {
 }
 
 fn finding(level: Level) -> Str {
-  // A level is called safe just when it has states, none is swamped, and every start settled.
+  // A level is called safe just when it has states, none is swamped, every start settled, and no
+  // backlog was left out.
   claim result.starts_with("SAFE")
     == (not level.states.is_empty()
       and not level.can_swing
+      and not level.is_cut_short
       and every state in level.states { not state.is_swamped() })
 
-  match (level.has_healthy(), level.has_swamped() or level.can_swing) {
-    (true, false) => "SAFE: it's healthy, and recovers after a spike"
-    (true, true) => "AT RISK: it's healthy, but may not recover after a spike"
-    (false, _) => "FAILING: no healthy state was found"
+  if not level.has_healthy() {
+    "FAILING: no healthy state was found"
+  } else if not level.is_clear() {
+    "AT RISK: it's healthy, but may not recover after a spike"
+  } else if level.is_cut_short {
+    "UNSURE: it's healthy, but not every backlog was tried"
+  } else {
+    "SAFE: it's healthy, and recovers after a spike"
   }
 }
 
@@ -199,6 +218,10 @@ fn overview_rows(system: System, level: Level) -> List<List<Text>> {
 
   var rows = level.states.map(state => overview_row(system, level.traffic, state))
   if level.can_swing { rows.push([figures.traffic(level.traffic), "never settles"]) }
+  if level.is_clear() and level.is_cut_short {
+    rows.push([figures.traffic(level.traffic), "unsure"])
+  }
+
   rows
 }
 
@@ -254,10 +277,19 @@ fn suggestion(title: Str, system: System, traffic: F64, suggested: System?) -> T
 
   thresholds = sweep.thresholds(changed)
   changes = indented_table(rows, [:left, :right, :right])
-  "{title}\n{changes}{outlook(thresholds)}{cost(changed, levels.at(changed, thresholds, traffic))}"
+  level = levels.at(changed, thresholds, traffic)
+  "{title}\n{changes}{outlook(changed, thresholds)}{cost(changed, level)}"
 }
 
-fn outlook(thresholds: Thresholds) -> Text {
+fn outlook(changed: System, thresholds: Thresholds) -> Text {
+  // It has the warning whenever a report on the changed system would.
+  claim if sweep.is_recovery_unsure(changed, thresholds) { result.ends_with(recovery_warning) }
+
+  line = then_line(thresholds)
+  if sweep.is_recovery_unsure(changed, thresholds) { "{line}  {recovery_warning}" } else { line }
+}
+
+fn then_line(thresholds: Thresholds) -> Text {
   collapse = collapse_figure(thresholds)
   if thresholds is :no_gap(_) {
     return "  Then collapse and recovery both begin at {collapse}.\n"

@@ -77,11 +77,27 @@ test "a storm among many linked pools is either found or warned of" (
   }
 }
 
+test "a recovery level with no gap is warned of too, but not the lack of one" {
+  // An unrelated pool collapses at 1.5x, before any storm is found in the linked ones.
+  many = samples.linked(samples.three_copies())
+  no_gap = samples.side_by_side([many, one_pool(3, [job(2.0, none, 0)])])
+  expect first_lines(no_gap, 0.5, 3)[1..] == [
+    "Recovery begins at the same level, so there's no gap.",
+    "Not every backlog was tried, so recovery may begin lower.",
+  ]
+
+  page = Job { ..job(1.0, 30.0, 3), spawns: [Spawn { job: 0, count: 0.5 }] }
+  endless = samples.linked(List.filled(9, one_pool(8, [page, job(0.0, none, 0)])))
+  thresholds = sweep.thresholds(endless)
+  expect summary(endless, thresholds).ends_with(" can't keep up.\n")
+  expect outlook(endless, thresholds).ends_with("and no recovery is found.\n")
+}
+
 test "a storm that needs no traffic is given no recovery level" {
   page = Job { ..job(1.0, 30.0, 3), spawns: [Spawn { job: 0, count: 0.5 }] }
   expect first_lines(one_pool(8, [page]), 1.0, 2)[1]
     == "Recovery never begins: with no traffic, main can't keep up."
-  expect outlook(sweep.thresholds(one_pool(8, [page]))).ends_with("and no recovery is found.\n")
+  expect then_line(sweep.thresholds(one_pool(8, [page]))).ends_with("and no recovery is found.\n")
 }
 
 test "a storm that needs a trickle of traffic isn't said to last with none" {
@@ -89,7 +105,7 @@ test "a storm that needs a trickle of traffic isn't said to last with none" {
   system = one_pool(4, [job(5.0, 30.0, 1_000_000)])
   expect first_lines(system, 0.5, 2)[1]
     == "No recovery was found: even at 0.000001x, main can't keep up."
-  expect outlook(sweep.thresholds(system)).ends_with("and no recovery is found.\n")
+  expect then_line(sweep.thresholds(system)).ends_with("and no recovery is found.\n")
 }
 
 test "a storm lasts with no traffic while other jobs die away" {

@@ -15,6 +15,9 @@ const least_gap = 1e-3
 // Storms are looked for at this many evenly spaced levels, and at the least traffic.
 const search_levels = 20
 
+// Backlogs are tried in every group of up to this many linked pools.
+const most_linked = 8
+
 // The state is none if the system doesn't settle.
 pub data Point { traffic: F64, state: State? }
 
@@ -45,6 +48,16 @@ pub fn spikes(system: System) -> List<Backlog> {
 // Some storms need a backlog in several pools, but not in all. Pools that no spawns link can't
 // affect each other, so they needn't be tried together.
 pub fn linked_spikes(system: System, pools: [Size]) -> List<Backlog> {
+  linked_families(system, pools).flat_map(family => group_spikes(family))
+}
+
+// Whether `linked_spikes` leaves out some groups of these pools.
+pub fn is_cut_short(system: System, pools: [Size]) -> Bool {
+  linked_families(system, pools).any(family => family.size > most_linked)
+}
+
+// Sorts some pools by whether spawns link them, in either direction or through any other pools.
+fn linked_families(system: System, pools: [Size]) -> List<List<Size>> {
   var families = List.filled_by(system.pools.size, pool => pool)
   for job in system.jobs {
     for spawn in job.spawns {
@@ -53,13 +66,13 @@ pub fn linked_spikes(system: System, pools: [Size]) -> List<Backlog> {
     }
   }
 
-  pools.group_by(pool => families[pool]).values().flat_map(family => group_spikes(family))
+  pools.group_by(pool => families[pool]).values()
 }
 
-// This lists every group of up to eight pools. Of more pools, it lists only the small groups, since
-// there are too many to try.
+// This lists every group of a few pools. Of more pools, it lists only the small groups, since there
+// are too many to try.
 fn group_spikes(pools: [Size]) -> List<Backlog> {
-  largest = if pools.size <= 8 { 8 } else if pools.size <= 11 { 3 } else { 2 }
+  largest = if pools.size <= most_linked { most_linked } else if pools.size <= 11 { 3 } else { 2 }
   var groups: List<List<Size>> = [[]]
   for pool in pools {
     groups += groups.filter(group => group.size < largest).map(group => group + [pool])
@@ -97,14 +110,23 @@ pub fn thresholds(system: System) -> Thresholds {
   })
 }
 
+// Whether a recovery level was found, by a search that left out some backlogs there.
+pub fn is_recovery_unsure(system: System, thresholds: Thresholds) -> Bool {
+  thresholds.recovery() > 0.0
+    and is_cut_short(system, steady.pools_at_risk(system, thresholds.cleared()))
+}
+
 // A quick test, which nearly always agrees with whether `thresholds` would be `:no_gap`.
 pub fn seems_to_have_no_gap(system: System) -> Bool {
-  find_collapse(system) is some(collapse) and clears_every_spike(system, closed_gap_floor(collapse))
+  traffic = closed_gap_floor(find_collapse(system) else return false)
+  steady.pools_at_risk(system, traffic).is_empty() or find_storm(system, traffic, 1) is none
 }
 
 // This is a quick test too. It looks at this traffic and the least, but not between them.
-pub fn clears_every_spike(system: System, traffic: F64) -> Bool {
-  steady.pools_at_risk(system, traffic).is_empty() or find_storm(system, traffic, 1) is none
+pub fn seems_safe(system: System, traffic: F64) -> Bool {
+  at_risk = steady.pools_at_risk(system, traffic)
+  if at_risk.is_empty() { return true }
+  not is_cut_short(system, at_risk) and find_storm(system, traffic, 1) is none
 }
 
 fn follow_a_storm(system: System, top: F64) -> End? {
