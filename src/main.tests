@@ -86,6 +86,15 @@ test "a suggestion has the warning that the changed system's report would have" 
   expect_report(whole, 0.8, "linked_with_mail.txt")
 }
 
+test "a level inside the gap is AT RISK, even if no storm is found there" with scenarios {
+  expect_report(samples.pinned(samples.dips()), 1.0, "dips_above.txt")
+}
+
+test "no lower storm is mentioned at a level with its own, or below recovery" with scenarios {
+  (traffic, name) = each((0.5, "dips_swamped.txt"), (0.3, "dips_below.txt"))
+  expect_report(samples.pinned(samples.dips()), traffic, name)
+}
+
 // Makes the changes in a suggestion's rows, each of which has to be a change within the bounds.
 fn applied(take changed: System, suggestion: Str) -> System {
   for line in suggestion.lines() {

@@ -91,6 +91,25 @@ pub fn relay() -> System {
   }
 }
 
+// Updates and resyncs keep each other swamped from 0.37x. At 1x, exports crowd them out, and the
+// exports' own storm doesn't last until a little higher.
+pub fn dips() -> System {
+  description.parse("""
+    \{"pools": [\{"name": "sync", "workers": 20}, \{"name": "main", "workers": 14}], "jobs": [
+      \{"name": "export", "pool": "main", "per_second": 1, "work_seconds": 2,
+        "timeout_seconds": 500, "retries": 5},
+      \{"name": "import", "pool": "main", "per_second": 0.06, "work_seconds": 4,
+        "spawns": [\{"job": "update", "count": 0.3}]},
+      \{"name": "update", "pool": "main", "work_seconds": 0.07, "timeout_seconds": 20,
+        "retries": 10,
+        "spawns": [\{"job": "resync", "count": 0.01}, \{"job": "push", "count": 0.4}]},
+      \{"name": "resync", "pool": "sync", "work_seconds": 0.6, "timeout_seconds": 100,
+        "retries": 5, "spawns": [\{"job": "update", "count": 2}]},
+      \{"name": "push", "pool": "sync", "work_seconds": 0.4}
+    ]}
+    """)
+}
+
 // One description of several systems that have nothing to do with each other.
 pub fn side_by_side(parts: [System]) -> System {
   var whole = System { pools: [], jobs: [] }
