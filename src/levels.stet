@@ -44,6 +44,9 @@ pub fn at(system: System, thresholds: Thresholds, traffic: F64) -> Level {
       })
   }
 
+  // A level is never safe if it's more than 0.1% above the recovery level.
+  claim if result.is_safe() { not (traffic > thresholds.recovery() * 1.001) }
+
   // A clear level is marked just when some groups of pools weren't tried there.
   claim if result.is_clear() {
     result.is_cut_short == sweep.is_cut_short(system, steady.pools_at_risk(system, traffic))

@@ -93,6 +93,31 @@ test "a recovery level with no gap is warned of too, but not the lack of one" {
   expect outlook(endless, thresholds).ends_with("and no recovery is found.\n")
 }
 
+// Asks about levels from below recovery to past collapse.
+fn expect_no_comfort_inside_gap(system: System) {
+  thresholds = sweep.thresholds(system)
+  recovery = printed_recovery(system) else 0.0
+  low = max(recovery * 0.99, sweep.least_traffic)
+  for step in 0..=50 {
+    traffic = low * (max(thresholds.collapse() * 1.01, low) / low).pow(F64(step) / 50.0)
+    said = verdict(levels.at(system, thresholds, traffic))
+
+    // The printed level is rounded down, by up to a further 0.1%.
+    if said.contains("SAFE") or said.contains("UNSURE") { expect traffic <= recovery * 1.0021 }
+    if said.contains("one lasts at lower traffic") {
+      expect said.contains("AT RISK") and traffic > recovery * 1.001
+    }
+  }
+}
+
+test "no level above the printed recovery level is SAFE or UNSURE" (seed: u32) {
+  expect_no_comfort_inside_gap(samples.tangled(seed))
+}
+
+test "nor is one where storms come and go as traffic rises" {
+  expect_no_comfort_inside_gap(samples.tangled(each(158, 194, 13443, 14459, 17882, 129900)))
+}
+
 test "a storm that needs no traffic is given no recovery level" {
   page = Job { ..job(1.0, 30.0, 3), spawns: [Spawn { job: 0, count: 0.5 }] }
   expect first_lines(one_pool(8, [page]), 1.0, 2)[1]
