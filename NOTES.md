@@ -1,8 +1,7 @@
 # Notes
 
 ## Open questions about the spec
-- **Is a level safe if a storm lasts at lower traffic, but not at that level?** Here it is, so a
-  report can say SAFE above its recovery level. The alternative is to call the whole gap AT RISK.
+None.
 
 ## Rules that must always hold
 1. If a healthy and a swamped state are both found at one traffic level, I see both.
@@ -13,7 +12,7 @@
    warned that backlogs were skipped.
 6. If I apply a suggestion and run the command again, it does what was promised.
 7. A mistake in my description is pointed out, and never guessed at.
-8. I'm never told SAFE at a level where the search was cut short.
+8. I'm never told SAFE at a level that's inside the gap, or where the search was cut short.
 9. A recovery level from a search that was cut short always comes with its warning.
 
 ## Other rules
@@ -44,15 +43,16 @@
 - The thresholds are the whole system's: the lowest level with any swamped state, and the end of the
   healthy one. A pool's own gap above the system's collapse isn't counted.
 - No threshold is looked for below 0.000001x. If a storm lasts there, no recovery is found. It's
-  only said never to begin if the storm goes on when traffic is then cut off. Such a storm may be
-  absent at higher traffic, so the system can still be safe at 1x.
+  only said never to begin if the storm goes on when traffic is then cut off. With no recovery, no
+  level is safe.
+- A level that's more than 0.1% above the recovery level is never SAFE or UNSURE. That's measured
+  from the level that was found, before it's rounded down. It doesn't change "States by traffic".
 - States with the same overloaded pools are shown once.
 - If the load never settles from some start, the report says so, and that level isn't safe.
 - A suggestion never raises a retry limit or lowers a worker count, except to bring it within its
   bounds. The present values may be outside their bounds. Only changed settings are listed.
 - A suggestion's cost is the highest share given up of any job that runs, if that's 0.01% or more.
 - Retries are cut evenly across jobs first, and what's left over goes to the jobs listed earlier.
-- A suggestion that makes a level safe also puts recovery at that level or above, to within 0.1%.
 - No suggested change can be cut by one and still meet its goal, though changing other settings
   might need less. Worker counts are searched for from every pool's upper bound, and then with one
   pool at a time held at its present count, at twice that, and so on.

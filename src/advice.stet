@@ -49,7 +49,7 @@ pub fn suggest(system: System, goal: Goal, lever: Lever) -> System? {
 
   // A system that's made safe at some traffic has its recovery level there too, or above.
   claim if result is some(changed) and goal is :be_safe_at(traffic) {
-    sweep.thresholds(changed).recovery() >= traffic * 0.999
+    not (traffic > sweep.thresholds(changed).recovery() * 1.001)
   }
 
   dials = dials_of(system, lever)
@@ -94,9 +94,9 @@ fn Goal.is_met(self, system: System) -> Bool {
   thresholds = sweep.thresholds(system)
   match self {
     :close_the_gap => thresholds is :no_gap(_)
-    // New jobs can crowd out a storm at this level that lasts whenever traffic dips.
+    // The first test only saves searching a level that can't be safe.
     :be_safe_at(traffic) =>
-      thresholds.recovery() >= traffic * 0.999 and levels.at(system, thresholds, traffic).is_safe()
+      not thresholds.is_above_recovery(traffic) and levels.at(system, thresholds, traffic).is_safe()
   }
 }
 

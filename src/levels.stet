@@ -7,8 +7,9 @@ import ./sweep { Thresholds }
 pub data Level {
   traffic: F64,
   states: List<State>,
-  can_swing: Bool,             // Some start never settled.
-  is_cut_short: Bool = false,  // Backlogs were tried in groups of pools, but not in every group.
+  can_swing: Bool,                  // Some start never settled.
+  is_cut_short: Bool = false,       // Backlogs were tried in some groups of pools, but not in all.
+  is_above_recovery: Bool = false,  // A storm lasts at lower traffic, whatever was found here.
 }
 
 pub fn Level.has_healthy(self) -> Bool { @states.any(state => not state.is_swamped()) }
@@ -17,7 +18,7 @@ pub fn Level.has_swamped(self) -> Bool { @states.any(state => state.is_swamped()
 // Whether every start came out healthy.
 pub fn Level.is_clear(self) -> Bool { @has_healthy() and not @has_swamped() and not @can_swing }
 
-pub fn Level.is_safe(self) -> Bool { @is_clear() and not @is_cut_short }
+pub fn Level.is_safe(self) -> Bool { @is_clear() and not @is_cut_short and not @is_above_recovery }
 
 // Starts from idle, from the ends of both branches, and from each spike.
 pub fn at(system: System, thresholds: Thresholds, traffic: F64) -> Level {
@@ -44,7 +45,8 @@ pub fn at(system: System, thresholds: Thresholds, traffic: F64) -> Level {
       })
   }
 
-  // A level is never safe if it's more than 0.1% above the recovery level.
+  // A level is marked just when it's more than 0.1% above recovery, and then it's never safe.
+  claim result.is_above_recovery == (traffic > thresholds.recovery() * 1.001)
   claim if result.is_safe() { not (traffic > thresholds.recovery() * 1.001) }
 
   // A clear level is marked just when some groups of pools weren't tried there.
@@ -74,7 +76,8 @@ pub fn at(system: System, thresholds: Thresholds, traffic: F64) -> Level {
     if sweep.first_storm(system, traffic, groups) is some((storm, _)) { outcomes.push(storm.state) }
   }
 
-  Level { ..gather(traffic, outcomes), is_cut_short }
+  is_above_recovery = thresholds.is_above_recovery(traffic)
+  Level { ..gather(traffic, outcomes), is_cut_short, is_above_recovery }
 }
 
 // Many starts lead to the same state, which is kept once.

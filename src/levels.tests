@@ -55,14 +55,14 @@ test "a storm is shown that long steps would ring out of" {
   expect overloaded_at(system, 1.0) == [[], [0]]
 }
 
-test "no level inside a gap is called safe where the plain model finds a storm" {
+test "no level inside a gap is called clear where the plain model finds a storm" {
   // These systems have storms that come and go as traffic rises.
   systems = [158, 194, 13443, 14459, 17882, 129900].map(seed => samples.tangled(u32(seed)))
   system = (systems + [samples.relay()])[each(0..7)]
   thresholds = sweep.thresholds(system)
   for step in 1..1000 {
     traffic = thresholds.recovery() * F64(1.001).powi(step)
-    if at(system, thresholds, traffic).is_safe() {
+    if at(system, thresholds, traffic).is_clear() {
       expect plain.lasting_storm(system, traffic) is none
     }
   }

@@ -208,8 +208,9 @@ test "each kind of suggestion does what it says when it's applied" with scenario
   })
 }
 
-test "each suggestion for an UNSURE level makes it SAFE" with scenarios {
+test "each suggestion for a level with no storm of its own makes it SAFE" with scenarios {
   with_tool(() => {
+    expect expect_promises_kept(samples.dips(), 1.0) == 3
     expect expect_promises_kept(samples.linked(samples.three_copies()), 1.5) == 3
   })
 }

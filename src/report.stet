@@ -125,17 +125,22 @@ fn overloaded_names(system: System, state: State) -> Text {
 }
 
 fn finding(level: Level) -> Str {
-  // A level is called safe just when it has states, none is swamped, every start settled, and no
-  // backlog was left out.
+  // A level is called safe just when it has states, none is swamped, every start settled, no
+  // backlog was left out, and no storm lasts at lower traffic.
   claim result.starts_with("SAFE")
     == (not level.states.is_empty()
       and not level.can_swing
       and not level.is_cut_short
+      and not level.is_above_recovery
       and every state in level.states { not state.is_swamped() })
+
+  // It's called unsure just when only the backlogs that were left out keep it from being safe.
+  claim result.starts_with("UNSURE")
+    == (level.is_clear() and level.is_cut_short and not level.is_above_recovery)
 
   if not level.has_healthy() {
     "FAILING: no healthy state was found"
-  } else if not level.is_clear() {
+  } else if not level.is_clear() or level.is_above_recovery {
     "AT RISK: it's healthy, but may not recover after a spike"
   } else if level.is_cut_short {
     "UNSURE: it's healthy, but not every backlog was tried"
@@ -148,7 +153,12 @@ fn verdict(level: Level) -> Text {
   claim result.starts_with("At {figures.traffic(level.traffic)} the system is {finding(level)}")
 
   line = "At {figures.traffic(level.traffic)} the system is {finding(level)}.\n"
-  if level.can_swing { line + "From some starts, the load never settles.\n" } else { line }
+  if level.can_swing { return line + "From some starts, the load never settles.\n" }
+  if level.is_clear() and level.is_above_recovery {
+    return line + "No storm was found at this level, but one lasts at lower traffic.\n"
+  }
+
+  line
 }
 
 fn label(state: State) -> Str {

@@ -118,6 +118,24 @@ test "nor is one where storms come and go as traffic rises" {
   expect_no_comfort_inside_gap(samples.tangled(each(158, 194, 13443, 14459, 17882, 129900)))
 }
 
+test "a clear level is AT RISK from 0.1% above recovery, or if there's no recovery" {
+  // The thresholds are another system's, which recovers at 0.5x or never.
+  quiet = one_pool(100, [job(1.0, none, 0)])
+  half = sweep.thresholds(one_pool(8, [job(4.0, 20.0, 3)]))
+  expect finding(levels.at(quiet, half, 0.50049)).starts_with("SAFE")
+  expect finding(levels.at(quiet, half, 0.50051)).starts_with("AT RISK")
+  expect finding(levels.at(quiet, :never_healthy, 0.001)).starts_with("AT RISK")
+}
+
+test "a level inside the gap is AT RISK and not UNSURE, but keeps its row in the table" {
+  system = samples.side_by_side([samples.linked(samples.three_copies()), samples.dips()])
+  level = levels.at(system, sweep.thresholds(system), 1.1)
+  expect verdict(level)
+    == "At 1.1x the system is AT RISK: it's healthy, but may not recover after a spike.\n"
+      + "No storm was found at this level, but one lasts at lower traffic.\n"
+  expect overview_rows(system, level).map(row => row[1]) == ["healthy", "unsure"]
+}
+
 test "a storm that needs no traffic is given no recovery level" {
   page = Job { ..job(1.0, 30.0, 3), spawns: [Spawn { job: 0, count: 0.5 }] }
   expect first_lines(one_pool(8, [page]), 1.0, 2)[1]

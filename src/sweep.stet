@@ -256,6 +256,9 @@ pub fn Thresholds.recovery(self) -> F64 {
 // A storm may last a little below `recovery`. This is the level at which every spike cleared.
 pub fn Thresholds.cleared(self) -> F64 { just_under(@recovery()) }
 
+// Whether this traffic is above the recovery level, by more than a gap that counts as closed.
+pub fn Thresholds.is_above_recovery(self, traffic: F64) -> Bool { traffic > @recovery() * 1.001 }
+
 // The last state of each branch, with the healthy one first.
 pub fn Thresholds.end_states(self) -> List<State> {
   ends: List<End> = match self {
