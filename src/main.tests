@@ -217,9 +217,6 @@ test "each suggestion for a level with no storm of its own makes it SAFE" with s
 
 test "suggestions for generated systems do what they say" (seed: u32, is_tangled: Bool, level: u8)
     with scenarios {
-  // A rare search ends at the edge of a load that swings, where each check takes seconds.
-  set_time_limit(120s)
-
   var described = if is_tangled { samples.tangled(seed) } else { samples.generated(seed) }
 
   // A search through a million workers can take half a minute if the load is slow to settle.

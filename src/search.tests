@@ -17,3 +17,15 @@ test "the answer passes a test that isn't monotonic" (wanted: List<u8>, divisor:
   found = relax(dials, List.filled(dials.size, 0), values => values.sum() % (Int(divisor) + 1) == 0)
   expect found.sum() % (Int(divisor) + 1) == 0
 }
+
+test "the search ends soon, however narrow the way toward the wanted values" (width: u8) {
+  // Each setting can only move a little way past the other.
+  dials = List.filled(2, dial(1, 1, 1_000_000))
+  var checks = 0
+  _ = relax(dials, [1_000_000, 1_000_000], values => {
+    checks += 1
+    values[0] > 1 and (values[0] - values[1]).abs() <= Int(width) + 1
+  })
+
+  expect checks <= 10_000
+}
