@@ -1,4 +1,5 @@
 // Suggests retry limits and worker counts that meet a goal, and stay close to the present ones.
+import ./effort { Metered }
 import ./levels
 import ./model { Bounds, Job, Pool, System }
 import ./search { Dial }
@@ -54,15 +55,15 @@ pub fn suggest(system: System, goal: Goal, lever: Lever) -> System? {
 
   dials = dials_of(system, lever)
   for start in starts(system, dials) {
-    if not goal.is_met(with_settings(system, start)) { continue }
+    if not goal.is_met(with_settings(system, start)).value { continue }
 
-    values = search.relax(dials, start, tried => goal.seems_met(with_settings(system, tried)))
-    if goal.is_met(with_settings(system, values)) { return with_settings(system, values) }
+    values = search.relax(dials, start, tried => goal.seems_met(with_settings(system, tried)).value)
+    if goal.is_met(with_settings(system, values)).value { return with_settings(system, values) }
 
     // The quick test missed a state that the whole analysis finds.
     return with_settings(
       system,
-      search.relax(dials, start, tried => goal.is_met(with_settings(system, tried))),
+      search.relax(dials, start, tried => goal.is_met(with_settings(system, tried)).value),
     )
   }
 
@@ -81,23 +82,32 @@ spec fn differs_only_in_settings(before: System, after: System) -> Bool {
 }
 
 // A quick test, which nearly always agrees with `is_met`.
-fn Goal.seems_met(self, system: System) -> Bool {
-  match self {
-    :close_the_gap => sweep.seems_to_have_no_gap(system)
-    :be_safe_at(traffic) => sweep.seems_safe(system, traffic)
+fn Goal.seems_met(self, system: System) -> Metered<Bool> {
+  var effort = 0
+  value = match self {
+    :close_the_gap => sweep.seems_to_have_no_gap(system, edit effort)
+    :be_safe_at(traffic) => sweep.seems_safe(system, traffic, edit effort)
   }
+
+  Metered { value, effort }
 }
 
 // Whether a report on this system would say that it meets the goal.
-fn Goal.is_met(self, system: System) -> Bool {
-  if not @seems_met(system) { return false }
-  thresholds = sweep.thresholds(system)
-  match self {
+fn Goal.is_met(self, system: System) -> Metered<Bool> {
+  quick = @seems_met(system)
+  if not quick.value { return quick }
+
+  var effort = quick.effort
+  thresholds = sweep.metered_thresholds(system).charge(edit effort)
+  value = match self {
     :close_the_gap => thresholds is :no_gap(_)
-    // The first test only saves searching a level that can't be safe.
+    // The first test only saves searching a level that can't be safe. That search isn't metered,
+    // since it mostly repeats the quick test.
     :be_safe_at(traffic) =>
       not thresholds.is_above_recovery(traffic) and levels.at(system, thresholds, traffic).is_safe()
   }
+
+  Metered { value, effort }
 }
 
 // Settings are listed as each job's retry limit, and then each pool's worker count.

@@ -108,6 +108,6 @@ test "no worker counts are missed in a loop, anywhere on a grid of them" (seed: 
       trial.pools[position].workers = min(pool.workers * Int(4).pow(notch), pool.bounds.high)
     }
 
-    expect not Goal.be_safe_at(1.0).is_met(trial)
+    expect not Goal.be_safe_at(1.0).is_met(trial).value
   }
 }

@@ -56,7 +56,7 @@ pub fn at(system: System, thresholds: Thresholds, traffic: F64) -> Level {
 
   var outcomes: List<State?> = [steady.after_spike(system, traffic, :nowhere)]
   for state in thresholds.end_states() {
-    outcomes.push(steady.continue_from(system, traffic, state))
+    outcomes.push(steady.continue_from(system, traffic, state).value)
   }
 
   spikes = sweep.spikes(system)
@@ -73,7 +73,9 @@ pub fn at(system: System, thresholds: Thresholds, traffic: F64) -> Level {
     at_risk = steady.pools_at_risk(system, traffic)
     is_cut_short = sweep.is_cut_short(system, at_risk)
     groups = sweep.linked_spikes(system, at_risk)
-    if sweep.first_storm(system, traffic, groups) is some((storm, _)) { outcomes.push(storm.state) }
+    if sweep.first_storm(system, traffic, groups).value is some((storm, _)) {
+      outcomes.push(storm.state)
+    }
   }
 
   is_above_recovery = thresholds.is_above_recovery(traffic)

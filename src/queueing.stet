@@ -3,6 +3,7 @@
 // They are exact for a first-come, first-served pool with random arrivals and one exponential work
 // time (M/M/c). A mix of work times uses the usual M/G/c approximation, which keeps the chance of
 // waiting and scales the length of the wait.
+import ./effort { Metered }
 
 // Rounding can leave a load that's exactly at capacity just under it, where it would get an
 // enormous but finite wait. So a load counts as overload from this share of capacity.
@@ -11,7 +12,12 @@ const overload_share = 0.999999
 pub type Wait = finite(chance: F64, seconds_if_waiting: F64) | unbounded
 
 // A pool under a steady load. The load is the number of workers that its attempts would keep busy.
-pub type Queue { pub readonly workers: F64, pub readonly load: F64, pub readonly wait: Wait }
+pub type Queue {
+  pub readonly workers: F64,
+  pub readonly load: F64,
+  pub readonly wait: Wait,
+  pub readonly effort: Int,  // What it took to work out the wait.
+}
   // An overloaded pool is never given a finite waiting time.
   claim if @load >= @workers { @wait is :unbounded }
 
@@ -22,13 +28,14 @@ pub fn Queue.new(workers: F64, load: F64, work_seconds: F64) -> Queue {
   claim identical(result.workers, workers) and identical(result.load, load)
   claim (result.wait is :finite(_, _)) == (load < workers * overload_share)
 
+  var effort = 0
   wait: Wait = if load < workers * overload_share {
-    :finite(chance_of_waiting(workers, load), work_seconds / (workers - load))
+    :finite(chance_of_waiting(workers, load).charge(edit effort), work_seconds / (workers - load))
   } else {
     :unbounded
   }
 
-  Queue { workers, load, wait }
+  Queue { workers, load, wait, effort }
 }
 
 pub fn Queue.is_overloaded(self) -> Bool { @wait is :unbounded }
@@ -42,18 +49,19 @@ pub fn Queue.served_share(self) -> F64 {
 
 // Erlang's C formula. It sums the reciprocal of the B formula from its last term and stops once
 // the rest can't matter, so a large pool takes about sqrt(workers) steps and nothing overflows.
-fn chance_of_waiting(workers: F64, load: F64) -> F64 {
-  if load == 0.0 { return 0.0 }
+fn chance_of_waiting(workers: F64, load: F64) -> Metered<F64> {
+  if load == 0.0 { return Metered { value: 0.0, effort: 0 } }
 
-  var sum = 1.0, term = 1.0, factor = workers
+  var sum = 1.0, term = 1.0, factor = workers, effort = 0
   while factor > 0.0 and term > sum * 1e-17 {
     term *= factor / load
     sum += term
     factor -= 1.0
-    if sum > 1e30 { return 0.0 }
+    effort += 1
+    if sum > 1e30 { return Metered { value: 0.0, effort } }
   }
 
-  workers / (sum * (workers - load) + load)
+  Metered { value: workers / (sum * (workers - load) + load), effort }
 }
 
 // The chance that an attempt's wait and its own work together outlast the timeout.

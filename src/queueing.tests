@@ -10,15 +10,18 @@ fn plain_chance_of_waiting(workers: Int, load: F64) -> F64 {
 }
 
 test "the chance of waiting matches known values" {
-  expect is_close(chance_of_waiting(1.0, 0.8), 0.8)
-  expect is_close(chance_of_waiting(2.0, 1.0), 1.0 / 3.0)
-  expect is_close(chance_of_waiting(3.0, 2.0), 4.0 / 9.0)
+  expect is_close(chance_of_waiting(1.0, 0.8).value, 0.8)
+  expect is_close(chance_of_waiting(2.0, 1.0).value, 1.0 / 3.0)
+  expect is_close(chance_of_waiting(3.0, 2.0).value, 4.0 / 9.0)
 }
 
 test "the chance of waiting matches the recurrence in pools of any size" {
   workers = each(1, 2, 7, 50, 1000, 1_000_000)
   load = F64(workers) * each(0.0, 1e-12, 0.1, 0.5, 0.9, 0.999, 0.99999)
-  expect is_close(chance_of_waiting(F64(workers), load), plain_chance_of_waiting(workers, load))
+  expect is_close(
+    chance_of_waiting(F64(workers), load).value,
+    plain_chance_of_waiting(workers, load),
+  )
 }
 
 test "a load at or over capacity has no finite wait, even if it was rounded down" {

@@ -93,7 +93,7 @@ const no_traffic = 1e-100
 // A storm that lasts at the least traffic may still clear once traffic is stopped altogether.
 fn no_recovery_line(system: System, storm: State?) -> Text {
   if storm is some(state)
-      and steady.continue_from(system, no_traffic, state) is some(unfed)
+      and steady.continue_from(system, no_traffic, state).value is some(unfed)
       and unfed.is_swamped() {
     return "Recovery never begins: with no traffic, {trouble(system, unfed)}.\n"
   }

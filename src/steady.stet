@@ -1,12 +1,16 @@
 // Solves the feedback at one traffic level: attempts make waits, waits make timeouts, and timeouts
 // make attempts. It goes around that loop until the rates stop changing, which finds the stable
 // state that the starting point leads to.
+import ./effort { Metered }
 import ./fixed_point
 import ./model { Job, System }
 import ./queueing { Queue, Wait }
 
 // Jobs that spawn this share of their own attempts are taken to replace themselves.
 const self_fed_share = 0.99999999
+
+// What one trip around the loop takes for each job and each pool, besides Erlang's formula.
+const effort_per_part = 25
 
 // Only `settle` makes one of these, so it's always steady.
 pub type State {
@@ -45,33 +49,46 @@ pub fn continue_from(
   traffic: F64,
   earlier: State,
   is_gentle: Bool = false,
-) -> State? {
-  settle(system, traffic, earlier.attempts, is_gentle)
+) -> Metered<State?> {
+  var effort = 0
+  value = settle(system, traffic, earlier.attempts, edit effort, is_gentle)
+  Metered { value, effort }
 }
 
 // Returns the state that the system reaches after a spike, or none if it doesn't settle. With no
 // backlog, that's the state that it reaches from idle.
 pub fn after_spike(system: System, traffic: F64, backlog: Backlog) -> State? {
-  var attempts = List.filled(system.jobs.size, 0.0)
+  metered_after_spike(system, traffic, backlog).value
+}
+
+pub fn metered_after_spike(system: System, traffic: F64, backlog: Backlog) -> Metered<State?> {
+  var attempts = List.filled(system.jobs.size, 0.0), effort = 0
 
   // These only make a starting point, which needn't be steady. The rates overshoot on their way up,
   // so at first the other pools are spared, or that could leave them with a backlog too.
   if backlog is :in_pools(_) {
-    _ = iterate(system, traffic, backlog, edit attempts, :spare_others)
+    _ = iterate(system, traffic, backlog, edit attempts, edit effort, :spare_others)
   }
 
-  if backlog is not :nowhere { _ = iterate(system, traffic, backlog, edit attempts) }
+  if backlog is not :nowhere {
+    _ = iterate(system, traffic, backlog, edit attempts, edit effort)
+  }
 
-  settle(system, traffic, attempts)
+  value = settle(system, traffic, attempts, edit effort)
+  Metered { value, effort }
 }
 
 fn settle(
   system: System,
   traffic: F64,
   take attempts: List<F64>,
+  edit effort: Int,
   is_gentle: Bool = false,
 ) -> State? {
-  if not iterate(system, traffic, :nowhere, edit attempts, :fair_share, is_gentle) { return none }
+  if not iterate(system, traffic, :nowhere, edit attempts, edit effort, :fair_share, is_gentle) {
+    return none
+  }
+
   queues = queues_under(system, attempts)
   if is_still_growing(system, attempts, queues) { return none }
   State { attempts, queues }
@@ -104,13 +121,17 @@ fn is_still_growing(system: System, attempts: [F64], queues: [Queue]) -> Bool {
 // The pools that a storm could overload at this traffic or below. It's worked out as if no job were
 // ever crowded out by another, since less traffic or a smaller backlog then never adds work.
 pub fn pools_at_risk(system: System, traffic: F64) -> List<Size> {
-  var attempts = List.filled(system.jobs.size, 0.0)
+  metered_pools_at_risk(system, traffic).value
+}
+
+pub fn metered_pools_at_risk(system: System, traffic: F64) -> Metered<List<Size>> {
+  var attempts = List.filled(system.jobs.size, 0.0), effort = 0
   for backlog in [Backlog.everywhere, :nowhere] {
     // The rates come down from above, so they're high enough even if they don't settle.
-    _ = iterate(system, traffic, backlog, edit attempts, :uncrowded)
+    _ = iterate(system, traffic, backlog, edit attempts, edit effort, :uncrowded)
   }
 
-  overloaded(queues_under(system, attempts))
+  Metered { value: overloaded(queues_under(system, attempts)), effort }
 }
 
 // How the pools serve their attempts.
@@ -125,12 +146,13 @@ fn iterate(
   traffic: F64,
   backlog: Backlog,
   edit attempts: [F64],
+  edit effort: Int,
   service: Service = :fair_share,
   is_gentle: Bool = false,
 ) -> Bool {
   fixed_point.settle(
     edit attempts,
-    rates => attempts_caused(system, traffic, backlog, service, rates),
+    rates => attempts_caused(system, traffic, backlog, service, rates).charge(edit effort),
     is_gentle,
   )
 }
@@ -142,7 +164,7 @@ fn attempts_caused(
   backlog: Backlog,
   service: Service,
   attempts: [F64],
-) -> List<F64> {
+) -> Metered<List<F64>> {
   queues = queues_under(system, attempts)
   var rates = system.jobs.map(job => traffic * job.per_second)
 
@@ -168,7 +190,8 @@ fn attempts_caused(
     rates[position] *= queueing.mean_attempts(timeout_chance(job, wait), job.retries)
   }
 
-  rates
+  parts = system.jobs.size + system.pools.size
+  Metered { value: rates, effort: effort_per_part * parts + queues.sum(queue => queue.effort) }
 }
 
 fn queues_under(system: System, attempts: [F64]) -> List<Queue> {

@@ -1,5 +1,6 @@
 // Follows the healthy state upward in traffic until it's lost, and the swamped states downward
 // until they clear. Traffic is a multiple of the described rates.
+import ./effort { Metered }
 import ./model { System }
 import ./steady { Backlog, State }
 
@@ -81,22 +82,32 @@ fn group_spikes(pools: [Size]) -> List<Backlog> {
   groups[1..].map(group => Backlog.in_pools(group))
 }
 
-pub fn thresholds(system: System) -> Thresholds {
+pub fn thresholds(system: System) -> Thresholds { metered_thresholds(system).value }
+
+pub fn metered_thresholds(system: System) -> Metered<Thresholds> {
+  var effort = 0
+  value = find_thresholds(system, edit effort)
+  Metered { value, effort }
+}
+
+fn find_thresholds(system: System, edit effort: Int) -> Thresholds {
   // Recovery is only announced at a level where a search for storms came back empty.
   claim if result is :gap(recovery, _) and recovery.last.traffic > least_traffic {
-    find_storm(system, result.cleared(), search_levels) is none
+    find_storm(system, result.cleared(), search_levels).value is none
   }
 
-  claim if result is :no_gap(_) { find_storm(system, result.cleared(), search_levels) is none }
+  claim if result is :no_gap(_) {
+    find_storm(system, result.cleared(), search_levels).value is none
+  }
 
-  collapse = find_collapse(system) else return :never_healthy
+  collapse = find_collapse(system, edit effort) else return :never_healthy
 
-  var recovery =
-    follow_a_storm(system, just_under(collapse.last.traffic)) else return :no_gap(collapse)
+  var recovery = follow_a_storm(system, just_under(collapse.last.traffic), edit effort)
+    else return :no_gap(collapse)
 
   // Another storm may outlast the one that was followed, so try every spike again below its end.
   while recovery.last.traffic > least_traffic {
-    recovery = follow_a_storm(system, just_under(recovery.last.traffic)) else break
+    recovery = follow_a_storm(system, just_under(recovery.last.traffic), edit effort) else break
   }
 
   traffic = recovery.last.traffic
@@ -104,10 +115,8 @@ pub fn thresholds(system: System) -> Thresholds {
   if not is_narrow { return :gap(recovery, collapse) }
 
   // A gap this narrow is reported as one level, which has to be its lower end.
-  :no_gap(End {
-    ..collapse,
-    last: Point { traffic, state: steady.after_spike(system, traffic, :nowhere) },
-  })
+  state = steady.metered_after_spike(system, traffic, :nowhere).charge(edit effort)
+  :no_gap(End { ..collapse, last: Point { traffic, state } })
 }
 
 // Whether a recovery level was found, by a search that left out some backlogs there.
@@ -117,56 +126,65 @@ pub fn is_recovery_unsure(system: System, thresholds: Thresholds) -> Bool {
 }
 
 // A quick test, which nearly always agrees with whether `thresholds` would be `:no_gap`.
-pub fn seems_to_have_no_gap(system: System) -> Bool {
-  traffic = closed_gap_floor(find_collapse(system) else return false)
-  steady.pools_at_risk(system, traffic).is_empty() or find_storm(system, traffic, 1) is none
+pub fn seems_to_have_no_gap(system: System, edit effort: Int) -> Bool {
+  traffic = closed_gap_floor(find_collapse(system, edit effort) else return false)
+  steady.metered_pools_at_risk(system, traffic).charge(edit effort).is_empty()
+    or find_storm(system, traffic, 1).charge(edit effort) is none
 }
 
 // This is a quick test too. It looks at this traffic and the least, but not between them.
-pub fn seems_safe(system: System, traffic: F64) -> Bool {
-  at_risk = steady.pools_at_risk(system, traffic)
+pub fn seems_safe(system: System, traffic: F64, edit effort: Int) -> Bool {
+  at_risk = steady.metered_pools_at_risk(system, traffic).charge(edit effort)
   if at_risk.is_empty() { return true }
-  not is_cut_short(system, at_risk) and find_storm(system, traffic, 1) is none
+  not is_cut_short(system, at_risk) and find_storm(system, traffic, 1).charge(edit effort) is none
 }
 
-fn follow_a_storm(system: System, top: F64) -> End? {
-  (start, backlog) = try find_storm(system, top, search_levels)
-  follow(system, start, backlog)
+fn follow_a_storm(system: System, top: F64, edit effort: Int) -> End? {
+  (start, backlog) = try find_storm(system, top, search_levels).charge(edit effort)
+  follow(system, start, backlog, edit effort)
 }
 
 // Looks for a spike that doesn't clear, at this traffic or below. Less traffic nearly always makes
 // recovery easier. But new jobs can crowd out the ones that feed a storm, which then lasts only
 // when traffic is lower.
-fn find_storm(system: System, top: F64, level_count: Int) -> (Point, Backlog)? {
-  claim if result is none {
+fn find_storm(system: System, top: F64, level_count: Int) -> Metered<(Point, Backlog)?> {
+  claim if result.value is none {
     every backlog in spikes(system) { is_healthy(steady.after_spike(system, top, backlog)) }
   }
 
-  if first_storm(system, top, spikes(system)) is some(found) { return found }
-
+  var effort = 0
+  var found = first_storm(system, top, spikes(system)).charge(edit effort)
   for level in reverse 0..=level_count {
+    if found is not none { break }
     traffic = max(top * F64(level) / F64(level_count), least_traffic)
-    at_risk = steady.pools_at_risk(system, traffic)
+    at_risk = steady.metered_pools_at_risk(system, traffic).charge(edit effort)
     if at_risk.is_empty() { break }
     backlogs = [Backlog.everywhere] + linked_spikes(system, at_risk)
-    if first_storm(system, traffic, backlogs) is some(found) { return found }
+    found = first_storm(system, traffic, backlogs).charge(edit effort)
   }
 
-  none
+  Metered { value: found, effort }
 }
 
-pub fn first_storm(system: System, traffic: F64, backlogs: [Backlog]) -> (Point, Backlog)? {
-  claim match result {
+pub fn first_storm(
+  system: System,
+  traffic: F64,
+  backlogs: [Backlog],
+) -> Metered<(Point, Backlog)?> {
+  claim match result.value {
     some((storm, _)) => not is_healthy(storm.state)
     none => every backlog in backlogs { is_healthy(steady.after_spike(system, traffic, backlog)) }
   }
 
+  var effort = 0
   for backlog in backlogs {
-    state = steady.after_spike(system, traffic, backlog)
-    if not is_healthy(state) { return (Point { traffic, state }, backlog) }
+    state = steady.metered_after_spike(system, traffic, backlog).charge(edit effort)
+    if not is_healthy(state) {
+      return Metered { value: (Point { traffic, state }, backlog), effort }
+    }
   }
 
-  none
+  Metered { value: none, effort }
 }
 
 // A level that's past the end of a branch, allowing for how closely that end was found.
@@ -175,16 +193,16 @@ fn just_under(traffic: F64) -> F64 { traffic * (1.0 - 4.0 * resolution) }
 // A storm that ends above this level leaves no gap worth the name.
 fn closed_gap_floor(collapse: End) -> F64 { collapse.last.traffic * (1.0 - least_gap) }
 
-fn find_collapse(system: System) -> End? {
-  state = steady.after_spike(system, least_traffic, :nowhere)
+fn find_collapse(system: System, edit effort: Int) -> End? {
+  state = steady.metered_after_spike(system, least_traffic, :nowhere).charge(edit effort)
   if not is_healthy(state) { return none }
-  follow(system, Point { traffic: least_traffic, state }, :nowhere)
+  follow(system, Point { traffic: least_traffic, state }, :nowhere, edit effort)
 }
 
 // Follows a healthy state upward, or any other downward, starting each step from the state before.
 // A step that leaves the branch is taken again at half the size, so a long step that overshoots
 // doesn't end the branch early.
-fn follow(system: System, start: Point, backlog: Backlog) -> End {
+fn follow(system: System, start: Point, backlog: Backlog, edit effort: Int) -> End {
   is_rising = is_healthy(start.state)
   var end = End { last: start, beyond: none }, step = 1.0
   while step > resolution and (is_rising or end.last.traffic > least_traffic) {
@@ -194,7 +212,7 @@ fn follow(system: System, start: Point, backlog: Backlog) -> End {
       max(end.last.traffic / (1.0 + step), least_traffic)
     }
 
-    state = step_to(system, traffic, end.last.state, backlog)
+    state = step_to(system, traffic, end.last.state, backlog, edit effort)
     if is_healthy(state) == is_rising {
       end.last = Point { traffic, state }
     } else {
@@ -207,13 +225,19 @@ fn follow(system: System, start: Point, backlog: Backlog) -> End {
 }
 
 // A storm hasn't ended while the spike that began it can still bring it back.
-fn step_to(system: System, traffic: F64, from: State?, backlog: Backlog) -> State? {
+fn step_to(
+  system: System,
+  traffic: F64,
+  from: State?,
+  backlog: Backlog,
+  edit effort: Int,
+) -> State? {
   if from is some(earlier) {
-    state = steady.continue_from(system, traffic, earlier)
+    state = steady.continue_from(system, traffic, earlier).charge(edit effort)
     if not (earlier.is_swamped() and is_healthy(state)) { return state }
   }
 
-  steady.after_spike(system, traffic, backlog)
+  steady.metered_after_spike(system, traffic, backlog).charge(edit effort)
 }
 
 // Follows the storm that's last to clear upward to this traffic, and returns it if it lasts that
@@ -225,7 +249,7 @@ pub fn last_storm_raised_to(system: System, thresholds: Thresholds, top: F64) ->
   var storm = try recovery.last.state, reached = recovery.last.traffic, step = 1.0
   while step > resolution and reached < top {
     traffic = min(reached * (1.0 + step), top)
-    outcome = steady.continue_from(system, traffic, storm, is_gentle: true)
+    outcome = steady.continue_from(system, traffic, storm, is_gentle: true).value
     if outcome is some(state) and state.is_swamped() {
       if traffic == top { return state }
       storm = state
