@@ -10,7 +10,8 @@ None.
 4. Every state that I'm shown is steady: its waits cause just the retries that cause those waits.
 5. I'm not told that my system recovers at a traffic level where it stays swamped, unless I'm also
    warned that backlogs were skipped.
-6. If I apply a suggestion and run the command again, it does what was promised.
+6. If I apply a suggestion and run the command again, it does what was promised, even if its search
+   gave up.
 7. A mistake in my description is pointed out, and never guessed at.
 8. I'm never told SAFE at a level that's inside the gap, or where the search was cut short.
 9. A recovery level from a search that was cut short always comes with its warning.
@@ -53,9 +54,12 @@ None.
   bounds. The present values may be outside their bounds. Only changed settings are listed.
 - A suggestion's cost is the highest share given up of any job that runs, if that's 0.01% or more.
 - Retries are cut evenly across jobs first, and what's left over goes to the jobs listed earlier.
-- No suggested change can be cut by one and still meet its goal, though changing other settings
-  might need less. Worker counts are searched for from every pool's upper bound, and then with one
-  pool at a time held at its present count, at twice that, and so on.
+- Unless its search gave up, no suggested change can be cut by one and still meet its goal, though
+  changing other settings might need less. Worker counts are searched for from every pool's upper
+  bound, and then with one pool at a time held at its present count, at twice that, and so on.
+- The search for a smaller change gives up by a count of the solver's arithmetic, and never by the
+  clock. Above 22 jobs and pools, its allowance grows with the square of their number. The search
+  for the first settings that meet the goal, and the last full check, are never cut off.
 - Retry limits and worker counts are changed together only if neither is enough alone.
 - Workers and retries go up to 1,000,000. Times are 0.000001 to 1,000,000,000 seconds. Rates and
   spawn counts are 0, or 0.000000001 to 1,000,000,000. `--traffic` is 0.000001 to 1,000,000.

@@ -14,10 +14,24 @@ pub table Lever | moves_retries: Bool | moves_workers: Bool {
   both          | true                | true
 }
 
-// Returns the system with the suggested settings, or none if the search finds none.
-pub fn suggest(system: System, goal: Goal, lever: Lever) -> System? {
+// The system with the suggested settings. `gave_up` means that a smaller change may also do.
+pub data Suggestion { changed: System, gave_up: Bool }
+
+// Returns none if the search finds no settings that meet the goal.
+pub fn suggest(system: System, goal: Goal, lever: Lever) -> Suggestion? {
+  suggest_within(system, goal, lever, effort_allowed(system))
+}
+
+// A search of a small system gets about a second. A large one has more settings to try,
+// and each check is slower, so it gets a few times what such a search ordinarily takes.
+fn effort_allowed(system: System) -> Int {
+  settings = system.jobs.size + system.pools.size
+  max(500_000_000, 1_000_000 * settings * settings)
+}
+
+fn suggest_within(system: System, goal: Goal, lever: Lever, most_effort: Int) -> Suggestion? {
   // Each setting that the lever covers is within the user's bounds, and the others are unchanged.
-  claim if result is some(changed) {
+  claim if result is some(Suggestion { changed, .. }) {
     changed.jobs.size == system.jobs.size and every at, job in system.jobs {
       if lever.moves_retries {
         job.bounds.low <= changed.jobs[at].retries <= job.bounds.high
@@ -27,7 +41,7 @@ pub fn suggest(system: System, goal: Goal, lever: Lever) -> System? {
     }
   }
 
-  claim if result is some(changed) {
+  claim if result is some(Suggestion { changed, .. }) {
     changed.pools.size == system.pools.size and every at, pool in system.pools {
       if lever.moves_workers {
         pool.bounds.low <= changed.pools[at].workers <= pool.bounds.high
@@ -38,10 +52,10 @@ pub fn suggest(system: System, goal: Goal, lever: Lever) -> System? {
   }
 
   // Nothing else changes, so it's the system that the user gets by applying the suggestion.
-  claim if result is some(changed) { differs_only_in_settings(system, changed) }
+  claim if result is some(Suggestion { changed, .. }) { differs_only_in_settings(system, changed) }
 
   // The analysis that a new report would make of that system meets the goal.
-  claim if result is some(changed) {
+  claim if result is some(Suggestion { changed, .. }) {
     match goal {
       :close_the_gap => sweep.thresholds(changed) is :no_gap(_)
       :be_safe_at(traffic) => levels.at(changed, sweep.thresholds(changed), traffic).is_safe()
@@ -49,7 +63,7 @@ pub fn suggest(system: System, goal: Goal, lever: Lever) -> System? {
   }
 
   // A system that's made safe at some traffic has its recovery level there too, or above.
-  claim if result is some(changed) and goal is :be_safe_at(traffic) {
+  claim if result is some(Suggestion { changed, .. }) and goal is :be_safe_at(traffic) {
     not (traffic > sweep.thresholds(changed).recovery() * 1.001)
   }
 
@@ -57,14 +71,16 @@ pub fn suggest(system: System, goal: Goal, lever: Lever) -> System? {
   for start in starts(system, dials) {
     if not goal.is_met(with_settings(system, start)).value { continue }
 
-    values = search.relax(dials, start, tried => goal.seems_met(with_settings(system, tried)).value)
-    if goal.is_met(with_settings(system, values)).value { return with_settings(system, values) }
+    var found =
+      search.relax(dials, start, most_effort, tried => goal.seems_met(with_settings(system, tried)))
 
-    // The quick test missed a state that the whole analysis finds.
-    return with_settings(
-      system,
-      search.relax(dials, start, tried => goal.is_met(with_settings(system, tried)).value),
-    )
+    // The quick test can miss a state that the whole analysis finds.
+    if not goal.is_met(with_settings(system, found.values)).value {
+      found =
+        search.relax(dials, start, most_effort, tried => goal.is_met(with_settings(system, tried)))
+    }
+
+    return Suggestion { changed: with_settings(system, found.values), gave_up: found.gave_up }
   }
 
   none

@@ -1,11 +1,15 @@
 import ./samples { job, one_pool }
 
+fn suggested(system: System, goal: Goal, lever: Lever) -> System? {
+  suggest(system, goal, lever)?.changed
+}
+
 fn retries(system: System, goal: Goal, lever: Lever) -> List<Int>? {
-  suggest(system, goal, lever).map(changed => changed.jobs.map(each => Int(each.retries)))
+  suggested(system, goal, lever).map(changed => changed.jobs.map(each => Int(each.retries)))
 }
 
 fn workers(system: System, lever: Lever) -> Int? {
-  suggest(system, :be_safe_at(1.0), lever).map(changed => Int(changed.pools[0].workers))
+  suggested(system, :be_safe_at(1.0), lever).map(changed => Int(changed.pools[0].workers))
 }
 
 test "the gap closes when a busy job stops retrying, and other jobs keep their retries" {
@@ -16,7 +20,7 @@ test "the gap closes when a busy job stops retrying, and other jobs keep their r
 test "nothing is suggested if the bounds rule out every answer" {
   var system = one_pool(8, [Job { ..job(4.0, 20.0, 3), bounds: Bounds { low: 1, high: 3 } }])
   system.pools[0].bounds.high = 8
-  expect suggest(system, each(Goal.close_the_gap, Goal.be_safe_at(1.0)), each(Lever.all)) is none
+  expect suggested(system, each(Goal.close_the_gap, Goal.be_safe_at(1.0)), each(Lever.all)) is none
 }
 
 test "a pool is safe only if it has room to spare when every retry is used" {
@@ -26,7 +30,7 @@ test "a pool is safe only if it has room to spare when every retry is used" {
 }
 
 fn worker_counts(system: System) -> List<Int>? {
-  suggest(system, :be_safe_at(1.0), :workers)
+  suggested(system, :be_safe_at(1.0), :workers)
     .map(changed => { changed.pools.map(pool => Int(pool.workers)) })
 }
 
@@ -48,7 +52,7 @@ test "worker counts are found when giving every pool its most would feed the sto
 test "a suggestion isn't safe at just its own level, with a storm below it" {
   var system = samples.tangled(each(98, 196, 216))
   for edit pool in system.pools { pool.bounds.high = 1000 }
-  expect suggest(system, :be_safe_at(1.0), :workers) is some(changed)
+  expect suggested(system, :be_safe_at(1.0), :workers) is some(changed)
     and sweep.thresholds(changed).recovery() > 0.999
 }
 
@@ -71,7 +75,7 @@ test "a present value outside its bounds isn't suggested" {
 }
 
 test "suggested retry limits close the gap" (seed: u32) {
-  changed = suggest(samples.generated(seed), :close_the_gap, :retries) else return
+  changed = suggested(samples.generated(seed), :close_the_gap, :retries) else return
   expect sweep.thresholds(changed) is :no_gap(_)
 }
 
@@ -80,7 +84,7 @@ test "a suggestion is safe, and none is missed that the bounds' ends give" (
   lever: Lever,
 ) {
   var system = samples.generated(seed)
-  if suggest(system, :be_safe_at(1.0), lever) is some(changed) {
+  if suggested(system, :be_safe_at(1.0), lever) is some(changed) {
     thresholds = sweep.thresholds(changed)
     expect levels.at(changed, thresholds, 1.0).is_safe() and thresholds.recovery() > 0.999
     return
@@ -109,5 +113,59 @@ test "no worker counts are missed in a loop, anywhere on a grid of them" (seed: 
     }
 
     expect not Goal.be_safe_at(1.0).is_met(trial).value
+  }
+}
+
+// Judges a system by the analysis that its report is written from, with no quick test.
+fn is_reported_to_meet(system: System, goal: Goal) -> Bool {
+  thresholds = sweep.thresholds(system)
+  match goal {
+    :close_the_gap => thresholds is :no_gap(_)
+    :be_safe_at(traffic) => levels.at(system, thresholds, traffic).is_safe()
+  }
+}
+
+test "a suggestion meets its goal, and can't be cut by one unless its search gave up" (
+  seed: u32,
+  is_for_gap: Bool,
+  lever: Lever,
+  doublings: u8,
+) {
+  var system = samples.tangled(seed)
+  for edit pool in system.pools { pool.bounds.high = 1000 }
+  goal: Goal = if is_for_gap { :close_the_gap } else { :be_safe_at(1.0) }
+  Suggestion { changed, gave_up } =
+    suggest_within(system, goal, lever, 1000 << (Int(doublings) % 16)) else return
+
+  expect is_reported_to_meet(changed, goal)
+  if gave_up { return }
+
+  for at, now in system.jobs {
+    if changed.jobs[at].retries == now.retries { continue }
+    var cut = copy changed
+    cut.jobs[at].retries += 1
+    expect not is_reported_to_meet(cut, goal)
+  }
+
+  for at, now in system.pools {
+    if changed.pools[at].workers == now.workers { continue }
+    var cut = copy changed
+    cut.pools[at].workers -= 1
+    expect not is_reported_to_meet(cut, goal)
+  }
+}
+
+test "a search with no effort to spend suggests where it began, and says that it gave up" {
+  expect suggest_within(one_pool(8, [job(2.0, 20.0, 25)]), :be_safe_at(1.0), :retries, 0)
+      is some(found)
+    and found.gave_up
+    and found.changed.jobs[0].retries == 2
+}
+
+test "ordinary systems don't make the search give up" {
+  for seed in 0..40 {
+    system = samples.tangled(u32(seed))
+    expect suggest(system, :close_the_gap, :retries)?.gave_up != true
+    expect suggest(system, :be_safe_at(1.0), :both)?.gave_up != true
   }
 }

@@ -181,6 +181,7 @@ fn expect_promises_kept(described: System, traffic: F64) -> Int {
       notes.remove(0)
     }
 
+    if notes.last() == "  A smaller change may also do." { _ = notes.pop() }
     expect_cost_was_told(notes, printed, traffic)
 
     if section.starts_with("Retry limits that close the gap\n") {

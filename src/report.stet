@@ -1,6 +1,6 @@
 // Writes the report. Each section is a text that ends with a newline.
 import unicode { Align }
-import ./advice
+import ./advice { Suggestion }
 import ./figures
 import ./levels { Level }
 import ./model { System }
@@ -267,8 +267,14 @@ fn ways_to_be_safe(system: System, traffic: F64) -> List<Text> {
   sections
 }
 
-fn suggestion(title: Str, system: System, traffic: F64, suggested: System?) -> Text {
-  changed = suggested else return "{title}\n  None were found within your bounds.\n"
+const gave_up_line = "  A smaller change may also do.\n"
+
+fn suggestion(title: Str, system: System, traffic: F64, suggested: Suggestion?) -> Text {
+  // A suggestion whose search gave up ends by saying so.
+  claim if suggested is some(found) and found.gave_up { result.ends_with(gave_up_line) }
+
+  Suggestion { changed, gave_up } =
+    suggested else return "{title}\n  None were found within your bounds.\n"
 
   var rows: List<List<Text>> = [["setting", "now", "suggested"]]
   for position, job in system.jobs {
@@ -288,7 +294,8 @@ fn suggestion(title: Str, system: System, traffic: F64, suggested: System?) -> T
   thresholds = sweep.thresholds(changed)
   changes = indented_table(rows, [:left, :right, :right])
   level = levels.at(changed, thresholds, traffic)
-  "{title}\n{changes}{outlook(changed, thresholds)}{cost(changed, level)}"
+  text = "{title}\n{changes}{outlook(changed, thresholds)}{cost(changed, level)}"
+  if gave_up { text + gave_up_line } else { text }
 }
 
 fn outlook(changed: System, thresholds: Thresholds) -> Text {

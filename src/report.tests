@@ -230,6 +230,13 @@ test "a suggestion says what it costs, and when it isn't enough" {
     .contains("both begin at 1.999x.\n  There would be no healthy state at 3x.")
 }
 
+test "a suggestion whose search gave up ends by saying so" {
+  system = one_pool(1, [job(0.5, 6.0, 3)])
+  found = Suggestion { changed: one_pool(1, [job(0.5, 6.0, 0)]), gave_up: true }
+  expect suggestion("Title", system, 1.0, found)
+    .ends_with("of job jobs would be given up.\n  A smaller change may also do.\n")
+}
+
 test "a job that never runs doesn't hide what a suggestion costs" {
   unused = Job { ..job(0.0, 1.0, 0), name: "unused" }
   expect write(one_pool(1, [job(0.5, 6.0, 3), unused]), 1.0)

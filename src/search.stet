@@ -1,4 +1,5 @@
 // Finds whole-number settings that pass a test and stay close to the ones that the user has.
+import ./effort { Metered }
 import ./model { Bounds }
 
 // One setting, and the value inside its bounds that the user would rather keep.
@@ -9,29 +10,60 @@ pub spec fn is_within(dials: [Dial], values: [Int]) -> Bool {
     and every at in 0..dials.size { dials[at].bounds.low <= values[at] <= dials[at].bounds.high }
 }
 
+// `gave_up` means that values closer to the wanted ones may pass too.
+pub data Found { values: List<Int>, gave_up: Bool }
+
 // Starts from values that pass, and moves each of them as far toward its wanted value as still
-// passes. Whatever is returned has passed, even if `passes` isn't monotonic.
-pub fn relax(dials: [Dial], take values: List<Int>, passes: fn([Int]) -> Bool) -> List<Int> {
+// passes, or gives up once the checks have taken `most_effort`. Whatever is returned has passed,
+// even if `check` isn't monotonic.
+pub fn relax(
+  dials: [Dial],
+  take values: List<Int>,
+  most_effort: Int,
+  check: fn([Int]) -> Metered<Bool>,
+) -> Found {
   proved require is_within(dials, values)
 
-  claim is_within(dials, result)
-  claim if passes(old values) { passes(result) }
+  claim is_within(dials, result.values)
+  claim if check(old values).value { check(result.values).value }
 
-  // No change is larger than it has to be: taking back one step of it would fail.
-  claim every at in 0..dials.size {
-    result[at] == dials[at].wanted
-      or not passes(result.with_item_at(at, result[at] + (dials[at].wanted - result[at]).sign()))
+  // Unless it gave up, no change is larger than it has to be: taking back one step would fail.
+  claim if not result.gave_up {
+    every at in 0..dials.size {
+      result.values[at] == dials[at].wanted
+        or not check(
+          result.values.with_item_at(
+            at,
+            result.values[at] + (dials[at].wanted - result.values[at]).sign(),
+          )
+        ).value
+    }
   }
 
-  values = relax_in_turn(dials, values, passes)
+  var budget = Budget { left: most_effort }
+  values = relax_in_turn(dials, values, edit budget, check)
 
   // Moving one setting can make room for another that was moved before it.
-  while find_slack(dials, values, passes) is some(at) {
+  while find_slack(dials, values, edit budget, check) is some(at) {
     values[at] = dials[at].step_from(values[at])
-    values[at] = nearest_passing(values, at, dials[at].wanted, passes)
+    values[at] = nearest_passing(values, at, dials[at].wanted, edit budget, check)
   }
 
-  values
+  Found { values, gave_up: budget.has_refused }
+}
+
+type Budget { left: Int, has_refused: Bool = false }
+
+// Once the budget is spent, every trial fails unchecked, so the search ends where it stands.
+fn Budget.passes(edit self, trial: [Int], check: fn([Int]) -> Metered<Bool>) -> Bool {
+  if @left <= 0 {
+    @has_refused = true
+    return false
+  }
+
+  outcome = check(trial)
+  @left -= outcome.effort
+  outcome.value
 }
 
 fn Dial.step_from(self, value: Int) -> Int {
@@ -39,17 +71,22 @@ fn Dial.step_from(self, value: Int) -> Int {
 }
 
 // Finds a setting that can move a step toward its wanted value.
-fn find_slack(dials: [Dial], values: [Int], passes: fn([Int]) -> Bool) -> Size? {
+fn find_slack(
+  dials: [Dial],
+  values: [Int],
+  edit budget: Budget,
+  check: fn([Int]) -> Metered<Bool>,
+) -> Size? {
   claim if result is some(at) {
     at < dials.size
       and values[at] != dials[at].wanted
-      and passes(values.with_item_at(at, dials[at].step_from(values[at])))
+      and check(values.with_item_at(at, dials[at].step_from(values[at]))).value
   }
 
-  claim if result is none {
+  claim if result is none and not budget.has_refused {
     every at in 0..dials.size {
       values[at] == dials[at].wanted
-        or not passes(values.with_item_at(at, dials[at].step_from(values[at])))
+        or not check(values.with_item_at(at, dials[at].step_from(values[at]))).value
     }
   }
 
@@ -57,31 +94,36 @@ fn find_slack(dials: [Dial], values: [Int], passes: fn([Int]) -> Bool) -> Size? 
     if values[at] == dial.wanted { continue }
     var trial = copy values
     trial[at] = dial.step_from(values[at])
-    if passes(trial) { return at }
+    if budget.passes(trial, check) { return at }
   }
 
   none
 }
 
-fn relax_in_turn(dials: [Dial], take values: List<Int>, passes: fn([Int]) -> Bool) -> List<Int> {
+fn relax_in_turn(
+  dials: [Dial],
+  take values: List<Int>,
+  edit budget: Budget,
+  check: fn([Int]) -> Metered<Bool>,
+) -> List<Int> {
   proved require is_within(dials, values)
 
   claim is_within(dials, result)
-  claim if passes(old values) { passes(result) }
+  claim if check(old values).value { check(result).value }
 
   // The test is slow and most settings needn't change, so restore whole runs of them at a time.
   var at = 0, width = dials.size
   while at < dials.size {
     end = min(at + width, dials.size)
     restored = restore(dials, values, at, end)
-    if restored == values or passes(restored) {
+    if restored == values or budget.passes(restored, check) {
       values = restored
       width = 2 * (end - at)
       at = end
     } else if end - at > 1 {
       width = (end - at) / 2
     } else {
-      values[at] = nearest_passing(values, at, dials[at].wanted, passes)
+      values[at] = nearest_passing(values, at, dials[at].wanted, edit budget, check)
       at += 1
     }
   }
@@ -94,9 +136,15 @@ fn restore(dials: [Dial], values: [Int], from: Int, to: Int) -> List<Int> {
 }
 
 // Bisects one setting between its present value, which passes, and one that's taken to fail.
-fn nearest_passing(values: [Int], at: Size, failing: Int, passes: fn([Int]) -> Bool) -> Int {
+fn nearest_passing(
+  values: [Int],
+  at: Size,
+  failing: Int,
+  edit budget: Budget,
+  check: fn([Int]) -> Metered<Bool>,
+) -> Int {
   claim min(values[at], failing) <= result <= max(values[at], failing)
-  claim result == values[at] or passes(values.with_item_at(at, result))
+  claim result == values[at] or check(values.with_item_at(at, result)).value
 
   var good = values[at], bad = failing, trial = copy values
   while (good - bad).abs() > 1 {
@@ -105,7 +153,7 @@ fn nearest_passing(values: [Int], at: Size, failing: Int, passes: fn([Int]) -> B
 
     middle = good + (bad - good) / 2
     trial[at] = middle
-    if passes(trial) { good = middle } else { bad = middle }
+    if budget.passes(trial, check) { good = middle } else { bad = middle }
   }
 
   good

@@ -1,20 +1,29 @@
 fn dial(low: Int, wanted: Int, high: Int) -> Dial { Dial { bounds: Bounds { low, high }, wanted } }
 
+// With no limit on its effort, the search never gives up.
+fn relaxed(dials: [Dial], values: [Int], passes: fn([Int]) -> Bool) -> List<Int> {
+  found = relax(dials, values, 1, tried => Metered { value: passes(tried), effort: 0 })
+  expect not found.gave_up
+  found.values
+}
+
 test "settings move up or down to the edge of what passes" {
   dials: List<Dial> = [dial(0, 9, 9), dial(0, 5, 9), dial(1, 4, 1_000_000)]
-  expect relax(dials, [0, 0, 1_000_000], values => values[0] <= 2 and values[2] >= 37) == [2, 5, 37]
+  expect relaxed(dials, [0, 0, 1_000_000], values => values[0] <= 2 and values[2] >= 37)
+    == [2, 5, 37]
 }
 
 test "the answer passes, and no setting can move further" (wanted: List<u8>, budget: u8) {
   dials = wanted.map(value => dial(0, value, 255))
-  found = relax(dials, List.filled(dials.size, 0), values => values.sum() <= budget)
+  found = relaxed(dials, List.filled(dials.size, 0), values => values.sum() <= budget)
   expect found.sum() == min(Int(budget), wanted.sum(value => Int(value)))
   for at, value in found { expect value <= wanted[at] }
 }
 
 test "the answer passes a test that isn't monotonic" (wanted: List<u8>, divisor: u8) {
   dials = wanted.map(value => dial(0, value, 255))
-  found = relax(dials, List.filled(dials.size, 0), values => values.sum() % (Int(divisor) + 1) == 0)
+  found =
+    relaxed(dials, List.filled(dials.size, 0), values => values.sum() % (Int(divisor) + 1) == 0)
   expect found.sum() % (Int(divisor) + 1) == 0
 }
 
@@ -22,10 +31,25 @@ test "the search ends soon, however narrow the way toward the wanted values" (wi
   // Each setting can only move a little way past the other.
   dials = List.filled(2, dial(1, 1, 1_000_000))
   var checks = 0
-  _ = relax(dials, [1_000_000, 1_000_000], values => {
+  _ = relax(dials, [1_000_000, 1_000_000], 1000, values => {
     checks += 1
-    values[0] > 1 and (values[0] - values[1]).abs() <= Int(width) + 1
+    value = values[0] > 1 and (values[0] - values[1]).abs() <= Int(width) + 1
+    Metered { value, effort: 1 }
   })
 
-  expect checks <= 10_000
+  expect checks <= 1000
+}
+
+test "a search that's stopped anywhere has passed, and says if there may be slack" (
+  wanted: [u8; 4],
+  total: u8,
+  most_effort: u8,
+) {
+  dials = wanted.map(value => dial(0, value, 255))
+  found = relax(dials, [0, 0, 0, 0], Int(most_effort) % 40, values => {
+    Metered { value: values.sum() <= total, effort: 1 }
+  })
+
+  expect found.values.sum() <= total
+  expect found.gave_up or found.values.sum() == min(Int(total), wanted.sum(value => Int(value)))
 }

@@ -48,4 +48,5 @@ awk 'BEGIN {
   print "]}"
 }' > in
 expect 0 'Recovery begins below 0.4999x.'
+! grep -q 'A smaller change' out || { echo "the search gave up"; exit 1; }
 [ "$(grep -c ' workers  *20  *41$' out)" = 10 ] || { echo "expected 41 workers a pool"; exit 1; }
