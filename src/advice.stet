@@ -22,8 +22,8 @@ pub fn suggest(system: System, goal: Goal, lever: Lever) -> Suggestion? {
   suggest_within(system, goal, lever, effort_allowed(system))
 }
 
-// A search of a small system gets about a second. A large one has more settings to try,
-// and each check is slower, so it gets a few times what such a search ordinarily takes.
+// Each stage of a small system's search gets about a second. A large system has more settings to
+// try, and each check is slower, so it gets a few times what such a search ordinarily takes.
 fn effort_allowed(system: System) -> Int {
   settings = system.jobs.size + system.pools.size
   max(500_000_000, 1_000_000 * settings * settings)
@@ -71,14 +71,13 @@ fn suggest_within(system: System, goal: Goal, lever: Lever, most_effort: Int) ->
   for start in starts(system, dials) {
     if not goal.is_met(with_settings(system, start)).value { continue }
 
-    var found =
-      search.relax(dials, start, most_effort, tried => goal.seems_met(with_settings(system, tried)))
-
-    // The quick test can miss a state that the whole analysis finds.
-    if not goal.is_met(with_settings(system, found.values)).value {
-      found =
-        search.relax(dials, start, most_effort, tried => goal.is_met(with_settings(system, tried)))
-    }
+    found = search.closest(
+      dials,
+      start,
+      most_effort,
+      tried => goal.seems_met(with_settings(system, tried)),
+      tried => goal.is_met(with_settings(system, tried)),
+    )
 
     return Suggestion { changed: with_settings(system, found.values), gave_up: found.gave_up }
   }

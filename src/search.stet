@@ -10,13 +10,55 @@ pub spec fn is_within(dials: [Dial], values: [Int]) -> Bool {
     and every at in 0..dials.size { dials[at].bounds.low <= values[at] <= dials[at].bounds.high }
 }
 
+// No change is larger than it has to be: taking back one step of it would fail.
+spec fn has_no_slack(dials: [Dial], values: [Int], check: fn([Int]) -> Metered<Bool>) -> Bool {
+  every at in 0..dials.size {
+    values[at] == dials[at].wanted
+      or not check(
+        values.with_item_at(at, values[at] + (dials[at].wanted - values[at]).sign())
+      ).value
+  }
+}
+
 // `gave_up` means that values closer to the wanted ones may pass too.
 pub data Found { values: List<Int>, gave_up: Bool }
+
+// Starts from values that pass the full check, and returns closer ones that pass it too. It goes by
+// the quick check where it can. Each of its four stages may take `most_effort`.
+pub fn closest(
+  dials: [Dial],
+  take start: List<Int>,
+  most_effort: Int,
+  quick: fn([Int]) -> Metered<Bool>,
+  full: fn([Int]) -> Metered<Bool>,
+) -> Found {
+  proved require is_within(dials, start)
+
+  claim is_within(dials, result.values)
+  claim if full(old start).value { full(result.values).value }
+  claim if not result.gave_up {
+    has_no_slack(dials, result.values, quick) or has_no_slack(dials, result.values, full)
+  }
+
+  var found = relax(dials, start, most_effort, quick)
+
+  // A slow search is often still far above the answer, where each check is slower too.
+  if found.gave_up {
+    smaller = shrink_together(dials, start, most_effort, full)
+    if smaller != start {
+      start = smaller
+      found = relax(dials, start, most_effort, quick)
+    }
+  }
+
+  // The quick check can miss a fault that the full one finds.
+  if full(found.values).value { found } else { relax(dials, start, most_effort, full) }
+}
 
 // Starts from values that pass, and moves each of them as far toward its wanted value as still
 // passes, or gives up once the checks have taken `most_effort`. Whatever is returned has passed,
 // even if `check` isn't monotonic.
-pub fn relax(
+fn relax(
   dials: [Dial],
   take values: List<Int>,
   most_effort: Int,
@@ -26,19 +68,7 @@ pub fn relax(
 
   claim is_within(dials, result.values)
   claim if check(old values).value { check(result.values).value }
-
-  // Unless it gave up, no change is larger than it has to be: taking back one step would fail.
-  claim if not result.gave_up {
-    every at in 0..dials.size {
-      result.values[at] == dials[at].wanted
-        or not check(
-          result.values.with_item_at(
-            at,
-            result.values[at] + (dials[at].wanted - result.values[at]).sign(),
-          )
-        ).value
-    }
-  }
+  claim if not result.gave_up { has_no_slack(dials, result.values, check) }
 
   var budget = Budget { left: most_effort }
   values = relax_in_turn(dials, values, edit budget, check)
@@ -50,6 +80,34 @@ pub fn relax(
   }
 
   Found { values, gave_up: budget.has_refused }
+}
+
+// Raised settings that feed each other only come down a little at a time if they take turns. This
+// divides all of the raises by the largest power of two that it finds to pass.
+fn shrink_together(
+  dials: [Dial],
+  values: [Int],
+  most_effort: Int,
+  check: fn([Int]) -> Metered<Bool>,
+) -> List<Int> {
+  proved require is_within(dials, values)
+
+  claim is_within(dials, result)
+  claim if check(values).value { check(result).value }
+
+  var budget = Budget { left: most_effort }
+  for halvings in reverse 1..20 {  // Twenty would take back a raise of a million.
+    trial = List.filled_by(dials.size, at => dials[at].shrunk(values[at], halvings))
+    if trial != values and budget.passes(trial, check) { return trial }
+  }
+
+  values
+}
+
+fn Dial.shrunk(self, value: Int, halvings: Int) -> Int {
+  claim min(value, @wanted) <= result <= value
+
+  if value > @wanted { @wanted + ((value - @wanted) >> halvings) } else { value }
 }
 
 type Budget { left: Int, has_refused: Bool = false }

@@ -27,17 +27,42 @@ test "the answer passes a test that isn't monotonic" (wanted: List<u8>, divisor:
   expect found.sum() % (Int(divisor) + 1) == 0
 }
 
-test "the search ends soon, however narrow the way toward the wanted values" (width: u8) {
-  // Each setting can only move a little way past the other.
+// Each setting can only move a little way past the other, and neither can go below the floor.
+fn on_ridge(values: [Int], width: Int, floor: Int) -> Metered<Bool> {
+  value = min(values[0], values[1]) >= floor and (values[0] - values[1]).abs() <= width
+  Metered { value, effort: 1 }
+}
+
+test "the search ends soon, however narrow the way toward the wanted values" (
+  width: u8,
+  floor: u16,
+) {
   dials = List.filled(2, dial(1, 1, 1_000_000))
   var checks = 0
-  _ = relax(dials, [1_000_000, 1_000_000], 1000, values => {
-    checks += 1
-    value = values[0] > 1 and (values[0] - values[1]).abs() <= Int(width) + 1
-    Metered { value, effort: 1 }
-  })
+  _ = closest(
+    dials,
+    [1_000_000, 1_000_000],
+    500,
+    values => {
+      checks += 1
+      on_ridge(values, Int(width) + 1, Int(floor) + 2)
+    },
+    values => on_ridge(values, Int(width) + 1, Int(floor) + 2),
+  )
 
   expect checks <= 1000
+}
+
+test "settings that are too slow to come down in turn come down together" {
+  found = closest(
+    List.filled(2, dial(1, 1, 1_000_000)),
+    [1_000_000, 1_000_000],
+    1000,
+    values => on_ridge(values, 1, 100),
+    values => on_ridge(values, 1, 100),
+  )
+
+  expect found == Found { values: [100, 100], gave_up: false }
 }
 
 test "a search that's stopped anywhere has passed, and says if there may be slack" (
