@@ -50,7 +50,9 @@ pub fn Queue.served_share(self) -> F64 {
 // Erlang's C formula. It sums the reciprocal of the B formula from its last term and stops once
 // the rest can't matter, so a large pool takes about sqrt(workers) steps and nothing overflows.
 fn chance_of_waiting(workers: F64, load: F64) -> Metered<F64> {
-  if load == 0.0 { return Metered { value: 0.0, effort: 0 } }
+  // The largest term is at least e^(spare^2 / 2 workers), so here the sum would pass 1e30 anyway.
+  spare = workers - load
+  if load == 0.0 or spare * spare > 140.0 * workers { return Metered { value: 0.0, effort: 0 } }
 
   var sum = 1.0, term = 1.0, factor = workers, effort = 0
   while factor > 0.0 and term > sum * 1e-17 {
@@ -61,7 +63,7 @@ fn chance_of_waiting(workers: F64, load: F64) -> Metered<F64> {
     if sum > 1e30 { return Metered { value: 0.0, effort } }
   }
 
-  Metered { value: workers / (sum * (workers - load) + load), effort }
+  Metered { value: workers / (sum * spare + load), effort }
 }
 
 // The chance that an attempt's wait and its own work together outlast the timeout.

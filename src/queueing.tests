@@ -24,6 +24,13 @@ test "the chance of waiting matches the recurrence in pools of any size" {
   )
 }
 
+test "the sum is only skipped where the chance of waiting is too small to count" {
+  workers = each(141, 200, 1000, 30_000, 1_000_000)
+  load = F64(workers) - (140.001 * F64(workers)).sqrt()
+  expect chance_of_waiting(F64(workers), load).effort == 0
+  expect plain_chance_of_waiting(workers, load) < 1e-30
+}
+
 test "a load at or over capacity has no finite wait, even if it was rounded down" {
   queue = Queue.new(3.0, each(3.0, 2.9999999999999996, 3.1, 1e30), 1.0)
   expect queue.wait == :unbounded
