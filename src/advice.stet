@@ -3,7 +3,7 @@ import ./effort { Metered }
 import ./levels
 import ./model { Bounds, Job, Pool, System }
 import ./search { Dial }
-import ./sweep
+import ./sweep { Thresholds }
 
 pub type Goal = close_the_gap | be_safe_at(F64)
 
@@ -14,22 +14,13 @@ pub table Lever | moves_retries: Bool | moves_workers: Bool {
   both          | true                | true
 }
 
-// The system with the suggested settings. `gave_up` means that a smaller change may also do.
-pub data Suggestion { changed: System, gave_up: Bool }
+// The system with the suggested settings, and its thresholds. `gave_up` means that a smaller change
+// may also do.
+pub data Suggestion { changed: System, thresholds: Thresholds, gave_up: Bool }
 
-// Returns none if the search finds no settings that meet the goal.
-pub fn suggest(system: System, goal: Goal, lever: Lever) -> Suggestion? {
-  suggest_within(system, goal, lever, effort_allowed(system))
-}
-
-// Each stage of a small system's search gets about a second. A large system has more settings to
-// try, and each check is slower, so it gets a few times what such a search ordinarily takes.
-fn effort_allowed(system: System) -> Int {
-  settings = system.jobs.size + system.pools.size
-  max(500_000_000, 1_000_000 * settings * settings)
-}
-
-fn suggest_within(system: System, goal: Goal, lever: Lever, most_effort: Int) -> Suggestion? {
+// Returns none if the search finds no settings that meet the goal. Tests pass `most_effort`, to
+// make an easy search give up.
+pub fn suggest(system: System, goal: Goal, lever: Lever, most_effort: Int? = none) -> Suggestion? {
   // Each setting that the lever covers is within the user's bounds, and the others are unchanged.
   claim if result is some(Suggestion { changed, .. }) {
     changed.jobs.size == system.jobs.size and every at, job in system.jobs {
@@ -67,6 +58,8 @@ fn suggest_within(system: System, goal: Goal, lever: Lever, most_effort: Int) ->
     not (traffic > sweep.thresholds(changed).recovery() * 1.001)
   }
 
+  claim if result is some(found) { identical(found.thresholds, sweep.thresholds(found.changed)) }
+
   dials = dials_of(system, lever)
   for start in starts(system, dials) {
     if not goal.is_met(with_settings(system, start)).value { continue }
@@ -74,15 +67,25 @@ fn suggest_within(system: System, goal: Goal, lever: Lever, most_effort: Int) ->
     found = search.closest(
       dials,
       start,
-      most_effort,
+      most_effort else effort_allowed(system),
       tried => goal.seems_met(with_settings(system, tried)),
       tried => goal.is_met(with_settings(system, tried)),
     )
 
-    return Suggestion { changed: with_settings(system, found.values), gave_up: found.gave_up }
+    changed = with_settings(system, found.values)
+    thresholds = sweep.thresholds(changed)
+    if not goal.is_met_given(changed, thresholds) { panic("the search's answer passed this check") }
+    return Suggestion { changed, thresholds, gave_up: found.gave_up }
   }
 
   none
+}
+
+// Each stage of a small system's search gets about a second. A large system has more settings to
+// try, and each check is slower, so it gets a few times what such a search ordinarily takes.
+fn effort_allowed(system: System) -> Int {
+  settings = system.jobs.size + system.pools.size
+  max(500_000_000, 1_000_000 * settings * settings)
 }
 
 spec fn differs_only_in_settings(before: System, after: System) -> Bool {
@@ -112,17 +115,19 @@ fn Goal.is_met(self, system: System) -> Metered<Bool> {
   quick = @seems_met(system)
   if not quick.value { return quick }
 
+  // Searching the level itself isn't metered, since that mostly repeats the quick test.
   var effort = quick.effort
   thresholds = sweep.metered_thresholds(system).charge(edit effort)
-  value = match self {
+  Metered { value: @is_met_given(system, thresholds), effort }
+}
+
+fn Goal.is_met_given(self, system: System, thresholds: Thresholds) -> Bool {
+  match self {
     :close_the_gap => thresholds is :no_gap(_)
-    // The first test only saves searching a level that can't be safe. That search isn't metered,
-    // since it mostly repeats the quick test.
+    // The first test only saves searching a level that can't be safe.
     :be_safe_at(traffic) =>
       not thresholds.is_above_recovery(traffic) and levels.at(system, thresholds, traffic).is_safe()
   }
-
-  Metered { value, effort }
 }
 
 // Settings are listed as each job's retry limit, and then each pool's worker count.

@@ -134,8 +134,8 @@ test "a suggestion meets its goal, and can't be cut by one unless its search gav
   var system = samples.tangled(seed)
   for edit pool in system.pools { pool.bounds.high = 1000 }
   goal: Goal = if is_for_gap { :close_the_gap } else { :be_safe_at(1.0) }
-  Suggestion { changed, gave_up } =
-    suggest_within(system, goal, lever, 1000 << (Int(doublings) % 16)) else return
+  Suggestion { changed, gave_up, .. } =
+    suggest(system, goal, lever, 1000 << (Int(doublings) % 16)) else return
 
   expect is_reported_to_meet(changed, goal)
   if gave_up { return }
@@ -156,8 +156,7 @@ test "a suggestion meets its goal, and can't be cut by one unless its search gav
 }
 
 test "a search with no effort to spend suggests where it began, and says that it gave up" {
-  expect suggest_within(one_pool(8, [job(2.0, 20.0, 25)]), :be_safe_at(1.0), :retries, 0)
-      is some(found)
+  expect suggest(one_pool(8, [job(2.0, 20.0, 25)]), :be_safe_at(1.0), :retries, 0) is some(found)
     and found.gave_up
     and found.changed.jobs[0].retries == 2
 }

@@ -38,6 +38,8 @@ pub fn write(system: System, traffic: F64) -> Text {
   shown = levels.listed(system, thresholds)
   if not shown.is_empty() { sections.push(overview(system, shown)) }
 
+  prove sections[0] == summary(system, thresholds) and sections[1] == verdict(level)
+  prove every state in level.states { sections.has(details(system, traffic, state)) }
   joined(sections)
 }
 
@@ -273,7 +275,7 @@ fn suggestion(title: Str, system: System, traffic: F64, suggested: Suggestion?) 
   // A suggestion whose search gave up ends by saying so.
   claim if suggested is some(found) and found.gave_up { result.ends_with(gave_up_line) }
 
-  Suggestion { changed, gave_up } =
+  Suggestion { changed, thresholds, gave_up } =
     suggested else return "{title}\n  None were found within your bounds.\n"
 
   var rows: List<List<Text>> = [["setting", "now", "suggested"]]
@@ -291,7 +293,6 @@ fn suggestion(title: Str, system: System, traffic: F64, suggested: Suggestion?) 
     }
   }
 
-  thresholds = sweep.thresholds(changed)
   changes = indented_table(rows, [:left, :right, :right])
   level = levels.at(changed, thresholds, traffic)
   text = "{title}\n{changes}{outlook(changed, thresholds)}{cost(changed, level)}"

@@ -232,8 +232,7 @@ test "a suggestion says what it costs, and when it isn't enough" {
 
 test "a suggestion whose search gave up ends by saying so" {
   system = one_pool(1, [job(0.5, 6.0, 3)])
-  found = Suggestion { changed: one_pool(1, [job(0.5, 6.0, 0)]), gave_up: true }
-  expect suggestion("Title", system, 1.0, found)
+  expect suggestion("Title", system, 1.0, advice.suggest(system, :close_the_gap, :retries, 0))
     .ends_with("of job jobs would be given up.\n  A smaller change may also do.\n")
 }
 
