@@ -216,6 +216,17 @@ test "each suggestion for a level with no storm of its own makes it SAFE" with s
   })
 }
 
+test "a suggestion whose search gave up says so, and still does what it says" with scenarios {
+  set_time_limit(120s)  // The search has to use up its effort.
+
+  var described = samples.tangled(13386)
+  for edit pool in described.pools { pool.bounds.high = 1000 }
+  with_tool(() => {
+    expect report_on(described, 3.58).contains("given up.\n  A smaller change may also do.\n\n")
+    expect expect_promises_kept(described, 3.58) == 3
+  })
+}
+
 test "suggestions for generated systems do what they say" (seed: u32, is_tangled: Bool, level: u8)
     with scenarios {
   var described = if is_tangled { samples.tangled(seed) } else { samples.generated(seed) }
