@@ -59,7 +59,7 @@ None.
   bound, and then with one pool at a time held at its present count, at twice that, and so on.
 - The search for a smaller change gives up by a count of the solver's arithmetic, and never by the
   clock. Above 22 jobs and pools, its allowance grows with the square of their number. Before
-  giving up, it starts once more with every pool's raise scaled down together. The search for the
+  giving up, it may start again with every pool's raise scaled down together. The search for the
   first settings that meet the goal, and the last full check, are never cut off.
 - Retry limits and worker counts are changed together only if neither is enough alone.
 - Workers and retries go up to 1,000,000. Times are 0.000001 to 1,000,000,000 seconds. Rates and
