@@ -11,15 +11,31 @@ None.
 5. I'm not told that my system recovers at a traffic level where it stays swamped, unless I'm also
    warned that backlogs were skipped.
 6. If I apply a suggestion and run the command again, it does what was promised, even if its search
-   gave up.
+   gave up. That includes a suggested budget.
 7. A mistake in my description is pointed out, and never guessed at.
 8. I'm never told SAFE at a level that's inside the gap, or where the search was cut short.
 9. A recovery level from a search that was cut short always comes with its warning.
+10. In every state that I'm shown, each job's retries are within its budget.
+11. I'm never told SAFE at a level where a spike leaves a pool throttled.
 
 ## Other rules
-- An attempt that times out is retried, but it stays in the queue, runs, and spawns its children.
+- An attempt that times out is retried, but it stays in the queue, runs, and spawns its children
+  unless it also fails.
+- An attempt fails with its job's `fail_percent`, whether or not it times out, and in an overloaded
+  pool too. It takes its usual work time and spawns nothing. Failing, timing out or both cause one
+  retry, within the one retry limit.
+- A job's retries per second are at most `retry_budget_percent` of its first attempts per second,
+  from outside and from spawns. The budget is spent if the retry limit alone would allow more.
+- A job is given up if none of its attempts both worked and finished in time, as when its retry is
+  refused. "time out" counts only timeouts.
 - A timeout runs from joining the queue to the end of the work.
-- A state is swamped if it's steady and at least one pool is overloaded.
+- A pool is throttled if it isn't overloaded, but a job that runs in it has a spent budget, and a
+  share given up that's at least one percentage point above what it would be if nothing waited. It
+  keeps its real load and wait, and is named as `web (throttled)`, in the order of the pools.
+- "If nothing waited", the job keeps its budget, and its attempts still fail, and still time out
+  when their own work outlasts the timeout.
+- A state is swamped if it's steady and at least one pool is overloaded or throttled. A pool is at
+  risk if a storm could leave it either way.
 - A load that swings forever counts as a storm when the solver meets it. Its long steps pass over
   some, and recovery is then put too high.
 - Suggested worker counts make the chosen level safe.
@@ -32,9 +48,10 @@ None.
 - A traffic level that was examined is printed in full. A threshold is cut to four digits, or to a
   whole number if that's longer.
 - Only a job with no timeout is shown as timing out 0% of the time, and only one in an overloaded
-  pool as 100%.
+  pool as 100%. Only a job that can neither fail nor time out has 0% given up.
 - Jobs that spawn 99.999999% or more of their own attempts count as replacing themselves. They're
-  shown as overloading a pool or as a load that never settles, and never as healthy.
+  shown as overloading a pool or as a load that never settles, and never as healthy. That counts the
+  retries that make up for failed attempts.
 - Among pools that spawns link, backlogs are tried in every group of up to 8 at risk. With 9 to 11
   at risk, groups have up to three pools, and with more, two. Any spawn links two pools, even
   through pools that aren't at risk.
@@ -48,7 +65,7 @@ None.
   level is safe.
 - A level that's more than 0.1% above the recovery level is never SAFE or UNSURE. That's measured
   from the level that was found, before it's rounded down. It doesn't change "States by traffic".
-- States with the same overloaded pools are shown once.
+- States with the same overloaded pools and the same throttled pools are shown once.
 - If the load never settles from some start, the report says so, and that level isn't safe.
 - A suggestion never raises a retry limit or lowers a worker count, except to bring it within its
   bounds. The present values may be outside their bounds. Only changed settings are listed.
@@ -62,6 +79,12 @@ None.
   giving up, it may start again with every pool's raise scaled down together. The search for the
   first settings that meet the goal, and the last full check, are never cut off.
 - Retry limits and worker counts are changed together only if neither is enough alone.
+- A budget is suggested last, where the level isn't safe and some job has a budget or a
+  `fail_percent` above 0. It's the highest whole percent from 1 to 100 that makes the level SAFE,
+  for every job with retries above 0, except that a job with a lower budget keeps its own. Its
+  search never gives up. The other suggestions leave budgets as they were described.
+- `fail_percent` is 0 to 99. `retry_budget_percent` is a whole number from 1 to 1000, written
+  without a point, as `retries` is. Neither may be null.
 - Workers and retries go up to 1,000,000. Times are 0.000001 to 1,000,000,000 seconds. Rates and
   spawn counts are 0, or 0.000000001 to 1,000,000,000. `--traffic` is 0.000001 to 1,000,000.
 - A job that's listed twice in one job's spawns gets both counts.
