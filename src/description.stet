@@ -1,6 +1,6 @@
 // Reads the engineer's JSON description of a system, and refuses one that has a mistake.
 import json { Json }
-import ./model { Amount, Bounds, Job, Pool, Retries, Seconds, Spawn, System, Workers }
+import ./model { Amount, Bounds, FailPercent, Job, Pool, Retries, Seconds, Spawn, System, Workers }
 
 pub data Mistake { message: Text }
 
@@ -24,6 +24,7 @@ data JobEntry {
   per_second: Amount = 0.0,
   work_seconds: Seconds,
   timeout_seconds: Seconds?,
+  fail_percent: FailPercent = 0.0,
   retries: Retries = 0,
   min_retries: Retries = 0,
   max_retries: Retries = model.most_retries,
@@ -86,6 +87,7 @@ fn JobEntry.resolve(self, pools: Map<Text, Size>, jobs: Map<Text, Size>) -> Job 
     per_second: @per_second,
     work_seconds: @work_seconds,
     timeout_seconds: @timeout_seconds,
+    fail_percent: @fail_percent,
     retries: @retries,
     bounds: Bounds { low: @min_retries, high: @max_retries },
     spawns,

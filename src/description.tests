@@ -33,7 +33,7 @@ test "bounds are read as given" {
 }
 
 test "every field of a generated system is read as it was written" (seed: u32) {
-  system = samples.generated(seed)
+  system = each(samples.generated(seed), samples.flaky(seed))
   expect parse(samples.described(system)) == system
 }
 
@@ -58,6 +58,15 @@ test "numbers must be in range, and counts whole" {
     == `line 18: "jobs[2].work_seconds": must be 0.000001 to 1000000000`
   expect complaint("0.2", each("-1", "1e-300", `"Infinity"`))
     == `line 20: "jobs[3].per_second": must be 0, or 0.000000001 to 1000000000`
+}
+
+test "fail_percent is 0 to 99, and may be a fraction" {
+  field = `"retries": 5, "fail_percent": `
+  expect complaint(`"retries": 5`, field + each("0", "0.001", "12.5", "99")) == "accepted"
+  expect complaint(`"retries": 5`, field + each("-1", "99.01", "100", `"NaN"`))
+    == `line 18: "jobs[2].fail_percent": must be 0 to 99`
+  expect complaint(`"retries": 5`, field + each("null", `"5"`, "true", "1e999"))
+    .contains("fail_percent")
 }
 
 test "bounds must leave some value" {

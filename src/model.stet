@@ -12,6 +12,8 @@ pub type Seconds = F64 where 1e-6 <= it <= 1e9, "must be 0.000001 to 1000000000"
 pub type Amount = F64
   where it == 0.0 or 1e-9 <= it <= 1e9, "must be 0, or 0.000000001 to 1000000000"
 
+pub type FailPercent = F64 where 0.0 <= it <= 99.0, "must be 0 to 99"
+
 // The values that the user would accept in a suggestion.
 pub data Bounds { low: Int, high: Int } where low <= high
 
@@ -28,9 +30,12 @@ pub data Job {
   per_second: Amount,  // New jobs from outside the system, at normal traffic.
   work_seconds: Seconds,
   timeout_seconds: Seconds?,
+  fail_percent: FailPercent = 0.0,
   retries: Retries,
   bounds: Bounds,
   spawns: List<Spawn>,
 }
+
+pub fn Job.fail_chance(self) -> F64 { @fail_percent / 100.0 }
 
 pub data System { pools: List<Pool>, jobs: List<Job> }

@@ -49,21 +49,36 @@ fn caused(system: System, traffic: F64, attempts: [F64], backlogged: [Int] = [])
   for position, parent in system.jobs {
     workers = F64(system.pools[parent.pool].workers)
     runs = attempts[position] / max(1.0, load(system, attempts, parent.pool) / workers)
-    for spawn in parent.spawns { new_jobs[spawn.job] += runs * spawn.count }
+    failures = runs * parent.fail_percent / 100.0
+    for spawn in parent.spawns { new_jobs[spawn.job] += (runs - failures) * spawn.count }
   }
 
   List.filled_by(system.jobs.size, position => {
     job = system.jobs[position]
     is_stuck = backlogged.has(job.pool) and job.timeout_seconds is not none
     chance = if is_stuck { 1.0 } else { timeout_chance(system, attempts, job) }
-    var sum = 0.0, still_trying = new_jobs[position]
-    for _ in 0..=job.retries {
-      sum += still_trying
-      still_trying *= chance
-    }
-
-    sum
+    new_jobs[position] * fate(job, chance).attempts
   })
+}
+
+// What becomes of one job, on average.
+pub data Fate { attempts: F64, given_up: F64 }
+
+// Follows a job from attempt to attempt, where each one times out with the chance `late`.
+fn fate(job: Job, late: F64) -> Fate {
+  success = (1.0 - late) * (1.0 - job.fail_percent / 100.0)
+  var attempts = 0.0, given_up = 1.0, still_trying = 1.0
+  for _ in 0..=job.retries {
+    attempts += still_trying
+    given_up -= still_trying * success
+    still_trying *= 1.0 - success
+  }
+
+  Fate { attempts, given_up }
+}
+
+pub fn fate_under(system: System, attempts: [F64], job: Job) -> Fate {
+  fate(job, timeout_chance(system, attempts, job))
 }
 
 // Checks that these attempts cause themselves.

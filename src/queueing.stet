@@ -83,10 +83,10 @@ pub fn Wait.timeout_chance(self, work_seconds: F64, timeout_seconds: F64) -> F64
   min(slow_work + late_from_waiting, 1.0)  // Rounding can take the sum just past 1.
 }
 
-// The mean number of attempts at one job: 1 + p + p^2 + ... + p^retries.
-pub fn mean_attempts(timeout_chance: F64, retries: Int) -> F64 {
-  if retries == 0 or timeout_chance == 0.0 { return 1.0 }
+// The mean number of attempts at one job, if each misses with chance p: 1 + p + ... + p^retries.
+pub fn mean_attempts(miss_chance: F64, retries: Int) -> F64 {
+  if retries == 0 or miss_chance == 0.0 { return 1.0 }
   most = F64(retries) + 1.0
-  if timeout_chance == 1.0 { return most }
-  (most * timeout_chance.ln()).expm1() / (timeout_chance - 1.0)
+  if miss_chance == 1.0 { return most }
+  (most * miss_chance.ln()).expm1() / (miss_chance - 1.0)
 }

@@ -184,7 +184,7 @@ fn details(system: System, traffic: F64, state: State) -> Text {
     jobs.push([
       job.name,
       figures.significant(state.attempts[position], 4),
-      figures.chance(steady.chance_of_timeouts(job, wait, 1)),
+      figures.chance(steady.chance_of_timeout(job, wait)),
       figures.chance(steady.give_up_chance(job, wait)),
     ])
   }

@@ -256,6 +256,16 @@ test "a chance that's too small for a float isn't shown as impossible" {
   expect printed_chances(one_pool(25, [job(20.0, none, 25)])) == ["0% 0%"]
 }
 
+test "failures count toward jobs given up, but not toward timeouts" {
+  flaky = Job { ..job(1.0, none, 1), fail_percent: 20.0 }
+  expect printed_chances(one_pool(each(1, 25), [flaky])) == ["0% 4%"]
+  expect printed_chances(one_pool(25, [Job { ..flaky, fail_percent: 5e-324 }])) == ["0% <0.01%"]
+
+  // With one worker that's half busy, an attempt outlasts 6 s with a chance of e^-3.
+  expect printed_chances(one_pool(1, [Job { ..job(0.5, 6.0, 0), fail_percent: 20.0 }]))
+    == ["4.98% 24%"]
+}
+
 test "a chance that rounds to 1 isn't shown as certain" {
   hopeless = Job { ..job(1e-9, 1e-6, 0), work_seconds: 0.999e9 }
   expect printed_chances(one_pool(1, [hopeless])) == [">99.9% >99.9%"]

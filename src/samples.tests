@@ -283,6 +283,17 @@ pub fn ring(seed: u32) -> System {
   System { pools, jobs }
 }
 
+// A generated or tangled system in which most jobs fail now and then.
+pub fn flaky(seed: u32) -> System {
+  var rng = random.new(u64(seed) + (1 << 32))
+  var system = if rng.chance(0.5) { tangled(seed) } else { generated(seed) }
+  for edit each in system.jobs {
+    if rng.chance(0.6) { each.fail_percent = spread(edit rng, 0.1, 98.0) }
+  }
+
+  system
+}
+
 // The system as the command reads it.
 pub fn described(system: System) -> Text {
   pools = system.pools.map(each => object([
@@ -313,6 +324,7 @@ fn described_job(system: System, kind: Job) -> Text {
   ]
 
   if kind.timeout_seconds is some(seconds) { fields.push(("timeout_seconds", "{seconds}")) }
+  if kind.fail_percent > 0.0 { fields.push(("fail_percent", "{kind.fail_percent}")) }
   object(fields)
 }
 

@@ -96,7 +96,7 @@ fn settle(
 
 // Jobs that replace themselves pile up until a pool is full. But once they far outnumber the new
 // ones, a round adds so little that the rates seem to have settled. This looks for jobs in pools
-// with room whose attempts are all spawned by each other.
+// with room whose attempts are all spawned by each other, or are retries of those that failed.
 fn is_still_growing(system: System, attempts: [F64], queues: [Queue]) -> Bool {
   var suspects = List.filled_by(attempts.size, position => {
     attempts[position] > 0.0 and not queues[system.jobs[position].pool].is_overloaded()
@@ -106,11 +106,15 @@ fn is_still_growing(system: System, attempts: [F64], queues: [Queue]) -> Bool {
     var spawned = List.filled(attempts.size, 0.0)
     for position, job in system.jobs {
       if not suspects[position] { continue }
-      for spawn in job.spawns { spawned[spawn.job] += attempts[position] * spawn.count }
+      worked = attempts[position] * (1.0 - job.fail_chance())
+      for spawn in job.spawns { spawned[spawn.job] += worked * spawn.count }
     }
 
     remaining = List.filled_by(attempts.size, position => {
-      suspects[position] and spawned[position] >= attempts[position] * self_fed_share
+      job = system.jobs[position]
+      suspects[position]
+        and spawned[position] * attempts_per_job(job, job.fail_chance())
+          >= attempts[position] * self_fed_share
     })
 
     if remaining == suspects { return suspects.has(true) }
@@ -175,7 +179,8 @@ fn attempts_caused(
       :uncrowded => min(attempts[position], queues[job.pool].workers / job.work_seconds)
     }
 
-    for spawn in job.spawns { rates[spawn.job] += runs * spawn.count }
+    worked = runs * (1.0 - job.fail_chance())
+    for spawn in job.spawns { rates[spawn.job] += worked * spawn.count }
   }
 
   for position, job in system.jobs {
@@ -187,7 +192,7 @@ fn attempts_caused(
       queues[job.pool].wait
     }
 
-    rates[position] *= queueing.mean_attempts(timeout_chance(job, wait), job.retries)
+    rates[position] *= attempts_per_job(job, miss_chance(job, wait))
   }
 
   parts = system.jobs.size + system.pools.size
@@ -213,6 +218,15 @@ fn timeout_chance(job: Job, wait: Wait) -> F64 {
   wait.timeout_chance(job.work_seconds, timeout_seconds)
 }
 
+// An attempt misses if it fails, times out or does both.
+fn miss_chance(job: Job, wait: Wait) -> F64 {
+  late = timeout_chance(job, wait)
+  late + (1.0 - late) * job.fail_chance()
+}
+
+// The mean number of attempts at a job, if each misses with this chance.
+fn attempts_per_job(job: Job, miss: F64) -> F64 { queueing.mean_attempts(miss, job.retries) }
+
 // The share of a possible event can round to 0 or 1, so it can't tell these cases apart.
 pub type Chance = impossible | possible(F64) | certain
 
@@ -224,18 +238,27 @@ pub fn Chance.share(self) -> F64 {
   }
 }
 
-// The chance that this many attempts at a job all time out.
-pub fn chance_of_timeouts(job: Job, wait: Wait, count: Int) -> Chance {
+// The chance that one attempt times out.
+pub fn chance_of_timeout(job: Job, wait: Wait) -> Chance {
   // Only a job with no timeout is sure to finish in time, and only an overload is sure to stop it.
   claim (result is :impossible) == (job.timeout_seconds is none)
   claim (result is :certain) == (job.timeout_seconds is not none and wait is :unbounded)
 
   if job.timeout_seconds is none { return :impossible }
   if wait is :unbounded { return :certain }
-  :possible(timeout_chance(job, wait).powi(count))
+  :possible(timeout_chance(job, wait))
 }
 
-// The chance that a job times out on its first attempt and on every retry.
+// The chance that none of a job's attempts both works and finishes in time.
 pub fn give_up_chance(job: Job, wait: Wait) -> Chance {
-  chance_of_timeouts(job, wait, job.retries + 1)
+  // Only a job that can neither fail nor time out is never given up, and only an overload is sure
+  // to stop one.
+  claim (result is :impossible) == (job.timeout_seconds is none and job.fail_percent == 0.0)
+  claim (result is :certain) == (job.timeout_seconds is not none and wait is :unbounded)
+
+  match chance_of_timeout(job, wait) {
+    :impossible if job.fail_percent == 0.0 => :impossible
+    :certain => :certain
+    else => :possible(miss_chance(job, wait).powi(job.retries + 1))
+  }
 }

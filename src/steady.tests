@@ -41,6 +41,20 @@ test "an overloaded pool spawns only as fast as it can run" {
   expect state.queues.map(queue => queue.is_overloaded()) == [true, false]
 }
 
+test "a failed attempt is retried and spawns nothing, in an overloaded pool too" {
+  parent = Job { ..job(10.0, none, 2), fail_percent: 50.0, spawns: [Spawn { job: 1, count: 3.0 }] }
+  child = Job { ..job(0.0, none, 0), pool: 1 }
+  (workers, children) = each((20, 26.25), (2, 3.0))
+  system = System { pools: [pool("a", workers), pool("b", 50)], jobs: [parent, child] }
+  state = reached(system, 1.0, :nowhere)
+  expect is_close(state.attempts[0], 17.5) and is_close(state.attempts[1], children)
+}
+
+test "an attempt that both fails and times out causes one retry" {
+  system = one_pool(1, [Job { ..job(1.0, 20.0, 2), fail_percent: each(0.1, 30.0, 99.0) }])
+  expect is_close(reached(system, 1.0, :everywhere).attempts[0], 3.0)
+}
+
 test "a job may spawn itself" {
   page = Job { ..job(1.0, none, 0), spawns: [Spawn { job: 0, count: 0.99 }] }
   expect is_close(reached(one_pool(200, [page]), 1.0, :nowhere).attempts[0], 100.0)
@@ -60,6 +74,18 @@ test "every state that's reached is steady by a plain model" (seed: u32, level: 
   for position, queue in state.queues {
     expect is_close(queue.load, plain.load(system, state.attempts, position))
     expect queue.is_overloaded() == plain.is_overloaded(system, state.attempts, position)
+  }
+}
+
+test "the plain model agrees about what becomes of flaky jobs" (seed: u32, level: u8, spike: Bool) {
+  system = samples.flaky(seed)
+  traffic = 0.02 * (F64(level) + 1.0)
+  state = after_spike(system, traffic, if spike { :everywhere } else { :nowhere }) else return
+  plain.expect_steady(system, traffic, state.attempts)
+
+  for kind in system.jobs {
+    given_up = give_up_chance(kind, state.queues[kind.pool].wait).share()
+    expect (given_up - plain.fate_under(system, state.attempts, kind).given_up).abs() < 1e-7
   }
 }
 

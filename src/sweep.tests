@@ -210,6 +210,22 @@ test "jobs that replace themselves are never healthy, however much room there is
   expect not is_healthy(steady.after_spike(system, 1.0, :nowhere))
 }
 
+test "jobs that can fail only replace themselves if retries make up for the failures" {
+  poll = Job {
+    ..job(0.001, none, 25),
+    work_seconds: each(0.01, 1e-6),
+    fail_percent: 10.0,
+    spawns: [Spawn { job: 0, count: 1.0 }],
+  }
+
+  expect thresholds(one_pool(100, [poll])) is :never_healthy
+  expect not is_healthy(steady.after_spike(one_pool(100, [poll]), 1.0, :nowhere))
+
+  // With no retries, a chain ends at its first failure, which is ten jobs in.
+  found = thresholds(one_pool(100, [Job { ..poll, retries: 0 }]))
+  expect is_close(found.collapse(), 100.0 / (0.01 * poll.work_seconds))
+}
+
 test "no spike outlasts recovery, and nothing is healthy past collapse" (seed: u32, share: u8) {
   system = samples.generated(seed)
   found = thresholds(system)
