@@ -1,6 +1,8 @@
 // Reads the engineer's JSON description of a system, and refuses one that has a mistake.
 import json { Json }
-import ./model { Amount, Bounds, FailPercent, Job, Pool, Retries, Seconds, Spawn, System, Workers }
+import ./model {
+  Amount, Bounds, BudgetPercent, FailPercent, Job, Pool, Retries, Seconds, Spawn, System, Workers,
+}
 
 pub data Mistake { message: Text }
 
@@ -28,6 +30,7 @@ data JobEntry {
   retries: Retries = 0,
   min_retries: Retries = 0,
   max_retries: Retries = model.most_retries,
+  retry_budget_percent: BudgetPercent??,  // The inner none is a null, which is refused.
   spawns: List<SpawnEntry> = [],
 } where min_retries <= max_retries, "min_retries is above max_retries"
 
@@ -74,6 +77,10 @@ fn JobEntry.resolve(self, pools: Map<Text, Size>, jobs: Map<Text, Size>) -> Job 
   pool = pools.get(@pool)
     else fail Mistake { message: "job \"{@name}\" runs in \"{@pool}\", which isn't a pool" }
 
+  if @retry_budget_percent is some(none) {
+    fail Mistake { message: "job \"{@name}\" has a retry_budget_percent that's null" }
+  }
+
   var spawns = List<Spawn>()
   for entry in @spawns {
     job = jobs.get(entry.job)
@@ -89,6 +96,7 @@ fn JobEntry.resolve(self, pools: Map<Text, Size>, jobs: Map<Text, Size>) -> Job 
     timeout_seconds: @timeout_seconds,
     fail_percent: @fail_percent,
     retries: @retries,
+    retry_budget_percent: @retry_budget_percent else none,
     bounds: Bounds { low: @min_retries, high: @max_retries },
     spawns,
   }

@@ -69,6 +69,15 @@ test "fail_percent is 0 to 99, and may be a fraction" {
     .contains("fail_percent")
 }
 
+test "retry_budget_percent is a whole number from 1 to 1000" {
+  field = `"retries": 5, "retry_budget_percent": `
+  expect complaint(`"retries": 5`, field + each("1", "1000")) == "accepted"
+  expect complaint(`"retries": 5`, field + each("0", "-1", "1001"))
+    == `line 18: "jobs[2].retry_budget_percent": must be 1 to 1000`
+  expect complaint(`"retries": 5`, field + each("12.5", `"5"`, "true", "[]", "null"))
+    .contains("retry_budget_percent")
+}
+
 test "bounds must leave some value" {
   expect complaint(`"workers": 4`, `"workers": 4, "min_workers": 17`)
     == `line 4: "pools[1]": min_workers is above max_workers`

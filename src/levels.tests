@@ -87,6 +87,19 @@ test "every state at a level is steady at that level, wherever it started" (seed
   }
 }
 
+test "in every state, each job's retries are within its budget" (seed: u32, level: u8) {
+  system = samples.flaky(seed)
+  thresholds = sweep.thresholds(system)
+  traffic = max(thresholds.collapse(), 0.001) * (F64(level) + 1.0) / 200.0
+  for state in at(system, thresholds, traffic).states {
+    plain.expect_steady(system, traffic, state.attempts)
+    for position, first in plain.first_attempts(system, traffic, state.attempts) {
+      percent = system.jobs[position].retry_budget_percent else continue
+      expect state.attempts[position] - first <= first * (F64(percent) / 100.0 + 1e-8)
+    }
+  }
+}
+
 test "the levels shown are round, and pass collapse" {
   expect worth_showing(sweep.thresholds(one_pool(6, [job(2.0, none, 0)])))
     == [0.5, 1.0, 1.5, 2.0, 2.5, 3.0, 3.5]

@@ -1,6 +1,6 @@
 // These tests run the real main on a simulated machine.
 import server/scenarios { CommandResult, run_command, start_command }
-import ./model { Bounds, Job, System }
+import ./model { Bounds, Job, Spawn, System }
 import ./samples
 
 const photos: [u8] = embed "../examples/photos.json"
@@ -93,6 +93,38 @@ test "a level inside the gap is AT RISK, even if no storm is found there" with s
 test "no lower storm is mentioned at a level with its own, or below recovery" with scenarios {
   (traffic, name) = each((0.5, "dips_swamped.txt"), (0.3, "dips_below.txt"))
   expect_report(samples.pinned(samples.dips()), traffic, name)
+}
+
+test "failures and a spent budget give jobs up, with no timeouts" with scenarios {
+  order = Job {
+    ..samples.job(3.8, none, 4),
+    name: "order",
+    work_seconds: 1.1,
+    fail_percent: 20.0,
+    retry_budget_percent: 10,
+    spawns: [Spawn { job: 1, count: 2.0 }],
+  }
+
+  receipt = Job {
+    ..samples.job(0.0, none, 1),
+    name: "receipt",
+    pool: 1,
+    work_seconds: 0.3,
+    fail_percent: 12.5,
+  }
+
+  shop = System { pools: [samples.pool("api", 8), samples.pool("mail", 6)], jobs: [order, receipt] }
+  expect_report(shop, 1.0, "orders.txt")
+}
+
+test "a wrong fail_percent or budget exits with 1, and names the field" with scenarios {
+  (field, right, wrong) = each(("fail_percent", "5", "100"), ("retry_budget_percent", "40", "12.5"))
+  input =
+    samples.described(samples.checkout(40)).replace("{field}\": {right}", "{field}\": {wrong}")
+  with_tool(() => {
+    outcome = run_command("-", input: input)
+    expect outcome.exit_code == 1 and outcome.stdout == "" and outcome.stderr.contains(field)
+  })
 }
 
 // Makes the changes in a suggestion's rows, each of which has to be a change within the bounds.

@@ -13,6 +13,7 @@ pub type Amount = F64
   where it == 0.0 or 1e-9 <= it <= 1e9, "must be 0, or 0.000000001 to 1000000000"
 
 pub type FailPercent = F64 where 0.0 <= it <= 99.0, "must be 0 to 99"
+pub type BudgetPercent = Int where 1 <= it <= 1000
 
 // The values that the user would accept in a suggestion.
 pub data Bounds { low: Int, high: Int } where low <= high
@@ -32,6 +33,7 @@ pub data Job {
   timeout_seconds: Seconds?,
   fail_percent: FailPercent = 0.0,
   retries: Retries,
+  retry_budget_percent: BudgetPercent? = none,  // The most retries for every 100 first attempts.
   bounds: Bounds,
   spawns: List<Spawn>,
 }

@@ -42,9 +42,8 @@ fn timeout_chance(system: System, attempts: [F64], job: Job) -> F64 {
   (1.0 - waiting) * (-serve * timeout).exp() + waiting * both
 }
 
-// The attempts per second that these ones cause. In a steady state, they're the same. Every attempt
-// that has a timeout times out in the backlogged pools, whatever their load.
-fn caused(system: System, traffic: F64, attempts: [F64], backlogged: [Int] = []) -> List<F64> {
+// The first attempts per second at each job, from outside and from spawns.
+pub fn first_attempts(system: System, traffic: F64, attempts: [F64]) -> List<F64> {
   var new_jobs = system.jobs.map(job => traffic * job.per_second)
   for position, parent in system.jobs {
     workers = F64(system.pools[parent.pool].workers)
@@ -53,6 +52,13 @@ fn caused(system: System, traffic: F64, attempts: [F64], backlogged: [Int] = [])
     for spawn in parent.spawns { new_jobs[spawn.job] += (runs - failures) * spawn.count }
   }
 
+  new_jobs
+}
+
+// The attempts per second that these ones cause. In a steady state, they're the same. Every attempt
+// that has a timeout times out in the backlogged pools, whatever their load.
+fn caused(system: System, traffic: F64, attempts: [F64], backlogged: [Int] = []) -> List<F64> {
+  new_jobs = first_attempts(system, traffic, attempts)
   List.filled_by(system.jobs.size, position => {
     job = system.jobs[position]
     is_stuck = backlogged.has(job.pool) and job.timeout_seconds is not none
@@ -62,19 +68,26 @@ fn caused(system: System, traffic: F64, attempts: [F64], backlogged: [Int] = [])
 }
 
 // What becomes of one job, on average.
-pub data Fate { attempts: F64, given_up: F64 }
+pub data Fate { attempts: F64, given_up: F64, is_budget_spent: Bool }
 
-// Follows a job from attempt to attempt, where each one times out with the chance `late`.
+// Follows a job from attempt to attempt, where each one times out with the chance `late`. A budget
+// goes to the earliest retries.
 fn fate(job: Job, late: F64) -> Fate {
   success = (1.0 - late) * (1.0 - job.fail_percent / 100.0)
-  var attempts = 0.0, given_up = 1.0, still_trying = 1.0
-  for _ in 0..=job.retries {
-    attempts += still_trying
-    given_up -= still_trying * success
-    still_trying *= 1.0 - success
+  var so_far = Fate { attempts: 1.0, given_up: 0.0, is_budget_spent: false }
+  var budget_left =
+    job.retry_budget_percent.map(percent => F64(percent) / 100.0) else F64.infinity()
+  var waiting_to_retry = 1.0 - success
+  for _ in 0..job.retries {
+    retried = min(waiting_to_retry, budget_left)
+    if retried < waiting_to_retry { so_far.is_budget_spent = true }
+    budget_left -= retried
+    so_far.attempts += retried
+    so_far.given_up += waiting_to_retry - retried
+    waiting_to_retry = retried * (1.0 - success)
   }
 
-  Fate { attempts, given_up }
+  Fate { ..so_far, given_up: so_far.given_up + waiting_to_retry }
 }
 
 pub fn fate_under(system: System, attempts: [F64], job: Job) -> Fate {

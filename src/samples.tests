@@ -160,6 +160,20 @@ pub fn pinned(take system: System) -> System {
   system
 }
 
+// A job that fails one time in twenty, and whose storm a budget of 41% holds just short of
+// overload.
+pub fn checkout(retry_budget_percent: model.BudgetPercent?) -> System {
+  charge = Job {
+    ..job(7.73, 6.0, 3),
+    name: "charge",
+    work_seconds: 0.9,
+    fail_percent: 5.0,
+    retry_budget_percent,
+  }
+
+  System { pools: [pool("web", 10)], jobs: [charge] }
+}
+
 // A fetch leads to a parse, and half of the parses to another fetch. In a storm, parsers run flat
 // out, so with n of them the fetchers need more than 4 * (2 + n) workers to clear it.
 pub fn crawler() -> System {
@@ -283,12 +297,15 @@ pub fn ring(seed: u32) -> System {
   System { pools, jobs }
 }
 
-// A generated or tangled system in which most jobs fail now and then.
+// A generated or tangled system in which most jobs fail now and then, and half have a budget.
 pub fn flaky(seed: u32) -> System {
   var rng = random.new(u64(seed) + (1 << 32))
   var system = if rng.chance(0.5) { tangled(seed) } else { generated(seed) }
   for edit each in system.jobs {
     if rng.chance(0.6) { each.fail_percent = spread(edit rng, 0.1, 98.0) }
+    if rng.chance(0.5) {
+      each.retry_budget_percent = rng.between(1, [10, 100, 1000][rng.below(3)])
+    }
   }
 
   system
@@ -325,6 +342,10 @@ fn described_job(system: System, kind: Job) -> Text {
 
   if kind.timeout_seconds is some(seconds) { fields.push(("timeout_seconds", "{seconds}")) }
   if kind.fail_percent > 0.0 { fields.push(("fail_percent", "{kind.fail_percent}")) }
+  if kind.retry_budget_percent is some(percent) {
+    fields.push(("retry_budget_percent", "{percent}"))
+  }
+
   object(fields)
 }
 

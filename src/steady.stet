@@ -225,7 +225,25 @@ fn miss_chance(job: Job, wait: Wait) -> F64 {
 }
 
 // The mean number of attempts at a job, if each misses with this chance.
-fn attempts_per_job(job: Job, miss: F64) -> F64 { queueing.mean_attempts(miss, job.retries) }
+fn attempts_per_job(job: Job, miss: F64) -> F64 {
+  // A job's retries are within its budget.
+  claim if job.retry_budget_percent is some(percent) { not (result > 1.0 + F64(percent) / 100.0) }
+
+  unbudgeted = queueing.mean_attempts(miss, job.retries)
+  percent = job.retry_budget_percent else return unbudgeted
+  min(unbudgeted, 1.0 + F64(percent) / 100.0)
+}
+
+// Whether the retry limit alone would allow more retries than the budget does.
+fn is_budget_spent(job: Job, miss: F64) -> Bool {
+  attempts_per_job(job, miss) < queueing.mean_attempts(miss, job.retries)
+}
+
+fn share_given_up(job: Job, miss: F64) -> F64 {
+  // Whichever retries are refused, each attempt that doesn't miss finishes one job.
+  if is_budget_spent(job, miss) { return 1.0 - attempts_per_job(job, miss) * (1.0 - miss) }
+  miss.powi(job.retries + 1)
+}
 
 // The share of a possible event can round to 0 or 1, so it can't tell these cases apart.
 pub type Chance = impossible | possible(F64) | certain
@@ -259,6 +277,6 @@ pub fn give_up_chance(job: Job, wait: Wait) -> Chance {
   match chance_of_timeout(job, wait) {
     :impossible if job.fail_percent == 0.0 => :impossible
     :certain => :certain
-    else => :possible(miss_chance(job, wait).powi(job.retries + 1))
+    else => :possible(share_given_up(job, miss_chance(job, wait)))
   }
 }

@@ -55,6 +55,14 @@ test "an attempt that both fails and times out causes one retry" {
   expect is_close(reached(system, 1.0, :everywhere).attempts[0], 3.0)
 }
 
+test "retries stop at the budget or the limit, whichever comes first" {
+  parent = Job { ..job(1.0, none, 0), pool: 1, spawns: [Spawn { job: 0, count: 3.0 }] }
+  (percent, attempts) = each((1, 5.05), (150, 12.5), (200, 15.0), (1000, 15.0))
+  budgeted = Job { ..job(2.0, 20.0, 2), retry_budget_percent: percent }
+  system = System { pools: [pool("a", 1), pool("b", 2)], jobs: [budgeted, parent] }
+  expect is_close(reached(system, 1.0, :everywhere).attempts[0], attempts)
+}
+
 test "a job may spawn itself" {
   page = Job { ..job(1.0, none, 0), spawns: [Spawn { job: 0, count: 0.99 }] }
   expect is_close(reached(one_pool(200, [page]), 1.0, :nowhere).attempts[0], 100.0)
