@@ -101,7 +101,9 @@ fn gather(traffic: F64, outcomes: [State?]) -> Level {
 }
 
 fn is_same(a: State, b: State) -> Bool {
-  a.is_swamped() == b.is_swamped() and a.overloaded_pools() == b.overloaded_pools()
+  a.is_swamped() == b.is_swamped()
+    and a.overloaded_pools() == b.overloaded_pools()
+    and a.throttled_pools == b.throttled_pools
 }
 
 // The levels for the table of states by traffic.

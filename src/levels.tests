@@ -20,6 +20,23 @@ test "pools that can be swamped apart give a state for each" {
   expect overloaded_at(system, 1.0).sorted() == [[], [0], [0, 1], [1]]
 }
 
+test "states that differ only in their throttled pools are each shown" {
+  system = samples.side_by_side(List.filled(2, samples.checkout(41)))
+  states = at(system, sweep.thresholds(system), 1.0).states
+  expect states.all(state => state.overloaded_pools().is_empty())
+  expect states.map(state => state.throttled_pools).sorted() == [[], [0], [0, 1], [1]]
+}
+
+test "no level is safe where the plain model leaves a pool throttled" (seed: u32, level: u8) {
+  // Throttled storms are commonest just above recovery.
+  system = samples.flaky(seed)
+  thresholds = sweep.thresholds(system)
+  traffic = max(thresholds.recovery(), 0.001) * (F64(level) + 30.0) / 256.0
+  if at(system, thresholds, traffic).is_safe() {
+    expect plain.lasting_storm(system, traffic) is none
+  }
+}
+
 test "a level isn't safe if a backlog in only some of the pools lasts" {
   system = samples.two_of_three()
   expect overloaded_at(system, 1.49) == [[]]

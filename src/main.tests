@@ -117,6 +117,10 @@ test "failures and a spent budget give jobs up, with no timeouts" with scenarios
   expect_report(shop, 1.0, "orders.txt")
 }
 
+test "a budget makes a level SAFE, though a throttled storm lasts just above it" with scenarios {
+  expect_report(samples.checkout(40), 1.0, "budget_40.txt")
+}
+
 test "a wrong fail_percent or budget exits with 1, and names the field" with scenarios {
   (field, right, wrong) = each(("fail_percent", "5", "100"), ("retry_budget_percent", "40", "12.5"))
   input =

@@ -94,6 +94,20 @@ pub fn fate_under(system: System, attempts: [F64], job: Job) -> Fate {
   fate(job, timeout_chance(system, attempts, job))
 }
 
+pub fn is_throttled(system: System, attempts: [F64], pool: Int) -> Bool {
+  if is_overloaded(system, attempts, pool) { return false }
+  for position, job in system.jobs {
+    if job.pool != pool or attempts[position] == 0.0 { continue }
+    now = fate_under(system, attempts, job)
+    in_empty_pool = fate_under(system, List.filled(attempts.size, 0.0), job)
+    if now.is_budget_spent and 100.0 * now.given_up >= 100.0 * in_empty_pool.given_up + 1.0 {
+      return true
+    }
+  }
+
+  false
+}
+
 // Checks that these attempts cause themselves.
 pub fn expect_steady(system: System, traffic: F64, attempts: [F64]) {
   for position, expected in caused(system, traffic, attempts) {
@@ -154,14 +168,17 @@ pub fn outlasts_traffic(system: System, take attempts: List<F64>) -> Bool {
   not pools_where(system, pool => is_overloaded(system, attempts, pool)).is_empty()
 }
 
-// The overloaded pools of each steady swamped state that some start leads to.
+// The overloaded or throttled pools of each steady swamped state that some start leads to.
 pub fn lasting_storms(system: System, traffic: F64) -> List<List<Size>> {
   var storms = List<List<Size>>()
   for start in starts(system, traffic) {
     var attempts = copy start
     if not drift(system, traffic, edit attempts) { continue }
-    overloaded = pools_where(system, pool => is_overloaded(system, attempts, pool))
-    if not overloaded.is_empty() { storms.push_unique(overloaded.map(pool => Size(pool))) }
+    swamped = pools_where(system, pool => {
+      is_overloaded(system, attempts, pool) or is_throttled(system, attempts, pool)
+    })
+
+    if not swamped.is_empty() { storms.push_unique(swamped.map(pool => Size(pool))) }
   }
 
   storms

@@ -89,13 +89,10 @@ fn threshold_lines(system: System, thresholds: Thresholds) -> Text {
   }
 }
 
-// This stands for zero, where rates that are dying away would shrink forever and never settle.
-const no_traffic = 1e-100
-
 // A storm that lasts at the least traffic may still clear once traffic is stopped altogether.
 fn no_recovery_line(system: System, storm: State?) -> Text {
   if storm is some(state)
-      and steady.continue_from(system, no_traffic, state).value is some(unfed)
+      and steady.after_traffic_stops(system, state) is some(unfed)
       and unfed.is_swamped() {
     return "Recovery never begins: with no traffic, {trouble(system, unfed)}.\n"
   }
@@ -119,11 +116,17 @@ fn collapse_line(system: System, thresholds: Thresholds, collapse: sweep.End) ->
 
 fn trouble(system: System, outcome: State?) -> Text {
   state = outcome else return "the load never settles"
-  "{overloaded_names(system, state)} can't keep up"
+  "{swamped_names(system, state)} can't keep up"
 }
 
-fn overloaded_names(system: System, state: State) -> Text {
-  state.overloaded_pools().map(pool => system.pools[pool].name).join(", ")
+fn swamped_names(system: System, state: State) -> Text {
+  var names = List<Text>()
+  for position, pool in system.pools {
+    if state.queues[position].is_overloaded() { names.push(pool.name) }
+    if state.throttled_pools.has(position) { names.push("{pool.name} (throttled)") }
+  }
+
+  names.join(", ")
 }
 
 fn finding(level: Level) -> Str {
@@ -245,7 +248,7 @@ fn overview_row(system: System, traffic: F64, state: State) -> List<Text> {
     system.pools[busiest].name,
     figures.load(state.queues[busiest]),
     figures.mean_wait(state.queues[busiest]),
-    overloaded_names(system, state),
+    swamped_names(system, state),
   ]
 }
 

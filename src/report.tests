@@ -195,6 +195,38 @@ test "a load that swings is reported, and isn't shown as a state" {
   expect overview_rows(system, level) == [["1x", "never settles"]]
 }
 
+test "a tight budget makes a pool collapse by being throttled, before it's full" {
+  expect first_lines(samples.checkout(1), 1.35, 4) == [
+    "Collapse begins at 1.302x normal traffic: web (throttled) can't keep up.",
+    "Recovery begins at the same level, so there's no gap.",
+    "",
+    "At 1.35x the system is FAILING: no healthy state was found.",
+  ]
+}
+
+test "throttled and overloaded pools are named together, in the order they were described" {
+  system = samples.side_by_side([samples.checkout(41), one_pool(1, [job(2.0, none, 0)])])
+  storm = steady.after_spike(system, 1.0, :everywhere) else panic("the storm settles")
+  expect trouble(system, storm) == "web (throttled), main can't keep up"
+  expect overview_row(system, 1.0, storm).last() == "web (throttled), main"
+}
+
+test "a job that stops with the traffic doesn't throttle a pool without it" {
+  // The pages' storm feeds itself, and keeps the second pool 90% busy with logs.
+  spawns: List<Spawn> = [Spawn { job: 0, count: 0.5 }, Spawn { job: 1, count: 0.9 }]
+  budgeted = Job { ..job(0.01, 10.0, 3), pool: 1, retry_budget_percent: 10 }
+  var system = System {
+    pools: [pool("a", 1), pool("b", 1)],
+    jobs: [Job { ..job(0.1, 30.0, 3), spawns }, Job { ..job(0.0, none, 0), pool: 1 }, budgeted],
+  }
+
+  expect first_lines(system, 1.0, 2)[1]
+    == "Recovery never begins: with no traffic, a can't keep up."
+  system.jobs[0].spawns.push(Spawn { job: 2, count: 0.001 })
+  expect first_lines(system, 1.0, 2)[1]
+    == "Recovery never begins: with no traffic, a, b (throttled) can't keep up."
+}
+
 test "a safe system with no gap gets no suggestions" {
   expect not write(one_pool(8, [job(2.0, 10.0, 0)]), 1.0).contains("Retry limits")
 }

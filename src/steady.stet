@@ -12,13 +12,21 @@ const self_fed_share = 0.99999999
 // What one trip around the loop takes for each job and each pool, besides Erlang's formula.
 const effort_per_part = 25
 
-// Only `settle` makes one of these, so it's always steady.
+// A spent budget throttles its pool once waiting adds this much to the job's share given up.
+const throttling_loss = 0.01
+
+const no_wait: Wait = :finite(0.0, 0.0)
+
+// Its rates always come from `settle`, so it's always steady.
 pub type State {
   pub readonly attempts: List<F64>,  // Attempts per second, for each job.
   pub readonly queues: List<Queue>,  // One for each pool.
+  pub readonly throttled_pools: List<Size>,
 }
 
-pub fn State.is_swamped(self) -> Bool { @queues.any(queue => queue.is_overloaded()) }
+pub fn State.is_swamped(self) -> Bool {
+  @queues.any(queue => queue.is_overloaded()) or not @throttled_pools.is_empty()
+}
 
 pub fn State.overloaded_pools(self) -> List<Size> { overloaded(@queues) }
 
@@ -29,6 +37,25 @@ fn overloaded(queues: [Queue]) -> List<Size> {
   }
 
   pools
+}
+
+// The pools where a budget holds a storm short of overload, at the cost of losing jobs for good.
+fn throttled(system: System, attempts: [F64], queues: [Queue]) -> List<Size> {
+  var pools = List<Size>()
+  for position, job in system.jobs {
+    if attempts[position] > 0.0 and throttles(job, queues[job.pool]) { pools.push_unique(job.pool) }
+  }
+
+  pools.sorted()
+}
+
+// Whether this job throttles its pool, if it runs.
+fn throttles(job: Job, queue: Queue) -> Bool {
+  if job.retry_budget_percent is none or queue.is_overloaded() { return false }
+  miss = miss_chance(job, queue.wait)
+  is_budget_spent(job, miss)
+    and share_given_up(job, miss) - share_given_up(job, miss_chance(job, no_wait))
+      >= throttling_loss
 }
 
 // Where a spike has left so long a backlog that every attempt times out.
@@ -53,6 +80,18 @@ pub fn continue_from(
   var effort = 0
   value = settle(system, traffic, earlier.attempts, edit effort, is_gentle)
   Metered { value, effort }
+}
+
+// This stands for zero, where rates that are dying away would shrink forever and never settle.
+const no_traffic = 1e-100
+
+// Returns the state that's left of a storm with no traffic at all, or none if it doesn't settle.
+pub fn after_traffic_stops(system: System, storm: State) -> State? {
+  state = try continue_from(system, no_traffic, storm).value
+
+  // A job that has died away isn't running, so it throttles nothing.
+  lasting = state.attempts.map(rate => if rate < no_traffic.sqrt() { 0.0 } else { rate })
+  State { ..state, throttled_pools: throttled(system, lasting, state.queues) }
 }
 
 // Returns the state that the system reaches after a spike, or none if it doesn't settle. With no
@@ -91,7 +130,8 @@ fn settle(
 
   queues = queues_under(system, attempts)
   if is_still_growing(system, attempts, queues) { return none }
-  State { attempts, queues }
+  throttled_pools = throttled(system, attempts, queues)
+  State { attempts, queues, throttled_pools }
 }
 
 // Jobs that replace themselves pile up until a pool is full. But once they far outnumber the new
@@ -122,8 +162,9 @@ fn is_still_growing(system: System, attempts: [F64], queues: [Queue]) -> Bool {
   }
 }
 
-// The pools that a storm could overload at this traffic or below. It's worked out as if no job were
-// ever crowded out by another, since less traffic or a smaller backlog then never adds work.
+// The pools that a storm could overload or throttle at this traffic or below. It's worked out as if
+// no job were ever crowded out by another, since less traffic or a smaller backlog then never adds
+// work.
 pub fn pools_at_risk(system: System, traffic: F64) -> List<Size> {
   metered_pools_at_risk(system, traffic).value
 }
@@ -135,7 +176,8 @@ pub fn metered_pools_at_risk(system: System, traffic: F64) -> Metered<List<Size>
     _ = iterate(system, traffic, backlog, edit attempts, edit effort, :uncrowded)
   }
 
-  Metered { value: overloaded(queues_under(system, attempts)), effort }
+  queues = queues_under(system, attempts)
+  Metered { value: (overloaded(queues) + throttled(system, attempts, queues)).sorted(), effort }
 }
 
 // How the pools serve their attempts.
@@ -187,7 +229,7 @@ fn attempts_caused(
     wait: Wait = if backlog.covers(job.pool) {
       :unbounded
     } else if service is :spare_others {
-      :finite(0.0, 0.0)
+      no_wait
     } else {
       queues[job.pool].wait
     }

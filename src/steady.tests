@@ -1,6 +1,7 @@
 import ./model { Spawn }
 import ./plain
 import ./samples { job, one_pool, pool }
+import ./sweep
 
 fn is_close(a: F64, b: F64) -> Bool { (a - b).abs() <= 1e-7 * b.abs() }
 
@@ -95,6 +96,44 @@ test "the plain model agrees about what becomes of flaky jobs" (seed: u32, level
     given_up = give_up_chance(kind, state.queues[kind.pool].wait).share()
     expect (given_up - plain.fate_under(system, state.attempts, kind).given_up).abs() < 1e-7
   }
+
+  for position in 0..system.pools.size {
+    expect state.throttled_pools.has(position)
+      == plain.is_throttled(system, state.attempts, position)
+  }
+}
+
+// Whether one worker with this load is throttled by a job that's too rare to add to it.
+fn is_throttled_by(rare: Job, load: F64) -> Bool {
+  reached(one_pool(1, [job(load, none, 0), rare]), 1.0, :nowhere).throttled_pools == [0]
+}
+
+test "a pool is throttled from one more point given up, by a running job with a spent budget" {
+  // It times out with a chance of e^(-10 * (1 - load)), and each point of that gives up 0.88 more.
+  rare = Job { ..job(1e-9, 10.0, 4), fail_percent: 20.0, retry_budget_percent: 10 }
+  edge = 1.0 + (0.01 / 0.88 + F64(-10).exp()).ln() / 10.0
+  expect is_throttled_by(rare, edge + 1e-6) and not is_throttled_by(rare, edge - 1e-6)
+
+  expect is_throttled_by(rare, 0.99) and not is_throttled_by(rare, 1.0)
+  expect not is_throttled_by(Job { ..rare, per_second: 0.0 }, 0.99)
+  expect not is_throttled_by(Job { ..rare, retries: 0 }, 0.99)
+  expect not is_throttled_by(Job { ..rare, retry_budget_percent: 400 }, 0.99)
+}
+
+test "jobs that are lost to failures or to their own slow work don't throttle a pool" {
+  rare = Job { ..job(1e-9, each(none, some(0.5)), 4), fail_percent: 50.0, retry_budget_percent: 10 }
+  expect not is_throttled_by(rare, 0.01)
+}
+
+test "no pool is throttled or overloaded that isn't at risk, at that traffic or below" (
+  seed: u32,
+  share: u8,
+) {
+  system = samples.flaky(seed)
+  top = max(sweep.thresholds(system).collapse(), 0.001) * 0.99
+  at_risk = pools_at_risk(system, top)
+  storm = plain.lasting_storm(system, top * (F64(share) + 257.0) / 512.0) else return
+  expect storm.all(pool => at_risk.has(pool))
 }
 
 test "no pool is overloaded that isn't at risk, at that traffic or below" (

@@ -110,6 +110,21 @@ test "a storm is found that needs a backlog in two pools out of three" {
   expect_exact_recovery(samples.tangled(each(2836, 3145, 3704, 6647, 24253)))
 }
 
+test "a storm that a budget holds short of overload isn't recovery" {
+  system = samples.checkout(each(20, 41, 100))
+  expect_exact_recovery(system)
+  expect thresholds(system) is :gap(recovery, _)
+    and recovery.last.state is some(storm)
+    and storm.throttled_pools == [0]
+    and storm.queues[0].utilization() < 1.0
+}
+
+test "a throttled storm is found that needs a backlog in two pools out of three" {
+  var system = samples.two_of_three()
+  for at in [1, 2] { system.jobs[at].retry_budget_percent = 299 }
+  expect_exact_recovery(system)
+}
+
 test "a storm is found that lasts only in a middle range of traffic" {
   (seed, traffic) = each((158, 0.0229), (194, 0.348), (13443, 2.81), (14459, 0.374), (17882, 0.112))
   system = samples.tangled(u32(seed))
