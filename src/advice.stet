@@ -1,7 +1,8 @@
-// Suggests retry limits and worker counts that meet a goal, and stay close to the present ones.
+// Suggests retry limits, worker counts and budgets that meet a goal, and stay near the present
+// ones.
 import ./effort { Metered }
 import ./levels
-import ./model { Bounds, Job, Pool, System }
+import ./model { Bounds, BudgetPercent, Job, Pool, System }
 import ./search { Dial }
 import ./sweep { Thresholds }
 
@@ -79,6 +80,31 @@ pub fn suggest(system: System, goal: Goal, lever: Lever, most_effort: Int? = non
   }
 
   none
+}
+
+// Finds the highest budget that makes an unsafe level safe. Every percent is tried in turn, since
+// a budget can also be too low, and throttle a pool that was healthy.
+pub fn suggest_budget(system: System, traffic: F64) -> Suggestion? {
+  for percent in reverse 1..=100 {
+    changed = with_budget(system, percent)
+    if changed == system or not levels.could_be_safe(changed, traffic) { continue }
+
+    thresholds = sweep.thresholds(changed)
+    if Goal.be_safe_at(traffic).is_met_given(changed, thresholds) {
+      return Suggestion { changed, thresholds, gave_up: false }
+    }
+  }
+
+  none
+}
+
+fn with_budget(system: System, percent: BudgetPercent) -> System {
+  jobs = system.jobs.map(job => {
+    has_lower = job.retry_budget_percent is some(own) and own < percent
+    if job.retries == 0 or has_lower { job } else { Job { ..job, retry_budget_percent: percent } }
+  })
+
+  System { ..system, jobs }
 }
 
 // Each stage of a small system's search gets about a second. A large system has more settings to

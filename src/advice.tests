@@ -1,3 +1,4 @@
+import ./plain
 import ./samples { job, one_pool }
 
 fn suggested(system: System, goal: Goal, lever: Lever) -> System? {
@@ -166,5 +167,63 @@ test "ordinary systems don't make the search give up" {
     system = samples.tangled(u32(seed))
     expect suggest(system, :close_the_gap, :retries)?.gave_up != true
     expect suggest(system, :be_safe_at(1.0), :both)?.gave_up != true
+  }
+}
+
+fn budgets(system: System, traffic: F64) -> List<Int>? {
+  suggest_budget(system, traffic)
+    .map(found => found.changed.jobs.map(each => each.retry_budget_percent else 0))
+}
+
+test "the highest budget that's safe is found, though a lower one isn't" {
+  safe = [4, 5, 6, 7, 8].map(
+    percent => is_reported_to_meet(samples.checkout(percent), :be_safe_at(1.253))
+  )
+  expect safe == [true, false, true, true, false]
+  expect budgets(samples.checkout(each(none, some(8))), 1.253) == [7]
+
+  // A job keeps a budget that's lower, so from 5% the only way is down.
+  expect budgets(samples.checkout(5), 1.253) == [4]
+}
+
+test "the budget goes to each job that retries, unless it has a lower one" {
+  // With every budget spent, the load is 1 + 1.1 + 2 * (1 + budget), which has to be under 5.
+  system = one_pool(5, [
+    Job { ..job(1.0, 1e9, 0), retry_budget_percent: 500 },
+    Job { ..job(1.0, 1e9, 3), retry_budget_percent: 10 },
+    Job { ..job(1.0, 1e9, 3), retry_budget_percent: 200 },
+    job(1.0, 1e9, 3),
+  ])
+
+  expect budgets(system, 1.0) == [500, 10, 44, 44]
+}
+
+test "a budget is from 1 to 100 percent" {
+  system = one_pool(1000, [job(1.0, 1e9, 25)])
+  expect budgets(system, 100.0) == [100] and budgets(system, 990.0) == [1]
+  expect budgets(system, 991.0) is none
+}
+
+test "the suggested budget is safe by the plain model, and no higher one is called safe" (
+  seed: u32,
+  level: u8,
+  other: u8,
+) {
+  system = samples.flaky(seed)
+  traffic = max(sweep.thresholds(system).collapse(), 0.001) * (F64(level) + 100.0) / 350.0
+  if is_reported_to_meet(system, :be_safe_at(traffic)) { return }
+
+  var highest = 0
+  if suggest_budget(system, traffic) is some(found) {
+    expect plain.lasting_storm(found.changed, traffic) is none
+    highest = List
+        .filled_by(100, at => at + 1)
+        .last_where(percent => with_budget(system, percent) == found.changed)
+      else panic("one budget was given to every job")
+  }
+
+  for percent in [highest + 1, highest + 1 + Int(other) % 100] {
+    if percent > 100 { continue }
+    expect not is_reported_to_meet(with_budget(system, percent), :be_safe_at(traffic))
   }
 }

@@ -82,6 +82,18 @@ pub fn at(system: System, thresholds: Thresholds, traffic: F64) -> Level {
   Level { ..gather(traffic, outcomes), is_cut_short, is_above_recovery }
 }
 
+// A quick test that needs no thresholds. Every safe level passes it.
+pub fn could_be_safe(system: System, traffic: F64) -> Bool {
+  clears = sweep.spikes(system)
+    .all(backlog => sweep.is_healthy(steady.after_spike(system, traffic, backlog)))
+  if not clears { return false }
+
+  at_risk = steady.pools_at_risk(system, traffic)
+  not sweep.is_cut_short(system, at_risk)
+    and sweep.linked_spikes(system, at_risk)
+      .all(backlog => sweep.is_healthy(steady.after_spike(system, traffic, backlog)))
+}
+
 // Many starts lead to the same state, which is kept once.
 fn gather(traffic: F64, outcomes: [State?]) -> Level {
   // No healthy or swamped state is hidden by one of the other kind, and neither kind is made up.

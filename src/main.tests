@@ -121,6 +121,30 @@ test "a budget makes a level SAFE, though a throttled storm lasts just above it"
   expect_report(samples.checkout(40), 1.0, "budget_40.txt")
 }
 
+test "a budget is suggested for a job that can fail" with scenarios {
+  expect_report(samples.checkout(none), 1.0, "budget_none.txt")
+}
+
+test "a throttled state is shown with its real load and wait" with scenarios {
+  expect_report(samples.checkout(41), 1.0, "budget_41.txt")
+}
+
+test "a job with a lower budget or no retries is left out of the suggested budget" with scenarios {
+  jobs: List<Job> = [
+    Job { ..samples.job(5.4, 8.0, 4), name: "sync", work_seconds: 1.1, fail_percent: 3.0 },
+    Job { ..samples.job(2.1, 5.0, 2), name: "index", work_seconds: 0.7, retry_budget_percent: 20 },
+    Job { ..samples.job(0.3, none, 0), name: "backup", work_seconds: 2.0 },
+  ]
+
+  expect_report(samples.pinned(samples.one_pool(12, jobs)), 1.0, "budget_shared.txt")
+}
+
+test "the report says when no budget will do" with scenarios {
+  var described = samples.checkout(none)
+  described.pools[0].bounds.high = 10
+  expect_report(described, 2.0, "budget_not_found.txt")
+}
+
 test "a wrong fail_percent or budget exits with 1, and names the field" with scenarios {
   (field, right, wrong) = each(("fail_percent", "5", "100"), ("retry_budget_percent", "40", "12.5"))
   input =
@@ -134,6 +158,15 @@ test "a wrong fail_percent or budget exits with 1, and names the field" with sce
 // Makes the changes in a suggestion's rows, each of which has to be a change within the bounds.
 fn applied(take changed: System, suggestion: Str) -> System {
   for line in suggestion.lines() {
+    if line.words().list() is [name, "retry", "budget", now, suggested] {
+      edit job = changed.jobs.first_where(each => each.name == name) else panic("no job is {name}")
+      value = suggested.strip_suffix("%")?.to_int() else panic("{suggested} isn't a whole percent")
+      expect now == (job.retry_budget_percent.map(own => "{own}%") else "none")
+      expect job.retries > 0 and 1 <= value <= 100 and value < (job.retry_budget_percent else 101)
+      job.retry_budget_percent = value
+      continue
+    }
+
     [name, kind, now, suggested] = line.words().list() else continue
     value = suggested.to_int() else panic("{suggested} isn't a whole number")
     expect suggested != now
@@ -223,7 +256,8 @@ fn expect_promises_kept(described: System, traffic: F64) -> Int {
     if section.starts_with("Retry limits that close the gap\n") {
       expect printed.contains("so there's no gap.")
     } else {
-      expect section.contains(" that make {traffic.without_exponent()}x safe")
+      verb = if section.starts_with("Retry budget") { "makes" } else { "make" }
+      expect section.contains(" that {verb} {traffic.without_exponent()}x safe")
       expect printed.contains("At {traffic.without_exponent()}x the system is SAFE")
     }
   }
@@ -235,6 +269,7 @@ test "each kind of suggestion does what it says when it's applied" with scenario
   with_tool(() => {
     expect expect_promises_kept(samples.photos(), 1.0) == 3
     expect expect_promises_kept(samples.photos(), 3.0) == 2
+    expect expect_promises_kept(samples.checkout(41), 1.0) == 4
     expect expect_promises_kept(samples.one_pool(1, [samples.job(0.5, 6.0, 3)]), 0.66666) == 3
 
     // Only retry limits and worker counts together are enough here.
@@ -272,5 +307,16 @@ test "suggestions for generated systems do what they say" (seed: u32, is_tangled
 
   with_tool(() => {
     _ = expect_promises_kept(described, F64(Int(level) + 1) / 50.0)
+  })
+}
+
+test "so do those for systems with failures and budgets" (seed: u32, level: u8) with scenarios {
+  var described = samples.flaky(seed)
+  for edit pool in described.pools { pool.bounds.high = min(pool.bounds.high, 1000) }
+
+  // A budget is only found below or near collapse.
+  collapse = max(sweep.thresholds(described).collapse(), 0.001)
+  with_tool(() => {
+    _ = expect_promises_kept(described, collapse * (F64(level) + 100.0) / 300.0)
   })
 }

@@ -3,7 +3,7 @@ import unicode { Align }
 import ./advice { Suggestion }
 import ./figures
 import ./levels { Level }
-import ./model { System }
+import ./model { Job, System }
 import ./steady { State }
 import ./sweep { Thresholds }
 
@@ -269,7 +269,22 @@ fn ways_to_be_safe(system: System, traffic: F64) -> List<Text> {
     )
   }
 
+  if system.jobs.any(job => job.retry_budget_percent is not none or job.fail_percent > 0.0) {
+    sections.push(budget_suggestion(system, traffic))
+  }
+
   sections
+}
+
+fn budget_suggestion(system: System, traffic: F64) -> Text {
+  title = "Retry budget that makes {figures.traffic(traffic)} safe"
+  found = advice.suggest_budget(system, traffic) else return "{title}\n  None was found.\n"
+  suggestion(title, system, traffic, found)
+}
+
+fn budget_figure(job: Job) -> Text {
+  percent = job.retry_budget_percent else return "none"
+  "{percent}%"
 }
 
 const gave_up_line = "  A smaller change may also do.\n"
@@ -283,9 +298,13 @@ fn suggestion(title: Str, system: System, traffic: F64, suggested: Suggestion?) 
 
   var rows: List<List<Text>> = [["setting", "now", "suggested"]]
   for position, job in system.jobs {
-    retries = changed.jobs[position].retries
-    if retries != job.retries {
-      rows.push(["{job.name} retries", "{job.retries}", "{retries}"])
+    after = changed.jobs[position]
+    if after.retries != job.retries {
+      rows.push(["{job.name} retries", "{job.retries}", "{after.retries}"])
+    }
+
+    if after.retry_budget_percent != job.retry_budget_percent {
+      rows.push(["{job.name} retry budget", budget_figure(job), budget_figure(after)])
     }
   }
 

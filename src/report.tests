@@ -227,6 +227,22 @@ test "a job that stops with the traffic doesn't throttle a pool without it" {
     == "Recovery never begins: with no traffic, a, b (throttled) can't keep up."
 }
 
+test "a budget is only offered to an unsafe system that has failures or a budget" {
+  plain_job = job(4.0, 20.0, 3)
+  expect not write(one_pool(8, [plain_job]), 1.0).contains("budget")
+
+  system = one_pool(8, [
+    plain_job,
+    each(
+      Job { ..job(0.0, none, 0), fail_percent: 0.1 },
+      Job { ..job(0.0, none, 0), retry_budget_percent: 5 },
+    ),
+  ])
+
+  expect write(system, 1.0).contains("Retry budget that makes 1x safe")
+  expect not write(system, 0.4).contains("budget")
+}
+
 test "a safe system with no gap gets no suggestions" {
   expect not write(one_pool(8, [job(2.0, 10.0, 0)]), 1.0).contains("Retry limits")
 }
