@@ -269,7 +269,7 @@ fn ways_to_be_safe(system: System, traffic: F64) -> List<Text> {
     )
   }
 
-  if system.jobs.any(job => job.retry_budget_percent is not none or job.fail_percent > 0.0) {
+  if system.has_budget() or system.jobs.any(job => job.fail_percent > 0.0) {
     sections.push(budget_suggestion(system, traffic))
   }
 

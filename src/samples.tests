@@ -174,6 +174,30 @@ pub fn checkout(retry_budget_percent: model.BudgetPercent?) -> System {
   System { pools: [pool("web", 10)], jobs: [charge] }
 }
 
+// Pool b is throttled by the waits behind its long job from 0.58x. Near 1x, pool a's retries flood
+// it with short jobs, which make its waits shorter, so it's healthy again until pool a fills at
+// 1.1x.
+pub fn diluted() -> System {
+  in_b = Job { ..job(0.0, none, 0), pool: 1, work_seconds: 0.1 }
+  System {
+    pools: [pool("a", 1), pool("b", 1)],
+    jobs: [
+      job(0.88, none, 0),
+      Job { ..job(0.00088, 1.0, 25), spawns: [Spawn { job: 2, count: 200.0 }] },
+      in_b,
+      Job { ..in_b, per_second: 0.00044, work_seconds: 100.0 },
+      Job {
+        ..in_b,
+        per_second: 0.00088,
+        timeout_seconds: 80.0,
+        fail_percent: 20.0,
+        retries: 3,
+        retry_budget_percent: 10,
+      },
+    ],
+  }
+}
+
 // A fetch leads to a parse, and half of the parses to another fetch. In a storm, parsers run flat
 // out, so with n of them the fetchers need more than 4 * (2 + n) workers to clear it.
 pub fn crawler() -> System {

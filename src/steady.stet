@@ -162,9 +162,9 @@ fn is_still_growing(system: System, attempts: [F64], queues: [Queue]) -> Bool {
   }
 }
 
-// The pools that a storm could overload or throttle at this traffic or below. It's worked out as if
-// no job were ever crowded out by another, since less traffic or a smaller backlog then never adds
-// work.
+// The pools that a storm could overload at this traffic or below, or throttle at this traffic. It's
+// worked out as if no job were ever crowded out by another, since less traffic or a smaller backlog
+// then never adds work.
 pub fn pools_at_risk(system: System, traffic: F64) -> List<Size> {
   metered_pools_at_risk(system, traffic).value
 }

@@ -125,14 +125,14 @@ test "jobs that are lost to failures or to their own slow work don't throttle a 
   expect not is_throttled_by(rare, 0.01)
 }
 
-test "no pool is throttled or overloaded that isn't at risk, at that traffic or below" (
+test "no pool is throttled or overloaded that isn't at risk at that traffic" (
   seed: u32,
   share: u8,
 ) {
   system = samples.flaky(seed)
-  top = max(sweep.thresholds(system).collapse(), 0.001) * 0.99
-  at_risk = pools_at_risk(system, top)
-  storm = plain.lasting_storm(system, top * (F64(share) + 257.0) / 512.0) else return
+  traffic = max(sweep.thresholds(system).collapse(), 0.001) * (F64(share) + 250.0) / 512.0
+  at_risk = pools_at_risk(system, traffic)
+  storm = plain.lasting_storm(system, traffic) else return
   expect storm.all(pool => at_risk.has(pool))
 }
 

@@ -146,7 +146,7 @@ fn follow_a_storm(system: System, top: F64, edit effort: Int) -> End? {
 
 // Looks for a spike that doesn't clear, at this traffic or below. Less traffic nearly always makes
 // recovery easier. But new jobs can crowd out the ones that feed a storm, which then lasts only
-// when traffic is lower.
+// when traffic is lower. And a pool can be throttled below a level where it isn't at risk.
 fn find_storm(system: System, top: F64, level_count: Int) -> Metered<(Point, Backlog)?> {
   claim if result.value is none {
     every backlog in spikes(system) { is_healthy(steady.after_spike(system, top, backlog)) }
@@ -158,7 +158,7 @@ fn find_storm(system: System, top: F64, level_count: Int) -> Metered<(Point, Bac
     if found is not none { break }
     traffic = max(top * F64(level) / F64(level_count), least_traffic)
     at_risk = steady.metered_pools_at_risk(system, traffic).charge(edit effort)
-    if at_risk.is_empty() { break }
+    if at_risk.is_empty() and not system.has_budget() { break }
     backlogs = [Backlog.everywhere] + linked_spikes(system, at_risk)
     found = first_storm(system, traffic, backlogs).charge(edit effort)
   }
@@ -196,18 +196,38 @@ fn closed_gap_floor(collapse: End) -> F64 { collapse.last.traffic * (1.0 - least
 fn find_collapse(system: System, edit effort: Int) -> End? {
   state = steady.metered_after_spike(system, least_traffic, :nowhere).charge(edit effort)
   if not is_healthy(state) { return none }
-  follow(system, Point { traffic: least_traffic, state }, :nowhere, edit effort)
+  var below = Point { traffic: least_traffic, state }
+  end = follow(system, below, :nowhere, edit effort)
+  if not system.has_budget() { return end }
+
+  // A flood of short jobs shortens a pool's waits, so a throttled pool can be healthy again at
+  // higher traffic, and a long step can pass right over it.
+  for level in 1..search_levels {
+    traffic = end.last.traffic * F64(level) / F64(search_levels)
+    stretch = follow(system, below, :nowhere, edit effort, ceiling: traffic)
+    if stretch.last.traffic < traffic { return stretch }
+    below = stretch.last
+  }
+
+  end
 }
 
 // Follows a healthy state upward, or any other downward, starting each step from the state before.
 // A step that leaves the branch is taken again at half the size, so a long step that overshoots
-// doesn't end the branch early.
-fn follow(system: System, start: Point, backlog: Backlog, edit effort: Int) -> End {
+// doesn't end the branch early. It stops on reaching `ceiling`.
+fn follow(
+  system: System,
+  start: Point,
+  backlog: Backlog,
+  edit effort: Int,
+  ceiling: F64 = F64.infinity(),
+) -> End {
   is_rising = is_healthy(start.state)
   var end = End { last: start, beyond: none }, step = 1.0
-  while step > resolution and (is_rising or end.last.traffic > least_traffic) {
+  while step > resolution
+      and (if is_rising { end.last.traffic < ceiling } else { end.last.traffic > least_traffic }) {
     traffic = if is_rising {
-      end.last.traffic * (1.0 + step)
+      min(end.last.traffic * (1.0 + step), ceiling)
     } else {
       max(end.last.traffic / (1.0 + step), least_traffic)
     }

@@ -125,6 +125,19 @@ test "a throttled storm is found that needs a backlog in two pools out of three"
   expect_exact_recovery(system)
 }
 
+test "collapse begins where a pool is first throttled, though it's healthy again higher up" {
+  system = samples.diluted()
+  expect plain.lasting_storm(system, 0.8) == [1] and plain.lasting_storm(system, 1.05) is none
+  expect thresholds(system) is :no_gap(_) and thresholds(system).collapse() < 0.6
+  expect_exact_recovery(system)
+}
+
+test "a throttled pool is looked for below a level where no pool is at risk" {
+  system = samples.diluted()
+  expect steady.pools_at_risk(system, 1.05).is_empty()
+  expect find_storm(system, 1.05, search_levels).value is not none
+}
+
 test "a storm is found that lasts only in a middle range of traffic" {
   (seed, traffic) = each((158, 0.0229), (194, 0.348), (13443, 2.81), (14459, 0.374), (17882, 0.112))
   system = samples.tangled(u32(seed))
