@@ -85,20 +85,61 @@ pub fn suggest(system: System, goal: Goal, lever: Lever, most_effort: Int? = non
 // Finds the highest budget that makes an unsafe level safe. Every percent is tried in turn, since
 // a budget can also be too low, and throttle a pool that was healthy.
 pub fn suggest_budget(system: System, traffic: F64) -> Suggestion? {
-  for percent in reverse 1..=100 {
-    changed = with_budget(system, percent)
-    if changed == system or not levels.could_be_safe(changed, traffic) { continue }
-
-    thresholds = sweep.thresholds(changed)
-    if Goal.be_safe_at(traffic).is_met_given(changed, thresholds) {
-      return Suggestion { changed, thresholds, gave_up: false }
+  // It's one budget from 1 to 100 that does the job, and no higher one does.
+  claim if result is not none {
+    any percent in 1..=100 {
+      identical(result, try_budget(system, traffic, percent))
+        and every higher in percent + 1..=100 { try_budget(system, traffic, higher) is none }
     }
+  }
+
+  claim if result is none {
+    every percent in 1..=100 { try_budget(system, traffic, percent) is none }
+  }
+
+  for percent in reverse 1..=100 {
+    if try_budget(system, traffic, percent) is some(found) { return found }
   }
 
   none
 }
 
+fn try_budget(system: System, traffic: F64, percent: BudgetPercent) -> Suggestion? {
+  // The analysis that a new report would make of the changed system calls the level safe.
+  claim if result is some(Suggestion { changed, thresholds, .. }) {
+    identical(changed, with_budget(system, percent))
+      and identical(thresholds, sweep.thresholds(changed))
+      and levels.at(changed, sweep.thresholds(changed), traffic).is_safe()
+  }
+
+  // A budget is only passed over if it changes nothing, or that analysis wouldn't.
+  claim if result is none and with_budget(system, percent) != system {
+    if sweep.thresholds(with_budget(system, percent)) returns limits {
+      if levels.at(with_budget(system, percent), limits, traffic) returns level {
+        not level.is_safe()
+      }
+    }
+  }
+
+  changed = with_budget(system, percent)
+  if changed == system or not levels.could_be_safe(changed, traffic) { return none }
+
+  thresholds = sweep.thresholds(changed)
+  if not Goal.be_safe_at(traffic).is_met_given(changed, thresholds) { return none }
+  Suggestion { changed, thresholds, gave_up: false }
+}
+
 fn with_budget(system: System, percent: BudgetPercent) -> System {
+  // Each job that retries gets the lower of this budget and its own, and nothing else changes.
+  claim identical(result.pools, system.pools) and result.jobs.size == system.jobs.size
+  claim every at, job in system.jobs {
+    lower = min(percent, job.retry_budget_percent else percent)
+    identical(
+      result.jobs[at],
+      if job.retries > 0 { Job { ..job, retry_budget_percent: lower } } else { job },
+    )
+  }
+
   jobs = system.jobs.map(job => {
     has_lower = job.retry_budget_percent is some(own) and own < percent
     if job.retries == 0 or has_lower { job } else { Job { ..job, retry_budget_percent: percent } }

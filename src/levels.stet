@@ -45,6 +45,14 @@ pub fn at(system: System, thresholds: Thresholds, traffic: F64) -> Level {
       })
   }
 
+  // A level is never safe where a spike leaves a pool throttled.
+  claim if result.is_safe() {
+    every backlog in sweep.spikes(system) {
+      steady.after_spike(system, traffic, backlog) is some(state)
+        and steady.is_unthrottled(system, state)
+    }
+  }
+
   // A level is marked just when it's more than 0.1% above recovery, and then it's never safe.
   claim result.is_above_recovery == (traffic > thresholds.recovery() * 1.001)
   claim if result.is_safe() { not (traffic > thresholds.recovery() * 1.001) }
@@ -84,6 +92,16 @@ pub fn at(system: System, thresholds: Thresholds, traffic: F64) -> Level {
 
 // A quick test that needs no thresholds. Every safe level passes it.
 pub fn could_be_safe(system: System, traffic: F64) -> Bool {
+  claim if not result {
+    (any backlog in sweep.spikes(system) {
+      not sweep.is_healthy(steady.after_spike(system, traffic, backlog))
+    })
+      or sweep.is_cut_short(system, steady.pools_at_risk(system, traffic))
+      or any backlog in sweep.linked_spikes(system, steady.pools_at_risk(system, traffic)) {
+        not sweep.is_healthy(steady.after_spike(system, traffic, backlog))
+      }
+  }
+
   clears = sweep.spikes(system)
     .all(backlog => sweep.is_healthy(steady.after_spike(system, traffic, backlog)))
   if not clears { return false }

@@ -41,6 +41,19 @@ fn overloaded(queues: [Queue]) -> List<Size> {
 
 // The pools where a budget holds a storm short of overload, at the cost of losing jobs for good.
 fn throttled(system: System, attempts: [F64], queues: [Queue]) -> List<Size> {
+  require attempts.size == system.jobs.size, system.jobs.all(job => job.pool < queues.size)
+
+  // A pool is listed just when one of its running jobs throttles it.
+  claim every position, job in system.jobs {
+    if attempts[position] > 0.0 and throttles(job, queues[job.pool]) { result.has(job.pool) }
+  }
+
+  claim every pool in result {
+    any position, job in system.jobs {
+      job.pool == pool and attempts[position] > 0.0 and throttles(job, queues[pool])
+    }
+  }
+
   var pools = List<Size>()
   for position, job in system.jobs {
     if attempts[position] > 0.0 and throttles(job, queues[job.pool]) { pools.push_unique(job.pool) }
@@ -49,8 +62,23 @@ fn throttled(system: System, attempts: [F64], queues: [Queue]) -> List<Size> {
   pools.sorted()
 }
 
+// Whether no running job throttles its pool, going by the state's own rates and waits.
+pub spec fn is_unthrottled(system: System, state: State) -> Bool {
+  every position, job in system.jobs {
+    not (position < state.attempts.size
+      and job.pool < state.queues.size
+      and state.attempts[position] > 0.0
+      and throttles(job, state.queues[job.pool]))
+  }
+}
+
 // Whether this job throttles its pool, if it runs.
-fn throttles(job: Job, queue: Queue) -> Bool {
+pub fn throttles(job: Job, queue: Queue) -> Bool {
+  // An overloaded pool isn't called throttled, and nor is one without a budget.
+  claim if result {
+    job.retry_budget_percent is not none and queue.wait is :finite(_, _)
+  }
+
   if job.retry_budget_percent is none or queue.is_overloaded() { return false }
   miss = miss_chance(job, queue.wait)
   is_budget_spent(job, miss)
@@ -97,6 +125,9 @@ pub fn after_traffic_stops(system: System, storm: State) -> State? {
 // Returns the state that the system reaches after a spike, or none if it doesn't settle. With no
 // backlog, that's the state that it reaches from idle.
 pub fn after_spike(system: System, traffic: F64, backlog: Backlog) -> State? {
+  // A spike that leaves a pool throttled never counts as having cleared.
+  claim if result is some(state) and not state.is_swamped() { is_unthrottled(system, state) }
+
   metered_after_spike(system, traffic, backlog).value
 }
 
@@ -124,6 +155,8 @@ fn settle(
   edit effort: Int,
   is_gentle: Bool = false,
 ) -> State? {
+  claim if result is some(state) and not state.is_swamped() { is_unthrottled(system, state) }
+
   if not iterate(system, traffic, :nowhere, edit attempts, edit effort, :fair_share, is_gentle) {
     return none
   }
