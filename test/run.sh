@@ -15,12 +15,12 @@ expect() {
   fi
 }
 
-# Describes one job in one pool, given workers, per_second, work, timeout and retries.
+# Describes one job in one pool, given workers, per_second, work, timeout, retries and other fields.
 describe() {
   cat > in <<END
 {"pools": [{"name": "main", "workers": $1}],
  "jobs": [{"name": "job", "pool": "main", "per_second": $2, "work_seconds": $3,
-           "timeout_seconds": $4, "retries": $5}]}
+           "timeout_seconds": $4, "retries": $5${6:+, $6}}]}
 END
 }
 
@@ -32,6 +32,13 @@ expect 0 'At 1000000x the system is SAFE' --traffic 1e6
 
 describe 1 1e9 1e9 1e-6 1000000
 expect 0 'No healthy state was found' --traffic 1e6
+
+describe 1000000 400000 1 30 1000000 '"fail_percent": 99, "retry_budget_percent": 1000'
+expect 0 'Collapse begins at 0.2272x'
+expect 0 'job retry budget  1000%       100%'
+
+describe 1 1e9 1e9 1e-6 1000000 '"fail_percent": 99, "retry_budget_percent": 1'
+expect 0 'None was found.' --traffic 1e6
 
 describe 0 1 1 30 3
 expect 1 'must be 1 to 1000000'
@@ -50,3 +57,9 @@ awk 'BEGIN {
 expect 0 'Recovery begins below 0.4999x.'
 ! grep -q 'A smaller change' out || { echo "the search gave up"; exit 1; }
 [ "$(grep -c ' workers  *20  *41$' out)" = 10 ] || { echo "expected 41 workers a pool"; exit 1; }
+
+# The same with failures. At 1.5x a pool's 15 jobs a second leave room for under 33.3% of retries.
+sed 's/"retries": 3/&, "fail_percent": 2/g; s/"timeout_seconds": /&1000/g' in > flaky
+mv flaky in
+expect 0 'Retry budget that makes 1.5x safe' --traffic 1.5
+[ "$(grep -c ' retry budget  *none  *33%$' out)" = 50 ] || { echo "expected 33% a job"; exit 1; }
