@@ -59,7 +59,8 @@ None.
   last storm. It also comes, indented, straight after a suggestion's "Then" line, just when the
   report on the changed system would have it. It's left out where no recovery is found.
 - The thresholds are the whole system's: the lowest level with any swamped state, and the end of the
-  healthy one. A pool's own gap above the system's collapse isn't counted.
+  healthy one. A pool's own gap above the system's collapse isn't counted. Collapse begins where the
+  healthy state is first throttled, even if it's healthy again at higher traffic.
 - No threshold is looked for below 0.000001x. If a storm lasts there, no recovery is found. It's
   only said never to begin if the storm goes on when traffic is then cut off. With no recovery, no
   level is safe.
