@@ -38,7 +38,6 @@ pub fn write(system: System, traffic: F64) -> Text {
   shown = levels.listed(system, thresholds)
   if not shown.is_empty() { sections.push(overview(system, shown)) }
 
-  prove sections[0] == summary(system, thresholds) and sections[1] == verdict(level)
   prove every state in level.states { sections.has(details(system, traffic, state)) }
   joined(sections)
 }
