@@ -72,9 +72,10 @@ None.
   bounds. The present values may be outside their bounds. Only changed settings are listed.
 - A suggestion's cost is the highest share given up of any job that runs, if that's 0.01% or more.
 - Retries are cut evenly across jobs first, and what's left over goes to the jobs listed earlier.
-- Unless its search gave up, no suggested change can be cut by one and still meet its goal, though
-  changing other settings might need less. Worker counts are searched for from every pool's upper
-  bound, and then with one pool at a time held at its present count, at twice that, and so on.
+- Unless its search gave up, no change to a retry limit or a worker count can be cut by one and
+  still meet its goal, though changing other settings might need less. Worker counts are searched
+  for from every pool's upper bound, and then with one pool at a time held at its present count, at
+  twice that, and so on.
 - The search for a smaller change gives up by a count of the solver's arithmetic, and never by the
   clock. Above 22 jobs and pools, its allowance grows with the square of their number. Before
   giving up, it may start again with every pool's raise scaled down together. The search for the
