@@ -1,7 +1,9 @@
 # Notes
 
 ## Open questions about the spec
-None.
+- Should a suggestion that makes a level "safe" keep each job within its `max_given_up_percent`? The
+  ticket doesn't say. It does here, since one that led to LOSSY would break rule 6. So if no change
+  can meet a limit, none is suggested, even one that would end the storm.
 
 ## Rules that must always hold
 1. If a healthy and a swamped state are both found at one traffic level, I see both.
@@ -11,12 +13,14 @@ None.
 5. I'm not told that my system recovers at a traffic level where it stays swamped, unless I'm also
    warned that backlogs were skipped.
 6. If I apply a suggestion and run the command again, it does what was promised, even if its search
-   gave up. That includes a suggested budget.
+   gave up. That includes a suggested budget. One that makes a level safe gives SAFE, not LOSSY.
 7. A mistake in my description is pointed out, and never guessed at.
 8. I'm never told SAFE at a level that's inside the gap, or where the search was cut short.
 9. A recovery level from a search that was cut short always comes with its warning.
 10. In every state that I'm shown, each job's retries are within its budget.
 11. I'm never told SAFE at a level where a spike leaves a pool throttled.
+12. I'm never told SAFE at a level where a job is over its limit.
+13. A job's limit never changes my system's states or its thresholds.
 
 ## Other rules
 - An attempt that times out is retried, but it stays in the queue, runs, and spawns its children
@@ -28,6 +32,12 @@ None.
   from outside and from spawns. The budget is spent if the retry limit alone would allow more.
 - A job is given up if none of its attempts both worked and finished in time, as when its retry is
   refused. "time out" counts only timeouts.
+- A job is over its limit if it runs, and its "given up" in the healthy state that's shown, as
+  printed, is above its `max_given_up_percent`. `<0.01%` is within every limit, and `>99.9%` is over
+  every one.
+- A level that would be SAFE is LOSSY if a job is over its limit. Its report has just the sections
+  that the SAFE one would have had. Each such job gets a line, in the order of the jobs, after any
+  other line under a verdict of LOSSY, UNSURE or AT RISK. Its limit is printed in full.
 - A timeout runs from joining the queue to the end of the work.
 - A pool is throttled if it isn't overloaded, but a job that runs in it has a spent budget, and a
   share given up that's at least one percentage point above what it would be if nothing waited. It
@@ -39,6 +49,7 @@ None.
 - A load that swings forever counts as a storm when the solver meets it. Its long steps pass over
   some, and recovery is then put too high.
 - Suggested worker counts make the chosen level safe.
+- Retry limits that close the gap take no notice of `max_given_up_percent`.
 - A spike can't start a job that no traffic reaches. A job with no rate that no running job spawns
   never runs, even if a batch of them would keep itself going.
 - A load of 99.9999% or more counts as overload, so rounding can't give a full pool a finite wait.
@@ -64,14 +75,16 @@ None.
 - No threshold is looked for below 0.000001x. If a storm lasts there, no recovery is found. It's
   only said never to begin if the storm goes on when traffic is then cut off. With no recovery, no
   level is safe.
-- A level that's more than 0.1% above the recovery level is never SAFE or UNSURE. That's measured
-  from the level that was found, before it's rounded down. It doesn't change "States by traffic".
+- A level that's more than 0.1% above the recovery level is never SAFE, LOSSY or UNSURE. That's
+  measured from the level that was found, before it's rounded down. It doesn't change "States by
+  traffic".
 - States with the same overloaded pools and the same throttled pools are shown once.
 - If the load never settles from some start, the report says so, and that level isn't safe.
 - A suggestion never raises a retry limit or lowers a worker count, except to bring it within its
   bounds. The present values may be outside their bounds. Only changed settings are listed.
 - A suggestion's cost is the highest share given up of any job that runs, if that's 0.01% or more.
 - Retries are cut evenly across jobs first, and what's left over goes to the jobs listed earlier.
+  To make a level safe, a job keeps as many of its retries as its `max_given_up_percent` needs.
 - Unless its search gave up, no change to a retry limit or a worker count can be cut by one and
   still meet its goal, though changing other settings might need less. Worker counts are searched
   for from every pool's upper bound, and then with one pool at a time held at its present count, at
@@ -81,12 +94,13 @@ None.
   giving up, it may start again with every pool's raise scaled down together. The search for the
   first settings that meet the goal, and the last full check, are never cut off.
 - Retry limits and worker counts are changed together only if neither is enough alone.
-- A budget is suggested last, where the level isn't safe and some job has a budget or a
-  `fail_percent` above 0. It's the highest whole percent from 1 to 100 that makes the level SAFE,
+- A budget is suggested last, where the level is neither SAFE nor LOSSY and some job has a budget or
+  a `fail_percent` above 0. It's the highest whole percent from 1 to 100 that makes the level SAFE,
   for every job with retries above 0, except that a job with a lower budget keeps its own. Its
   search never gives up. The other suggestions leave budgets as they were described.
 - `fail_percent` is 0 to 99. `retry_budget_percent` is a whole number from 1 to 1000, written
   without a point, as `retries` is. Neither may be null.
+- `max_given_up_percent` is 0.01 to 99.9, and may be a fraction, but not null.
 - Workers and retries go up to 1,000,000. Times are 0.000001 to 1,000,000,000 seconds. Rates and
   spawn counts are 0, or 0.000000001 to 1,000,000,000. `--traffic` is 0.000001 to 1,000,000.
 - A job that's listed twice in one job's spawns gets both counts.
