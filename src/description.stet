@@ -1,7 +1,8 @@
 // Reads the engineer's JSON description of a system, and refuses one that has a mistake.
 import json { Json }
 import ./model {
-  Amount, Bounds, BudgetPercent, FailPercent, Job, Pool, Retries, Seconds, Spawn, System, Workers,
+  Amount, Bounds, BudgetPercent, FailPercent, GivenUpPercent, Job, Pool, Retries, Seconds, Spawn,
+  System, Workers,
 }
 
 pub data Mistake { message: Text }
@@ -30,7 +31,8 @@ data JobEntry {
   retries: Retries = 0,
   min_retries: Retries = 0,
   max_retries: Retries = model.most_retries,
-  retry_budget_percent: BudgetPercent??,  // The inner none is a null, which is refused.
+  retry_budget_percent: BudgetPercent??,   // The inner none is a null, which is refused.
+  max_given_up_percent: GivenUpPercent??,  // So is this one's.
   spawns: List<SpawnEntry> = [],
 } where min_retries <= max_retries, "min_retries is above max_retries"
 
@@ -81,6 +83,10 @@ fn JobEntry.resolve(self, pools: Map<Text, Size>, jobs: Map<Text, Size>) -> Job 
     fail Mistake { message: "job \"{@name}\" has a retry_budget_percent that's null" }
   }
 
+  if @max_given_up_percent is some(none) {
+    fail Mistake { message: "job \"{@name}\" has a max_given_up_percent that's null" }
+  }
+
   var spawns = List<Spawn>()
   for entry in @spawns {
     job = jobs.get(entry.job)
@@ -97,6 +103,7 @@ fn JobEntry.resolve(self, pools: Map<Text, Size>, jobs: Map<Text, Size>) -> Job 
     fail_percent: @fail_percent,
     retries: @retries,
     retry_budget_percent: @retry_budget_percent else none,
+    max_given_up_percent: @max_given_up_percent else none,
     bounds: Bounds { low: @min_retries, high: @max_retries },
     spawns,
   }

@@ -33,7 +33,7 @@ test "bounds are read as given" {
 }
 
 test "every field of a generated system is read as it was written" (seed: u32) {
-  system = each(samples.generated(seed), samples.flaky(seed))
+  system = each(samples.generated(seed), samples.flaky(seed), samples.limited(seed))
   expect parse(samples.described(system)) == system
 }
 
@@ -76,6 +76,15 @@ test "retry_budget_percent is a whole number from 1 to 1000" {
     == `line 18: "jobs[2].retry_budget_percent": must be 1 to 1000`
   expect complaint(`"retries": 5`, field + each("12.5", `"5"`, "true", "[]", "null"))
     .contains("retry_budget_percent")
+}
+
+test "max_given_up_percent is 0.01 to 99.9, and may be a fraction" {
+  field = `"retries": 5, "max_given_up_percent": `
+  expect complaint(`"retries": 5`, field + each("0.01", "2", "12.345", "99.9")) == "accepted"
+  expect complaint(`"retries": 5`, field + each("0", "-1", "0.0099", "99.91", "100", `"NaN"`))
+    == `line 18: "jobs[2].max_given_up_percent": must be 0.01 to 99.9`
+  expect complaint(`"retries": 5`, field + each("null", `"5"`, "true", "[]", "1e999"))
+    .contains("max_given_up_percent")
 }
 
 test "bounds must leave some value" {

@@ -155,6 +155,16 @@ test "a wrong fail_percent or budget exits with 1, and names the field" with sce
   })
 }
 
+test "a limit of 0% or 100% exits with 1, and names the field" with scenarios {
+  input = samples.described(samples.render(1.0))
+    .replace(`"max_given_up_percent": 1`, `"max_given_up_percent": ` + each("0", "100"))
+  with_tool(() => {
+    outcome = run_command("-", input: input)
+    expect outcome.exit_code == 1 and outcome.stdout == ""
+    expect outcome.stderr.contains("max_given_up_percent")
+  })
+}
+
 // Makes the changes in a suggestion's rows, each of which has to be a change within the bounds.
 fn applied(take changed: System, suggestion: Str) -> System {
   for line in suggestion.lines() {

@@ -14,6 +14,7 @@ pub type Amount = F64
 
 pub type FailPercent = F64 where 0.0 <= it <= 99.0, "must be 0 to 99"
 pub type BudgetPercent = Int where 1 <= it <= 1000
+pub type GivenUpPercent = F64 where 0.01 <= it <= 99.9, "must be 0.01 to 99.9"
 
 // The values that the user would accept in a suggestion.
 pub data Bounds { low: Int, high: Int } where low <= high
@@ -34,6 +35,7 @@ pub data Job {
   fail_percent: FailPercent = 0.0,
   retries: Retries,
   retry_budget_percent: BudgetPercent? = none,  // The most retries for every 100 first attempts.
+  max_given_up_percent: GivenUpPercent? = none,
   bounds: Bounds,
   spawns: List<Spawn>,
 }

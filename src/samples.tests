@@ -174,6 +174,14 @@ pub fn checkout(retry_budget_percent: model.BudgetPercent?) -> System {
   System { pools: [pool("web", 10)], jobs: [charge] }
 }
 
+// A job that isn't retried, so it has no storm, but more of it times out as its pool fills.
+pub fn render(max_given_up_percent: model.GivenUpPercent) -> System {
+  System {
+    pools: [pool("web", 10)],
+    jobs: [Job { ..job(4.3, 6.0, 0), name: "render", max_given_up_percent }],
+  }
+}
+
 // Pool b is throttled by the waits behind its long job from 0.58x. Near 1x, pool a's retries flood
 // it with short jobs, which make its waits shorter, so it's healthy again until pool a fills at
 // 1.1x.
@@ -335,6 +343,17 @@ pub fn flaky(seed: u32) -> System {
   system
 }
 
+// A generated or flaky system in which half of the jobs have a limit on their share given up.
+pub fn limited(seed: u32) -> System {
+  var rng = random.new(u64(seed) + (2 << 32))
+  var system = if rng.chance(0.5) { flaky(seed) } else { generated(seed) }
+  for edit each in system.jobs {
+    if rng.chance(0.5) { each.max_given_up_percent = spread(edit rng, 0.01, 99.0) }
+  }
+
+  system
+}
+
 // The system as the command reads it.
 pub fn described(system: System) -> Text {
   pools = system.pools.map(each => object([
@@ -368,6 +387,10 @@ fn described_job(system: System, kind: Job) -> Text {
   if kind.fail_percent > 0.0 { fields.push(("fail_percent", "{kind.fail_percent}")) }
   if kind.retry_budget_percent is some(percent) {
     fields.push(("retry_budget_percent", "{percent}"))
+  }
+
+  if kind.max_given_up_percent is some(percent) {
+    fields.push(("max_given_up_percent", "{percent}"))
   }
 
   object(fields)
