@@ -44,6 +44,15 @@ pub fn chance(odds: Chance) -> Text {
   }
 }
 
+// This reads the figure back, so that it can't disagree with what the user sees. The percent is
+// one from 0.01 to 99.9.
+pub fn is_printed_above(odds: Chance, percent: F64) -> Bool {
+  printed = chance(odds)
+  if printed == "<0.01%" { return false }
+  if printed == ">99.9%" { return true }
+  (printed.trim_suffix("%").to_float() else panic("any other chance is a number")) > percent
+}
+
 // A pool that keeps up is never rounded to 100%, which would look like overload.
 pub fn load(queue: Queue) -> Text {
   if not queue.is_overloaded() and queue.utilization() > 0.999 { return ">99.9%" }
@@ -78,6 +87,14 @@ test "rounding never makes a chance look certain" {
   expect chance(:impossible) == "0%" and chance(:certain) == "100%"
   expect [0.0, 1e-9, 0.0001, 0.01234, 0.999, 0.99999, 1.0].map(share => chance(:possible(share)))
     == ["<0.01%", "<0.01%", "0.01%", "1.23%", "99.9%", ">99.9%", ">99.9%"]
+}
+
+test "a chance is compared as it's printed" {
+  expect not is_printed_above(:possible(each(0.0199, 0.02, 0.02004)), 2.0)
+  expect is_printed_above(:possible(0.02006), 2.0) and is_printed_above(:possible(0.01996), 1.999)
+  expect not is_printed_above(each(Chance.impossible, :possible(0.0), :possible(0.0001)), 0.01)
+  expect not is_printed_above(:possible(0.999), 99.9)
+  expect is_printed_above(:possible(0.99901), 99.9) and is_printed_above(:certain, 99.9)
 }
 
 test "a load of 100% or more goes with an unbounded wait" {

@@ -1,5 +1,6 @@
 // Gathers every state that can be found at one traffic level.
 import ./figures
+import ./losses { Loss }
 import ./model { System }
 import ./steady { State }
 import ./sweep { Thresholds }
@@ -10,15 +11,20 @@ pub data Level {
   can_swing: Bool,                  // Some start never settled.
   is_cut_short: Bool = false,       // Backlogs were tried in some groups of pools, but not in all.
   is_above_recovery: Bool = false,  // A storm lasts at lower traffic, whatever was found here.
+  over_limit: List<Loss> = [],      // In the healthy state.
 }
 
 pub fn Level.has_healthy(self) -> Bool { @states.any(state => not state.is_swamped()) }
 pub fn Level.has_swamped(self) -> Bool { @states.any(state => state.is_swamped()) }
 
+pub fn Level.healthy(self) -> read State? { @states.first_where(state => not state.is_swamped()) }
+
 // Whether every start came out healthy.
 pub fn Level.is_clear(self) -> Bool { @has_healthy() and not @has_swamped() and not @can_swing }
 
-pub fn Level.is_safe(self) -> Bool { @is_clear() and not @is_cut_short and not @is_above_recovery }
+pub fn Level.recovers(self) -> Bool { @is_clear() and not @is_cut_short and not @is_above_recovery }
+
+pub fn Level.is_safe(self) -> Bool { @recovers() and @over_limit.is_empty() }
 
 // Starts from idle, from the ends of both branches, and from each spike.
 pub fn at(system: System, thresholds: Thresholds, traffic: F64) -> Level {
@@ -45,17 +51,17 @@ pub fn at(system: System, thresholds: Thresholds, traffic: F64) -> Level {
       })
   }
 
-  // A level is never safe where a spike leaves a pool throttled.
-  claim if result.is_safe() {
+  // A level is never said to recover where a spike leaves a pool throttled.
+  claim if result.recovers() {
     every backlog in sweep.spikes(system) {
       steady.after_spike(system, traffic, backlog) is some(state)
         and steady.is_unthrottled(system, state)
     }
   }
 
-  // A level is marked just when it's more than 0.1% above recovery, and then it's never safe.
+  // A level is marked just when it's more than 0.1% above recovery, and then it never recovers.
   claim result.is_above_recovery == (traffic > thresholds.recovery() * 1.001)
-  claim if result.is_safe() { not (traffic > thresholds.recovery() * 1.001) }
+  claim if result.recovers() { not (traffic > thresholds.recovery() * 1.001) }
 
   // A clear level is marked just when some groups of pools weren't tried there.
   claim if result.is_clear() {
@@ -87,7 +93,9 @@ pub fn at(system: System, thresholds: Thresholds, traffic: F64) -> Level {
   }
 
   is_above_recovery = thresholds.is_above_recovery(traffic)
-  Level { ..gather(traffic, outcomes), is_cut_short, is_above_recovery }
+  level = gather(traffic, outcomes)
+  over_limit = if level.healthy() is some(state) { losses.over_limit(system, state) } else { [] }
+  Level { ..level, is_cut_short, is_above_recovery, over_limit }
 }
 
 // A quick test that needs no thresholds. Every safe level passes it.

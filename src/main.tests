@@ -155,6 +155,48 @@ test "a wrong fail_percent or budget exits with 1, and names the field" with sce
   })
 }
 
+test "a system that recovers, but gives up too many jobs, is LOSSY" with scenarios {
+  search = Job { ..samples.job(1.0, 0.2, 2), name: "search", max_given_up_percent: 5.0 }
+  expect_report(System { pools: [samples.pool("web", 4)], jobs: [search] }, 1.0, "limit_search.txt")
+}
+
+// A job with no timeout or retries, which fails and has a limit.
+fn failing(name: Str, fail_percent: F64, limit: model.GivenUpPercent) -> Job {
+  Job { ..samples.job(0.0, none, 0), name, fail_percent, max_given_up_percent: limit }
+}
+
+test "a share that's printed as its limit is within it" with scenarios {
+  jobs: List<Job> = [
+    Job { ..failing("receipt", 10.0, 1.0), per_second: 2.0, retries: 1 },
+    Job { ..failing("digest", 2.004, 2.0), per_second: 0.7 },
+  ]
+
+  expect_report(System { pools: [samples.pool("mail", 6)], jobs }, 1.0, "limit_as_printed.txt")
+}
+
+test "each job that runs and is over its limit has a line" with scenarios {
+  spawns: List<Spawn> = [Spawn { job: 2, count: 1.0 }, Spawn { job: 1, count: 1.0 }]
+  jobs: List<Job> = [
+    Job { ..failing("order", 6.0, 0.25), per_second: 2.0, work_seconds: 0.5, retries: 1, spawns },
+    Job { ..failing("email", 3.0, 5.0), work_seconds: 0.2 },
+    Job { ..failing("charge", 20.0, 10.0), retries: 4, retry_budget_percent: 10 },
+    Job { ..failing("import", 50.0, 1.0), work_seconds: 2.0 },
+  ]
+
+  expect_report(System { pools: [samples.pool("web", 8)], jobs }, 1.0, "limit_two_jobs.txt")
+}
+
+test "a limit is judged at the traffic that's asked about" with scenarios {
+  (traffic, name) = each((1.0, "limit_within.txt"), (2.2, "limit_higher_traffic.txt"))
+  expect_report(samples.render(1.0), traffic, name)
+}
+
+test "a level that's AT RISK stays so, and names the job that's over its limit" with scenarios {
+  charge = Job { ..samples.job(6.1, 3.0, 1), name: "charge", max_given_up_percent: 0.1 }
+  described = samples.pinned(System { pools: [samples.pool("web", 10)], jobs: [charge] })
+  expect_report(described, 1.0, "limit_at_risk.txt")
+}
+
 test "a limit of 0% or 100% exits with 1, and names the field" with scenarios {
   input = samples.described(samples.render(1.0))
     .replace(`"max_given_up_percent": 1`, `"max_given_up_percent": ` + each("0", "100"))
@@ -325,6 +367,17 @@ test "so do those for systems with failures and budgets" (seed: u32, level: u8) 
   for edit pool in described.pools { pool.bounds.high = min(pool.bounds.high, 1000) }
 
   // A budget is only found below or near collapse.
+  collapse = max(sweep.thresholds(described).collapse(), 0.001)
+  with_tool(() => {
+    _ = expect_promises_kept(described, collapse * (F64(level) + 100.0) / 300.0)
+  })
+}
+
+test "and those for systems with limits, which they never leave LOSSY" (seed: u32, level: u8)
+    with scenarios {
+  var described = samples.limited(seed)
+  for edit pool in described.pools { pool.bounds.high = min(pool.bounds.high, 1000) }
+
   collapse = max(sweep.thresholds(described).collapse(), 0.001)
   with_tool(() => {
     _ = expect_promises_kept(described, collapse * (F64(level) + 100.0) / 300.0)

@@ -3,6 +3,7 @@ import unicode { Align }
 import ./advice { Suggestion }
 import ./figures
 import ./levels { Level }
+import ./losses { Loss }
 import ./model { Job, System }
 import ./steady { State }
 import ./sweep { Thresholds }
@@ -31,7 +32,7 @@ pub fn write(system: System, traffic: F64) -> Text {
     sections.push(suggestion("Retry limits that close the gap", system, traffic, closing))
   }
 
-  if not level.is_safe() { sections.append(ways_to_be_safe(system, traffic)) }
+  if not level.recovers() { sections.append(ways_to_be_safe(system, traffic)) }
 
   for state in level.states { sections.push(details(system, traffic, state)) }
 
@@ -130,15 +131,19 @@ fn swamped_names(system: System, state: State) -> Text {
 
 fn finding(level: Level) -> Str {
   // A level is called safe just when it has states, none is swamped, every start settled, no
-  // backlog was left out, and no storm lasts at lower traffic.
+  // backlog was left out, no storm lasts at lower traffic, and no job is over its limit.
   claim result.starts_with("SAFE")
     == (not level.states.is_empty()
       and not level.can_swing
       and not level.is_cut_short
       and not level.is_above_recovery
+      and level.over_limit.is_empty()
       and every state in level.states { not state.is_swamped() })
 
-  // It's called unsure just when only the backlogs that were left out keep it from being safe.
+  // It's called lossy just when only a job that's over its limit keeps it from being safe.
+  claim result.starts_with("LOSSY") == (level.recovers() and not level.over_limit.is_empty())
+
+  // It's called unsure just when only the backlogs that were left out keep it from recovering.
   claim result.starts_with("UNSURE")
     == (level.is_clear() and level.is_cut_short and not level.is_above_recovery)
 
@@ -148,6 +153,8 @@ fn finding(level: Level) -> Str {
     "AT RISK: it's healthy, but may not recover after a spike"
   } else if level.is_cut_short {
     "UNSURE: it's healthy, but not every backlog was tried"
+  } else if not level.over_limit.is_empty() {
+    "LOSSY: it recovers after a spike, but gives up too many jobs"
   } else {
     "SAFE: it's healthy, and recovers after a spike"
   }
@@ -156,13 +163,18 @@ fn finding(level: Level) -> Str {
 fn verdict(level: Level) -> Text {
   claim result.starts_with("At {figures.traffic(level.traffic)} the system is {finding(level)}")
 
-  line = "At {figures.traffic(level.traffic)} the system is {finding(level)}.\n"
-  if level.can_swing { return line + "From some starts, the load never settles.\n" }
+  var text = "At {figures.traffic(level.traffic)} the system is {finding(level)}.\n"
+  if level.can_swing { text += "From some starts, the load never settles.\n" }
   if level.is_clear() and level.is_above_recovery {
-    return line + "No storm was found at this level, but one lasts at lower traffic.\n"
+    text += "No storm was found at this level, but one lasts at lower traffic.\n"
   }
 
-  line
+  text + level.over_limit.map(loss => loss_line(loss)).join("")
+}
+
+fn loss_line(loss: Loss) -> Text {
+  "{figures.chance(loss.given_up)} of {loss.name} jobs are given up, "
+    + "over the limit of {loss.limit.without_exponent()}%.\n"
 }
 
 fn label(state: State) -> Str {
@@ -344,8 +356,7 @@ fn then_line(thresholds: Thresholds) -> Text {
 // Fewer retries mean that more jobs are given up, so this names the worst case if it's noticeable.
 fn cost(system: System, level: Level) -> Text {
   at = figures.traffic(level.traffic)
-  healthy = level.states.first_where(state => not state.is_swamped())
-    else return "  There would be no healthy state at {at}.\n"
+  healthy = level.healthy() else return "  There would be no healthy state at {at}.\n"
 
   chances = system.jobs.map(job => steady.give_up_chance(job, healthy.queues[job.pool].wait))
   running = List.filled_by(system.jobs.size, job => job).filter(job => healthy.attempts[job] > 0.0)

@@ -243,6 +243,103 @@ test "a budget is only offered to an unsafe system that has failures or a budget
   expect not write(system, 0.4).contains("budget")
 }
 
+fn verdict_on(system: System, traffic: F64) -> Text {
+  verdict(levels.at(system, sweep.thresholds(system), traffic))
+}
+
+// A system of its own, which gives up 3% of its jobs at any traffic that it can bear.
+fn lossy_part() -> System {
+  one_pool(100, [Job { ..job(1.0, none, 0), fail_percent: 3.0, max_given_up_percent: 2.34567 }])
+}
+
+const lossy_part_line = "3% of job jobs are given up, over the limit of 2.34567%.\n"
+
+test "a job that's over its limit is named last under UNSURE or AT RISK" {
+  unsure = samples.side_by_side([samples.linked(samples.three_copies()), lossy_part()])
+  expect verdict_on(unsure, 1.5)
+    == "At 1.5x the system is UNSURE: it's healthy, but not every backlog was tried.\n"
+      + lossy_part_line
+
+  dips = samples.side_by_side([samples.dips(), lossy_part()])
+  level = levels.at(dips, sweep.thresholds(dips), 1.0)
+  at_risk = "At 1x the system is AT RISK: it's healthy, but may not recover after a spike.\n"
+  expect verdict(level)
+    == at_risk
+      + "No storm was found at this level, but one lasts at lower traffic.\n"
+      + lossy_part_line
+  expect verdict(Level { ..level, can_swing: true })
+    == at_risk + "From some starts, the load never settles.\n" + lossy_part_line
+}
+
+test "a FAILING level has no job over its limit" {
+  expect verdict_on(lossy_part(), 200.0)
+    == "At 200x the system is FAILING: no healthy state was found.\n"
+}
+
+test "a LOSSY report has the SAFE one's sections, even with a gap and a budget" {
+  var system = samples.checkout(40)
+  system.jobs[0].retries = 2  // With three, it would give up less than any limit.
+  safe = write(system, 1.0)
+  system.jobs[0].max_given_up_percent = 0.01
+  lossy = write(system, 1.0)
+  expect lossy.contains("is LOSSY") and lossy.contains("Retry limits that close the gap")
+  expect unaffected_sections(lossy) == unaffected_sections(safe) and not lossy.contains("1x safe")
+}
+
+// All of a report but its verdict, and the suggestions that have to keep to the limits.
+fn unaffected_sections(printed: Str) -> List<Text> {
+  printed.split_text("\n\n").filter_map(section => {
+    title = section.lines()[0]
+    if title.starts_with("At ") or title.contains("x safe") { none } else { Text(section) }
+  })
+}
+
+// The lines that are due under the verdict, going by the table of the healthy state in a report.
+fn lines_due(system: System, printed: Str) -> Text {
+  (_, some(healthy)) = printed.cut_text("Healthy state at") else return ""
+  rows = healthy.split_text("\n\n").list()[1].lines()[1..]
+  var due = ""
+  for position, each in system.jobs {
+    limit = each.max_given_up_percent else continue
+    [_, attempts, _, share] = rows[position].words().list() else panic("a job's row has four cells")
+    is_over =
+      share == ">99.9%" or (share.trim_suffix("%").to_float() is some(shown) and shown > limit)
+    if attempts != "0" and is_over {
+      due += "{share} of {each.name} jobs are given up, over the limit of {limit}%.\n"
+    }
+  }
+
+  due
+}
+
+test "limits change the verdict as the table says, and no state or threshold" (
+  seed: u32,
+  level: u8,
+) {
+  var system = samples.limited(seed)
+  for edit each in system.pools { each.bounds.high = min(each.bounds.high, 1000) }
+  unlimited = System {
+    ..system,
+    jobs: system.jobs.map(each => Job { ..each, max_given_up_percent: none }),
+  }
+
+  traffic = max(sweep.thresholds(unlimited).collapse(), 0.001) * (F64(level) + 1.0) / 230.0
+  (printed, before) = (write(system, traffic), write(unlimited, traffic))
+  expect unaffected_sections(printed) == unaffected_sections(before)
+
+  due = lines_due(system, before)
+  var expected = verdict_on(unlimited, traffic) + due
+  if not due.is_empty() {
+    expected = expected.replace(
+      "SAFE: it's healthy, and recovers after a spike",
+      "LOSSY: it recovers after a spike, but gives up too many jobs",
+    )
+  }
+
+  expect printed.contains("\n\n{expected}\n")
+  expect printed.contains("x safe") == before.contains("x safe")
+}
+
 test "a safe system with no gap gets no suggestions" {
   expect not write(one_pool(8, [job(2.0, 10.0, 0)]), 1.0).contains("Retry limits")
 }

@@ -1,0 +1,28 @@
+// Finds the jobs that are given up more often than their limits allow.
+import ./figures
+import ./model { GivenUpPercent, Job, System }
+import ./queueing { Wait }
+import ./steady { Chance, State }
+
+// A job that's over its limit.
+pub data Loss { name: Text, given_up: Chance, limit: GivenUpPercent }
+
+// Whether a job that runs with this wait is over its limit.
+pub fn is_over_limit(job: Job, wait: Wait) -> Bool {
+  job.max_given_up_percent is some(limit)
+    and figures.is_printed_above(steady.give_up_chance(job, wait), limit)
+}
+
+// In the order that the jobs were described.
+pub fn over_limit(system: System, state: State) -> List<Loss> {
+  var found = List<Loss>()
+  for position, job in system.jobs {
+    limit = job.max_given_up_percent else continue
+    wait = state.queues[job.pool].wait
+    if state.attempts[position] > 0.0 and is_over_limit(job, wait) {
+      found.push(Loss { name: job.name, given_up: steady.give_up_chance(job, wait), limit })
+    }
+  }
+
+  found
+}
