@@ -2,8 +2,11 @@
 // ones.
 import ./effort { Metered }
 import ./levels
+import ./losses
 import ./model { Bounds, BudgetPercent, Job, Pool, System }
+import ./queueing { Wait }
 import ./search { Dial }
+import ./steady
 import ./sweep { Thresholds }
 
 pub type Goal = close_the_gap | be_safe_at(F64)
@@ -62,7 +65,13 @@ pub fn suggest(system: System, goal: Goal, lever: Lever, most_effort: Int? = non
   claim if result is some(found) { identical(found.thresholds, sweep.thresholds(found.changed)) }
 
   dials = dials_of(system, lever)
-  for start in starts(system, dials) {
+  for proposed in starts(system, dials) {
+    start = match goal {
+      :be_safe_at(traffic) if lever.moves_retries and system.has_limit() =>
+        with_needed_retries(system, dials, proposed, traffic)
+      else => proposed
+    }
+
     if not goal.is_met(with_settings(system, start)).value { continue }
 
     found = search.closest(
@@ -254,6 +263,51 @@ fn capped(system: System, dials: [Dial], cap: Int) -> List<Int> {
     bounds = dials[at].bounds
     if at < system.jobs.size { bounds.nearest(min(dials[at].wanted, cap)) } else { bounds.high }
   })
+}
+
+// A cap can put a job over its limit, so this gives it back as many of its retries as it needs.
+// Those lengthen the waits, and then some job may need more.
+fn with_needed_retries(
+  system: System,
+  dials: [Dial],
+  take values: List<Int>,
+  traffic: F64,
+) -> List<Int> {
+  proved require search.is_within(dials, values)
+
+  claim search.is_within(dials, result)
+
+  loop {
+    invariant search.is_within(dials, values)
+
+    tried = with_settings(system, values)
+    state = steady.after_spike(tried, traffic, :nowhere) else return values
+    if state.is_swamped() { return values }
+
+    before = copy values
+    for at, job in take tried.jobs {
+      invariant search.is_within(dials, values)
+
+      wait = state.queues[job.pool].wait
+      values[at] = needed_retries(job, wait, dials[at].wanted)
+    }
+
+    if values == before { return values }
+  }
+}
+
+// The fewest retries, from the job's own up to `most`, that keep it within its limit. If none do,
+// it's the most.
+fn needed_retries(take job: Job, wait: Wait, most: Int) -> Int {
+  claim old job.retries <= result <= max(old job.retries, most)
+
+  var low: Int = job.retries, high = most
+  while low < high {
+    job.retries = low + (high - low) / 2
+    if losses.is_over_limit(job, wait) { low = job.retries + 1 } else { high = job.retries }
+  }
+
+  low
 }
 
 // The caps that are worth trying, from the lowest that the bounds allow to one that cuts nothing.

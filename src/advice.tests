@@ -62,6 +62,42 @@ test "retries are shared out evenly" {
   expect retries(system, :be_safe_at(1.0), :retries) == [3, 3]
 }
 
+test "a job keeps the retries that its limit needs, and the others give up more of theirs" {
+  // One in 2^(retries + 1) is given up, and there's room for six retries between the two jobs.
+  flaky = Job { ..job(1.0, 1e9, 25), fail_percent: 50.0 }
+  (limit, expected) = each((6.25, [3, 3]), (6.24, [2, 4]), (0.782, [0, 6]))
+  system = one_pool(9, [job(1.0, 1e9, 25), Job { ..flaky, max_given_up_percent: limit }])
+  expect retries(system, :be_safe_at(1.0), :retries) == expected
+}
+
+test "no retry limits are suggested if those that end the storm lose too many jobs" {
+  system = one_pool(9, [Job { ..job(1.0, 1e9, 25), fail_percent: 50.0, max_given_up_percent: 0.3 }])
+  expect retries(system, :be_safe_at(1.0), :retries) is none
+  expect workers(system, :workers) == 27
+
+  // Closing the gap promises nothing about the limit.
+  expect retries(system, :close_the_gap, :retries) == [0]
+}
+
+test "no retry limits are missed in one pool, in any combination that keeps to the limits" (
+  picks: [(u8, u8); 3],
+  spare: u8,
+) {
+  jobs = picks.map(((fails_by, limit)) => Job {
+    ..job(1.0, 5.0, 4),
+    fail_percent: F64(fails_by % 40),
+    max_given_up_percent: 0.01 * F64(1.03).powi(Int(limit)),
+  })
+
+  var system = one_pool(5 + Int(spare) % 10, jobs)
+  if retries(system, :be_safe_at(1.0), :retries) is not none { return }
+
+  for point in 0..125 {
+    for at in 0..3 { system.jobs[at].retries = point / Int(5).pow(at) % 5 }
+    expect not Goal.be_safe_at(1.0).is_met(system).value
+  }
+}
+
 test "both settings can do what neither can alone" {
   var system = one_pool(4, [Job { ..job(2.0, 20.0, 9), bounds: Bounds { low: 2, high: 9 } }])
   system.pools[0].bounds.high = 10

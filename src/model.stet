@@ -45,3 +45,5 @@ pub fn Job.fail_chance(self) -> F64 { @fail_percent / 100.0 }
 pub data System { pools: List<Pool>, jobs: List<Job> }
 
 pub fn System.has_budget(self) -> Bool { @jobs.any(job => job.retry_budget_percent is not none) }
+
+pub fn System.has_limit(self) -> Bool { @jobs.any(job => job.max_given_up_percent is not none) }
