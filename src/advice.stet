@@ -180,7 +180,8 @@ fn Goal.seems_met(self, system: System) -> Metered<Bool> {
   var effort = 0
   value = match self {
     :close_the_gap => sweep.seems_to_have_no_gap(system, edit effort)
-    :be_safe_at(traffic) => sweep.seems_safe(system, traffic, edit effort)
+    :be_safe_at(traffic) => losses.could_keep_limits(system, traffic).charge(edit effort)
+      and sweep.seems_safe(system, traffic, edit effort)
   }
 
   Metered { value, effort }

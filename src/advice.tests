@@ -98,6 +98,24 @@ test "no retry limits are missed in one pool, in any combination that keeps to t
   }
 }
 
+test "a limit can take more workers than ending the storm does" {
+  // Nine end the storm. Of the jobs, 13.553% are given up with 13 workers, and 13.540% with 14.
+  var system = one_pool(6, [job(4.0, 1.0, 1)])
+  expect workers(system, :workers) == 9
+  system.jobs[0].max_given_up_percent = 13.5
+  expect workers(system, :workers) == 14
+
+  // Slow work alone loses e^-2 of the jobs, which no number of workers can mend.
+  system.jobs[0].max_given_up_percent = 13.4
+  expect workers(system, :workers) is none
+}
+
+test "the quick tests rule out a level where a job is over its limit" {
+  (traffic, is_safe) = each((1.0, true), (2.2, false))
+  expect Goal.be_safe_at(traffic).seems_met(samples.render(1.0)).value == is_safe
+  expect levels.could_be_safe(samples.render(1.0), traffic) == is_safe
+}
+
 test "both settings can do what neither can alone" {
   var system = one_pool(4, [Job { ..job(2.0, 20.0, 9), bounds: Bounds { low: 2, high: 9 } }])
   system.pools[0].bounds.high = 10
@@ -171,8 +189,19 @@ test "a suggestion meets its goal, and can't be cut by one unless its search gav
   var system = samples.tangled(seed)
   for edit pool in system.pools { pool.bounds.high = 1000 }
   goal: Goal = if is_for_gap { :close_the_gap } else { :be_safe_at(1.0) }
-  Suggestion { changed, gave_up, .. } =
-    suggest(system, goal, lever, 1000 << (Int(doublings) % 16)) else return
+  expect_no_slack(system, goal, lever, 1000 << (Int(doublings) % 16))
+}
+
+test "so does one that has limits to keep to" (seed: u32, lever: Lever) {
+  var system = samples.limited(seed)
+  for edit each in system.jobs { each.bounds = Bounds { low: 0, high: 25 } }
+  for edit pool in system.pools { pool.bounds = Bounds { low: 1, high: 1000 } }
+  traffic = max(sweep.thresholds(system).collapse(), 0.001)
+  expect_no_slack(system, :be_safe_at(traffic), lever, 30_000_000)
+}
+
+fn expect_no_slack(system: System, goal: Goal, lever: Lever, most_effort: Int) {
+  Suggestion { changed, gave_up, .. } = suggest(system, goal, lever, most_effort) else return
 
   expect is_reported_to_meet(changed, goal)
   if gave_up { return }
@@ -232,6 +261,15 @@ test "the budget goes to each job that retries, unless it has a lower one" {
   ])
 
   expect budgets(system, 1.0) == [500, 10, 44, 44]
+}
+
+test "no budget is suggested if those that end the storm lose too many jobs" {
+  // The pool has room for a budget of 49%, with which 1 - 1.49 * 0.5 of the jobs are given up.
+  var system = one_pool(3, [Job { ..job(2.0, 1e9, 3), fail_percent: 50.0 }])
+  system.jobs[0].max_given_up_percent = 25.5
+  expect budgets(system, 1.0) == [49]
+  system.jobs[0].max_given_up_percent = 25.4
+  expect budgets(system, 1.0) is none
 }
 
 test "a budget is from 1 to 100 percent" {

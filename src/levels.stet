@@ -59,6 +59,9 @@ pub fn at(system: System, thresholds: Thresholds, traffic: F64) -> Level {
     }
   }
 
+  // The quick test of the limits never rules out a safe level.
+  claim if result.is_safe() { losses.could_keep_limits(system, traffic).value }
+
   // A level is marked just when it's more than 0.1% above recovery, and then it never recovers.
   claim result.is_above_recovery == (traffic > thresholds.recovery() * 1.001)
   claim if result.recovers() { not (traffic > thresholds.recovery() * 1.001) }
@@ -101,14 +104,17 @@ pub fn at(system: System, thresholds: Thresholds, traffic: F64) -> Level {
 // A quick test that needs no thresholds. Every safe level passes it.
 pub fn could_be_safe(system: System, traffic: F64) -> Bool {
   claim if not result {
-    (any backlog in sweep.spikes(system) {
-      not sweep.is_healthy(steady.after_spike(system, traffic, backlog))
-    })
+    not losses.could_keep_limits(system, traffic).value
+      or (any backlog in sweep.spikes(system) {
+        not sweep.is_healthy(steady.after_spike(system, traffic, backlog))
+      })
       or sweep.is_cut_short(system, steady.pools_at_risk(system, traffic))
       or any backlog in sweep.linked_spikes(system, steady.pools_at_risk(system, traffic)) {
         not sweep.is_healthy(steady.after_spike(system, traffic, backlog))
       }
   }
+
+  if not losses.could_keep_limits(system, traffic).value { return false }
 
   clears = sweep.spikes(system)
     .all(backlog => sweep.is_healthy(steady.after_spike(system, traffic, backlog)))

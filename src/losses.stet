@@ -1,4 +1,5 @@
 // Finds the jobs that are given up more often than their limits allow.
+import ./effort { Metered }
 import ./figures
 import ./model { GivenUpPercent, Job, System }
 import ./queueing { Wait }
@@ -25,4 +26,14 @@ pub fn over_limit(system: System, state: State) -> List<Loss> {
   }
 
   found
+}
+
+// A quick test that every safe level passes, since its healthy state is the one reached from idle.
+// It takes no effort if there are no limits.
+pub fn could_keep_limits(system: System, traffic: F64) -> Metered<Bool> {
+  if not system.has_limit() { return Metered { value: true, effort: 0 } }
+
+  idle = steady.metered_after_spike(system, traffic, :nowhere)
+  value = idle.value is some(state) and over_limit(system, state).is_empty()
+  Metered { value, effort: idle.effort }
 }
