@@ -59,6 +59,19 @@ pub fn at(system: System, thresholds: Thresholds, traffic: F64) -> Level {
     }
   }
 
+  // A level is never safe where a job is over its limit, in the one healthy state that's shown.
+  claim result.states.count(state => not state.is_swamped()) <= 1
+  claim if result.is_safe() {
+    result.healthy() is some(state) and losses.is_within_limits(system, state)
+  }
+
+  // It lists just the jobs that are over their limits in that state, and none if there isn't one.
+  claim if result.healthy() is some(state) {
+    identical(result.over_limit, losses.over_limit(system, state))
+  } else {
+    result.over_limit.is_empty()
+  }
+
   // The quick test of the limits never rules out a safe level.
   claim if result.is_safe() { losses.could_keep_limits(system, traffic).value }
 
@@ -98,6 +111,10 @@ pub fn at(system: System, thresholds: Thresholds, traffic: F64) -> Level {
   is_above_recovery = thresholds.is_above_recovery(traffic)
   level = gather(traffic, outcomes)
   over_limit = if level.healthy() is some(state) { losses.over_limit(system, state) } else { [] }
+  prove if level.healthy() is some(state) and over_limit.is_empty() {
+    losses.is_within_limits(system, state)
+  }
+
   Level { ..level, is_cut_short, is_above_recovery, over_limit }
 }
 
@@ -135,8 +152,17 @@ fn gather(traffic: F64, outcomes: [State?]) -> Level {
   claim result.can_swing == outcomes.any(found => found is none)
   claim identical(result.traffic, traffic)
 
+  // The first state is kept first, and there's only one healthy state.
+  claim if outcomes.size > 0 and outcomes[0] is some(first) {
+    result.states.size > 0 and identical(result.states[0], first)
+  }
+
+  claim result.states.count(state => not state.is_swamped()) <= 1
+
   var states = List<State>()
   for outcome in outcomes {
+    invariant states.count(kept => not kept.is_swamped()) <= 1
+
     state = outcome else continue
     if not states.any(kept => is_same(kept, state)) { states.push(state) }
   }

@@ -14,8 +14,25 @@ pub fn is_over_limit(job: Job, wait: Wait) -> Bool {
     and figures.is_printed_above(steady.give_up_chance(job, wait), limit)
 }
 
+// Whether no running job's share given up, as it's printed for this state, is above its limit.
+pub spec fn is_within_limits(system: System, state: State) -> Bool {
+  every position, job in system.jobs {
+    if job.max_given_up_percent is some(limit)
+        and position < state.attempts.size
+        and job.pool < state.queues.size
+        and state.attempts[position] > 0.0 {
+      if steady.give_up_chance(job, state.queues[job.pool].wait) returns given_up {
+        if figures.is_printed_above(given_up, limit) returns is_above { not is_above }
+      }
+    }
+  }
+}
+
 // In the order that the jobs were described.
 pub fn over_limit(system: System, state: State) -> List<Loss> {
+  // Some job is listed just when one that runs is over its limit.
+  claim result.is_empty() == is_within_limits(system, state)
+
   var found = List<Loss>()
   for position, job in system.jobs {
     limit = job.max_given_up_percent else continue

@@ -163,6 +163,9 @@ fn finding(level: Level) -> Str {
 fn verdict(level: Level) -> Text {
   claim result.starts_with("At {figures.traffic(level.traffic)} the system is {finding(level)}")
 
+  // It ends with a line for each job that's over its limit.
+  claim result.ends_with(level.over_limit.map(loss => loss_line(loss)).join(""))
+
   var text = "At {figures.traffic(level.traffic)} the system is {finding(level)}.\n"
   if level.can_swing { text += "From some starts, the load never settles.\n" }
   if level.is_clear() and level.is_above_recovery {

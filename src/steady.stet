@@ -31,6 +31,8 @@ pub fn State.is_swamped(self) -> Bool {
 pub fn State.overloaded_pools(self) -> List<Size> { overloaded(@queues) }
 
 fn overloaded(queues: [Queue]) -> List<Size> {
+  claim result.is_empty() == not queues.any(queue => queue.is_overloaded())
+
   var pools = List<Size>()
   for pool, queue in queues {
     if queue.is_overloaded() { pools.push(pool) }
