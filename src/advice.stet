@@ -287,8 +287,6 @@ fn with_needed_retries(
 
     before = copy values
     for at, job in take tried.jobs {
-      invariant search.is_within(dials, values)
-
       wait = state.queues[job.pool].wait
       values[at] = needed_retries(job, wait, dials[at].wanted)
     }

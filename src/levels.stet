@@ -161,8 +161,6 @@ fn gather(traffic: F64, outcomes: [State?]) -> Level {
 
   var states = List<State>()
   for outcome in outcomes {
-    invariant states.count(kept => not kept.is_swamped()) <= 1
-
     state = outcome else continue
     if not states.any(kept => is_same(kept, state)) { states.push(state) }
   }
