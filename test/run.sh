@@ -40,6 +40,17 @@ expect 0 'job retry budget  1000%       100%'
 describe 1 1e9 1e9 1e-6 1000000 '"fail_percent": 99, "retry_budget_percent": 1'
 expect 0 'None was found.' --traffic 1e6
 
+# If 99 attempts in 100 fail, 916 tries lose 0.01004% of the jobs, which is printed as 0.01%.
+describe 1000000 1091 1 1e9 1000000 '"fail_percent": 99, "max_given_up_percent": 0.01'
+expect 0 'job retries  1000000        915'
+
+# Here the pool has no room for that many, and no more workers are allowed.
+describe 1000000 1093 1 1e9 1000000 '"fail_percent": 99, "max_given_up_percent": 0.01'
+expect 0 'Retry limits and worker counts that make 1x safe together'
+
+describe 1000000 1e-9 1e9 1e-6 1000 '"max_given_up_percent": 99.9'
+expect 0 '>99.9% of job jobs are given up, over the limit of 99.9%.'
+
 describe 0 1 1 30 3
 expect 1 'must be 1 to 1000000'
 
@@ -63,3 +74,9 @@ sed 's/"retries": 3/&, "fail_percent": 2/g; s/"timeout_seconds": /&1000/g' in > 
 mv flaky in
 expect 0 'Retry budget that makes 1.5x safe' --traffic 1.5
 [ "$(grep -c ' retry budget  *none  *33%$' out)" = 50 ] || { echo "expected 33% a job"; exit 1; }
+
+# The same with limits. A job needs one retry to lose under 0.1%, and 1.5x has no room for that.
+sed 's/"fail_percent": 2/&, "max_given_up_percent": 0.1/g' in > limited
+mv limited in
+expect 0 'None were found within your bounds.' --traffic 1.5
+[ "$(grep -c ' workers  *20  *61$' out)" = 10 ] || { echo "expected 61 workers a pool"; exit 1; }
