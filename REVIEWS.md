@@ -87,3 +87,88 @@ no line about jobs given up. At 64% the system does recover.
 - **A narrow range of throttling can be missed.** Take `samples.diluted`, with its last job's timeout
   at 88.9 s. With `--traffic 0.815` the report says "Collapse begins at 1.107x" and "there's no gap",
   and then that 0.815x is FAILING. At 1x it says SAFE. It took fine tuning to hit this.
+
+## 2027-01-07, second review, at 7c9047c
+Two more bugs were found. Both showed where a job's spawn count for itself, times its most attempts,
+is exactly 1. Round numbers give that: 0.25 with 3 retries, or 0.5 with 1. Bugs 1 and 2 are still
+open, since no code has changed.
+
+### What was tried
+- 2,300 generated systems, each reordered, put in other units of time and traffic, described twice,
+  and described beside an unrelated one. The thresholds and verdicts agreed. In 19, describing it
+  twice lost a suggestion (see the gap below).
+- 1,900 systems with limits, tight `max_workers`, pools of thousands and up to 1,000,000 retries,
+  against a new separate model, 1% to each side of both thresholds. It differed in two, where it was
+  too slow to reach a storm that checks out by hand. Running at each printed threshold, the rows of
+  "States by traffic", and 25 other settings for each of 1,153 "None were found": nothing wrong.
+- 6,000 systems with a job whose storm feeds itself, so that no worker count can cure it. In 6, a
+  worker count was suggested all the same (bug 3).
+- One added job that requeues itself 90% to 100% of the time. At 99.9%, ten pools with 50 jobs took
+  19 to 35 s, up from 2 to 5. At 99%, twenty with 200 took 340 s, up from 107. Other runs shared the
+  machine.
+- Odd `--traffic` values, a byte order mark, UTF-16, CRLF, the same file twice, deep nesting, and
+  numbers that overflow or are written oddly. Nothing wrong.
+
+### Bug 3: a worker count is said to cure a storm that no worker count can, and is then called SAFE
+
+    {"pools": [{"name": "crawl", "workers": 20}, {"name": "web", "workers": 10}],
+     "jobs": [
+      {"name": "page", "pool": "crawl", "per_second": 0.001, "work_seconds": 0.01,
+       "timeout_seconds": 30, "retries": 3, "spawns": [{"job": "page", "count": 0.25}]},
+      {"name": "order", "pool": "web", "per_second": 6, "work_seconds": 1}]}
+
+**Right answer:** no worker count is suggested, and the system is AT RISK with any number of crawl
+workers (NOTES.md, rules 5 and 6). In a backlog every attempt times out, so each run adds 0.25 jobs
+of 4 attempts each. That replaces the attempt that ran, and new jobs come on top, so the backlog
+never shrinks. The storm is steady at the pool's capacity plus 0.004 attempts a second.
+
+**The program** suggests this:
+
+    Worker counts that make 1x safe
+      setting        now  suggested
+      crawl workers   20     687162
+      Then collapse and recovery both begin at 1.666x.
+
+With 687162 workers it says "there's no gap" and "At 1x the system is SAFE", with no warning. Then
+take out web and order, which nothing links to crawl, and the same pool gets "Recovery never begins"
+and AT RISK.
+
+It was also seen with ordinary rates, such as 1.5 a second with 0.5 s of work. The false count was
+always in the hundreds of thousands, so few would act on it, and none was suggested where
+`max_workers` was at most 100 times the workers.
+
+### Bug 4: two minutes for a report on 11 jobs, where 0.3 s would do
+
+    {"pools": [{"name": "crawl", "workers": 120}, {"name": "parse", "workers": 10},
+               {"name": "web1", "workers": 10}],
+     "jobs": [
+      {"name": "page", "pool": "crawl", "per_second": 7, "work_seconds": 1, "timeout_seconds": 30,
+       "retries": 3, "spawns": [{"job": "page", "count": 0.25}, {"job": "parse", "count": 0.85}]},
+      {"name": "parse", "pool": "parse", "work_seconds": 0.5, "timeout_seconds": 1.5, "retries": 10,
+       "spawns": [{"job": "save", "count": 1.3}]},
+      {"name": "save", "pool": "crawl", "work_seconds": 0.5},
+      {"name": "order1", "pool": "web1", "per_second": 4, "work_seconds": 1}]}
+
+Repeat web1 and order1 as web2 to web8 and order2 to order8, which makes ten pools and 11 jobs.
+
+**Right answer:** a report within seconds. README.md gives "a second or two" for ten pools with 50
+jobs, and the web pools have no timeouts, retries or links. With page's own count at 0.24 it takes
+0.3 s, and at 0.26 it takes 0.1 s.
+
+**The program** took 111 s with the machine to itself, and printed nothing until then. Its verdict,
+AT RISK, is right. With one web pool it took 14 s, and with three, 46 s. A generated system of ten
+pools and 50 jobs with a loop like this took 201 s, against 2 to 4 s at 0.24 or 0.26.
+
+### A known gap that could hurt, for the owner to decide
+**With two loops of pools, "None were found within your bounds" can hide a cure of two workers.**
+
+    {"pools": [{"name": "plan", "workers": 1}, {"name": "run", "workers": 4}],
+     "jobs": [
+      {"name": "plan", "pool": "plan", "per_second": 0.08, "work_seconds": 5,
+       "spawns": [{"job": "run", "count": 1.5}]},
+      {"name": "run", "pool": "run", "work_seconds": 5, "timeout_seconds": 500, "retries": 2,
+       "spawns": [{"job": "plan", "count": 0.25}]}]}
+
+For this, it suggests 5 run workers. Add a copy under other names, with no link between them, and it
+finds no worker counts and blames "your bounds", though none were given. Yet 5 workers in each run
+pool is SAFE. NOTES.md says that only one pool at a time is held small, so this looks deliberate.
