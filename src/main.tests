@@ -207,6 +207,17 @@ test "a limit of 0% or 100% exits with 1, and names the field" with scenarios {
   })
 }
 
+test "a level is AT RISK if a spike leaves jobs worse off, and each has a line" with scenarios {
+  (limited, limit, name) = each((1, 10.0, "worse_off.txt"), (0, 0.25, "worse_off_two_jobs.txt"))
+  var described = samples.shop(65)
+  described.jobs[limited].max_given_up_percent = limit
+  expect_report(described, 1.0, name)
+}
+
+test "no budget is suggested with which a spike leaves a job worse off" with scenarios {
+  expect_report(samples.shop(100), 1.0, "worse_off_budget.txt")
+}
+
 // Makes the changes in a suggestion's rows, each of which has to be a change within the bounds.
 fn applied(take changed: System, suggestion: Str) -> System {
   for line in suggestion.lines() {

@@ -182,6 +182,14 @@ pub fn render(max_given_up_percent: model.GivenUpPercent) -> System {
   }
 }
 
+// With a budget of 65%, a storm of charges holds the pool just short of overload at 1x. They wait
+// nearly 10 s, which loses few of them, but most of the searches.
+pub fn shop(retry_budget_percent: model.BudgetPercent) -> System {
+  charge = Job { ..job(12.0, 10.0, 5), name: "charge", retry_budget_percent }
+  search = Job { ..job(1.0, 5.0, 0), name: "search", work_seconds: 0.1 }
+  System { pools: [pool("web", 20)], jobs: [charge, search] }
+}
+
 // Pool b is throttled by the waits behind its long job from 0.58x. Near 1x, pool a's retries flood
 // it with short jobs, which make its waits shorter, so it's healthy again until pool a fills at
 // 1.1x.
