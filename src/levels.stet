@@ -22,7 +22,10 @@ pub fn Level.healthy(self) -> read State? { @states.first_where(state => not sta
 // Whether every start came out healthy.
 pub fn Level.is_clear(self) -> Bool { @has_healthy() and not @has_swamped() and not @can_swing }
 
-pub fn Level.recovers(self) -> Bool { @is_clear() and not @is_cut_short and not @is_above_recovery }
+// Whether nothing that was found stands against recovery, as at a SAFE, LOSSY or UNSURE level.
+pub fn Level.seems_to_recover(self) -> Bool { @is_clear() and not @is_above_recovery }
+
+pub fn Level.recovers(self) -> Bool { @seems_to_recover() and not @is_cut_short }
 
 pub fn Level.is_safe(self) -> Bool { @recovers() and @over_limit.is_empty() }
 
@@ -57,6 +60,19 @@ pub fn at(system: System, thresholds: Thresholds, traffic: F64) -> Level {
       steady.after_spike(system, traffic, backlog) is some(state)
         and steady.is_unthrottled(system, state)
     }
+  }
+
+  // A level never even seems to recover where a spike that's tried leaves a job worse off.
+  claim if result.seems_to_recover() {
+    result.healthy() is some(shown)
+      and (every backlog in sweep.spikes(system) {
+        steady.after_spike(system, traffic, backlog) is some(later)
+          and losses.spares_every_job(system, shown, later)
+      })
+      and (every backlog in sweep.linked_spikes(system, steady.pools_at_risk(system, traffic)) {
+        steady.after_spike(system, traffic, backlog) is some(later)
+          and losses.spares_every_job(system, shown, later)
+      })
   }
 
   // A level is never safe where a job is over its limit, in the one healthy state that's shown.

@@ -37,6 +37,27 @@ test "no level is safe where the plain model leaves a pool throttled" (seed: u32
   }
 }
 
+test "no level seems to recover where a spike costs a job more, by the plain model" (
+  seed: u32,
+  level: u8,
+) {
+  // A second healthy state is commonest just under recovery.
+  system = samples.bystanders(seed)
+  thresholds = sweep.thresholds(system)
+  traffic = thresholds.recovery() * (1.0 - 0.00001 * F64(1.02).powi(Int(level)))
+  if not at(system, thresholds, traffic).seems_to_recover() { return }
+
+  // The margins allow for the model's own error, and for a share being rounded when it's printed.
+  outcomes = plain.shares_after_spikes(system, traffic)
+  for shares in outcomes {
+    for position, share in shares {
+      (before, after) = (100.0 * outcomes[0][position], 100.0 * share)
+      limit = system.jobs[position].max_given_up_percent else 100.0
+      expect after < before + 1.01 and not (before < limit * 0.99 and after > limit * 1.01)
+    }
+  }
+}
+
 test "a level isn't safe if a backlog in only some of the pools lasts" {
   system = samples.two_of_three()
   expect overloaded_at(system, 1.49) == [[]]

@@ -45,6 +45,30 @@ pub fn over_limit(system: System, state: State) -> List<Loss> {
   found
 }
 
+// Whether no running job fares worse in the later state than in the one that's shown.
+pub spec fn spares_every_job(system: System, shown: State, later: State) -> Bool {
+  every position, job in system.jobs {
+    if position < later.attempts.size
+        and job.pool < shown.queues.size
+        and job.pool < later.queues.size
+        and later.attempts[position] > 0.0 {
+      if is_worse_off(
+        job,
+        shown.queues[job.pool].wait,
+        later.queues[job.pool].wait,
+      ) returns is_worse {
+        not is_worse
+      }
+    }
+  }
+}
+
+// Whether a job that runs is worse off with the later wait than with the one that's shown.
+pub fn is_worse_off(job: Job, shown: Wait, later: Wait) -> Bool {
+  added = steady.give_up_chance(job, later).share() - steady.give_up_chance(job, shown).share()
+  added >= 0.01 or (is_over_limit(job, later) and not is_over_limit(job, shown))
+}
+
 // A quick test that every safe level passes, since its healthy state is the one reached from idle.
 // It takes no effort if there are no limits.
 pub fn could_keep_limits(system: System, traffic: F64) -> Metered<Bool> {

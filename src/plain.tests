@@ -162,6 +162,16 @@ fn starts(system: System, traffic: F64) -> List<List<F64>> {
   found
 }
 
+// Each job's share given up wherever a backlog in some combination of pools comes to rest. The
+// first combination has no pools.
+pub fn shares_after_spikes(system: System, traffic: F64) -> List<List<F64>> {
+  starts(system, traffic)[..1 << system.pools.size].filter_map(start => {
+    var attempts = copy start
+    if not drift(system, traffic, edit attempts) { return none }
+    system.jobs.map(job => fate_under(system, attempts, job).given_up)
+  })
+}
+
 // Whether these attempts still overload a pool long after all traffic has stopped.
 pub fn outlasts_traffic(system: System, take attempts: List<F64>) -> Bool {
   _ = drift(system, 0.0, edit attempts)

@@ -144,12 +144,11 @@ fn finding(level: Level) -> Str {
   claim result.starts_with("LOSSY") == (level.recovers() and not level.over_limit.is_empty())
 
   // It's called unsure just when only the backlogs that were left out keep it from recovering.
-  claim result.starts_with("UNSURE")
-    == (level.is_clear() and level.is_cut_short and not level.is_above_recovery)
+  claim result.starts_with("UNSURE") == (level.seems_to_recover() and level.is_cut_short)
 
   if not level.has_healthy() {
     "FAILING: no healthy state was found"
-  } else if not level.is_clear() or level.is_above_recovery {
+  } else if not level.seems_to_recover() {
     "AT RISK: it's healthy, but may not recover after a spike"
   } else if level.is_cut_short {
     "UNSURE: it's healthy, but not every backlog was tried"

@@ -362,6 +362,29 @@ pub fn limited(seed: u32) -> System {
   system
 }
 
+// One pool, where the first job's retries can keep the others waiting, and lose few of its own.
+pub fn bystanders(seed: u32) -> System {
+  var rng = random.new(u64(seed))
+  timeout_seconds = spread(edit rng, 4.0, 12.0)
+  var jobs: List<Job> = [
+    Job {
+      ..job(1.0, timeout_seconds, rng.between(6, 25)),
+      retry_budget_percent: rng.between(20, 100),
+    },
+  ]
+
+  for position in 1..rng.between(2, 4) {
+    jobs.push(Job {
+      ..job(spread(edit rng, 0.02, 1.0), timeout_seconds * spread(edit rng, 0.3, 10.0), 0),
+      name: "j{position}",
+      work_seconds: spread(edit rng, 0.05, 0.5),
+      max_given_up_percent: if rng.chance(0.5) { spread(edit rng, 0.01, 1.0) } else { none },
+    })
+  }
+
+  one_pool(rng.between(5, 30), jobs)
+}
+
 // The system as the command reads it.
 pub fn described(system: System) -> Text {
   pools = system.pools.map(each => object([
