@@ -21,6 +21,7 @@
 11. I'm never told SAFE at a level where a spike leaves a pool throttled.
 12. I'm never told SAFE at a level where a job is over its limit.
 13. A job's limit never changes my system's states or its thresholds.
+14. I'm never told SAFE, LOSSY or UNSURE at a level where a spike is found to leave a job worse off.
 
 ## Other rules
 - An attempt that times out is retried, but it stays in the queue, runs, and spawns its children
@@ -36,8 +37,12 @@
   printed, is above its `max_given_up_percent`. `<0.01%` is within every limit, and `>99.9%` is over
   every one.
 - A level that would be SAFE is LOSSY if a job is over its limit. Its report has just the sections
-  that the SAFE one would have had. Each such job gets a line, in the order of the jobs, after any
-  other line under a verdict of LOSSY, UNSURE or AT RISK. Its limit is printed in full.
+  that the SAFE one would have had. Each such job gets a line, in the order of the jobs, under a
+  verdict of LOSSY, UNSURE or AT RISK. Only the lines for jobs that are worse off come after those.
+  Its limit is printed in full.
+- The percentage point that makes a job worse off is measured before the shares are rounded. A job
+  that never runs isn't worse off. A spell of higher traffic counts as a spike. The lines for such
+  jobs come even if a swamped state is found too.
 - A timeout runs from joining the queue to the end of the work.
 - A pool is throttled if it isn't overloaded, but a job that runs in it has a spent budget, and a
   share given up that's at least one percentage point above what it would be if nothing waited. It

@@ -182,6 +182,7 @@ fn Goal.seems_met(self, system: System) -> Metered<Bool> {
     :close_the_gap => sweep.seems_to_have_no_gap(system, edit effort)
     :be_safe_at(traffic) => losses.could_keep_limits(system, traffic).charge(edit effort)
       and sweep.seems_safe(system, traffic, edit effort)
+      and losses.could_spare_jobs(system, traffic)  // It's not metered, since it repeats spikes.
   }
 
   Metered { value, effort }

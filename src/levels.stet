@@ -1,8 +1,8 @@
 // Gathers every state that can be found at one traffic level.
 import ./figures
-import ./losses { Loss }
+import ./losses { Loss, Setback }
 import ./model { System }
-import ./steady { State }
+import ./steady { Backlog, State }
 import ./sweep { Thresholds }
 
 pub data Level {
@@ -12,6 +12,7 @@ pub data Level {
   is_cut_short: Bool = false,       // Backlogs were tried in some groups of pools, but not in all.
   is_above_recovery: Bool = false,  // A storm lasts at lower traffic, whatever was found here.
   over_limit: List<Loss> = [],      // In the healthy state.
+  worse_off: List<Setback> = [],    // In some other healthy state, which a spike leads to.
 }
 
 pub fn Level.has_healthy(self) -> Bool { @states.any(state => not state.is_swamped()) }
@@ -23,7 +24,9 @@ pub fn Level.healthy(self) -> read State? { @states.first_where(state => not sta
 pub fn Level.is_clear(self) -> Bool { @has_healthy() and not @has_swamped() and not @can_swing }
 
 // Whether nothing that was found stands against recovery, as at a SAFE, LOSSY or UNSURE level.
-pub fn Level.seems_to_recover(self) -> Bool { @is_clear() and not @is_above_recovery }
+pub fn Level.seems_to_recover(self) -> Bool {
+  @is_clear() and not @is_above_recovery and @worse_off.is_empty()
+}
 
 pub fn Level.recovers(self) -> Bool { @seems_to_recover() and not @is_cut_short }
 
@@ -118,10 +121,7 @@ pub fn at(system: System, thresholds: Thresholds, traffic: F64) -> Level {
 
     at_risk = steady.pools_at_risk(system, traffic)
     is_cut_short = sweep.is_cut_short(system, at_risk)
-    groups = sweep.linked_spikes(system, at_risk)
-    if sweep.first_storm(system, traffic, groups).value is some((storm, _)) {
-      outcomes.push(storm.state)
-    }
+    outcomes.append(until_a_storm(system, traffic, sweep.linked_spikes(system, at_risk)))
   }
 
   is_above_recovery = thresholds.is_above_recovery(traffic)
@@ -131,7 +131,31 @@ pub fn at(system: System, thresholds: Thresholds, traffic: F64) -> Level {
     losses.is_within_limits(system, state)
   }
 
-  Level { ..level, is_cut_short, is_above_recovery, over_limit }
+  worse_off = if level.healthy() is some(shown) {
+    losses.worse_off(system, shown, outcomes)
+  } else {
+    []
+  }
+
+  Level { ..level, is_cut_short, is_above_recovery, over_limit, worse_off }
+}
+
+// What these backlogs lead to, as far as the first that doesn't clear.
+fn until_a_storm(system: System, traffic: F64, backlogs: [Backlog]) -> List<State?> {
+  claim if result.all(found => sweep.is_healthy(found)) {
+    result.size == backlogs.size and every position, backlog in backlogs {
+      identical(result[position], steady.after_spike(system, traffic, backlog))
+    }
+  }
+
+  var outcomes = List<State?>()
+  for backlog in backlogs {
+    outcome = steady.after_spike(system, traffic, backlog)
+    outcomes.push(outcome)
+    if not sweep.is_healthy(outcome) { break }
+  }
+
+  outcomes
 }
 
 // A quick test that needs no thresholds. Every safe level passes it.

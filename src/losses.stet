@@ -1,12 +1,18 @@
-// Finds the jobs that are given up more often than their limits allow.
+// Finds the jobs that are given up more often than their limits allow, or than before a spike.
 import ./effort { Metered }
 import ./figures
 import ./model { GivenUpPercent, Job, System }
 import ./queueing { Wait }
 import ./steady { Chance, State }
 
+// A job is worse off once a spike adds this much to its share given up.
+const worsening_loss = 0.01
+
 // A job that's over its limit.
 pub data Loss { name: Text, given_up: Chance, limit: GivenUpPercent }
+
+// A job that a spike can leave worse off, and the highest share that's then given up.
+pub data Setback { name: Text, given_up: Chance }
 
 // Whether a job that runs with this wait is over its limit.
 pub fn is_over_limit(job: Job, wait: Wait) -> Bool {
@@ -47,18 +53,20 @@ pub fn over_limit(system: System, state: State) -> List<Loss> {
 
 // Whether no running job fares worse in the later state than in the one that's shown.
 pub spec fn spares_every_job(system: System, shown: State, later: State) -> Bool {
-  every position, job in system.jobs {
-    if position < later.attempts.size
-        and job.pool < shown.queues.size
-        and job.pool < later.queues.size
-        and later.attempts[position] > 0.0 {
-      if is_worse_off(
-        job,
-        shown.queues[job.pool].wait,
-        later.queues[job.pool].wait,
-      ) returns is_worse {
-        not is_worse
-      }
+  every position, job in system.jobs { spares(job, position, shown, later) }
+}
+
+spec fn spares(job: Job, position: Int, shown: State, later: State) -> Bool {
+  if 0 <= position < later.attempts.size
+      and job.pool < shown.queues.size
+      and job.pool < later.queues.size
+      and later.attempts[position] > 0.0 {
+    if is_worse_off(
+      job,
+      shown.queues[job.pool].wait,
+      later.queues[job.pool].wait,
+    ) returns is_worse {
+      not is_worse
     }
   }
 }
@@ -66,7 +74,50 @@ pub spec fn spares_every_job(system: System, shown: State, later: State) -> Bool
 // Whether a job that runs is worse off with the later wait than with the one that's shown.
 pub fn is_worse_off(job: Job, shown: Wait, later: Wait) -> Bool {
   added = steady.give_up_chance(job, later).share() - steady.give_up_chance(job, shown).share()
-  added >= 0.01 or (is_over_limit(job, later) and not is_over_limit(job, shown))
+  added >= worsening_loss or (is_over_limit(job, later) and not is_over_limit(job, shown))
+}
+
+// Compares each healthy outcome with the state that's shown. The jobs are in the order that they
+// were described.
+pub fn worse_off(system: System, shown: State, outcomes: [State?]) -> List<Setback> {
+  // Some job is listed just when a healthy outcome leaves one worse off.
+  claim result.is_empty() == every outcome in outcomes {
+    if outcome is some(later) and not later.is_swamped() { spares_every_job(system, shown, later) }
+  }
+
+  var found = List<Setback>()
+  for position, job in system.jobs {
+    given_up = worst_share(job, position, shown, outcomes) else continue
+    found.push(Setback { name: job.name, given_up })
+  }
+
+  found
+}
+
+// The job's highest share given up, in the healthy outcomes that leave it worse off.
+fn worst_share(job: Job, position: Size, shown: State, outcomes: [State?]) -> Chance? {
+  claim (result is none) == every outcome in outcomes {
+    if outcome is some(later) and not later.is_swamped() { spares(job, position, shown, later) }
+  }
+
+  var shares = List<Chance>()
+  for outcome in outcomes {
+    later = outcome else continue
+    wait = later.queues[job.pool].wait
+    if not later.is_swamped()
+        and later.attempts[position] > 0.0
+        and is_worse_off(job, shown.queues[job.pool].wait, wait) {
+      shares.push(steady.give_up_chance(job, wait))
+    }
+  }
+
+  shares.max_by(given_up => given_up.share())
+}
+
+// A quick test that every safe level passes. It only tries a backlog in every pool.
+pub fn could_spare_jobs(system: System, traffic: F64) -> Bool {
+  shown = steady.after_spike(system, traffic, :nowhere) else return false
+  worse_off(system, shown, [steady.after_spike(system, traffic, :everywhere)]).is_empty()
 }
 
 // A quick test that every safe level passes, since its healthy state is the one reached from idle.

@@ -3,7 +3,7 @@ import unicode { Align }
 import ./advice { Suggestion }
 import ./figures
 import ./levels { Level }
-import ./losses { Loss }
+import ./losses { Loss, Setback }
 import ./model { Job, System }
 import ./steady { State }
 import ./sweep { Thresholds }
@@ -131,12 +131,14 @@ fn swamped_names(system: System, state: State) -> Text {
 
 fn finding(level: Level) -> Str {
   // A level is called safe just when it has states, none is swamped, every start settled, no
-  // backlog was left out, no storm lasts at lower traffic, and no job is over its limit.
+  // backlog was left out, no storm lasts at lower traffic, and no job is worse off or over its
+  // limit.
   claim result.starts_with("SAFE")
     == (not level.states.is_empty()
       and not level.can_swing
       and not level.is_cut_short
       and not level.is_above_recovery
+      and level.worse_off.is_empty()
       and level.over_limit.is_empty()
       and every state in level.states { not state.is_swamped() })
 
@@ -145,6 +147,9 @@ fn finding(level: Level) -> Str {
 
   // It's called unsure just when only the backlogs that were left out keep it from recovering.
   claim result.starts_with("UNSURE") == (level.seems_to_recover() and level.is_cut_short)
+
+  // A healthy level where a spike leaves a job worse off is always at risk.
+  claim if level.has_healthy() and not level.worse_off.is_empty() { result.starts_with("AT RISK") }
 
   if not level.has_healthy() {
     "FAILING: no healthy state was found"
@@ -162,8 +167,8 @@ fn finding(level: Level) -> Str {
 fn verdict(level: Level) -> Text {
   claim result.starts_with("At {figures.traffic(level.traffic)} the system is {finding(level)}")
 
-  // It ends with a line for each job that's over its limit.
-  claim result.ends_with(level.over_limit.map(loss => loss_line(loss)).join(""))
+  // It ends with a line for each job that's over its limit, and then each that's worse off.
+  claim result.ends_with(job_lines(level))
 
   var text = "At {figures.traffic(level.traffic)} the system is {finding(level)}.\n"
   if level.can_swing { text += "From some starts, the load never settles.\n" }
@@ -171,12 +176,21 @@ fn verdict(level: Level) -> Text {
     text += "No storm was found at this level, but one lasts at lower traffic.\n"
   }
 
-  text + level.over_limit.map(loss => loss_line(loss)).join("")
+  text + job_lines(level)
+}
+
+fn job_lines(level: Level) -> Text {
+  level.over_limit.map(loss => loss_line(loss)).join("")
+    + level.worse_off.map(setback => setback_line(setback)).join("")
 }
 
 fn loss_line(loss: Loss) -> Text {
   "{figures.chance(loss.given_up)} of {loss.name} jobs are given up, "
     + "over the limit of {loss.limit.without_exponent()}%.\n"
+}
+
+fn setback_line(setback: Setback) -> Text {
+  "After a spike, {figures.chance(setback.given_up)} of {setback.name} jobs may be given up.\n"
 }
 
 fn label(state: State) -> Str {

@@ -271,6 +271,30 @@ test "a job that's over its limit is named last under UNSURE or AT RISK" {
     == at_risk + "From some starts, the load never settles.\n" + lossy_part_line
 }
 
+const searches_line = "After a spike, 59.5% of search jobs may be given up.\n"
+
+test "a job that's worse off is named last, at a level that would be LOSSY, UNSURE or AT RISK" {
+  at_risk = "At 1x the system is AT RISK: it's healthy, but may not recover after a spike.\n"
+  var linked = samples.linked(samples.three_copies())
+  for edit each in linked.jobs { each.per_second *= 1.5 }
+  (other, lines) = each(
+    (lossy_part(), lossy_part_line),
+    (linked, ""),
+    (one_pool(8, [job(4.0, 20.0, 3)]), ""),
+    (samples.dips(), "No storm was found at this level, but one lasts at lower traffic.\n"),
+  )
+
+  expect verdict_on(samples.side_by_side([other, samples.shop(65)]), 1.0)
+    == at_risk + lines + searches_line
+}
+
+test "a job that never runs isn't worse off, and nor is one that was over its limit anyway" {
+  var system = samples.shop(65)
+  system.jobs.push(Job { ..system.jobs[1], name: "unused", per_second: 0.0 })
+  system.jobs.push(Job { ..lossy_part().jobs[0], per_second: 1e-9, timeout_seconds: 60.0 })
+  expect verdict_on(system, 1.0).ends_with("a spike.\n" + lossy_part_line + searches_line)
+}
+
 test "a FAILING level has no job over its limit" {
   expect verdict_on(lossy_part(), 200.0)
     == "At 200x the system is FAILING: no healthy state was found.\n"
@@ -327,8 +351,20 @@ test "limits change the verdict as the table says, and no state or threshold" (
   (printed, before) = (write(system, traffic), write(unlimited, traffic))
   expect unaffected_sections(printed) == unaffected_sections(before)
 
+  // A spike that takes a job over its limit leaves it worse off, so limits can add to those jobs.
+  found = levels.at(unlimited, sweep.thresholds(unlimited), traffic)
+  worse_off = levels.at(system, sweep.thresholds(system), traffic).worse_off
+  expect found.worse_off.all(setback => worse_off.has(setback))
+  for setback in worse_off {
+    expect found.worse_off.has(setback)
+      or system.jobs.first_where(each => each.name == setback.name)?.max_given_up_percent
+          is some(limit)
+        and figures.is_printed_above(setback.given_up, limit)
+  }
+
   due = lines_due(system, before)
-  var expected = verdict_on(unlimited, traffic) + due
+  last = worse_off.map(setback => setback_line(setback)).join("")
+  var expected = verdict(Level { ..found, worse_off }).trim_suffix(last) + due + last
   if not due.is_empty() {
     expected = expected.replace(
       "SAFE: it's healthy, and recovers after a spike",
@@ -337,7 +373,7 @@ test "limits change the verdict as the table says, and no state or threshold" (
   }
 
   expect printed.contains("\n\n{expected}\n")
-  expect printed.contains("x safe") == before.contains("x safe")
+  expect printed.contains("x safe") == (before.contains("x safe") or not worse_off.is_empty())
 }
 
 test "a safe system with no gap gets no suggestions" {

@@ -166,11 +166,7 @@ fn find_storm(system: System, top: F64, level_count: Int) -> Metered<(Point, Bac
   Metered { value: found, effort }
 }
 
-pub fn first_storm(
-  system: System,
-  traffic: F64,
-  backlogs: [Backlog],
-) -> Metered<(Point, Backlog)?> {
+fn first_storm(system: System, traffic: F64, backlogs: [Backlog]) -> Metered<(Point, Backlog)?> {
   claim match result.value {
     some((storm, _)) => not is_healthy(storm.state)
     none => every backlog in backlogs { is_healthy(steady.after_spike(system, traffic, backlog)) }
