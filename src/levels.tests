@@ -93,6 +93,18 @@ test "a storm is shown that long steps would ring out of" {
   expect overloaded_at(system, 1.0) == [[], [0]]
 }
 
+test "a storm is shown that only very short steps settle in, and recovery is below it" {
+  system = samples.seesaw()
+  thresholds = sweep.thresholds(system)
+  expect thresholds.recovery() < 0.8
+
+  (traffic, loads) = each((1.0, "94.3% 148.7%"), (0.8, "94.9% 146.5%"))
+  level = at(system, thresholds, traffic)
+  expect level.states.map(state => state.overloaded_pools()) == [[], [2]] and not level.can_swing
+  expect level.states[1].queues[1..].map(queue => figures.load(queue)).join(" ") == loads
+  plain.expect_steady(system, traffic, level.states[1].attempts)
+}
+
 test "no level inside a gap is called clear where the plain model finds a storm" {
   // These systems have storms that come and go as traffic rises.
   systems = [158, 194, 13443, 14459, 17882, 129900].map(seed => samples.tangled(u32(seed)))

@@ -110,6 +110,29 @@ pub fn dips() -> System {
     """)
 }
 
+// A storm in p2 floods p1, whose retries feed it. But the more p2 is swamped, the less it sends to
+// p1, so the two rock back and forth, and long steps rock them right out of the storm.
+pub fn seesaw() -> System {
+  description.parse("""
+    \{"pools": [\{"name": "p0", "workers": 20}, \{"name": "p1", "workers": 12},
+      \{"name": "p2", "workers": 12}], "jobs": [
+      \{"name": "j0", "pool": "p0", "work_seconds": 0.8, "per_second": 0.06,
+        "spawns": [\{"job": "j4"}, \{"job": "j1", "count": 1.5}]},
+      \{"name": "j1", "pool": "p1", "work_seconds": 0.1, "retries": 5, "timeout_seconds": 3,
+        "spawns": [\{"job": "j2", "count": 2.1}]},
+      \{"name": "j2", "pool": "p2", "work_seconds": 0.7, "retries": 20, "timeout_seconds": 70,
+        "spawns": [\{"job": "j5", "count": 1.7}]},
+      \{"name": "j3", "pool": "p0", "work_seconds": 0.2,
+        "spawns": [\{"job": "j0", "count": 0.12}]},
+      \{"name": "j4", "pool": "p1", "work_seconds": 4.4,
+        "spawns": [\{"job": "j3", "count": 0.12}]},
+      \{"name": "j5", "pool": "p2", "work_seconds": 0.12, "retries": 20, "timeout_seconds": 1,
+        "retry_budget_percent": 100,
+        "spawns": [\{"job": "j3", "count": 0.013}, \{"job": "j4", "count": 0.086}]}
+    ]}
+    """)
+}
+
 // One description of several systems that have nothing to do with each other.
 pub fn side_by_side(parts: [System]) -> System {
   var whole = System { pools: [], jobs: [] }
