@@ -117,13 +117,19 @@ pub fn expect_steady(system: System, traffic: F64, attempts: [F64]) {
 
 // Moves the attempts in short steps toward those that they cause, and returns whether they came to
 // rest.
-fn drift(system: System, traffic: F64, edit attempts: [F64], backlogged: [Int] = []) -> Bool {
-  for _ in 0..1000 {
+fn drift(
+  system: System,
+  traffic: F64,
+  edit attempts: [F64],
+  backlogged: [Int] = [],
+  steps: Int = 4,  // Each goes one part in this many of the way.
+) -> Bool {
+  for _ in 0..250 * steps {
     var is_at_rest = true
     for position, target in caused(system, traffic, attempts, backlogged) {
       change = target - attempts[position]
       if not (change.abs() <= 1e-6 * target) { is_at_rest = false }
-      attempts[position] += 0.25 * change
+      attempts[position] += change / F64(steps)
     }
 
     if is_at_rest { return true }
@@ -169,6 +175,16 @@ pub fn shares_after_spikes(system: System, traffic: F64) -> List<List<F64>> {
     var attempts = copy start
     if not drift(system, traffic, edit attempts) { return none }
     system.jobs.map(job => fate_under(system, attempts, job).given_up)
+  })
+}
+
+// Whether a backlog in some combination of pools comes to rest with a pool overloaded, in steps so
+// short that they can't shake the rates out of a storm.
+pub fn settles_overloaded(system: System, traffic: F64) -> Bool {
+  starts(system, traffic)[..1 << system.pools.size].any(start => {
+    var attempts = copy start
+    drift(system, traffic, edit attempts, steps: 100)
+      and not pools_where(system, pool => is_overloaded(system, attempts, pool)).is_empty()
   })
 }
 

@@ -385,6 +385,22 @@ pub fn limited(seed: u32) -> System {
   system
 }
 
+// The same system with each time, rate and count changed by up to this factor.
+pub fn jittered(take system: System, factor: F64, seed: u32) -> System {
+  var rng = random.new(u64(seed))
+  for edit each in system.jobs {
+    each.per_second *= spread(edit rng, 1.0 / factor, factor)
+    each.work_seconds *= spread(edit rng, 1.0 / factor, factor)
+    if each.timeout_seconds is some(seconds) {
+      each.timeout_seconds = seconds * spread(edit rng, 1.0 / factor, factor)
+    }
+
+    for edit spawn in each.spawns { spawn.count *= spread(edit rng, 1.0 / factor, factor) }
+  }
+
+  system
+}
+
 // One pool, where the first job's retries can keep the others waiting, and lose few of its own.
 pub fn bystanders(seed: u32) -> System {
   var rng = random.new(u64(seed))

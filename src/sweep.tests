@@ -278,3 +278,9 @@ test "the plain model finds no storm below recovery, from any start" (seed: u32,
     expect plain.lasting_storm(system, recovery * factor) is none
   }
 }
+
+test "nor does it with very short steps, where pools rock back and forth" (seed: u32, share: u8) {
+  system = samples.jittered(samples.seesaw(), 1.5, seed)
+  traffic = thresholds(system).recovery() * 0.99 * (1.0 - F64(share) / 512.0)
+  expect traffic < least_traffic or not plain.settles_overloaded(system, traffic)
+}
