@@ -88,5 +88,11 @@ pub fn mean_attempts(miss_chance: F64, retries: Int) -> F64 {
   if retries == 0 or miss_chance == 0.0 { return 1.0 }
   most = F64(retries) + 1.0
   if miss_chance == 1.0 { return most }
+
+  // The textbook form is much faster, but loses its digits as the chance nears 1.
+  if miss_chance < 0.9 {
+    return (1.0 - miss_chance.powi(retries + 1)) / (1.0 - miss_chance)
+  }
+
   (most * miss_chance.ln()).expm1() / (miss_chance - 1.0)
 }
