@@ -51,8 +51,8 @@
   when their own work outlasts the timeout.
 - A state is swamped if it's steady and at least one pool is overloaded or throttled. A pool is at
   risk if a storm could leave it either way.
-- A load that swings forever counts as a storm when the solver meets it. Its long steps pass over
-  some, and recovery is then put too high.
+- A load that swings forever counts as a storm when the solver meets it. So does one that's still
+  swinging as widely after a long time. Some are missed, and recovery is then put too high.
 - Suggested worker counts make the chosen level safe.
 - Retry limits that close the gap take no notice of `max_given_up_percent`.
 - A spike can't start a job that no traffic reaches. A job with no rate that no running job spawns

@@ -9,6 +9,12 @@ const rounds_per_stretch = 40
 // This many doublings make enough rounds for the slowest creep that `tolerance` can tell from rest.
 const most_doublings = 37
 
+// With `traced_step`'s correction, this keeps about as close to the true path as plain steps of 1%.
+const traced_damping = 0.2
+
+// A trace stops after this many stretches in a row that get no closer to settling.
+const most_stalls = 4
+
 // Each round moves only part of the way. Long steps settle most systems quickly, but they can ring
 // around a solution that short steps reach. Looking ahead is costly, so it's left until then too.
 table Stage | damping: F64 | stretches: Int | looks_ahead: Bool {
@@ -51,6 +57,59 @@ pub fn settle(
   }
 
   false
+}
+
+// Where a trace left the rates.
+pub type Ending = arrived | creeping | swinging
+
+// Follows the rates' true path, which is the one that ever shorter steps would take. They've
+// arrived once they settle, or once `is_done` says so of them and the rates that they cause.
+pub fn trace(
+  edit rates: [F64],
+  caused_by: fn([F64]) -> List<F64>,
+  is_done: fn([F64], [F64]) -> Bool,
+) -> Ending {
+  // A change takes longer to work its way through more rates.
+  rounds = 200 + 10 * rates.size
+  var least_unrest = 1.0, stalls = 0
+  loop {
+    var unrest = 0.0
+    for _ in 0..rounds {
+      caused = caused_by(rates)
+      if is_settled(rates, caused) or is_done(rates, caused) { return :arrived }
+      unrest = max(unrest, largest_change(rates, caused))
+      traced_step(edit rates, caused, caused_by)
+    }
+
+    if unrest < 0.9 * least_unrest {
+      least_unrest = unrest
+      stalls = 0
+    } else {
+      stalls += 1
+      if stalls == most_stalls {
+        return if unrest < 0.01 { :creeping } else { :swinging }
+      }
+    }
+  }
+}
+
+// Heun's method, which goes halfway to where two plain steps would land.
+fn traced_step(edit rates: [F64], caused: [F64], caused_by: fn([F64]) -> List<F64>) {
+  ahead = List.filled_by(rates.size, at => rates[at] + traced_damping * (caused[at] - rates[at]))
+  for at, target in caused_by(ahead) {
+    rates[at] = (rates[at] + ahead[at] + traced_damping * (target - ahead[at])) / 2.0
+  }
+}
+
+// As a share of the larger of the two rates.
+fn largest_change(rates: [F64], caused: [F64]) -> F64 {
+  var largest = 0.0
+  for at, target in caused {
+    if target == rates[at] { continue }
+    largest = max(largest, (target - rates[at]).abs() / max(target, rates[at]))
+  }
+
+  largest
 }
 
 fn is_settled(rates: [F64], caused: [F64]) -> Bool {

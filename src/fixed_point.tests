@@ -58,3 +58,34 @@ test "rates that circle forever don't settle" {
     if now[0] > 2.0 { 3.0 } else { 1.0 },
   ])
 }
+
+// Where a trace ends if two rates circle (1, 1), and each unit of time scales their distance from
+// it by e^growth, up to a limit.
+fn circling(growth: F64) -> (Ending, List<F64>) {
+  var rates: List<F64> = [1.2, 1.0]
+  ending = trace(
+    edit rates,
+    now => {
+      (x, y) = (now[0] - 1.0, now[1] - 1.0)
+      outward = growth - (x * x + y * y)
+      [now[0] + outward * x - 1.5 * y, now[1] + outward * y + 1.5 * x]
+    },
+    (_, _) => false,
+  )
+
+  (ending, rates)
+}
+
+test "a trace spirals in to a solution that short steps can't reach, or says that it swings" {
+  // Plain steps of 10% add 0.11 to the growth.
+  (ending, rates) = circling(-0.02)
+  expect ending is :arrived and rates.all(rate => (rate - 1.0).abs() < 1e-9)
+  expect circling(0.02).0 is :swinging
+}
+
+test "a trace stops where it's told to, and doesn't take a creep for a swing" {
+  var rates: List<F64> = [2.0]
+  expect trace(edit rates, now => [1e-6 + 0.999999 * now[0]], (_, _) => false) is :creeping
+  expect trace(edit rates, _ => [0.0], (now, _) => now[0] < 1.0) is :arrived
+    and 0.8 < rates[0] < 1.0
+}

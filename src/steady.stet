@@ -15,6 +15,10 @@ const effort_per_part = 25
 // A spent budget throttles its pool once waiting adds this much to the job's share given up.
 const throttling_loss = 0.01
 
+// There are so many larger groups of pools that checking their backlogs too would slow reports
+// down.
+const largest_checked_group = 3
+
 const no_wait: Wait = :finite(0.0, 0.0)
 
 // Its rates always come from `settle`, so it's always steady.
@@ -99,16 +103,21 @@ fn Backlog.covers(self, pool: Size) -> Bool {
   }
 }
 
+// How the rates are moved until they settle.
+pub type Pace =
+  | hasty    // In long steps, which can knock a storm out.
+  | gentle   // In short ones, which is several times slower, and keeps more storms.
+  | checked  // In long steps, but an overload only clears if it does so on the true path too.
+
 // Returns the state that the system reaches from an earlier one, or none if it doesn't settle.
-// Going gently is several times slower, but keeps a storm that's easily knocked out.
 pub fn continue_from(
   system: System,
   traffic: F64,
   earlier: State,
-  is_gentle: Bool = false,
+  pace: Pace = :hasty,
 ) -> Metered<State?> {
   var effort = 0
-  value = settle(system, traffic, earlier.attempts, edit effort, is_gentle)
+  value = settle(system, traffic, earlier.attempts, edit effort, pace)
   Metered { value, effort }
 }
 
@@ -133,7 +142,12 @@ pub fn after_spike(system: System, traffic: F64, backlog: Backlog) -> State? {
   metered_after_spike(system, traffic, backlog).value
 }
 
-pub fn metered_after_spike(system: System, traffic: F64, backlog: Backlog) -> Metered<State?> {
+pub fn metered_after_spike(
+  system: System,
+  traffic: F64,
+  backlog: Backlog,
+  pace: Pace = :checked,
+) -> Metered<State?> {
   var attempts = List.filled(system.jobs.size, 0.0), effort = 0
 
   // These only make a starting point, which needn't be steady. The rates overshoot on their way up,
@@ -146,16 +160,67 @@ pub fn metered_after_spike(system: System, traffic: F64, backlog: Backlog) -> Me
     _ = iterate(system, traffic, backlog, edit attempts, edit effort)
   }
 
-  value = settle(system, traffic, attempts, edit effort)
+  is_large_group = backlog is :in_pools(pools) and pools.size > largest_checked_group
+  value = settle(system, traffic, attempts, edit effort, if is_large_group { :hasty } else { pace })
   Metered { value, effort }
 }
 
-fn settle(
+fn settle(system: System, traffic: F64, start: [F64], edit effort: Int, pace: Pace) -> State? {
+  claim if result is some(state) and not state.is_swamped() { is_unthrottled(system, state) }
+
+  state = try come_to_rest(system, traffic, start, edit effort, pace is :gentle)
+  if pace is not :checked or state.is_swamped() or not is_crowded(system, start) { return state }
+
+  // A check that changes nothing isn't counted, so that it doesn't make a search give up sooner.
+  var extra = 0
+  traced = trace_to_rest(system, traffic, start, edit extra)
+  if not (traced is some(other) and not other.is_swamped()) { effort += extra }
+  traced
+}
+
+// In an overloaded pool, more of one job means less of another. That can rock the rates back and
+// forth, and long steps then throw them out of a storm that would last. So this keeps to their true
+// path until nothing is crowded out or on the rise, from where they can only fall.
+fn trace_to_rest(
   system: System,
   traffic: F64,
   take attempts: List<F64>,
   edit effort: Int,
-  is_gentle: Bool = false,
+) -> State? {
+  claim if result is some(state) and not state.is_swamped() { is_unthrottled(system, state) }
+
+  ending = fixed_point.trace(
+    edit attempts,
+    rates => attempts_caused(system, traffic, :nowhere, :fair_share, rates).charge(edit effort),
+    (rates, caused) => not is_crowded(system, rates) and not is_any_rising(rates, caused),
+  )
+
+  if ending is :swinging { return none }
+  come_to_rest(system, traffic, attempts, edit effort, ending is :creeping)
+}
+
+// Whether some pool has more attempts than it can run.
+fn is_crowded(system: System, attempts: [F64]) -> Bool {
+  var spare = system.pools.map(pool => F64(pool.workers))
+  for position, job in system.jobs { spare[job.pool] -= attempts[position] * job.work_seconds }
+  spare.any(workers => workers < 0.0)
+}
+
+// A rate that comes to rest from below never quite stops rising, so a rise of 1% doesn't count.
+fn is_any_rising(attempts: [F64], caused: [F64]) -> Bool {
+  for position, rate in caused {
+    if rate > attempts[position] * 1.01 { return true }
+  }
+
+  false
+}
+
+fn come_to_rest(
+  system: System,
+  traffic: F64,
+  take attempts: List<F64>,
+  edit effort: Int,
+  is_gentle: Bool,
 ) -> State? {
   claim if result is some(state) and not state.is_swamped() { is_unthrottled(system, state) }
 

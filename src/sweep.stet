@@ -2,7 +2,7 @@
 // until they clear. Traffic is a multiple of the described rates.
 import ./effort { Metered }
 import ./model { System }
-import ./steady { Backlog, State }
+import ./steady { Backlog, Pace, State }
 
 // Nothing below this level is looked at.
 pub const least_traffic = 1e-6
@@ -141,7 +141,17 @@ pub fn seems_safe(system: System, traffic: F64, edit effort: Int) -> Bool {
 
 fn follow_a_storm(system: System, top: F64, edit effort: Int) -> End? {
   (start, backlog) = try find_storm(system, top, search_levels).charge(edit effort)
-  follow(system, start, backlog, edit effort)
+  follow_down(system, start, backlog, edit effort)
+}
+
+// Long steps nearly always find where a storm ends. They're only all checked if it lasts past that.
+fn follow_down(system: System, start: Point, backlog: Backlog, edit effort: Int) -> End {
+  end = follow(system, start, backlog, edit effort)
+  if end.last.traffic <= least_traffic { return end }
+  traffic = max(just_under(end.last.traffic), least_traffic)
+  state = step_to(system, traffic, end.last.state, backlog, :checked, edit effort)
+  if is_healthy(state) { return end }
+  follow(system, Point { traffic, state }, backlog, edit effort, pace: :checked)
 }
 
 // Looks for a spike that doesn't clear, at this traffic or below. Less traffic nearly always makes
@@ -217,6 +227,7 @@ fn follow(
   backlog: Backlog,
   edit effort: Int,
   ceiling: F64 = F64.infinity(),
+  pace: Pace = :hasty,
 ) -> End {
   is_rising = is_healthy(start.state)
   var end = End { last: start, beyond: none }, step = 1.0
@@ -228,7 +239,7 @@ fn follow(
       max(end.last.traffic / (1.0 + step), least_traffic)
     }
 
-    state = step_to(system, traffic, end.last.state, backlog, edit effort)
+    state = step_to(system, traffic, end.last.state, backlog, pace, edit effort)
     if is_healthy(state) == is_rising {
       end.last = Point { traffic, state }
     } else {
@@ -246,14 +257,15 @@ fn step_to(
   traffic: F64,
   from: State?,
   backlog: Backlog,
+  pace: Pace,
   edit effort: Int,
 ) -> State? {
   if from is some(earlier) {
-    state = steady.continue_from(system, traffic, earlier).charge(edit effort)
+    state = steady.continue_from(system, traffic, earlier, pace).charge(edit effort)
     if not (earlier.is_swamped() and is_healthy(state)) { return state }
   }
 
-  steady.metered_after_spike(system, traffic, backlog).charge(edit effort)
+  steady.metered_after_spike(system, traffic, backlog, pace).charge(edit effort)
 }
 
 // Follows the storm that's last to clear upward to this traffic, and returns it if it lasts that
@@ -265,7 +277,7 @@ pub fn last_storm_raised_to(system: System, thresholds: Thresholds, top: F64) ->
   var storm = try recovery.last.state, reached = recovery.last.traffic, step = 1.0
   while step > resolution and reached < top {
     traffic = min(reached * (1.0 + step), top)
-    outcome = steady.continue_from(system, traffic, storm, is_gentle: true).value
+    outcome = steady.continue_from(system, traffic, storm, :gentle).value
     if outcome is some(state) and state.is_swamped() {
       if traffic == top { return state }
       storm = state

@@ -93,7 +93,7 @@ test "a storm that's easily knocked out is followed to its end in one go" {
   state = steady.after_spike(system, 0.02, backlog)
   if is_healthy(state) { return }
   var effort = 0
-  end = follow(system, Point { traffic: 0.02, state }, backlog, edit effort)
+  end = follow_down(system, Point { traffic: 0.02, state }, backlog, edit effort)
   expect is_healthy(steady.after_spike(system, end.last.traffic * 0.999, backlog))
 }
 
