@@ -218,6 +218,11 @@ test "no budget is suggested with which a spike leaves a job worse off" with sce
   expect_report(samples.shop(100), 1.0, "worse_off_budget.txt")
 }
 
+test "no worker count cures a storm that exactly replaces itself" with scenarios {
+  (workers, name) = each((20, "self_fed.txt"), (700_000, "self_fed_large.txt"))
+  expect_report(samples.endless_crawl(workers), 1.0, name)
+}
+
 // Makes the changes in a suggestion's rows, each of which has to be a change within the bounds.
 fn applied(take changed: System, suggestion: Str) -> System {
   for line in suggestion.lines() {

@@ -252,6 +252,20 @@ pub fn crawler() -> System {
   System { pools: [pool("fetchers", 10), pool("parsers", 4)], jobs: [fetch, parse] }
 }
 
+// In a backlog, each page that runs adds a quarter of a page with four attempts, which is just
+// enough to replace it. Nothing links the two pools.
+pub fn endless_crawl(workers: Int) -> System {
+  page = Job {
+    ..job(0.001, 30.0, 3),
+    name: "page",
+    work_seconds: 0.01,
+    spawns: [Spawn { job: 0, count: 0.25 }],
+  }
+
+  order = Job { ..job(6.0, none, 0), name: "order", pool: 1 }
+  System { pools: [pool("crawl", workers), pool("web", 10)], jobs: [page, order] }
+}
+
 // Up to three pools and five jobs, with spawns in any direction and bounds that may exclude the
 // present values.
 pub fn generated(seed: u32) -> System {
