@@ -374,6 +374,52 @@ pub fn ring(seed: u32) -> System {
   System { pools, jobs }
 }
 
+// A loop of one to three jobs that exactly replaces itself while the first pool has a backlog, at
+// any scale. The loop may pass through a pool that always has room, and may feed other jobs.
+pub fn self_fed(seed: u32) -> System {
+  var rng = random.new(u64(seed))
+  size = rng.between(1, 3)
+  attempts = [2, 4, 5, 10][rng.below(4)]
+  work_seconds = spread(edit rng, 0.001, 10.0)
+
+  var first = Job {
+    ..job(spread(edit rng, 1e-6, 1.0), 100.0 * work_seconds, attempts - 1),
+    work_seconds,
+  }
+
+  if rng.chance(0.3) {
+    first.retries = 25
+    first.retry_budget_percent = 100 * (attempts - 1)
+  }
+
+  var count = 1.0 / F64(attempts)
+  if rng.chance(0.3) {
+    first.fail_percent = 20.0
+    count *= 1.25
+  }
+
+  var jobs: List<Job> = [first]
+  for position in 1..size {
+    jobs[position - 1].spawns.push(Spawn { job: position, count: 2.0 })
+    count /= 2.0
+    jobs.push(Job { ..job(0.0, none, 0), pool: rng.below(2), work_seconds: work_seconds / 100.0 })
+  }
+
+  jobs[size - 1].spawns.push(Spawn { job: 0, count })
+  for _ in 0..rng.below(3) {
+    jobs[rng.below(size)].spawns.push(Spawn { job: jobs.size, count: spread(edit rng, 0.1, 3.0) })
+    jobs.push(Job { ..job(0.0, 30.0, rng.below(4)), pool: 2 * rng.below(2), work_seconds })
+  }
+
+  workers = spread(edit rng, 1.0, 1e6).to_int_clamped(1, model.most_workers)
+  pools: List<Pool> = [
+    pool("a", workers),
+    pool("b", model.most_workers),
+    pool("c", rng.between(1, 100)),
+  ]
+  System { pools, jobs }
+}
+
 // A generated or tangled system in which most jobs fail now and then, and half have a budget.
 pub fn flaky(seed: u32) -> System {
   var rng = random.new(u64(seed) + (1 << 32))

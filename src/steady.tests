@@ -163,3 +163,17 @@ test "a backlog in just the pools of a lasting storm leads to that storm" {
   // it.
   expect missed == [195]
 }
+
+test "a backlog that exactly replaces itself never clears, and that's quick to find" (
+  seed: u32,
+  scale: u8,
+) {
+  system = samples.self_fed(seed)
+  traffic = F64(10).powi(-(Int(scale) % 7))
+  spike = metered_after_spike(system, traffic, :in_pools([0]))
+  at_risk = metered_pools_at_risk(system, traffic)
+  expect spike.value is some(storm) and storm.queues[0].is_overloaded() and at_risk.value.has(0)
+
+  // That's a few milliseconds.
+  expect spike.effort + at_risk.effort < 1_000_000
+}
