@@ -67,7 +67,8 @@
   pool as 100%. Only a job that can neither fail nor time out has 0% given up.
 - Jobs that spawn 99.999999% or more of their own attempts count as replacing themselves. They're
   shown as overloading a pool or as a load that never settles, and never as healthy. That counts the
-  retries that make up for failed attempts.
+  retries that make up for failed attempts. If they only replace themselves while every attempt
+  times out, a backlog of them fills a pool however large it is, and however little traffic there is.
 - Among pools that spawns link, backlogs are tried in every group of up to 8 at risk. With 9 to 11
   at risk, groups have up to three pools, and with more, two. Any spawn links two pools, even
   through pools that aren't at risk.

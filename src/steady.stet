@@ -3,11 +3,9 @@
 // state that the starting point leads to.
 import ./effort { Metered }
 import ./fixed_point
+import ./loops
 import ./model { Job, System }
 import ./queueing { Queue, Wait }
-
-// Jobs that spawn this share of their own attempts are taken to replace themselves.
-const self_fed_share = 0.99999999
 
 // What one trip around the loop takes for each job and each pool, besides Erlang's formula.
 const effort_per_part = 25
@@ -254,7 +252,7 @@ fn is_still_growing(system: System, attempts: [F64], queues: [Queue]) -> Bool {
       job = system.jobs[position]
       suspects[position]
         and spawned[position] * attempts_per_job(job, job.fail_chance())
-          >= attempts[position] * self_fed_share
+          >= attempts[position] * loops.self_fed_share
     })
 
     if remaining == suspects { return suspects.has(true) }
@@ -296,11 +294,24 @@ fn iterate(
   service: Service = :fair_share,
   is_gentle: Bool = false,
 ) -> Bool {
+  self_fed = loops_fed_by(system, backlog)
   fixed_point.settle(
     edit attempts,
-    rates => attempts_caused(system, traffic, backlog, service, rates).charge(edit effort),
+    rates => attempts_caused(system, traffic, backlog, service, rates, self_fed)
+      .charge(edit effort),
     is_gentle,
   )
+}
+
+// The loops of jobs that barely replace themselves for as long as this backlog lasts.
+fn loops_fed_by(system: System, backlog: Backlog) -> List<List<Size>> {
+  if backlog is :nowhere { return [] }
+  attempts_each = system.jobs.map(job => {
+    wait: Wait = if backlog.covers(job.pool) { :unbounded } else { no_wait }
+    attempts_per_job(job, miss_chance(job, wait))
+  })
+
+  loops.barely_self_fed(system, attempts_each)
 }
 
 // One trip around the feedback loop.
@@ -310,17 +321,25 @@ fn attempts_caused(
   backlog: Backlog,
   service: Service,
   attempts: [F64],
+  self_fed: [List<Size>] = [],
 ) -> Metered<List<F64>> {
   queues = queues_under(system, attempts)
+  speedups = if self_fed.is_empty() {
+    []
+  } else {
+    flat_out(system, service, attempts, queues, self_fed)
+  }
+
   var rates = system.jobs.map(job => traffic * job.per_second)
 
   // An attempt that timed out still runs and spawns, but a pool can't run more than its capacity.
   for position, job in system.jobs {
-    runs = match service {
+    var runs = match service {
       :fair_share | :spare_others => attempts[position] * queues[job.pool].served_share()
       :uncrowded => min(attempts[position], queues[job.pool].workers / job.work_seconds)
     }
 
+    if not self_fed.is_empty() { runs *= speedups[position] }
     worked = runs * (1.0 - job.fail_chance())
     for spawn in job.spawns { rates[spawn.job] += worked * spawn.count }
   }
@@ -339,6 +358,36 @@ fn attempts_caused(
 
   parts = system.jobs.size + system.pools.size
   Metered { value: rates, effort: effort_per_part * parts + queues.sum(queue => queue.effort) }
+}
+
+// Jobs that replace themselves never run out of a backlog, so they run as fast as their fullest
+// pool allows. This is how many times faster that is for each job than at these rates. New jobs
+// alone would take them there too, but so slowly that they'd seem to settle on the way.
+fn flat_out(
+  system: System,
+  service: Service,
+  attempts: [F64],
+  queues: [Queue],
+  self_fed: [List<Size>],
+) -> List<F64> {
+  var speedups = List.filled(attempts.size, 1.0)
+  for jobs in self_fed {
+    var fullest = 0.0
+    for position in jobs {
+      job = system.jobs[position]
+      load = match service {
+        :fair_share | :spare_others => queues[job.pool].load
+        :uncrowded => attempts[position] * job.work_seconds
+      }
+
+      fullest = max(fullest, load / queues[job.pool].workers)
+    }
+
+    if fullest == 0.0 { continue }  // No traffic has reached this loop.
+    for position in jobs { speedups[position] = max(speedups[position], 1.0 / fullest) }
+  }
+
+  speedups
 }
 
 fn queues_under(system: System, attempts: [F64]) -> List<Queue> {
