@@ -482,3 +482,10 @@ test "the report shows each state, and no finite wait beside an overload" (seed:
     expect load is some(percent) and percent < 100.0
   }
 }
+
+test "an unrelated pool doesn't hide a narrow range of throttling" {
+  system = samples.barely_diluted(88.85)
+  expect verdict_on(system, 0.9).contains("AT RISK")
+  expect verdict_on(samples.side_by_side([system, samples.full_at(0.92826)]), 0.9)
+    .contains("AT RISK")
+}

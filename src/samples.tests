@@ -237,6 +237,17 @@ pub fn diluted() -> System {
   }
 }
 
+// The same, but the longer this timeout is, the narrower the range in which pool b is throttled.
+// It's around 0.81x, and from about 88.8 s it fits between the levels that are searched.
+pub fn barely_diluted(timeout_seconds: model.Seconds) -> System {
+  var system = diluted()
+  system.jobs[4].timeout_seconds = timeout_seconds
+  system
+}
+
+// A pool with no timeouts, which is full at this traffic.
+pub fn full_at(traffic: F64) -> System { one_pool(1, [job(1.0 / traffic, none, 0)]) }
+
 // A fetch leads to a parse, and half of the parses to another fetch. In a storm, parsers run flat
 // out, so with n of them the fetchers need more than 4 * (2 + n) workers to clear it.
 pub fn crawler() -> System {
