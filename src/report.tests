@@ -1,3 +1,4 @@
+import random
 import ./model { Job, Spawn }
 import ./plain
 import ./samples { job, one_pool, pool }
@@ -488,4 +489,35 @@ test "an unrelated pool doesn't hide a narrow range of throttling" {
   expect verdict_on(system, 0.9).contains("AT RISK")
   expect verdict_on(samples.side_by_side([system, samples.full_at(0.92826)]), 0.9)
     .contains("AT RISK")
+}
+
+test "adding an unrelated pool never makes a level seem to recover, nor raises recovery" (
+  seed: u32,
+  kind: u8,
+  level: u8,
+) {
+  set_time_limit(120s)
+
+  // Whether these storms are found depends most on where the search happens to look.
+  var rng = random.new(u64(seed))
+  var system = match kind % 4 {
+    0 | 1 => samples.barely_diluted(88.85 + 0.06 * rng.float())
+    2 => samples.tangled(u32([158, 194, 13443, 14459, 17882, 129900][rng.below(6)]))
+    else => samples.flaky(seed)
+  }
+
+  var before = sweep.thresholds(system)
+  traffic = max(before.recovery(), 0.001) * (1.2 - F64(level) / 500.0)
+  var full = max(before.recovery(), 0.001) * 1.4
+  for _ in 0..8 {
+    full *= 0.85 + 0.15 * rng.float()
+    larger = samples.side_by_side([system, samples.full_at(full)])
+    after = sweep.thresholds(larger)
+    expect after.recovery() <= before.recovery() * 1.0001
+    if levels.at(larger, after, traffic).seems_to_recover() {
+      expect levels.at(system, before, traffic).seems_to_recover()
+    }
+
+    (system, before) = (larger, after)
+  }
 }
