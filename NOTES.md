@@ -22,6 +22,7 @@
 12. I'm never told SAFE at a level where a job is over its limit.
 13. A job's limit never changes my system's states or its thresholds.
 14. I'm never told SAFE, LOSSY or UNSURE at a level where a spike is found to leave a job worse off.
+15. Adding a pool that nothing links to never turns AT RISK into SAFE.
 
 ## Other rules
 - An attempt that times out is retried, but it stays in the queue, runs, and spawns its children
@@ -78,6 +79,8 @@
 - The thresholds are the whole system's: the lowest level with any swamped state, and the end of the
   healthy one. A pool's own gap above the system's collapse isn't counted. Collapse begins where the
   healthy state is first throttled, even if it's healthy again at higher traffic.
+- Each part of a system that no spawns link to the rest is searched as if it were described alone,
+  and the whole never recovers at a higher level than any part.
 - No threshold is looked for below 0.000001x. If a storm lasts there, no recovery is found. It's
   only said never to begin if the storm goes on when traffic is then cut off. With no recovery, no
   level is safe.

@@ -5,6 +5,7 @@ import ./effort { Metered }
 import ./fixed_point
 import ./loops
 import ./model { Job, System }
+import ./parts { Part }
 import ./queueing { Queue, Wait }
 
 // What one trip around the loop takes for each job and each pool, besides Erlang's formula.
@@ -88,6 +89,19 @@ pub fn throttles(job: Job, queue: Queue) -> Bool {
   is_budget_spent(job, miss)
     and share_given_up(job, miss) - share_given_up(job, miss_chance(job, no_wait))
       >= throttling_loss
+}
+
+// The outcome for a whole system, if one part has its own and the others stay as they are. That's
+// steady too, since the parts can't affect each other.
+pub fn with_part(whole: State?, part: Part, own: State?) -> State? {
+  var state = copy try whole
+  inner = try own
+  for position, job in part.jobs { state.attempts[job] = inner.attempts[position] }
+  for position, pool in part.pools { state.queues[pool] = inner.queues[position] }
+
+  others = state.throttled_pools.filter(pool => not part.pools.has(pool))
+  state.throttled_pools = (others + inner.throttled_pools.map(pool => part.pools[pool])).sorted()
+  state
 }
 
 // Where a spike has left so long a backlog that every attempt times out.

@@ -2,6 +2,7 @@
 // until they clear. Traffic is a multiple of the described rates.
 import ./effort { Metered }
 import ./model { System }
+import ./parts { Part }
 import ./steady { Backlog, Pace, State }
 
 // Nothing below this level is looked at.
@@ -49,25 +50,12 @@ pub fn spikes(system: System) -> List<Backlog> {
 // Some storms need a backlog in several pools, but not in all. Pools that no spawns link can't
 // affect each other, so they needn't be tried together.
 pub fn linked_spikes(system: System, pools: [Size]) -> List<Backlog> {
-  linked_families(system, pools).flat_map(family => group_spikes(family))
+  parts.families(system, pools).flat_map(family => group_spikes(family))
 }
 
 // Whether `linked_spikes` leaves out some groups of these pools.
 pub fn is_cut_short(system: System, pools: [Size]) -> Bool {
-  linked_families(system, pools).any(family => family.size > most_linked)
-}
-
-// Sorts some pools by whether spawns link them, in either direction or through any other pools.
-fn linked_families(system: System, pools: [Size]) -> List<List<Size>> {
-  var families = List.filled_by(system.pools.size, pool => pool)
-  for job in system.jobs {
-    for spawn in job.spawns {
-      (kept, merged) = (families[job.pool], families[system.jobs[spawn.job].pool])
-      families = families.map(family => if family == merged { kept } else { family })
-    }
-  }
-
-  pools.group_by(pool => families[pool]).values()
+  parts.families(system, pools).any(family => family.size > most_linked)
 }
 
 // This lists every group of a few pools. Of more pools, it lists only the small groups, since there
@@ -86,28 +74,48 @@ pub fn thresholds(system: System) -> Thresholds { metered_thresholds(system).val
 
 pub fn metered_thresholds(system: System) -> Metered<Thresholds> {
   var effort = 0
-  value = find_thresholds(system, edit effort)
+  alone = parts_alone(system, edit effort)
+  value = find_thresholds(system, alone, edit effort)
   Metered { value, effort }
 }
 
-fn find_thresholds(system: System, edit effort: Int) -> Thresholds {
-  // Recovery is only announced at a level where a search for storms came back empty.
+// A part of a system, and the thresholds that it has by itself.
+data Alone { part: Part, thresholds: Thresholds }
+
+// What a search finds between its thresholds depends on the levels that it tries. So that search is
+// left to each part by itself, where adding a pool to the system can't move those levels.
+fn parts_alone(system: System, edit effort: Int) -> List<Alone> {
+  var found = List<Alone>()
+  for part in parts.of(system) {
+    thresholds = find_thresholds(part.system, [], edit effort)
+    found.push(Alone { part, thresholds })
+  }
+
+  found
+}
+
+fn levels_to_search(alone: [Alone]) -> Int {
+  if alone.is_empty() { search_levels } else { 1 }
+}
+
+fn find_thresholds(system: System, alone: [Alone], edit effort: Int) -> Thresholds {
+  // Recovery is only announced at a level where a search for storms came back empty, and that's
+  // under the recovery level of each part.
   claim if result is :gap(recovery, _) and recovery.last.traffic > least_traffic {
-    find_storm(system, result.cleared(), search_levels).value is none
+    has_no_storm(system, alone, result.cleared())
   }
 
-  claim if result is :no_gap(_) {
-    find_storm(system, result.cleared(), search_levels).value is none
-  }
+  claim if result is :no_gap(_) { has_no_storm(system, alone, result.cleared()) }
 
-  collapse = find_collapse(system, edit effort) else return :never_healthy
+  collapse = find_collapse(system, alone, edit effort) else return :never_healthy
 
-  var recovery = follow_a_storm(system, just_under(collapse.last.traffic), edit effort)
+  var recovery = follow_a_storm(system, alone, just_under(collapse.last.traffic), edit effort)
     else return :no_gap(collapse)
 
   // Another storm may outlast the one that was followed, so try every spike again below its end.
   while recovery.last.traffic > least_traffic {
-    recovery = follow_a_storm(system, just_under(recovery.last.traffic), edit effort) else break
+    recovery =
+      follow_a_storm(system, alone, just_under(recovery.last.traffic), edit effort) else break
   }
 
   traffic = recovery.last.traffic
@@ -119,6 +127,11 @@ fn find_thresholds(system: System, edit effort: Int) -> Thresholds {
   :no_gap(End { ..collapse, last: Point { traffic, state } })
 }
 
+spec fn has_no_storm(system: System, alone: [Alone], traffic: F64) -> Bool {
+  (if find_storm(system, traffic, levels_to_search(alone)) returns found { found.value is none })
+    and every each in alone { not (each.thresholds.recovery() <= traffic) }
+}
+
 // Whether a recovery level was found, by a search that left out some backlogs there.
 pub fn is_recovery_unsure(system: System, thresholds: Thresholds) -> Bool {
   thresholds.recovery() > 0.0
@@ -127,7 +140,7 @@ pub fn is_recovery_unsure(system: System, thresholds: Thresholds) -> Bool {
 
 // A quick test, which nearly always agrees with whether `thresholds` would be `:no_gap`.
 pub fn seems_to_have_no_gap(system: System, edit effort: Int) -> Bool {
-  traffic = closed_gap_floor(find_collapse(system, edit effort) else return false)
+  traffic = closed_gap_floor(find_collapse(system, [], edit effort) else return false)
   steady.metered_pools_at_risk(system, traffic).charge(edit effort).is_empty()
     or find_storm(system, traffic, 1).charge(edit effort) is none
 }
@@ -139,9 +152,25 @@ pub fn seems_safe(system: System, traffic: F64, edit effort: Int) -> Bool {
   not is_cut_short(system, at_risk) and find_storm(system, traffic, 1).charge(edit effort) is none
 }
 
-fn follow_a_storm(system: System, top: F64, edit effort: Int) -> End? {
-  (start, backlog) = try find_storm(system, top, search_levels).charge(edit effort)
-  follow_down(system, start, backlog, edit effort)
+// Returns the end of a storm that lasts at this traffic or below.
+fn follow_a_storm(system: System, alone: [Alone], top: F64, edit effort: Int) -> End? {
+  if find_storm(system, top, levels_to_search(alone)).charge(edit effort)
+      is some((start, backlog)) {
+    return follow_down(system, start, backlog, edit effort)
+  }
+
+  stormy = try alone.first_where(each => each.thresholds.recovery() <= top)
+  storm = match stormy.thresholds {
+    :never_healthy => Point { traffic: least_traffic, state: none }
+    :no_gap(collapse) => Point { ..collapse.last, state: collapse.beyond }
+    :gap(recovery, _) => recovery.last
+  }
+
+  idle = steady.metered_after_spike(system, storm.traffic, :nowhere).charge(edit effort)
+  End {
+    last: Point { ..storm, state: steady.with_part(idle, stormy.part, storm.state) },
+    beyond: none,
+  }
 }
 
 // Long steps nearly always find where a storm ends. They're only all checked if it lasts past that.
@@ -193,13 +222,15 @@ fn first_storm(system: System, traffic: F64, backlogs: [Backlog]) -> Metered<(Po
   Metered { value: none, effort }
 }
 
-// A level that's past the end of a branch, allowing for how closely that end was found.
+// Levels that are past the end of a branch, allowing for how closely that end was found.
 fn just_under(traffic: F64) -> F64 { traffic * (1.0 - 4.0 * resolution) }
+
+fn just_over(traffic: F64) -> F64 { traffic * (1.0 + 4.0 * resolution) }
 
 // A storm that ends above this level leaves no gap worth the name.
 fn closed_gap_floor(collapse: End) -> F64 { collapse.last.traffic * (1.0 - least_gap) }
 
-fn find_collapse(system: System, edit effort: Int) -> End? {
+fn find_collapse(system: System, alone: [Alone], edit effort: Int) -> End? {
   state = steady.metered_after_spike(system, least_traffic, :nowhere).charge(edit effort)
   if not is_healthy(state) { return none }
   var below = Point { traffic: least_traffic, state }
@@ -208,8 +239,19 @@ fn find_collapse(system: System, edit effort: Int) -> End? {
 
   // A flood of short jobs shortens a pool's waits, so a throttled pool can be healthy again at
   // higher traffic, and a long step can pass right over it.
-  for level in 1..search_levels {
-    traffic = end.last.traffic * F64(level) / F64(search_levels)
+  stops = if alone.is_empty() {
+    List.filled_by(
+      search_levels - 1,
+      level => end.last.traffic * F64(level + 1) / F64(search_levels),
+    )
+  } else {
+    alone
+      .map(each => just_over(each.thresholds.collapse()))
+      .filter(level => level < end.last.traffic)
+      .sorted_by(level => level)
+  }
+
+  for traffic in stops {
     stretch = follow(system, below, :nowhere, edit effort, ceiling: traffic)
     if stretch.last.traffic < traffic { return stretch }
     below = stretch.last

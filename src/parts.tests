@@ -1,0 +1,23 @@
+import ./plain
+import ./samples { job, one_pool }
+import ./steady
+
+test "systems that are described side by side come apart again" (seeds: [u32; 3]) {
+  systems = seeds.map(seed => samples.ring(seed))
+  idle = one_pool(1, [job(0.0, none, 0)])
+  expect of(samples.side_by_side([idle] + systems)).map(each => each.system) == systems
+  expect of(systems[0]).is_empty()
+}
+
+test "a part's storm is a steady state of the whole" {
+  whole = samples.side_by_side([samples.crawler(), samples.checkout(41), samples.crawler()])
+  (position, overloaded, throttled): (Int, List<Size>, List<Size>) =
+    each((1, [], [2]), (2, [3, 4], []))
+  chosen = of(whole)[position]
+  storm = steady.after_spike(chosen.system, 1.0, :everywhere)
+  state = steady.with_part(steady.after_spike(whole, 1.0, :nowhere), chosen, storm)
+    else panic("both settle")
+
+  plain.expect_steady(whole, 1.0, state.attempts)
+  expect state.overloaded_pools() == overloaded and state.throttled_pools == throttled
+}
