@@ -223,6 +223,20 @@ test "no worker count cures a storm that exactly replaces itself" with scenarios
   expect_report(samples.endless_crawl(workers), 1.0, name)
 }
 
+// Emails are over their limit whatever is changed, and orders have a storm.
+fn with_unmet_limit(max_workers: Int) -> System {
+  order = Job { ..samples.job(4.0, 10.0, 3), name: "order" }
+  email = Job { ..failing("email", 2.0, 1.0), per_second: 2.0, work_seconds: 0.1 }
+  var web = samples.pool("web", 10)
+  web.bounds.high = max_workers
+  System { pools: [web], jobs: [order, email] }
+}
+
+test "a limit that can't be met doesn't hide what would end the storm" with scenarios {
+  (max_workers, name) = each((1_000_000, "unmet_limit.txt"), (12, "unmet_limit_bounded.txt"))
+  expect_report(with_unmet_limit(max_workers), 1.0, name)
+}
+
 // Makes the changes in a suggestion's rows, each of which has to be a change within the bounds.
 fn applied(take changed: System, suggestion: Str) -> System {
   for line in suggestion.lines() {
