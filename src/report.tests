@@ -377,6 +377,41 @@ test "limits change the verdict as the table says, and no state or threshold" (
   expect printed.contains("x safe") == (before.contains("x safe") or not worse_off.is_empty())
 }
 
+// The sections of a report that are about making a level safe.
+fn safety_sections(printed: Str) -> List<Text> {
+  printed.split_text("\n\n")
+    .filter(section => section.lines()[0].contains("x safe"))
+    .map(section => Text(section))
+}
+
+fn suggests_any(sections: [Text]) -> Bool {
+  sections.any(section => section.contains("suggested\n"))
+}
+
+test "if limits rule out every cure, those without limits are given instead" (
+  seed: u32,
+  level: u8,
+) {
+  var system = samples.limited(seed)
+  for edit each in system.pools { each.bounds.high = min(each.bounds.high, 1000) }
+  traffic = max(sweep.thresholds(system).collapse(), 0.001) * (1.2 - F64(level) / 300.0)
+  sections = safety_sections(write(system, traffic))
+
+  for edit each in system.jobs { each.max_given_up_percent = none }
+  unlimited = safety_sections(write(system, traffic))
+  if suggests_any(unlimited) { expect suggests_any(sections) }
+  if not sections.any(section => section.contains("apart from")) { return }
+
+  at = figures.traffic(traffic)
+  expect suggests_any(unlimited)
+  expect sections[0]
+    == "No change was found that makes {at} safe and keeps every job within its limit."
+  expect sections[1..] == unlimited.map(section => {
+    title = section.lines()[0]
+    "{title}, apart from jobs given up{section.trim_prefix(title)}"
+  })
+}
+
 test "a safe system with no gap gets no suggestions" {
   expect not write(one_pool(8, [job(2.0, 10.0, 0)]), 1.0).contains("Retry limits")
 }
