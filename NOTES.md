@@ -1,9 +1,9 @@
 # Notes
 
 ## Open questions about the spec
-- Should a suggestion that makes a level "safe" keep each job within its `max_given_up_percent`? The
-  ticket doesn't say. It does here, since one that led to LOSSY would break rule 6. So if no change
-  can meet a limit, none is suggested, even one that would end the storm.
+- What should be suggested if a level is AT RISK only because a spike takes a job over its limit, and
+  no change keeps every limit? Without limits it's SAFE and would get no suggestions, so none are
+  given "apart from jobs given up". The sections stay, and each says that nothing was found.
 
 ## Rules that must always hold
 1. If a healthy and a swamped state are both found at one traffic level, I see both.
@@ -14,6 +14,7 @@
    warned that backlogs were skipped.
 6. If I apply a suggestion and run the command again, it does what was promised, even if its search
    gave up. That includes a suggested budget. One that makes a level safe gives SAFE, not LOSSY.
+   If its title ends ", apart from jobs given up", it gives SAFE once my limits are left out.
 7. A mistake in my description is pointed out, and never guessed at.
 8. I'm never told SAFE at a level that's inside the gap, or where the search was cut short.
 9. A recovery level from a search that was cut short always comes with its warning.

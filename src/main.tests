@@ -323,7 +323,12 @@ fn expect_promises_kept(described: System, traffic: F64) -> Int {
   for section in report_on(described, traffic).split_text("\n\n") {
     if not section.contains("  suggested\n") { continue }
     count += 1
-    printed = report_on(applied(described, section), traffic)
+    var changed = applied(described, section)
+    if section.lines()[0].ends_with(", apart from jobs given up") {
+      for edit each in changed.jobs { each.max_given_up_percent = none }
+    }
+
+    printed = report_on(changed, traffic)
     (_, some(ending)) =
       section.cut_text("\n{thresholds_in(printed)}") else panic("the thresholds weren't foretold")
     var notes = ending.lines().filter(line => not line.is_empty()).map(line => Text(line))
@@ -352,6 +357,8 @@ test "each kind of suggestion does what it says when it's applied" with scenario
     expect expect_promises_kept(samples.photos(), 1.0) == 3
     expect expect_promises_kept(samples.photos(), 3.0) == 2
     expect expect_promises_kept(samples.checkout(41), 1.0) == 4
+    expect expect_promises_kept(samples.shop(65), 1.0) == 4
+    expect expect_promises_kept(with_unmet_limit(100), 1.0) == 4
     expect expect_promises_kept(samples.one_pool(1, [samples.job(0.5, 6.0, 3)]), 0.66666) == 3
 
     // Only retry limits and worker counts together are enough here.

@@ -47,3 +47,7 @@ pub data System { pools: List<Pool>, jobs: List<Job> }
 pub fn System.has_budget(self) -> Bool { @jobs.any(job => job.retry_budget_percent is not none) }
 
 pub fn System.has_limit(self) -> Bool { @jobs.any(job => job.max_given_up_percent is not none) }
+
+pub fn System.without_limits(self) -> System {
+  System { ..self, jobs: @jobs.map(job => Job { ..job, max_given_up_percent: none }) }
+}

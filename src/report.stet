@@ -1,6 +1,6 @@
 // Writes the report. Each section is a text that ends with a newline.
 import unicode { Align }
-import ./advice { Suggestion }
+import ./advice { Goal, Suggestion }
 import ./figures
 import ./levels { Level }
 import ./losses { Loss, Setback }
@@ -32,7 +32,9 @@ pub fn write(system: System, traffic: F64) -> Text {
     sections.push(suggestion("Retry limits that close the gap", system, traffic, closing))
   }
 
-  if not level.recovers() { sections.append(ways_to_be_safe(system, traffic)) }
+  if not level.recovers() {
+    sections.append(ways_to_be_safe(system, thresholds, traffic))
+  }
 
   for state in level.states { sections.push(details(system, traffic, state)) }
 
@@ -279,34 +281,66 @@ fn overview_row(system: System, traffic: F64, state: State) -> List<Text> {
   ]
 }
 
+// One kind of change that might make a level safe, and what's said if none was found.
+data Way { title: Text, suggested: Suggestion?, none_line: Text = none_within_bounds }
+
+fn Way.section(self, system: System, traffic: F64, title_ending: Str = "") -> Text {
+  title = @title + title_ending
+  found = @suggested else return "{title}\n{@none_line}"
+  suggestion(title, system, traffic, found)
+}
+
+// If the limits on jobs given up rule out every way, this gives the ways that there'd be without
+// them.
+fn ways_to_be_safe(system: System, thresholds: Thresholds, traffic: F64) -> List<Text> {
+  ways = search_ways(system, traffic)
+  sections = ways.map(way => way.section(system, traffic))
+  if has_any_suggestion(ways) or not system.has_limit() { return sections }
+
+  // Limits change no threshold. A level that recovers without them would get no such sections.
+  unlimited = system.without_limits()
+  if levels.at(unlimited, thresholds, traffic).recovers() { return sections }
+  other_ways = search_ways(unlimited, traffic)
+  if not has_any_suggestion(other_ways) { return sections }
+
+  notice = "No change was found that makes {figures.traffic(traffic)} safe "
+    + "and keeps every job within its limit.\n"
+  [notice] + other_ways.map(way => way.section(unlimited, traffic, ", apart from jobs given up"))
+}
+
+fn has_any_suggestion(ways: [Way]) -> Bool { ways.any(way => way.suggested is not none) }
+
 // Changing both kinds of setting is only offered if neither is enough alone.
-fn ways_to_be_safe(system: System, traffic: F64) -> List<Text> {
-  by_retries = advice.suggest(system, :be_safe_at(traffic), :retries)
-  by_workers = advice.suggest(system, :be_safe_at(traffic), :workers)
-  purpose = "that make {figures.traffic(traffic)} safe"
-  var sections: List<Text> = [
-    suggestion("Retry limits {purpose}", system, traffic, by_retries),
-    suggestion("Worker counts {purpose}", system, traffic, by_workers),
+fn search_ways(system: System, traffic: F64) -> List<Way> {
+  at = figures.traffic(traffic)
+  goal: Goal = :be_safe_at(traffic)
+  var ways: List<Way> = [
+    Way {
+      title: "Retry limits that make {at} safe",
+      suggested: advice.suggest(system, goal, :retries),
+    },
+    Way {
+      title: "Worker counts that make {at} safe",
+      suggested: advice.suggest(system, goal, :workers),
+    },
   ]
 
-  if by_retries is none and by_workers is none {
-    by_both = advice.suggest(system, :be_safe_at(traffic), :both)
-    sections.push(
-      suggestion("Retry limits and worker counts {purpose} together", system, traffic, by_both)
-    )
+  if not has_any_suggestion(ways) {
+    ways.push(Way {
+      title: "Retry limits and worker counts that make {at} safe together",
+      suggested: advice.suggest(system, goal, :both),
+    })
   }
 
   if system.has_budget() or system.jobs.any(job => job.fail_percent > 0.0) {
-    sections.push(budget_suggestion(system, traffic))
+    ways.push(Way {
+      title: "Retry budget that makes {at} safe",
+      suggested: advice.suggest_budget(system, traffic),
+      none_line: "  None was found.\n",
+    })
   }
 
-  sections
-}
-
-fn budget_suggestion(system: System, traffic: F64) -> Text {
-  title = "Retry budget that makes {figures.traffic(traffic)} safe"
-  found = advice.suggest_budget(system, traffic) else return "{title}\n  None was found.\n"
-  suggestion(title, system, traffic, found)
+  ways
 }
 
 fn budget_figure(job: Job) -> Text {
@@ -314,6 +348,7 @@ fn budget_figure(job: Job) -> Text {
   "{percent}%"
 }
 
+const none_within_bounds = "  None were found within your bounds.\n"
 const gave_up_line = "  A smaller change may also do.\n"
 
 fn suggestion(title: Str, system: System, traffic: F64, suggested: Suggestion?) -> Text {
@@ -321,7 +356,7 @@ fn suggestion(title: Str, system: System, traffic: F64, suggested: Suggestion?) 
   claim if suggested is some(found) and found.gave_up { result.ends_with(gave_up_line) }
 
   Suggestion { changed, thresholds, gave_up } =
-    suggested else return "{title}\n  None were found within your bounds.\n"
+    suggested else return "{title}\n{none_within_bounds}"
 
   var rows: List<List<Text>> = [["setting", "now", "suggested"]]
   for position, job in system.jobs {

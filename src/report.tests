@@ -412,6 +412,30 @@ test "if limits rule out every cure, those without limits are given instead" (
   })
 }
 
+test "limits are only set aside if that finds a cure, and keeping them finds none" {
+  var both = one_pool(4, [Job { ..job(2.0, 20.0, 9), bounds: model.Bounds { low: 2, high: 9 } }])
+  both.pools[0].bounds.high = 10
+  expect write(samples.side_by_side([both, lossy_part()]), 1.0).contains(
+    "\nRetry limits and worker counts that make 1x safe together, apart from jobs given up\n  setting"
+  )
+
+  // Only more workers keep the first to its limit, and nothing cures the second. The third is only
+  // at risk because of its limit.
+  flaky = Job { ..job(1.0, 1e9, 25), fail_percent: 50.0, max_given_up_percent: 0.3 }
+  var shop = samples.shop(65)
+  shop.jobs[0].max_given_up_percent = 0.25
+  shop.jobs[1].timeout_seconds = none
+  system = each(
+    one_pool(9, [flaky]),
+    samples.side_by_side([samples.pinned(samples.full_at(0.5)), lossy_part()]),
+    samples.side_by_side([shop, lossy_part()]),
+  )
+
+  printed = write(system, 1.0)
+  expect printed.contains("Retry limits that make 1x safe\n  None were found within your bounds.")
+  expect not printed.contains("No change was found") and not printed.contains("apart from")
+}
+
 test "a safe system with no gap gets no suggestions" {
   expect not write(one_pool(8, [job(2.0, 10.0, 0)]), 1.0).contains("Retry limits")
 }
