@@ -277,6 +277,27 @@ pub fn endless_crawl(workers: Int) -> System {
   System { pools: [pool("crawl", workers), pool("web", 10)], jobs: [page, order] }
 }
 
+// The pages replace themselves in a backlog too, and their parses' retries come back to crowd them
+// out. With a couple of thousand parsers, those retries keep starting and stopping.
+pub fn crowded_crawl(parsers: Int) -> System {
+  spawns: List<Spawn> = [
+    Spawn { job: 0, count: 0.5 },
+    Spawn { job: 1, count: 1.0 },
+    Spawn { job: 2, count: 3.0 },
+  ]
+
+  in_parse = Job { ..job(0.0, none, 0), pool: 1, work_seconds: 0.07 }
+  System {
+    pools: [pool("crawl", 362_500), pool("parse", parsers)],
+    jobs: [
+      Job { ..job(0.016, 1000.0, 1), work_seconds: 2.0, spawns },
+      Job { ..in_parse, timeout_seconds: 0.5, retries: 3, spawns: [Spawn { job: 3, count: 7.0 }] },
+      in_parse,
+      job(0.0, 3.0, 3),
+    ],
+  }
+}
+
 // Up to three pools and five jobs, with spawns in any direction and bounds that may exclude the
 // present values.
 pub fn generated(seed: u32) -> System {

@@ -284,3 +284,7 @@ test "nor does it with very short steps, where pools rock back and forth" (seed:
   traffic = thresholds(system).recovery() * 0.99 * (1.0 - F64(share) / 512.0)
   expect traffic < least_traffic or not plain.settles_overloaded(system, traffic)
 }
+
+test "a backlog that replaces itself doesn't clear while another pool swings" {
+  expect thresholds(samples.crowded_crawl(847 + 250 * each(0..16))).recovery() == 0.0
+}
