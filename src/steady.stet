@@ -168,13 +168,27 @@ pub fn metered_after_spike(
     _ = iterate(system, traffic, backlog, edit attempts, edit effort, :spare_others)
   }
 
-  if backlog is not :nowhere {
-    _ = iterate(system, traffic, backlog, edit attempts, edit effort)
+  // If they swing, they may be left in a dip, which would seem to clear a backlog that never can.
+  var is_endless = false
+  if backlog is not :nowhere and not iterate(system, traffic, backlog, edit attempts, edit effort) {
+    is_endless = never_shrinks(system, backlog, attempts)
   }
 
   is_large_group = backlog is :in_pools(pools) and pools.size > largest_checked_group
   value = settle(system, traffic, attempts, edit effort, if is_large_group { :hasty } else { pace })
+  if is_endless and value is some(state) and not state.is_swamped() {
+    return Metered { value: none, effort }
+  }
+
   Metered { value, effort }
+}
+
+// Whether some running jobs replace themselves without ever leaving a pool that has this backlog.
+fn never_shrinks(system: System, backlog: Backlog, attempts: [F64]) -> Bool {
+  loops_fed_by(system, backlog).any(jobs => {
+    pool = system.jobs[jobs[0]].pool
+    backlog.covers(pool) and jobs.all(job => system.jobs[job].pool == pool and attempts[job] > 0.0)
+  })
 }
 
 fn settle(system: System, traffic: F64, start: [F64], edit effort: Int, pace: Pace) -> State? {
