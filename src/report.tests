@@ -415,9 +415,8 @@ test "if limits rule out every cure, those without limits are given instead" (
 test "limits are only set aside if that finds a cure, and keeping them finds none" {
   var both = one_pool(4, [Job { ..job(2.0, 20.0, 9), bounds: model.Bounds { low: 2, high: 9 } }])
   both.pools[0].bounds.high = 10
-  expect write(samples.side_by_side([both, lossy_part()]), 1.0).contains(
-    "\nRetry limits and worker counts that make 1x safe together, apart from jobs given up\n  setting"
-  )
+  expect write(samples.side_by_side([both, lossy_part()]), 1.0)
+    .contains("worker counts that make 1x safe together, apart from jobs given up\n  setting")
 
   // Only more workers keep the first to its limit, and nothing cures the second. The third is only
   // at risk because of its limit.

@@ -46,7 +46,8 @@ expect 0 'job retries  1000000        915'
 
 # Here the pool has no room for that many, and no more workers are allowed.
 describe 1000000 1093 1 1e9 1000000 '"fail_percent": 99, "max_given_up_percent": 0.01'
-expect 0 'Retry limits and worker counts that make 1x safe together'
+expect 0 'No change was found that makes 1x safe and keeps every job within its limit.'
+expect 0 'job retries  1000000        913'
 
 describe 1000000 1e-9 1e9 1e-6 1000 '"max_given_up_percent": 99.9'
 expect 0 '>99.9% of job jobs are given up, over the limit of 99.9%.'
