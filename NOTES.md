@@ -1,9 +1,9 @@
 # Notes
 
 ## Open questions about the spec
-- What should be suggested if a level is AT RISK only because a spike takes a job over its limit, and
-  no change keeps every limit? Without limits it's SAFE and would get no suggestions, so none are
-  given "apart from jobs given up". The sections stay, and each says that nothing was found.
+- What should be suggested if a level is AT RISK only because a spike takes a job over its limit,
+  and no change keeps every limit? Without limits it's SAFE and would get no suggestions, so none
+  are given "apart from jobs given up". The sections stay, and each says that nothing was found.
 
 ## Rules that must always hold
 1. If a healthy and a swamped state are both found at one traffic level, I see both.
@@ -70,7 +70,7 @@
 - Jobs that spawn 99.999999% or more of their own attempts count as replacing themselves. They're
   shown as overloading a pool or as a load that never settles, and never as healthy. That counts the
   retries that make up for failed attempts. If they only replace themselves while every attempt
-  times out, a backlog of them fills a pool however large it is, and however little traffic there is.
+  times out, a backlog of them fills a pool of any size, at any traffic.
 - Among pools that spawns link, backlogs are tried in every group of up to 8 at risk. With 9 to 11
   at risk, groups have up to three pools, and with more, two. Any spawn links two pools, even
   through pools that aren't at risk.

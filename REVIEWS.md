@@ -1,4 +1,6 @@
 # Reviews
+Bugs 1 to 4 below have been fixed, and so has the limit that hid every cure. README.md says what can
+still be missed.
 
 ## 2027-01-07, at 6bf9cef
 Two bugs were found. In both, the verdict is SAFE for a system that doesn't recover from a spike.
