@@ -343,12 +343,23 @@ test "limits change the verdict as the table says, and no state or threshold" (
 ) {
   var system = samples.limited(seed)
   for edit each in system.pools { each.bounds.high = min(each.bounds.high, 1000) }
+  traffic = max(sweep.thresholds(system).collapse(), 0.001) * (F64(level) + 1.0) / 230.0
+  expect_limits_only_change_verdict(system, traffic)
+}
+
+test "so does a limit that a job only goes over after a spike" {
+  var system = samples.shop(65)
+  system.jobs[0].max_given_up_percent = 0.25
+  system.jobs[1].timeout_seconds = each(none, some(5.0))
+  expect_limits_only_change_verdict(system, 1.0)
+}
+
+fn expect_limits_only_change_verdict(system: System, traffic: F64) {
   unlimited = System {
     ..system,
     jobs: system.jobs.map(each => Job { ..each, max_given_up_percent: none }),
   }
 
-  traffic = max(sweep.thresholds(unlimited).collapse(), 0.001) * (F64(level) + 1.0) / 230.0
   (printed, before) = (write(system, traffic), write(unlimited, traffic))
   expect unaffected_sections(printed) == unaffected_sections(before)
 
