@@ -288,3 +288,8 @@ test "nor does it with very short steps, where pools rock back and forth" (seed:
 test "a backlog that replaces itself doesn't clear while another pool swings" {
   expect thresholds(samples.crowded_crawl(847 + 250 * each(0..16))).recovery() == 0.0
 }
+
+test "a storm that only survives tiny changes of traffic in long steps is still quick to follow" {
+  found = metered_thresholds(samples.jittered(samples.seesaw(), 1.5, each(274, 390, 3807)))
+  expect found.value.recovery() == 0.0 and found.effort < 500_000_000  // That's about a second.
+}
