@@ -17,6 +17,10 @@ const least_gap = 1e-3
 // Storms are looked for at this many evenly spaced levels, and at the least traffic.
 const search_levels = 20
 
+// A storm is usually followed to its end in under 60 steps. One that the solver's long steps keep
+// knocking out can take many thousands, so after this many it's left to checked ones.
+const most_hasty_steps = 200
+
 // Backlogs are tried in every group of up to this many linked pools.
 const most_linked = 8
 
@@ -272,7 +276,7 @@ fn follow(
   pace: Pace = :hasty,
 ) -> End {
   is_rising = is_healthy(start.state)
-  var end = End { last: start, beyond: none }, step = 1.0
+  var end = End { last: start, beyond: none }, step = 1.0, steps = 0
   while step > resolution
       and (if is_rising { end.last.traffic < ceiling } else { end.last.traffic > least_traffic }) {
     traffic = if is_rising {
@@ -288,6 +292,9 @@ fn follow(
       end.beyond = state
       step /= 2.0
     }
+
+    steps += 1
+    if not is_rising and pace is :hasty and steps == most_hasty_steps { break }
   }
 
   end
