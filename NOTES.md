@@ -1,29 +1,25 @@
 # Notes
 
 ## Open questions about the spec
-- What should be suggested if a level is AT RISK only because a spike takes a job over its limit,
-  and no change keeps every limit? Without limits it's SAFE and would get no suggestions, so none
-  are given "apart from jobs given up". The sections stay, and each says that nothing was found.
+There are none.
 
 ## Rules that must always hold
 1. If a healthy and a swamped state are both found at one traffic level, I see both.
 2. An overloaded pool is never given a finite waiting time.
 3. Every worker count and retry limit that's suggested to me is a whole number within my bounds.
-4. Every state that I'm shown is steady: its waits cause just the retries that cause those waits.
-5. I'm not told that my system recovers at a traffic level where it stays swamped, unless I'm also
-   warned that backlogs were skipped.
+4. Every state that I'm shown is steady: its waits cause just the retries that cause those waits,
+   and each job's retries are within its budget.
+5. I'm not told that my system recovers at a traffic level where it stays swamped, unless the search
+   was cut short. A recovery level from such a search always comes with its warning.
 6. If I apply a suggestion and run the command again, it does what was promised, even if its search
    gave up. That includes a suggested budget. One that makes a level safe gives SAFE, not LOSSY.
    If its title ends ", apart from jobs given up", it gives SAFE once my limits are left out.
 7. A mistake in my description is pointed out, and never guessed at.
-8. I'm never told SAFE at a level that's inside the gap, or where the search was cut short.
-9. A recovery level from a search that was cut short always comes with its warning.
-10. In every state that I'm shown, each job's retries are within its budget.
-11. I'm never told SAFE at a level where a spike leaves a pool throttled.
-12. I'm never told SAFE at a level where a job is over its limit.
-13. A job's limit never changes my system's states or its thresholds.
-14. I'm never told SAFE, LOSSY or UNSURE at a level where a spike is found to leave a job worse off.
-15. Adding a pool that nothing links to never turns AT RISK into SAFE.
+8. I'm never told SAFE, LOSSY or UNSURE at a level that's inside the gap, or where a spike leaves a
+   pool throttled, or is found to leave a job worse off. Nor am I told SAFE where the search was cut
+   short, or where a job is over its limit.
+9. A job's limit never changes my system's states or its thresholds.
+10. Adding a pool that nothing links to never turns AT RISK into SAFE.
 
 ## Other rules
 - An attempt that times out is retried, but it stays in the queue, runs, and spawns its children
@@ -55,6 +51,9 @@
   risk if a storm could leave it either way.
 - A load that swings forever counts as a storm when the solver meets it. So does one that's still
   swinging as widely after a long time. Some are missed, and recovery is then put too high.
+- If a level is AT RISK only because a spike takes a job over its limit, and no change keeps every
+  limit, each section that would make it safe says that nothing was found. None is given "apart from
+  jobs given up", since without limits the level is SAFE already.
 - Suggested worker counts make the chosen level safe.
 - Retry limits that close the gap take no notice of `max_given_up_percent`.
 - A spike can't start a job that no traffic reaches. A job with no rate that no running job spawns
