@@ -237,6 +237,84 @@ test "a limit that can't be met doesn't hide what would end the storm" with scen
   expect_report(with_unmet_limit(max_workers), 1.0, name)
 }
 
+test "nothing is suggested if only a limit puts a level AT RISK, and no change keeps every limit"
+    with scenarios {
+  var described = samples.shop(65)
+  described.jobs[0].max_given_up_percent = 0.25
+  described.jobs[1].timeout_seconds = none
+  described.pools.push(samples.pool("mail", 4))
+  described.jobs.push(Job {
+    ..failing("email", 2.0, 1.0),
+    pool: 1,
+    per_second: 2.0,
+    work_seconds: 0.3,
+  })
+
+  for edit each in described.pools { each.bounds.high = each.workers }
+  expect_report(described, 1.0, "worse_off_no_cure.txt")
+}
+
+test "a system that's never healthy has its swamped state shown, and no cure" with scenarios {
+  page = Job { ..samples.job(1.0, none, 0), name: "page", spawns: [Spawn { job: 0, count: 2.0 }] }
+  expect_report(
+    System { pools: [samples.pool("crawl", 8)], jobs: [page] },
+    1.0,
+    "never_healthy.txt",
+  )
+}
+
+test "a storm that lasts at the least traffic is cured by fewer retries" with scenarios {
+  sync = Job { ..samples.job(5.44, 30.0, 1_000_000), name: "sync" }
+  var described = System { pools: [samples.pool("web", 4)], jobs: [sync] }
+  described.pools[0].bounds.high = 4
+  expect_report(described, 0.5, "no_recovery.txt")
+}
+
+test "retry limits and worker counts are suggested together, within both bounds" with scenarios {
+  var order = Job { ..samples.job(2.16, 20.0, 9), name: "order" }
+  order.bounds.low = 3
+  var described = System { pools: [samples.pool("web", 4)], jobs: [order] }
+  described.pools[0].bounds.high = 10
+  expect_report(described, 1.0, "both_settings.txt")
+}
+
+test "a level whose only state is throttled is FAILING, and more workers cure it" with scenarios {
+  var described = samples.checkout(1)
+  described.jobs[0].per_second = 7.72
+  described.jobs[0].bounds.low = 3
+  described.pools[0].bounds.high = 30
+  expect_report(described, 1.35, "throttled_collapse.txt")
+}
+
+test "a share that's printed as >99.9% is over the highest limit" with scenarios {
+  export = Job {
+    ..samples.job(0.0013, 1.0, 0),
+    name: "export",
+    work_seconds: 2000.0,
+    max_given_up_percent: 99.9,
+  }
+
+  expect_report(
+    System { pools: [samples.pool("batch", 7)], jobs: [export] },
+    0.5,
+    "limit_highest.txt",
+  )
+}
+
+test "a spawn of an unknown job exits with 1, and names it" with scenarios {
+  with_tool(() => {
+    outcome = run_command("-", input: photos.replace(`"job": "notify"`, `"job": "reciept"`))
+    expect outcome.exit_code == 1 and outcome.stdout == "" and outcome.stderr.contains("reciept")
+  })
+}
+
+test "a traffic level of 0 exits with 2, and names the option" with scenarios {
+  with_tool(() => {
+    outcome = run_command("photos.json --traffic 0")
+    expect outcome.exit_code == 2 and outcome.stdout == "" and outcome.stderr.contains("traffic")
+  })
+}
+
 // Makes the changes in a suggestion's rows, each of which has to be a change within the bounds.
 fn applied(take changed: System, suggestion: Str) -> System {
   for line in suggestion.lines() {
