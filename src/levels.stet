@@ -1,8 +1,9 @@
 // Gathers every state that can be found at one traffic level.
+import ./backlogs { Backlog }
 import ./figures
 import ./losses { Loss, Setback }
 import ./model { System }
-import ./steady { Backlog, State }
+import ./steady { State }
 import ./sweep { Thresholds }
 
 pub data Level {
@@ -38,7 +39,7 @@ pub fn at(system: System, thresholds: Thresholds, traffic: F64) -> Level {
 
   // What idle and each spike lead to is kept.
   claim if sweep.is_healthy(steady.after_spike(system, traffic, :nowhere)) { result.has_healthy() }
-  claim every backlog in sweep.spikes(system) {
+  claim every backlog in backlogs.spikes(system) {
     if steady.after_spike(system, traffic, backlog) is some(state) and state.is_swamped() {
       result.has_swamped()
     }
@@ -48,18 +49,18 @@ pub fn at(system: System, thresholds: Thresholds, traffic: F64) -> Level {
   // the slower searches has found a storm.
   claim if result.is_clear() {
     sweep.is_healthy(steady.after_spike(system, traffic, :nowhere))
-      and (every backlog in sweep.spikes(system) {
+      and (every backlog in backlogs.spikes(system) {
         sweep.is_healthy(steady.after_spike(system, traffic, backlog))
       })
       and sweep.last_storm_raised_to(system, thresholds, traffic) is none
-      and (every backlog in sweep.linked_spikes(system, steady.pools_at_risk(system, traffic)) {
+      and (every backlog in backlogs.linked_spikes(system, steady.pools_at_risk(system, traffic)) {
         sweep.is_healthy(steady.after_spike(system, traffic, backlog))
       })
   }
 
   // A level is never said to recover where a spike leaves a pool throttled.
   claim if result.recovers() {
-    every backlog in sweep.spikes(system) {
+    every backlog in backlogs.spikes(system) {
       steady.after_spike(system, traffic, backlog) is some(state)
         and steady.is_unthrottled(system, state)
     }
@@ -68,11 +69,11 @@ pub fn at(system: System, thresholds: Thresholds, traffic: F64) -> Level {
   // A level never even seems to recover where a spike that's tried leaves a job worse off.
   claim if result.seems_to_recover() {
     result.healthy() is some(shown)
-      and (every backlog in sweep.spikes(system) {
+      and (every backlog in backlogs.spikes(system) {
         steady.after_spike(system, traffic, backlog) is some(later)
           and losses.spares_every_job(system, shown, later)
       })
-      and (every backlog in sweep.linked_spikes(system, steady.pools_at_risk(system, traffic)) {
+      and (every backlog in backlogs.linked_spikes(system, steady.pools_at_risk(system, traffic)) {
         steady.after_spike(system, traffic, backlog) is some(later)
           and losses.spares_every_job(system, shown, later)
       })
@@ -100,7 +101,7 @@ pub fn at(system: System, thresholds: Thresholds, traffic: F64) -> Level {
 
   // A clear level is marked just when some groups of pools weren't tried there.
   claim if result.is_clear() {
-    result.is_cut_short == sweep.is_cut_short(system, steady.pools_at_risk(system, traffic))
+    result.is_cut_short == backlogs.is_cut_short(system, steady.pools_at_risk(system, traffic))
   }
 
   var outcomes: List<State?> = [steady.after_spike(system, traffic, :nowhere)]
@@ -108,7 +109,7 @@ pub fn at(system: System, thresholds: Thresholds, traffic: F64) -> Level {
     outcomes.push(steady.continue_from(system, traffic, state).value)
   }
 
-  spikes = sweep.spikes(system)
+  spikes = backlogs.spikes(system)
   outcomes.append(spikes.map(backlog => steady.after_spike(system, traffic, backlog)))
 
   // These searches are slower, so they're only made if the level would otherwise be clear.
@@ -120,8 +121,8 @@ pub fn at(system: System, thresholds: Thresholds, traffic: F64) -> Level {
     }
 
     at_risk = steady.pools_at_risk(system, traffic)
-    is_cut_short = sweep.is_cut_short(system, at_risk)
-    outcomes.append(until_a_storm(system, traffic, sweep.linked_spikes(system, at_risk)))
+    is_cut_short = backlogs.is_cut_short(system, at_risk)
+    outcomes.append(until_a_storm(system, traffic, backlogs.linked_spikes(system, at_risk)))
   }
 
   is_above_recovery = thresholds.is_above_recovery(traffic)
@@ -141,15 +142,15 @@ pub fn at(system: System, thresholds: Thresholds, traffic: F64) -> Level {
 }
 
 // What these backlogs lead to, as far as the first that doesn't clear.
-fn until_a_storm(system: System, traffic: F64, backlogs: [Backlog]) -> List<State?> {
+fn until_a_storm(system: System, traffic: F64, spikes: [Backlog]) -> List<State?> {
   claim if result.all(found => sweep.is_healthy(found)) {
-    result.size == backlogs.size and every position, backlog in backlogs {
+    result.size == spikes.size and every position, backlog in spikes {
       identical(result[position], steady.after_spike(system, traffic, backlog))
     }
   }
 
   var outcomes = List<State?>()
-  for backlog in backlogs {
+  for backlog in spikes {
     outcome = steady.after_spike(system, traffic, backlog)
     outcomes.push(outcome)
     if not sweep.is_healthy(outcome) { break }
@@ -162,24 +163,24 @@ fn until_a_storm(system: System, traffic: F64, backlogs: [Backlog]) -> List<Stat
 pub fn could_be_safe(system: System, traffic: F64) -> Bool {
   claim if not result {
     not losses.could_keep_limits(system, traffic).value
-      or (any backlog in sweep.spikes(system) {
+      or (any backlog in backlogs.spikes(system) {
         not sweep.is_healthy(steady.after_spike(system, traffic, backlog))
       })
-      or sweep.is_cut_short(system, steady.pools_at_risk(system, traffic))
-      or any backlog in sweep.linked_spikes(system, steady.pools_at_risk(system, traffic)) {
+      or backlogs.is_cut_short(system, steady.pools_at_risk(system, traffic))
+      or any backlog in backlogs.linked_spikes(system, steady.pools_at_risk(system, traffic)) {
         not sweep.is_healthy(steady.after_spike(system, traffic, backlog))
       }
   }
 
   if not losses.could_keep_limits(system, traffic).value { return false }
 
-  clears = sweep.spikes(system)
+  clears = backlogs.spikes(system)
     .all(backlog => sweep.is_healthy(steady.after_spike(system, traffic, backlog)))
   if not clears { return false }
 
   at_risk = steady.pools_at_risk(system, traffic)
-  not sweep.is_cut_short(system, at_risk)
-    and sweep.linked_spikes(system, at_risk)
+  not backlogs.is_cut_short(system, at_risk)
+    and backlogs.linked_spikes(system, at_risk)
       .all(backlog => sweep.is_healthy(steady.after_spike(system, traffic, backlog)))
 }
 

@@ -1,5 +1,5 @@
 import random
-import ./model { Job, Spawn }
+import ./model { Spawn }
 import ./plain
 import ./samples { job, one_pool, pool }
 

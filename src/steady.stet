@@ -1,6 +1,7 @@
 // Solves the feedback at one traffic level: attempts make waits, waits make timeouts, and timeouts
 // make attempts. It goes around that loop until the rates stop changing, which finds the stable
 // state that the starting point leads to.
+import ./backlogs { Backlog }
 import ./effort { Metered }
 import ./fixed_point
 import ./loops
@@ -102,17 +103,6 @@ pub fn with_part(whole: State?, part: Part, own: State?) -> State? {
   others = state.throttled_pools.filter(pool => not part.pools.has(pool))
   state.throttled_pools = (others + inner.throttled_pools.map(pool => part.pools[pool])).sorted()
   state
-}
-
-// Where a spike has left so long a backlog that every attempt times out.
-pub type Backlog = nowhere | in_pools(List<Size>) | everywhere
-
-fn Backlog.covers(self, pool: Size) -> Bool {
-  match self {
-    :nowhere => false
-    :in_pools(pools) => pools.has(pool)
-    :everywhere => true
-  }
 }
 
 // How the rates are moved until they settle.

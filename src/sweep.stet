@@ -1,9 +1,10 @@
 // Follows the healthy state upward in traffic until it's lost, and the swamped states downward
 // until they clear. Traffic is a multiple of the described rates.
+import ./backlogs { Backlog }
 import ./effort { Metered }
 import ./model { System }
 import ./parts { Part }
-import ./steady { Backlog, Pace, State }
+import ./steady { Pace, State }
 
 // Nothing below this level is looked at.
 pub const least_traffic = 1e-6
@@ -21,9 +22,6 @@ const search_levels = 20
 // knocking out can take many thousands, so after this many it's left to checked ones.
 const most_hasty_steps = 200
 
-// Backlogs are tried in every group of up to this many linked pools.
-const most_linked = 8
-
 // The state is none if the system doesn't settle.
 pub data Point { traffic: F64, state: State? }
 
@@ -34,45 +32,6 @@ pub type Thresholds = never_healthy | no_gap(collapse: End) | gap(recovery: End,
 
 // A system that never settles hasn't recovered, so that isn't healthy either.
 pub fn is_healthy(outcome: State?) -> Bool { outcome is some(state) and not state.is_swamped() }
-
-// The spikes to try. One pool's storm can starve another pool and hide that pool's own storm, so
-// each pool gets a backlog alone too.
-pub fn spikes(system: System) -> List<Backlog> {
-  claim result.has(:everywhere)
-  claim if system.pools.size > 1 {
-    every pool in 0..system.pools.size { result.has(:in_pools([pool])) }
-  }
-
-  var backlogs: List<Backlog> = [:everywhere]
-  if system.pools.size > 1 {
-    for pool in 0..system.pools.size { backlogs.push(:in_pools([pool])) }
-  }
-
-  backlogs
-}
-
-// Some storms need a backlog in several pools, but not in all. Pools that no spawns link can't
-// affect each other, so they needn't be tried together.
-pub fn linked_spikes(system: System, pools: [Size]) -> List<Backlog> {
-  parts.families(system, pools).flat_map(family => group_spikes(family))
-}
-
-// Whether `linked_spikes` leaves out some groups of these pools.
-pub fn is_cut_short(system: System, pools: [Size]) -> Bool {
-  parts.families(system, pools).any(family => family.size > most_linked)
-}
-
-// This lists every group of a few pools. Of more pools, it lists only the small groups, since there
-// are too many to try.
-fn group_spikes(pools: [Size]) -> List<Backlog> {
-  largest = if pools.size <= most_linked { most_linked } else if pools.size <= 11 { 3 } else { 2 }
-  var groups: List<List<Size>> = [[]]
-  for pool in pools {
-    groups += groups.filter(group => group.size < largest).map(group => group + [pool])
-  }
-
-  groups[1..].map(group => Backlog.in_pools(group))
-}
 
 pub fn thresholds(system: System) -> Thresholds { metered_thresholds(system).value }
 
@@ -139,7 +98,7 @@ spec fn has_no_storm(system: System, alone: [Alone], traffic: F64) -> Bool {
 // Whether a recovery level was found, by a search that left out some backlogs there.
 pub fn is_recovery_unsure(system: System, thresholds: Thresholds) -> Bool {
   thresholds.recovery() > 0.0
-    and is_cut_short(system, steady.pools_at_risk(system, thresholds.cleared()))
+    and backlogs.is_cut_short(system, steady.pools_at_risk(system, thresholds.cleared()))
 }
 
 // A quick test, which nearly always agrees with whether `thresholds` would be `:no_gap`.
@@ -153,7 +112,8 @@ pub fn seems_to_have_no_gap(system: System, edit effort: Int) -> Bool {
 pub fn seems_safe(system: System, traffic: F64, edit effort: Int) -> Bool {
   at_risk = steady.metered_pools_at_risk(system, traffic).charge(edit effort)
   if at_risk.is_empty() { return true }
-  not is_cut_short(system, at_risk) and find_storm(system, traffic, 1).charge(edit effort) is none
+  not backlogs.is_cut_short(system, at_risk)
+    and find_storm(system, traffic, 1).charge(edit effort) is none
 }
 
 // Returns the end of a storm that lasts at this traffic or below.
@@ -192,31 +152,33 @@ fn follow_down(system: System, start: Point, backlog: Backlog, edit effort: Int)
 // when traffic is lower. And a pool can be throttled below a level where it isn't at risk.
 fn find_storm(system: System, top: F64, level_count: Int) -> Metered<(Point, Backlog)?> {
   claim if result.value is none {
-    every backlog in spikes(system) { is_healthy(steady.after_spike(system, top, backlog)) }
+    every backlog in backlogs.spikes(system) {
+      is_healthy(steady.after_spike(system, top, backlog))
+    }
   }
 
   var effort = 0
-  var found = first_storm(system, top, spikes(system)).charge(edit effort)
+  var found = first_storm(system, top, backlogs.spikes(system)).charge(edit effort)
   for level in reverse 0..=level_count {
     if found is not none { break }
     traffic = max(top * F64(level) / F64(level_count), least_traffic)
     at_risk = steady.metered_pools_at_risk(system, traffic).charge(edit effort)
     if at_risk.is_empty() and not system.has_budget() { break }
-    backlogs = [Backlog.everywhere] + linked_spikes(system, at_risk)
-    found = first_storm(system, traffic, backlogs).charge(edit effort)
+    spikes = [Backlog.everywhere] + backlogs.linked_spikes(system, at_risk)
+    found = first_storm(system, traffic, spikes).charge(edit effort)
   }
 
   Metered { value: found, effort }
 }
 
-fn first_storm(system: System, traffic: F64, backlogs: [Backlog]) -> Metered<(Point, Backlog)?> {
+fn first_storm(system: System, traffic: F64, spikes: [Backlog]) -> Metered<(Point, Backlog)?> {
   claim match result.value {
     some((storm, _)) => not is_healthy(storm.state)
-    none => every backlog in backlogs { is_healthy(steady.after_spike(system, traffic, backlog)) }
+    none => every backlog in spikes { is_healthy(steady.after_spike(system, traffic, backlog)) }
   }
 
   var effort = 0
-  for backlog in backlogs {
+  for backlog in spikes {
     state = steady.metered_after_spike(system, traffic, backlog).charge(edit effort)
     if not is_healthy(state) {
       return Metered { value: (Point { traffic, state }, backlog), effort }
