@@ -3,7 +3,7 @@ import ./backlogs { Backlog }
 import ./figures
 import ./losses { Loss, Setback }
 import ./model { System }
-import ./steady { State }
+import ./steady { State, is_healthy }
 import ./sweep { Thresholds }
 
 pub data Level {
@@ -38,7 +38,7 @@ pub fn at(system: System, thresholds: Thresholds, traffic: F64) -> Level {
   claim identical(result.traffic, traffic)
 
   // What idle and each spike lead to is kept.
-  claim if sweep.is_healthy(steady.after_spike(system, traffic, :nowhere)) { result.has_healthy() }
+  claim if is_healthy(steady.after_spike(system, traffic, :nowhere)) { result.has_healthy() }
   claim every backlog in backlogs.spikes(system) {
     if steady.after_spike(system, traffic, backlog) is some(state) and state.is_swamped() {
       result.has_swamped()
@@ -48,13 +48,13 @@ pub fn at(system: System, thresholds: Thresholds, traffic: F64) -> Level {
   // A level is only clear once idle and every spike have settled in a healthy state, and neither of
   // the slower searches has found a storm.
   claim if result.is_clear() {
-    sweep.is_healthy(steady.after_spike(system, traffic, :nowhere))
+    is_healthy(steady.after_spike(system, traffic, :nowhere))
       and (every backlog in backlogs.spikes(system) {
-        sweep.is_healthy(steady.after_spike(system, traffic, backlog))
+        is_healthy(steady.after_spike(system, traffic, backlog))
       })
       and sweep.last_storm_raised_to(system, thresholds, traffic) is none
       and (every backlog in backlogs.linked_spikes(system, steady.pools_at_risk(system, traffic)) {
-        sweep.is_healthy(steady.after_spike(system, traffic, backlog))
+        is_healthy(steady.after_spike(system, traffic, backlog))
       })
   }
 
@@ -114,7 +114,7 @@ pub fn at(system: System, thresholds: Thresholds, traffic: F64) -> Level {
 
   // These searches are slower, so they're only made if the level would otherwise be clear.
   var is_cut_short = false
-  if outcomes.all(found => sweep.is_healthy(found)) {
+  if outcomes.all(found => is_healthy(found)) {
     // One long step from the end of its branch can knock out a storm that short steps keep.
     if sweep.last_storm_raised_to(system, thresholds, traffic) is some(storm) {
       outcomes.push(storm)
@@ -143,7 +143,7 @@ pub fn at(system: System, thresholds: Thresholds, traffic: F64) -> Level {
 
 // What these backlogs lead to, as far as the first that doesn't clear.
 fn until_a_storm(system: System, traffic: F64, spikes: [Backlog]) -> List<State?> {
-  claim if result.all(found => sweep.is_healthy(found)) {
+  claim if result.all(found => is_healthy(found)) {
     result.size == spikes.size and every position, backlog in spikes {
       identical(result[position], steady.after_spike(system, traffic, backlog))
     }
@@ -153,7 +153,7 @@ fn until_a_storm(system: System, traffic: F64, spikes: [Backlog]) -> List<State?
   for backlog in spikes {
     outcome = steady.after_spike(system, traffic, backlog)
     outcomes.push(outcome)
-    if not sweep.is_healthy(outcome) { break }
+    if not is_healthy(outcome) { break }
   }
 
   outcomes
@@ -164,24 +164,24 @@ pub fn could_be_safe(system: System, traffic: F64) -> Bool {
   claim if not result {
     not losses.could_keep_limits(system, traffic).value
       or (any backlog in backlogs.spikes(system) {
-        not sweep.is_healthy(steady.after_spike(system, traffic, backlog))
+        not is_healthy(steady.after_spike(system, traffic, backlog))
       })
       or backlogs.is_cut_short(system, steady.pools_at_risk(system, traffic))
       or any backlog in backlogs.linked_spikes(system, steady.pools_at_risk(system, traffic)) {
-        not sweep.is_healthy(steady.after_spike(system, traffic, backlog))
+        not is_healthy(steady.after_spike(system, traffic, backlog))
       }
   }
 
   if not losses.could_keep_limits(system, traffic).value { return false }
 
-  clears = backlogs.spikes(system)
-    .all(backlog => sweep.is_healthy(steady.after_spike(system, traffic, backlog)))
+  clears =
+    backlogs.spikes(system).all(backlog => is_healthy(steady.after_spike(system, traffic, backlog)))
   if not clears { return false }
 
   at_risk = steady.pools_at_risk(system, traffic)
   not backlogs.is_cut_short(system, at_risk)
     and backlogs.linked_spikes(system, at_risk)
-      .all(backlog => sweep.is_healthy(steady.after_spike(system, traffic, backlog)))
+      .all(backlog => is_healthy(steady.after_spike(system, traffic, backlog)))
 }
 
 // Many starts lead to the same state, which is kept once.

@@ -1,11 +1,11 @@
 import cli
 import io
 import system
+import ./branches
 import ./description
 import ./report
-import ./sweep
 
-type Traffic = F64 where sweep.least_traffic <= it <= 1e6, "must be 0.000001 to 1000000"
+type Traffic = F64 where branches.least_traffic <= it <= 1e6, "must be 0.000001 to 1000000"
 
 // Finds the traffic at which a job system with timeouts and retries collapses and recovers.
 data Options {

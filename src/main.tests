@@ -2,6 +2,7 @@
 import server/scenarios { CommandResult, run_command, start_command }
 import ./model { Bounds, Job, Spawn, System }
 import ./samples
+import ./sweep
 
 const photos: [u8] = embed "../examples/photos.json"
 const photos_report: [u8] = embed "../examples/photos.txt"

@@ -1,6 +1,7 @@
 // Writes the report. Each section is a text that ends with a newline.
 import unicode { Align }
 import ./advice { Goal, Suggestion }
+import ./branches { Collapse }
 import ./figures
 import ./levels { Level }
 import ./losses { Loss, Setback }
@@ -77,16 +78,17 @@ fn summary(system: System, thresholds: Thresholds) -> Text {
 
 fn threshold_lines(system: System, thresholds: Thresholds) -> Text {
   match thresholds {
-    :never_healthy => "No healthy state was found, even at {figures.traffic(sweep.least_traffic)} "
-      + "normal traffic.\n"
+    :never_healthy =>
+      "No healthy state was found, even at {figures.traffic(branches.least_traffic)} "
+        + "normal traffic.\n"
     :no_gap(collapse) => collapse_line(system, thresholds, collapse)
       + "Recovery begins at the same level, so there's no gap.\n"
     :gap(recovery, collapse) => collapse_line(system, thresholds, collapse)
       + if thresholds.recovery() == 0.0 {
-        no_recovery_line(system, recovery.last.state)
+        no_recovery_line(system, recovery.state)
       } else {
         "Recovery begins below {recovery_figure(thresholds)}. "
-          + "Until then, {trouble(system, recovery.last.state)}.\n"
+          + "Until then, {trouble(system, recovery.state)}.\n"
       }
   }
 }
@@ -99,7 +101,7 @@ fn no_recovery_line(system: System, storm: State?) -> Text {
     return "Recovery never begins: with no traffic, {trouble(system, unfed)}.\n"
   }
 
-  "No recovery was found: even at {figures.traffic(sweep.least_traffic)}, "
+  "No recovery was found: even at {figures.traffic(branches.least_traffic)}, "
     + "{trouble(system, storm)}.\n"
 }
 
@@ -111,7 +113,7 @@ fn collapse_figure(thresholds: Thresholds) -> Text {
   figures.threshold(thresholds.collapse())
 }
 
-fn collapse_line(system: System, thresholds: Thresholds, collapse: sweep.End) -> Text {
+fn collapse_line(system: System, thresholds: Thresholds, collapse: Collapse) -> Text {
   "Collapse begins at {collapse_figure(thresholds)} normal traffic: "
     + "{trouble(system, collapse.beyond)}.\n"
 }

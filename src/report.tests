@@ -98,7 +98,7 @@ test "a recovery level with no gap is warned of too, but not the lack of one" {
 fn expect_no_comfort_inside_gap(system: System) {
   thresholds = sweep.thresholds(system)
   recovery = printed_recovery(system) else 0.0
-  low = max(recovery * 0.99, sweep.least_traffic)
+  low = max(recovery * 0.99, branches.least_traffic)
   for step in 0..=50 {
     traffic = low * (max(thresholds.collapse() * 1.01, low) / low).pow(F64(step) / 50.0)
     said = verdict(levels.at(system, thresholds, traffic))
@@ -165,7 +165,7 @@ test "the report says that a storm lasts with no traffic only if it does" (seed:
 
   thresholds = sweep.thresholds(system)
   :gap(recovery, _) = thresholds else return
-  storm = recovery.last.state else return
+  storm = recovery.state else return
   if summary(system, thresholds).contains("with no traffic") {
     expect plain.outlasts_traffic(system, storm.attempts)
   }

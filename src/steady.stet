@@ -32,6 +32,9 @@ pub fn State.is_swamped(self) -> Bool {
   @queues.any(queue => queue.is_overloaded()) or not @throttled_pools.is_empty()
 }
 
+// A system that never settles hasn't recovered, so that isn't healthy either.
+pub fn is_healthy(outcome: State?) -> Bool { outcome is some(state) and not state.is_swamped() }
+
 pub fn State.overloaded_pools(self) -> List<Size> { overloaded(@queues) }
 
 fn overloaded(queues: [Queue]) -> List<Size> {

@@ -1,16 +1,11 @@
 // Follows the healthy state upward in traffic until it's lost, and the swamped states downward
 // until they clear. Traffic is a multiple of the described rates.
 import ./backlogs { Backlog }
+import ./branches { Collapse, Point, least_traffic }
 import ./effort { Metered }
 import ./model { System }
 import ./parts { Part }
-import ./steady { Pace, State }
-
-// Nothing below this level is looked at.
-pub const least_traffic = 1e-6
-
-// A threshold is found to within about this share of its value.
-const resolution = 1e-5
+import ./steady { State, is_healthy }
 
 // A gap that's narrower than this share of the collapse level counts as closed.
 const least_gap = 1e-3
@@ -18,20 +13,11 @@ const least_gap = 1e-3
 // Storms are looked for at this many evenly spaced levels, and at the least traffic.
 const search_levels = 20
 
-// A storm is usually followed to its end in under 60 steps. One that the solver's long steps keep
-// knocking out can take many thousands, so after this many it's left to checked ones.
-const most_hasty_steps = 200
-
-// The state is none if the system doesn't settle.
-pub data Point { traffic: F64, state: State? }
-
-// The last point of a branch, and what the system does just past it.
-pub data End { last: Point, beyond: State? }
-
-pub type Thresholds = never_healthy | no_gap(collapse: End) | gap(recovery: End, collapse: End)
-
-// A system that never settles hasn't recovered, so that isn't healthy either.
-pub fn is_healthy(outcome: State?) -> Bool { outcome is some(state) and not state.is_swamped() }
+// `recovery` is the lowest point at which a storm was found.
+pub type Thresholds =
+  | never_healthy
+  | no_gap(collapse: Collapse)
+  | gap(recovery: Point, collapse: Collapse)
 
 pub fn thresholds(system: System) -> Thresholds { metered_thresholds(system).value }
 
@@ -64,7 +50,7 @@ fn levels_to_search(alone: [Alone]) -> Int {
 fn find_thresholds(system: System, alone: [Alone], edit effort: Int) -> Thresholds {
   // Recovery is only announced at a level where a search for storms came back empty, and that's
   // under the recovery level of each part.
-  claim if result is :gap(recovery, _) and recovery.last.traffic > least_traffic {
+  claim if result is :gap(recovery, _) and recovery.traffic > least_traffic {
     has_no_storm(system, alone, result.cleared())
   }
 
@@ -72,22 +58,26 @@ fn find_thresholds(system: System, alone: [Alone], edit effort: Int) -> Threshol
 
   collapse = find_collapse(system, alone, edit effort) else return :never_healthy
 
-  var recovery = follow_a_storm(system, alone, just_under(collapse.last.traffic), edit effort)
-    else return :no_gap(collapse)
+  var recovery = follow_a_storm(
+    system,
+    alone,
+    branches.just_under(collapse.last.traffic),
+    edit effort,
+  ) else return :no_gap(collapse)
 
   // Another storm may outlast the one that was followed, so try every spike again below its end.
-  while recovery.last.traffic > least_traffic {
+  while recovery.traffic > least_traffic {
     recovery =
-      follow_a_storm(system, alone, just_under(recovery.last.traffic), edit effort) else break
+      follow_a_storm(system, alone, branches.just_under(recovery.traffic), edit effort) else break
   }
 
-  traffic = recovery.last.traffic
+  traffic = recovery.traffic
   is_narrow = traffic > closed_gap_floor(collapse) and traffic > least_traffic
   if not is_narrow { return :gap(recovery, collapse) }
 
   // A gap this narrow is reported as one level, which has to be its lower end.
   state = steady.metered_after_spike(system, traffic, :nowhere).charge(edit effort)
-  :no_gap(End { ..collapse, last: Point { traffic, state } })
+  :no_gap(Collapse { ..collapse, last: Point { traffic, state } })
 }
 
 spec fn has_no_storm(system: System, alone: [Alone], traffic: F64) -> Bool {
@@ -117,34 +107,21 @@ pub fn seems_safe(system: System, traffic: F64, edit effort: Int) -> Bool {
 }
 
 // Returns the end of a storm that lasts at this traffic or below.
-fn follow_a_storm(system: System, alone: [Alone], top: F64, edit effort: Int) -> End? {
+fn follow_a_storm(system: System, alone: [Alone], top: F64, edit effort: Int) -> Point? {
   if find_storm(system, top, levels_to_search(alone)).charge(edit effort)
       is some((start, backlog)) {
-    return follow_down(system, start, backlog, edit effort)
+    return branches.follow_down(system, start, backlog).charge(edit effort)
   }
 
   stormy = try alone.first_where(each => each.thresholds.recovery() <= top)
   storm = match stormy.thresholds {
     :never_healthy => Point { traffic: least_traffic, state: none }
     :no_gap(collapse) => Point { ..collapse.last, state: collapse.beyond }
-    :gap(recovery, _) => recovery.last
+    :gap(recovery, _) => recovery
   }
 
   idle = steady.metered_after_spike(system, storm.traffic, :nowhere).charge(edit effort)
-  End {
-    last: Point { ..storm, state: steady.with_part(idle, stormy.part, storm.state) },
-    beyond: none,
-  }
-}
-
-// Long steps nearly always find where a storm ends. They're only all checked if it lasts past that.
-fn follow_down(system: System, start: Point, backlog: Backlog, edit effort: Int) -> End {
-  end = follow(system, start, backlog, edit effort)
-  if end.last.traffic <= least_traffic { return end }
-  traffic = max(just_under(end.last.traffic), least_traffic)
-  state = step_to(system, traffic, end.last.state, backlog, :checked, edit effort)
-  if is_healthy(state) { return end }
-  follow(system, Point { traffic, state }, backlog, edit effort, pace: :checked)
+  Point { ..storm, state: steady.with_part(idle, stormy.part, storm.state) }
 }
 
 // Looks for a spike that doesn't clear, at this traffic or below. Less traffic nearly always makes
@@ -188,19 +165,15 @@ fn first_storm(system: System, traffic: F64, spikes: [Backlog]) -> Metered<(Poin
   Metered { value: none, effort }
 }
 
-// Levels that are past the end of a branch, allowing for how closely that end was found.
-fn just_under(traffic: F64) -> F64 { traffic * (1.0 - 4.0 * resolution) }
-
-fn just_over(traffic: F64) -> F64 { traffic * (1.0 + 4.0 * resolution) }
-
 // A storm that ends above this level leaves no gap worth the name.
-fn closed_gap_floor(collapse: End) -> F64 { collapse.last.traffic * (1.0 - least_gap) }
+fn closed_gap_floor(collapse: Collapse) -> F64 { collapse.last.traffic * (1.0 - least_gap) }
 
-fn find_collapse(system: System, alone: [Alone], edit effort: Int) -> End? {
+fn find_collapse(system: System, alone: [Alone], edit effort: Int) -> Collapse? {
   state = steady.metered_after_spike(system, least_traffic, :nowhere).charge(edit effort)
   if not is_healthy(state) { return none }
   var below = Point { traffic: least_traffic, state }
-  end = follow(system, below, :nowhere, edit effort)
+  :collapsed(end) = branches.follow_up(system, below, F64.infinity()).charge(edit effort)
+    else panic("enough traffic fills any pool")
   if not system.has_budget() { return end }
 
   // A flood of short jobs shortens a pool's waits, so a throttled pool can be healthy again at
@@ -212,71 +185,19 @@ fn find_collapse(system: System, alone: [Alone], edit effort: Int) -> End? {
     )
   } else {
     alone
-      .map(each => just_over(each.thresholds.collapse()))
+      .map(each => branches.just_over(each.thresholds.collapse()))
       .filter(level => level < end.last.traffic)
       .sorted_by(level => level)
   }
 
   for traffic in stops {
-    stretch = follow(system, below, :nowhere, edit effort, ceiling: traffic)
-    if stretch.last.traffic < traffic { return stretch }
-    below = stretch.last
+    match branches.follow_up(system, below, traffic).charge(edit effort) {
+      :collapsed(earlier) => return earlier
+      :reached_ceiling(point) => below = point
+    }
   }
 
   end
-}
-
-// Follows a healthy state upward, or any other downward, starting each step from the state before.
-// A step that leaves the branch is taken again at half the size, so a long step that overshoots
-// doesn't end the branch early. It stops on reaching `ceiling`.
-fn follow(
-  system: System,
-  start: Point,
-  backlog: Backlog,
-  edit effort: Int,
-  ceiling: F64 = F64.infinity(),
-  pace: Pace = :hasty,
-) -> End {
-  is_rising = is_healthy(start.state)
-  var end = End { last: start, beyond: none }, step = 1.0, steps = 0
-  while step > resolution
-      and (if is_rising { end.last.traffic < ceiling } else { end.last.traffic > least_traffic }) {
-    traffic = if is_rising {
-      min(end.last.traffic * (1.0 + step), ceiling)
-    } else {
-      max(end.last.traffic / (1.0 + step), least_traffic)
-    }
-
-    state = step_to(system, traffic, end.last.state, backlog, pace, edit effort)
-    if is_healthy(state) == is_rising {
-      end.last = Point { traffic, state }
-    } else {
-      end.beyond = state
-      step /= 2.0
-    }
-
-    steps += 1
-    if not is_rising and pace is :hasty and steps == most_hasty_steps { break }
-  }
-
-  end
-}
-
-// A storm hasn't ended while the spike that began it can still bring it back.
-fn step_to(
-  system: System,
-  traffic: F64,
-  from: State?,
-  backlog: Backlog,
-  pace: Pace,
-  edit effort: Int,
-) -> State? {
-  if from is some(earlier) {
-    state = steady.continue_from(system, traffic, earlier, pace).charge(edit effort)
-    if not (earlier.is_swamped() and is_healthy(state)) { return state }
-  }
-
-  steady.metered_after_spike(system, traffic, backlog, pace).charge(edit effort)
 }
 
 // Follows the storm that's last to clear upward to this traffic, and returns it if it lasts that
@@ -285,21 +206,7 @@ pub fn last_storm_raised_to(system: System, thresholds: Thresholds, top: F64) ->
   claim if result is some(state) { state.is_swamped() }
 
   :gap(recovery, _) = thresholds else return none
-  var storm = try recovery.last.state, reached = recovery.last.traffic, step = 1.0
-  while step > resolution and reached < top {
-    traffic = min(reached * (1.0 + step), top)
-    outcome = steady.continue_from(system, traffic, storm, :gentle).value
-    if outcome is some(state) and state.is_swamped() {
-      if traffic == top { return state }
-      storm = state
-      reached = traffic
-      step = min(2.0 * step, 1.0)
-    } else {
-      step /= 2.0
-    }
-  }
-
-  none
+  branches.raise_storm(system, recovery, top)
 }
 
 // The highest traffic at which a healthy state was found, or 0 if there's none.
@@ -313,22 +220,22 @@ pub fn Thresholds.collapse(self) -> F64 {
 // The traffic below which no swamped state was found, or 0 if one lasts at the least traffic.
 pub fn Thresholds.recovery(self) -> F64 {
   :gap(recovery, _) = self else return @collapse()
-  if recovery.last.traffic > least_traffic { recovery.last.traffic } else { 0.0 }
+  if recovery.traffic > least_traffic { recovery.traffic } else { 0.0 }
 }
 
 // A storm may last a little below `recovery`. This is the level at which every spike cleared.
-pub fn Thresholds.cleared(self) -> F64 { just_under(@recovery()) }
+pub fn Thresholds.cleared(self) -> F64 { branches.just_under(@recovery()) }
 
 // Whether this traffic is above the recovery level, by more than a gap that counts as closed.
 pub fn Thresholds.is_above_recovery(self, traffic: F64) -> Bool { traffic > @recovery() * 1.001 }
 
 // The last state of each branch, with the healthy one first.
 pub fn Thresholds.end_states(self) -> List<State> {
-  ends: List<End> = match self {
+  ends: List<Point> = match self {
     :never_healthy => []
-    :no_gap(collapse) => [collapse]
-    :gap(recovery, collapse) => [collapse, recovery]
+    :no_gap(collapse) => [collapse.last]
+    :gap(recovery, collapse) => [collapse.last, recovery]
   }
 
-  ends.filter_map(end => end.last.state)
+  ends.filter_map(end => end.state)
 }

@@ -73,30 +73,6 @@ test "a storm is found where two pools push back on each other hard" {
   expect found.recovery() < 2.5 < found.collapse()
 }
 
-test "a storm that's easily knocked out is followed to its end in one go" {
-  system = description.parse("""
-    \{"pools": [\{"name": "a", "workers": 1}, \{"name": "b", "workers": 2}], "jobs": [
-      \{"name": "j0", "pool": "a", "per_second": 0.165, "work_seconds": 0.078,
-        "timeout_seconds": 63, "retries": 25,
-        "spawns": [\{"job": "j2", "count": 0.297}, \{"job": "j3", "count": 0.212}]},
-      \{"name": "j1", "pool": "b", "work_seconds": 2.914, "timeout_seconds": 1.391, "retries": 1,
-        "spawns": [\{"job": "j3", "count": 0.731}]},
-      \{"name": "j2", "pool": "a", "work_seconds": 0.164, "timeout_seconds": 108, "retries": 25,
-        "spawns": [\{"job": "j3", "count": 0.365}, \{"job": "j4", "count": 7.88}]},
-      \{"name": "j3", "pool": "a", "work_seconds": 7.775, "timeout_seconds": 1.42, "retries": 25},
-      \{"name": "j4", "pool": "b", "work_seconds": 0.313, "timeout_seconds": 63, "retries": 1,
-        "spawns": [\{"job": "j1", "count": 0.484}]}
-    ]}
-    """)
-
-  backlog = each(backlogs.spikes(system))
-  state = steady.after_spike(system, 0.02, backlog)
-  if is_healthy(state) { return }
-  var effort = 0
-  end = follow_down(system, Point { traffic: 0.02, state }, backlog, edit effort)
-  expect is_healthy(steady.after_spike(system, end.last.traffic * 0.999, backlog))
-}
-
 // Checks that the plain model finds a storm at the recovery level, and none just under it.
 fn expect_exact_recovery(system: System) {
   recovery = thresholds(system).recovery()
@@ -114,7 +90,7 @@ test "a storm that a budget holds short of overload isn't recovery" {
   system = samples.checkout(each(20, 41, 100))
   expect_exact_recovery(system)
   expect thresholds(system) is :gap(recovery, _)
-    and recovery.last.state is some(storm)
+    and recovery.state is some(storm)
     and storm.throttled_pools == [0]
     and storm.queues[0].utilization() < 1.0
 }
