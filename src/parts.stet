@@ -17,11 +17,16 @@ pub fn families(system: System, pools: [Size]) -> List<List<Size>> {
   pools.group_by(pool => labels[pool]).values()
 }
 
-// The parts that have any traffic. A system that's all one piece has none.
+// The pools of each part.
+fn pieces(system: System) -> List<List<Size>> {
+  families(system, List.filled_by(system.pools.size, pool => Size(pool)))
+}
+
+pub fn is_one_piece(system: System) -> Bool { pieces(system).size == 1 }
+
+// The parts that have any traffic.
 pub fn of(system: System) -> List<Part> {
-  pieces = families(system, List.filled_by(system.pools.size, pool => Size(pool)))
-  if pieces.size == 1 { return [] }
-  pieces
+  pieces(system)
     .map(pools => part(system, pools))
     .filter(each => each.system.jobs.any(job => job.per_second > 0.0))
 }

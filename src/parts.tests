@@ -6,7 +6,7 @@ test "systems that are described side by side come apart again" (seeds: [u32; 3]
   systems = seeds.map(seed => samples.ring(seed))
   idle = one_pool(1, [job(0.0, none, 0)])
   expect of(samples.side_by_side([idle] + systems)).map(each => each.system) == systems
-  expect of(systems[0]).is_empty()
+  expect is_one_piece(systems[0]) and not is_one_piece(samples.side_by_side([idle, systems[0]]))
 }
 
 test "a part's storm is a steady state of the whole" {

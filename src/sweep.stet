@@ -10,8 +10,14 @@ import ./steady { State, is_healthy }
 // A gap that's narrower than this share of the collapse level counts as closed.
 const least_gap = 1e-3
 
-// Storms are looked for at this many evenly spaced levels, and at the least traffic.
+// A range of traffic is searched at this many evenly spaced levels.
 const search_levels = 20
+
+// The levels at which storms are looked for, from some traffic down to the least.
+table Coverage | intervals: Int {
+  both_ends    | 1
+  every_level  | search_levels
+}
 
 // `recovery` is the lowest point at which a storm was found.
 pub type Thresholds =
@@ -19,115 +25,140 @@ pub type Thresholds =
   | no_gap(collapse: Collapse)
   | gap(recovery: Point, collapse: Collapse)
 
+// What a search finds between its thresholds depends on the levels that it tries. So where no
+// spawns link a system's parts, each is searched alone, and adding a pool can't move its levels.
+type Plan =
+  | as_one_piece  // The whole is searched at evenly spaced levels.
+  // The parts already have been, and the whole goes by their results.
+  | by_parts(List<SearchedPart>)
+
+// A part of a system, and the thresholds that it has by itself.
+data SearchedPart { part: Part, thresholds: Thresholds }
+
+fn Plan.storm_coverage(self) -> Coverage {
+  match self {
+    :as_one_piece => :every_level
+    :by_parts(_) => :both_ends
+  }
+}
+
+// The levels under `top` at which the healthy state is looked at, from the lowest.
+fn Plan.stops_below(self, top: F64) -> List<F64> {
+  match self {
+    :as_one_piece =>
+      List.filled_by(search_levels - 1, level => top * F64(level + 1) / F64(search_levels))
+    :by_parts(searched) => searched
+      .map(each => branches.just_over(each.thresholds.collapse()))
+      .filter(level => level < top)
+      .sorted_by(level => level)
+  }
+}
+
 pub fn thresholds(system: System) -> Thresholds { metered_thresholds(system).value }
 
 pub fn metered_thresholds(system: System) -> Metered<Thresholds> {
-  var effort = 0
-  alone = parts_alone(system, edit effort)
-  value = find_thresholds(system, alone, edit effort)
+  if parts.is_one_piece(system) { return find_thresholds(system, :as_one_piece) }
+
+  var searched = List<SearchedPart>(), effort = 0
+  for part in parts.of(system) {
+    thresholds = find_thresholds(part.system, :as_one_piece).charge(edit effort)
+    searched.push(SearchedPart { part, thresholds })
+  }
+
+  value = find_thresholds(system, :by_parts(searched)).charge(edit effort)
   Metered { value, effort }
 }
 
-// A part of a system, and the thresholds that it has by itself.
-data Alone { part: Part, thresholds: Thresholds }
-
-// What a search finds between its thresholds depends on the levels that it tries. So that search is
-// left to each part by itself, where adding a pool to the system can't move those levels.
-fn parts_alone(system: System, edit effort: Int) -> List<Alone> {
-  var found = List<Alone>()
-  for part in parts.of(system) {
-    thresholds = find_thresholds(part.system, [], edit effort)
-    found.push(Alone { part, thresholds })
-  }
-
-  found
-}
-
-fn levels_to_search(alone: [Alone]) -> Int {
-  if alone.is_empty() { search_levels } else { 1 }
-}
-
-fn find_thresholds(system: System, alone: [Alone], edit effort: Int) -> Thresholds {
+fn find_thresholds(system: System, plan: Plan) -> Metered<Thresholds> {
   // Recovery is only announced at a level where a search for storms came back empty, and that's
   // under the recovery level of each part.
-  claim if result is :gap(recovery, _) and recovery.traffic > least_traffic {
-    has_no_storm(system, alone, result.cleared())
+  claim if result.value is :gap(recovery, _) and recovery.traffic > least_traffic {
+    has_no_storm(system, plan, result.value.cleared())
   }
 
-  claim if result is :no_gap(_) { has_no_storm(system, alone, result.cleared()) }
+  claim if result.value is :no_gap(_) { has_no_storm(system, plan, result.value.cleared()) }
 
-  collapse = find_collapse(system, alone, edit effort) else return :never_healthy
-
-  var recovery = follow_a_storm(
-    system,
-    alone,
-    branches.just_under(collapse.last.traffic),
-    edit effort,
-  ) else return :no_gap(collapse)
+  var effort = 0
+  collapse = find_collapse(system, plan).charge(edit effort)
+    else return Metered { value: :never_healthy, effort }
+  var recovery = storm_end_below(system, plan, collapse.last).charge(edit effort)
+    else return Metered { value: :no_gap(collapse), effort }
 
   // Another storm may outlast the one that was followed, so try every spike again below its end.
   while recovery.traffic > least_traffic {
-    recovery =
-      follow_a_storm(system, alone, branches.just_under(recovery.traffic), edit effort) else break
+    recovery = storm_end_below(system, plan, recovery).charge(edit effort) else break
   }
 
   traffic = recovery.traffic
   is_narrow = traffic > closed_gap_floor(collapse) and traffic > least_traffic
-  if not is_narrow { return :gap(recovery, collapse) }
+  if not is_narrow { return Metered { value: :gap(recovery, collapse), effort } }
 
   // A gap this narrow is reported as one level, which has to be its lower end.
   state = steady.metered_after_spike(system, traffic, :nowhere).charge(edit effort)
-  :no_gap(Collapse { ..collapse, last: Point { traffic, state } })
+  Metered { value: :no_gap(Collapse { ..collapse, last: Point { traffic, state } }), effort }
 }
 
-spec fn has_no_storm(system: System, alone: [Alone], traffic: F64) -> Bool {
-  (if find_storm(system, traffic, levels_to_search(alone)) returns found { found.value is none })
-    and every each in alone { not (each.thresholds.recovery() <= traffic) }
+spec fn has_no_storm(system: System, plan: Plan, traffic: F64) -> Bool {
+  (if find_storm(system, traffic, plan.storm_coverage()) returns found { found.value is none })
+    and if plan is :by_parts(searched) {
+      every each in searched { not (each.thresholds.recovery() <= traffic) }
+    }
 }
 
-// Whether a recovery level was found, by a search that left out some backlogs there.
-pub fn is_recovery_unsure(system: System, thresholds: Thresholds) -> Bool {
-  thresholds.recovery() > 0.0
-    and backlogs.is_cut_short(system, steady.pools_at_risk(system, thresholds.cleared()))
-}
+// Returns none if the system isn't healthy even at the least traffic.
+fn find_collapse(system: System, plan: Plan) -> Metered<Collapse?> {
+  var effort = 0
+  state = steady.metered_after_spike(system, least_traffic, :nowhere).charge(edit effort)
+  if not is_healthy(state) { return Metered { value: none, effort } }
 
-// A quick test, which nearly always agrees with whether `thresholds` would be `:no_gap`.
-pub fn seems_to_have_no_gap(system: System, edit effort: Int) -> Bool {
-  traffic = closed_gap_floor(find_collapse(system, [], edit effort) else return false)
-  steady.metered_pools_at_risk(system, traffic).charge(edit effort).is_empty()
-    or find_storm(system, traffic, 1).charge(edit effort) is none
-}
+  var below = Point { traffic: least_traffic, state }
+  :collapsed(collapse) = branches.follow_up(system, below, F64.infinity()).charge(edit effort)
+    else panic("enough traffic fills any pool")
+  if not system.has_budget() { return Metered { value: collapse, effort } }
 
-// This is a quick test too. It looks at this traffic and the least, but not between them.
-pub fn seems_safe(system: System, traffic: F64, edit effort: Int) -> Bool {
-  at_risk = steady.metered_pools_at_risk(system, traffic).charge(edit effort)
-  if at_risk.is_empty() { return true }
-  not backlogs.is_cut_short(system, at_risk)
-    and find_storm(system, traffic, 1).charge(edit effort) is none
-}
-
-// Returns the end of a storm that lasts at this traffic or below.
-fn follow_a_storm(system: System, alone: [Alone], top: F64, edit effort: Int) -> Point? {
-  if find_storm(system, top, levels_to_search(alone)).charge(edit effort)
-      is some((start, backlog)) {
-    return branches.follow_down(system, start, backlog).charge(edit effort)
+  // A flood of short jobs shortens a pool's waits, so a throttled pool can be healthy again at
+  // higher traffic, and a long step can pass right over it.
+  for stop in plan.stops_below(collapse.last.traffic) {
+    match branches.follow_up(system, below, stop).charge(edit effort) {
+      :collapsed(earlier) => return Metered { value: earlier, effort }
+      :reached_ceiling(point) => below = point
+    }
   }
 
-  stormy = try alone.first_where(each => each.thresholds.recovery() <= top)
-  storm = match stormy.thresholds {
+  Metered { value: collapse, effort }
+}
+
+// Returns the last point of some storm that lasts below this point, if one is found.
+fn storm_end_below(system: System, plan: Plan, above: Point) -> Metered<Point?> {
+  top = branches.just_under(above.traffic)
+  var effort = 0, end: Point? = none
+  if find_storm(system, top, plan.storm_coverage()).charge(edit effort) is some((start, backlog)) {
+    end = branches.follow_down(system, start, backlog).charge(edit effort)
+  } else if plan is :by_parts(searched)
+      and searched.first_where(each => each.thresholds.recovery() <= top) is some(stormy) {
+    end = stormy.last_storm_in(system).charge(edit effort)
+  }
+
+  Metered { value: end, effort }
+}
+
+// The end of this part's last storm, as a point of the whole, whose other parts start from idle.
+fn SearchedPart.last_storm_in(self, whole: System) -> Metered<Point> {
+  storm = match @thresholds {
     :never_healthy => Point { traffic: least_traffic, state: none }
     :no_gap(collapse) => Point { ..collapse.last, state: collapse.beyond }
     :gap(recovery, _) => recovery
   }
 
-  idle = steady.metered_after_spike(system, storm.traffic, :nowhere).charge(edit effort)
-  Point { ..storm, state: steady.with_part(idle, stormy.part, storm.state) }
+  idle = steady.metered_after_spike(whole, storm.traffic, :nowhere)
+  state = steady.with_part(idle.value, @part, storm.state)
+  Metered { value: Point { ..storm, state }, effort: idle.effort }
 }
 
 // Looks for a spike that doesn't clear, at this traffic or below. Less traffic nearly always makes
 // recovery easier. But new jobs can crowd out the ones that feed a storm, which then lasts only
 // when traffic is lower. And a pool can be throttled below a level where it isn't at risk.
-fn find_storm(system: System, top: F64, level_count: Int) -> Metered<(Point, Backlog)?> {
+fn find_storm(system: System, top: F64, coverage: Coverage) -> Metered<(Point, Backlog)?> {
   claim if result.value is none {
     every backlog in backlogs.spikes(system) {
       is_healthy(steady.after_spike(system, top, backlog))
@@ -136,9 +167,9 @@ fn find_storm(system: System, top: F64, level_count: Int) -> Metered<(Point, Bac
 
   var effort = 0
   var found = first_storm(system, top, backlogs.spikes(system)).charge(edit effort)
-  for level in reverse 0..=level_count {
+  for level in reverse 0..=coverage.intervals {
     if found is not none { break }
-    traffic = max(top * F64(level) / F64(level_count), least_traffic)
+    traffic = max(top * F64(level) / F64(coverage.intervals), least_traffic)
     at_risk = steady.metered_pools_at_risk(system, traffic).charge(edit effort)
     if at_risk.is_empty() and not system.has_budget() { break }
     spikes = [Backlog.everywhere] + backlogs.linked_spikes(system, at_risk)
@@ -168,36 +199,26 @@ fn first_storm(system: System, traffic: F64, spikes: [Backlog]) -> Metered<(Poin
 // A storm that ends above this level leaves no gap worth the name.
 fn closed_gap_floor(collapse: Collapse) -> F64 { collapse.last.traffic * (1.0 - least_gap) }
 
-fn find_collapse(system: System, alone: [Alone], edit effort: Int) -> Collapse? {
-  state = steady.metered_after_spike(system, least_traffic, :nowhere).charge(edit effort)
-  if not is_healthy(state) { return none }
-  var below = Point { traffic: least_traffic, state }
-  :collapsed(end) = branches.follow_up(system, below, F64.infinity()).charge(edit effort)
-    else panic("enough traffic fills any pool")
-  if not system.has_budget() { return end }
+// Whether a recovery level was found, by a search that left out some backlogs there.
+pub fn is_recovery_unsure(system: System, thresholds: Thresholds) -> Bool {
+  thresholds.recovery() > 0.0
+    and backlogs.is_cut_short(system, steady.pools_at_risk(system, thresholds.cleared()))
+}
 
-  // A flood of short jobs shortens a pool's waits, so a throttled pool can be healthy again at
-  // higher traffic, and a long step can pass right over it.
-  stops = if alone.is_empty() {
-    List.filled_by(
-      search_levels - 1,
-      level => end.last.traffic * F64(level + 1) / F64(search_levels),
-    )
-  } else {
-    alone
-      .map(each => branches.just_over(each.thresholds.collapse()))
-      .filter(level => level < end.last.traffic)
-      .sorted_by(level => level)
-  }
+// A quick test, which nearly always agrees with whether `thresholds` would be `:no_gap`.
+pub fn seems_to_have_no_gap(system: System, edit effort: Int) -> Bool {
+  collapse = find_collapse(system, :as_one_piece).charge(edit effort) else return false
+  traffic = closed_gap_floor(collapse)
+  steady.metered_pools_at_risk(system, traffic).charge(edit effort).is_empty()
+    or find_storm(system, traffic, :both_ends).charge(edit effort) is none
+}
 
-  for traffic in stops {
-    match branches.follow_up(system, below, traffic).charge(edit effort) {
-      :collapsed(earlier) => return earlier
-      :reached_ceiling(point) => below = point
-    }
-  }
-
-  end
+// This is a quick test too. It looks at this traffic and the least, but not between them.
+pub fn seems_safe(system: System, traffic: F64, edit effort: Int) -> Bool {
+  at_risk = steady.metered_pools_at_risk(system, traffic).charge(edit effort)
+  if at_risk.is_empty() { return true }
+  not backlogs.is_cut_short(system, at_risk)
+    and find_storm(system, traffic, :both_ends).charge(edit effort) is none
 }
 
 // Follows the storm that's last to clear upward to this traffic, and returns it if it lasts that

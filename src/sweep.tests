@@ -111,7 +111,7 @@ test "collapse begins where a pool is first throttled, though it's healthy again
 test "a throttled pool is looked for below a level where no pool is at risk" {
   system = samples.diluted()
   expect steady.pools_at_risk(system, 1.05).is_empty()
-  expect find_storm(system, 1.05, search_levels).value is not none
+  expect find_storm(system, 1.05, :every_level).value is not none
 }
 
 test "a storm is found that lasts only in a middle range of traffic" {
