@@ -1,6 +1,6 @@
 // How numbers are written in the report.
+import ./chances { Chance }
 import ./queueing { Queue }
-import ./steady { Chance }
 
 // Rounds to some significant digits, but never before the decimal point.
 pub fn significant(value: F64, digits: Int) -> Text {

@@ -1,9 +1,10 @@
 // Finds the jobs that are given up more often than their limits allow, or than before a spike.
+import ./chances { Chance }
 import ./effort { Metered }
 import ./figures
 import ./model { GivenUpPercent, Job, System }
 import ./queueing { Wait }
-import ./steady { Chance, State }
+import ./steady { State }
 
 // A job is worse off once a spike adds this much to its share given up.
 const worsening_loss = 0.01
@@ -17,7 +18,7 @@ pub data Setback { name: Text, given_up: Chance }
 // Whether a job that runs with this wait is over its limit.
 pub fn is_over_limit(job: Job, wait: Wait) -> Bool {
   job.max_given_up_percent is some(limit)
-    and figures.is_printed_above(steady.give_up_chance(job, wait), limit)
+    and figures.is_printed_above(chances.of_giving_up(job, wait), limit)
 }
 
 // Whether no running job's share given up, as it's printed for this state, is above its limit.
@@ -27,7 +28,7 @@ pub spec fn is_within_limits(system: System, state: State) -> Bool {
         and position < state.attempts.size
         and job.pool < state.queues.size
         and state.attempts[position] > 0.0 {
-      if steady.give_up_chance(job, state.queues[job.pool].wait) returns given_up {
+      if chances.of_giving_up(job, state.queues[job.pool].wait) returns given_up {
         if figures.is_printed_above(given_up, limit) returns is_above { not is_above }
       }
     }
@@ -44,7 +45,7 @@ pub fn over_limit(system: System, state: State) -> List<Loss> {
     limit = job.max_given_up_percent else continue
     wait = state.queues[job.pool].wait
     if state.attempts[position] > 0.0 and is_over_limit(job, wait) {
-      found.push(Loss { name: job.name, given_up: steady.give_up_chance(job, wait), limit })
+      found.push(Loss { name: job.name, given_up: chances.of_giving_up(job, wait), limit })
     }
   }
 
@@ -73,7 +74,7 @@ spec fn spares(job: Job, position: Int, shown: State, later: State) -> Bool {
 
 // Whether a job that runs is worse off with the later wait than with the one that's shown.
 pub fn is_worse_off(job: Job, shown: Wait, later: Wait) -> Bool {
-  added = steady.give_up_chance(job, later).share() - steady.give_up_chance(job, shown).share()
+  added = chances.of_giving_up(job, later).share() - chances.of_giving_up(job, shown).share()
   added >= worsening_loss or (is_over_limit(job, later) and not is_over_limit(job, shown))
 }
 
@@ -107,7 +108,7 @@ fn worst_share(job: Job, position: Size, shown: State, outcomes: [State?]) -> Ch
     if not later.is_swamped()
         and later.attempts[position] > 0.0
         and is_worse_off(job, shown.queues[job.pool].wait, wait) {
-      shares.push(steady.give_up_chance(job, wait))
+      shares.push(chances.of_giving_up(job, wait))
     }
   }
 

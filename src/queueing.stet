@@ -11,6 +11,8 @@ const overload_share = 0.999999
 
 pub type Wait = finite(chance: F64, seconds_if_waiting: F64) | unbounded
 
+pub const no_wait: Wait = :finite(0.0, 0.0)
+
 // A pool under a steady load. The load is the number of workers that its attempts would keep busy.
 pub type Queue {
   pub readonly workers: F64,

@@ -2,6 +2,7 @@
 import unicode { Align }
 import ./advice { Goal, Suggestion }
 import ./branches { Collapse }
+import ./chances
 import ./figures
 import ./levels { Level }
 import ./losses { Loss, Setback }
@@ -218,8 +219,8 @@ fn details(system: System, traffic: F64, state: State) -> Text {
     jobs.push([
       job.name,
       figures.significant(state.attempts[position], 4),
-      figures.chance(steady.chance_of_timeout(job, wait)),
-      figures.chance(steady.give_up_chance(job, wait)),
+      figures.chance(chances.of_timeout(job, wait)),
+      figures.chance(chances.of_giving_up(job, wait)),
     ])
   }
 
@@ -411,11 +412,11 @@ fn cost(system: System, level: Level) -> Text {
   at = figures.traffic(level.traffic)
   healthy = level.healthy() else return "  There would be no healthy state at {at}.\n"
 
-  chances = system.jobs.map(job => steady.give_up_chance(job, healthy.queues[job.pool].wait))
+  given_up = system.jobs.map(job => chances.of_giving_up(job, healthy.queues[job.pool].wait))
   running = List.filled_by(system.jobs.size, job => job).filter(job => healthy.attempts[job] > 0.0)
-  worst = running.max_by(job => chances[job].share()) else panic("a system has traffic")
-  if chances[worst].share() < figures.least_chance { return "" }
-  share = figures.chance(chances[worst])
+  worst = running.max_by(job => given_up[job].share()) else panic("a system has traffic")
+  if given_up[worst].share() < figures.least_chance { return "" }
+  share = figures.chance(given_up[worst])
   "  At {at}, {share} of {system.jobs[worst].name} jobs would be given up.\n"
 }
 

@@ -2,6 +2,7 @@
 // make attempts. It goes around that loop until the rates stop changing, which finds the stable
 // state that the starting point leads to.
 import ./backlogs { Backlog }
+import ./chances
 import ./effort { Metered }
 import ./fixed_point
 import ./loops
@@ -18,8 +19,6 @@ const throttling_loss = 0.01
 // There are so many larger groups of pools that checking their backlogs too would slow reports
 // down.
 const largest_checked_group = 3
-
-const no_wait: Wait = :finite(0.0, 0.0)
 
 // Its rates always come from `settle`, so it's always steady.
 pub type State {
@@ -89,9 +88,10 @@ pub fn throttles(job: Job, queue: Queue) -> Bool {
   }
 
   if job.retry_budget_percent is none or queue.is_overloaded() { return false }
-  miss = miss_chance(job, queue.wait)
-  is_budget_spent(job, miss)
-    and share_given_up(job, miss) - share_given_up(job, miss_chance(job, no_wait))
+  miss = chances.share_missed(job, queue.wait)
+  chances.is_budget_spent(job, miss)
+    and chances.share_given_up(job, miss)
+        - chances.share_given_up(job, chances.share_missed(job, queueing.no_wait))
       >= throttling_loss
 }
 
@@ -272,7 +272,7 @@ fn is_still_growing(system: System, attempts: [F64], queues: [Queue]) -> Bool {
     remaining = List.filled_by(attempts.size, position => {
       job = system.jobs[position]
       suspects[position]
-        and spawned[position] * attempts_per_job(job, job.fail_chance())
+        and spawned[position] * chances.attempts_per_job(job, job.fail_chance())
           >= attempts[position] * loops.self_fed_share
     })
 
@@ -328,8 +328,8 @@ fn iterate(
 fn loops_fed_by(system: System, backlog: Backlog) -> List<List<Size>> {
   if backlog is :nowhere { return [] }
   attempts_each = system.jobs.map(job => {
-    wait: Wait = if backlog.covers(job.pool) { :unbounded } else { no_wait }
-    attempts_per_job(job, miss_chance(job, wait))
+    wait: Wait = if backlog.covers(job.pool) { :unbounded } else { queueing.no_wait }
+    chances.attempts_per_job(job, chances.share_missed(job, wait))
   })
 
   loops.barely_self_fed(system, attempts_each)
@@ -369,12 +369,12 @@ fn attempts_caused(
     wait: Wait = if backlog.covers(job.pool) {
       :unbounded
     } else if service is :spare_others {
-      no_wait
+      queueing.no_wait
     } else {
       queues[job.pool].wait
     }
 
-    rates[position] *= attempts_per_job(job, miss_chance(job, wait))
+    rates[position] *= chances.attempts_per_job(job, chances.share_missed(job, wait))
   }
 
   parts = system.jobs.size + system.pools.size
@@ -423,72 +423,4 @@ fn queues_under(system: System, attempts: [F64]) -> List<Queue> {
     work_seconds = if loads[pool] == 0.0 { 0.0 } else { weighted[pool] / loads[pool] }
     Queue.new(F64(system.pools[pool].workers), loads[pool], work_seconds)
   })
-}
-
-fn timeout_chance(job: Job, wait: Wait) -> F64 {
-  timeout_seconds = job.timeout_seconds else return 0.0
-  wait.timeout_chance(job.work_seconds, timeout_seconds)
-}
-
-// An attempt misses if it fails, times out or does both.
-fn miss_chance(job: Job, wait: Wait) -> F64 {
-  late = timeout_chance(job, wait)
-  late + (1.0 - late) * job.fail_chance()
-}
-
-// The mean number of attempts at a job, if each misses with this chance.
-fn attempts_per_job(job: Job, miss: F64) -> F64 {
-  // A job's retries are within its budget.
-  claim if job.retry_budget_percent is some(percent) { not (result > 1.0 + F64(percent) / 100.0) }
-
-  unbudgeted = queueing.mean_attempts(miss, job.retries)
-  percent = job.retry_budget_percent else return unbudgeted
-  min(unbudgeted, 1.0 + F64(percent) / 100.0)
-}
-
-// Whether the retry limit alone would allow more retries than the budget does.
-fn is_budget_spent(job: Job, miss: F64) -> Bool {
-  attempts_per_job(job, miss) < queueing.mean_attempts(miss, job.retries)
-}
-
-fn share_given_up(job: Job, miss: F64) -> F64 {
-  // Whichever retries are refused, each attempt that doesn't miss finishes one job.
-  if is_budget_spent(job, miss) { return 1.0 - attempts_per_job(job, miss) * (1.0 - miss) }
-  miss.powi(job.retries + 1)
-}
-
-// The share of a possible event can round to 0 or 1, so it can't tell these cases apart.
-pub type Chance = impossible | possible(F64) | certain
-
-pub fn Chance.share(self) -> F64 {
-  match self {
-    :impossible => 0.0
-    :possible(share) => share
-    :certain => 1.0
-  }
-}
-
-// The chance that one attempt times out.
-pub fn chance_of_timeout(job: Job, wait: Wait) -> Chance {
-  // Only a job with no timeout is sure to finish in time, and only an overload is sure to stop it.
-  claim (result is :impossible) == (job.timeout_seconds is none)
-  claim (result is :certain) == (job.timeout_seconds is not none and wait is :unbounded)
-
-  if job.timeout_seconds is none { return :impossible }
-  if wait is :unbounded { return :certain }
-  :possible(timeout_chance(job, wait))
-}
-
-// The chance that none of a job's attempts both works and finishes in time.
-pub fn give_up_chance(job: Job, wait: Wait) -> Chance {
-  // Only a job that can neither fail nor time out is never given up, and only an overload is sure
-  // to stop one.
-  claim (result is :impossible) == (job.timeout_seconds is none and job.fail_percent == 0.0)
-  claim (result is :certain) == (job.timeout_seconds is not none and wait is :unbounded)
-
-  match chance_of_timeout(job, wait) {
-    :impossible if job.fail_percent == 0.0 => :impossible
-    :certain => :certain
-    else => :possible(share_given_up(job, miss_chance(job, wait)))
-  }
 }

@@ -93,7 +93,7 @@ test "the plain model agrees about what becomes of flaky jobs" (seed: u32, level
   plain.expect_steady(system, traffic, state.attempts)
 
   for kind in system.jobs {
-    given_up = give_up_chance(kind, state.queues[kind.pool].wait).share()
+    given_up = chances.of_giving_up(kind, state.queues[kind.pool].wait).share()
     expect (given_up - plain.fate_under(system, state.attempts, kind).given_up).abs() < 1e-7
   }
 
