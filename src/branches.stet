@@ -4,7 +4,8 @@
 import ./backlogs { Backlog }
 import ./effort { Metered }
 import ./model { System }
-import ./steady { Pace, State, is_healthy }
+import ./states { State, is_healthy }
+import ./steady { Pace }
 
 // Nothing below this level is looked at.
 pub const least_traffic = 1e-6

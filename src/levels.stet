@@ -3,7 +3,8 @@ import ./backlogs { Backlog }
 import ./figures
 import ./losses { Loss, Setback }
 import ./model { System }
-import ./steady { State, is_healthy }
+import ./states { State, is_healthy }
+import ./steady
 import ./sweep { Thresholds }
 
 pub data Level {
@@ -62,7 +63,7 @@ pub fn at(system: System, thresholds: Thresholds, traffic: F64) -> Level {
   claim if result.recovers() {
     every backlog in backlogs.spikes(system) {
       steady.after_spike(system, traffic, backlog) is some(state)
-        and steady.is_unthrottled(system, state)
+        and states.is_unthrottled(system, state)
     }
   }
 

@@ -4,7 +4,8 @@ import ./effort { Metered }
 import ./figures
 import ./model { GivenUpPercent, Job, System }
 import ./queueing { Wait }
-import ./steady { State }
+import ./states { State }
+import ./steady
 
 // A job is worse off once a spike adds this much to its share given up.
 const worsening_loss = 0.01

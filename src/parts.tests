@@ -1,5 +1,6 @@
 import ./plain
 import ./samples { job, one_pool }
+import ./states
 import ./steady
 
 test "systems that are described side by side come apart again" (seeds: [u32; 3]) {
@@ -15,7 +16,7 @@ test "a part's storm is a steady state of the whole" {
     each((1, [], [2]), (2, [3, 4], []))
   chosen = of(whole)[position]
   storm = steady.after_spike(chosen.system, 1.0, :everywhere)
-  state = steady.with_part(steady.after_spike(whole, 1.0, :nowhere), chosen, storm)
+  state = states.with_part(steady.after_spike(whole, 1.0, :nowhere), chosen, storm)
     else panic("both settle")
 
   plain.expect_steady(whole, 1.0, state.attempts)

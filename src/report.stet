@@ -7,7 +7,8 @@ import ./figures
 import ./levels { Level }
 import ./losses { Loss, Setback }
 import ./model { Job, System }
-import ./steady { State }
+import ./states { State }
+import ./steady
 import ./sweep { Thresholds }
 
 pub fn write(system: System, traffic: F64) -> Text {

@@ -6,107 +6,16 @@ import ./chances
 import ./effort { Metered }
 import ./fixed_point
 import ./loops
-import ./model { Job, System }
-import ./parts { Part }
+import ./model { System }
 import ./queueing { Queue, Wait }
+import ./states { State }
 
 // What one trip around the loop takes for each job and each pool, besides Erlang's formula.
 const effort_per_part = 25
 
-// A spent budget throttles its pool once waiting adds this much to the job's share given up.
-const throttling_loss = 0.01
-
 // There are so many larger groups of pools that checking their backlogs too would slow reports
 // down.
 const largest_checked_group = 3
-
-// Its rates always come from `settle`, so it's always steady.
-pub type State {
-  pub readonly attempts: List<F64>,  // Attempts per second, for each job.
-  pub readonly queues: List<Queue>,  // One for each pool.
-  pub readonly throttled_pools: List<Size>,
-}
-
-pub fn State.is_swamped(self) -> Bool {
-  @queues.any(queue => queue.is_overloaded()) or not @throttled_pools.is_empty()
-}
-
-// A system that never settles hasn't recovered, so that isn't healthy either.
-pub fn is_healthy(outcome: State?) -> Bool { outcome is some(state) and not state.is_swamped() }
-
-pub fn State.overloaded_pools(self) -> List<Size> { overloaded(@queues) }
-
-fn overloaded(queues: [Queue]) -> List<Size> {
-  claim result.is_empty() == not queues.any(queue => queue.is_overloaded())
-
-  var pools = List<Size>()
-  for pool, queue in queues {
-    if queue.is_overloaded() { pools.push(pool) }
-  }
-
-  pools
-}
-
-// The pools where a budget holds a storm short of overload, at the cost of losing jobs for good.
-fn throttled(system: System, attempts: [F64], queues: [Queue]) -> List<Size> {
-  require attempts.size == system.jobs.size, system.jobs.all(job => job.pool < queues.size)
-
-  // A pool is listed just when one of its running jobs throttles it.
-  claim every position, job in system.jobs {
-    if attempts[position] > 0.0 and throttles(job, queues[job.pool]) { result.has(job.pool) }
-  }
-
-  claim every pool in result {
-    any position, job in system.jobs {
-      job.pool == pool and attempts[position] > 0.0 and throttles(job, queues[pool])
-    }
-  }
-
-  var pools = List<Size>()
-  for position, job in system.jobs {
-    if attempts[position] > 0.0 and throttles(job, queues[job.pool]) { pools.push_unique(job.pool) }
-  }
-
-  pools.sorted()
-}
-
-// Whether no running job throttles its pool, going by the state's own rates and waits.
-pub spec fn is_unthrottled(system: System, state: State) -> Bool {
-  every position, job in system.jobs {
-    not (position < state.attempts.size
-      and job.pool < state.queues.size
-      and state.attempts[position] > 0.0
-      and throttles(job, state.queues[job.pool]))
-  }
-}
-
-// Whether this job throttles its pool, if it runs.
-pub fn throttles(job: Job, queue: Queue) -> Bool {
-  // An overloaded pool isn't called throttled, and nor is one without a budget.
-  claim if result {
-    job.retry_budget_percent is not none and queue.wait is :finite(_, _)
-  }
-
-  if job.retry_budget_percent is none or queue.is_overloaded() { return false }
-  miss = chances.share_missed(job, queue.wait)
-  chances.is_budget_spent(job, miss)
-    and chances.share_given_up(job, miss)
-        - chances.share_given_up(job, chances.share_missed(job, queueing.no_wait))
-      >= throttling_loss
-}
-
-// The outcome for a whole system, if one part has its own and the others stay as they are. That's
-// steady too, since the parts can't affect each other.
-pub fn with_part(whole: State?, part: Part, own: State?) -> State? {
-  var state = copy try whole
-  inner = try own
-  for position, job in part.jobs { state.attempts[job] = inner.attempts[position] }
-  for position, pool in part.pools { state.queues[pool] = inner.queues[position] }
-
-  others = state.throttled_pools.filter(pool => not part.pools.has(pool))
-  state.throttled_pools = (others + inner.throttled_pools.map(pool => part.pools[pool])).sorted()
-  state
-}
 
 // How the rates are moved until they settle.
 pub type Pace =
@@ -132,17 +41,14 @@ const no_traffic = 1e-100
 // Returns the state that's left of a storm with no traffic at all, or none if it doesn't settle.
 pub fn after_traffic_stops(system: System, storm: State) -> State? {
   state = try continue_from(system, no_traffic, storm).value
-
-  // A job that has died away isn't running, so it throttles nothing.
-  lasting = state.attempts.map(rate => if rate < no_traffic.sqrt() { 0.0 } else { rate })
-  State { ..state, throttled_pools: throttled(system, lasting, state.queues) }
+  state.ignoring_rates_under(system, no_traffic.sqrt())  // Those jobs have died away.
 }
 
 // Returns the state that the system reaches after a spike, or none if it doesn't settle. With no
 // backlog, that's the state that it reaches from idle.
 pub fn after_spike(system: System, traffic: F64, backlog: Backlog) -> State? {
   // A spike that leaves a pool throttled never counts as having cleared.
-  claim if result is some(state) and not state.is_swamped() { is_unthrottled(system, state) }
+  claim if result is some(state) and not state.is_swamped() { states.is_unthrottled(system, state) }
 
   metered_after_spike(system, traffic, backlog).value
 }
@@ -185,7 +91,7 @@ fn never_shrinks(system: System, backlog: Backlog, attempts: [F64]) -> Bool {
 }
 
 fn settle(system: System, traffic: F64, start: [F64], edit effort: Int, pace: Pace) -> State? {
-  claim if result is some(state) and not state.is_swamped() { is_unthrottled(system, state) }
+  claim if result is some(state) and not state.is_swamped() { states.is_unthrottled(system, state) }
 
   state = try come_to_rest(system, traffic, start, edit effort, pace is :gentle)
   if pace is not :checked or state.is_swamped() or not is_crowded(system, start) { return state }
@@ -206,7 +112,7 @@ fn trace_to_rest(
   take attempts: List<F64>,
   edit effort: Int,
 ) -> State? {
-  claim if result is some(state) and not state.is_swamped() { is_unthrottled(system, state) }
+  claim if result is some(state) and not state.is_swamped() { states.is_unthrottled(system, state) }
 
   ending = fixed_point.trace(
     edit attempts,
@@ -241,7 +147,7 @@ fn come_to_rest(
   edit effort: Int,
   is_gentle: Bool,
 ) -> State? {
-  claim if result is some(state) and not state.is_swamped() { is_unthrottled(system, state) }
+  claim if result is some(state) and not state.is_swamped() { states.is_unthrottled(system, state) }
 
   if not iterate(system, traffic, :nowhere, edit attempts, edit effort, :fair_share, is_gentle) {
     return none
@@ -249,8 +155,7 @@ fn come_to_rest(
 
   queues = queues_under(system, attempts)
   if is_still_growing(system, attempts, queues) { return none }
-  throttled_pools = throttled(system, attempts, queues)
-  State { attempts, queues, throttled_pools }
+  State.new(system, attempts, queues)
 }
 
 // Jobs that replace themselves pile up until a pool is full. But once they far outnumber the new
@@ -296,7 +201,7 @@ pub fn metered_pools_at_risk(system: System, traffic: F64) -> Metered<List<Size>
   }
 
   queues = queues_under(system, attempts)
-  Metered { value: (overloaded(queues) + throttled(system, attempts, queues)).sorted(), effort }
+  Metered { value: states.swamped_pools(system, attempts, queues), effort }
 }
 
 // How the pools serve their attempts.

@@ -1,4 +1,4 @@
-import ./model { Spawn }
+import ./model { Job, Spawn }
 import ./plain
 import ./samples { job, one_pool, pool }
 import ./sweep

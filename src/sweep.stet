@@ -5,7 +5,8 @@ import ./branches { Collapse, Point, least_traffic }
 import ./effort { Metered }
 import ./model { System }
 import ./parts { Part }
-import ./steady { State, is_healthy }
+import ./states { State, is_healthy }
+import ./steady
 
 // A gap that's narrower than this share of the collapse level counts as closed.
 const least_gap = 1e-3
@@ -151,7 +152,7 @@ fn SearchedPart.last_storm_in(self, whole: System) -> Metered<Point> {
   }
 
   idle = steady.metered_after_spike(whole, storm.traffic, :nowhere)
-  state = steady.with_part(idle.value, @part, storm.state)
+  state = states.with_part(idle.value, @part, storm.state)
   Metered { value: Point { ..storm, state }, effort: idle.effort }
 }
 
