@@ -5,7 +5,7 @@ import ./backlogs { Backlog }
 import ./effort { Metered }
 import ./model { System }
 import ./states { State, is_healthy }
-import ./steady { Pace }
+import ./steady { Clearing }
 
 // Nothing below this level is looked at.
 pub const least_traffic = 1e-6
@@ -57,8 +57,8 @@ pub fn follow_up(system: System, start: Point, ceiling: F64) -> Metered<Climb> {
 // Unchecked steps nearly always get there. They're only all checked if it lasts past that.
 pub fn follow_down(system: System, start: Point, backlog: Backlog) -> Metered<Point> {
   var effort = 0
-  var last =
-    descend(system, start, backlog, :hasty, most_steps: most_unchecked_steps).charge(edit effort)
+  var last = descend(system, start, backlog, :unchecked, most_steps: most_unchecked_steps)
+    .charge(edit effort)
   if last.traffic > least_traffic {
     below = step_down(system, last, just_under(last.traffic), backlog, :checked).charge(edit effort)
     if not is_healthy(below.state) {
@@ -75,13 +75,13 @@ fn descend(
   system: System,
   start: Point,
   backlog: Backlog,
-  pace: Pace,
+  clearing: Clearing,
   most_steps: Int? = none,
 ) -> Metered<Point> {
   var lowest = start, step = 1.0, steps = 0, effort = 0
   while step > resolution and lowest.traffic > least_traffic and steps != most_steps {
-    next =
-      step_down(system, lowest, lowest.traffic / (1.0 + step), backlog, pace).charge(edit effort)
+    next = step_down(system, lowest, lowest.traffic / (1.0 + step), backlog, clearing)
+      .charge(edit effort)
     if is_healthy(next.state) { step /= 2.0 } else { lowest = next }
     steps += 1
   }
@@ -90,15 +90,21 @@ fn descend(
 }
 
 // A storm hasn't ended while the spike that began it can still bring it back.
-fn step_down(system: System, from: Point, to: F64, backlog: Backlog, pace: Pace) -> Metered<Point> {
+fn step_down(
+  system: System,
+  from: Point,
+  to: F64,
+  backlog: Backlog,
+  clearing: Clearing,
+) -> Metered<Point> {
   traffic = max(to, least_traffic)
   var effort = 0
   if from.state is some(storm) {
-    state = steady.continue_from(system, traffic, storm, pace).charge(edit effort)
+    state = steady.continue_from(system, traffic, storm, clearing).charge(edit effort)
     if not is_healthy(state) { return Metered { value: Point { traffic, state }, effort } }
   }
 
-  state = steady.metered_after_spike(system, traffic, backlog, pace).charge(edit effort)
+  state = steady.metered_after_spike(system, traffic, backlog, clearing).charge(edit effort)
   Metered { value: Point { traffic, state }, effort }
 }
 
@@ -109,7 +115,7 @@ pub fn raise_storm(system: System, start: Point, top: F64) -> State? {
   var storm = try start.state, reached = start.traffic, step = 1.0
   while step > resolution and reached < top {
     traffic = min(reached * (1.0 + step), top)
-    outcome = steady.continue_from(system, traffic, storm, :gentle).value
+    outcome = steady.continue_from(system, traffic, storm, pace: :gentle).value
     if outcome is some(state) and state.is_swamped() {
       if traffic == top { return state }
       storm = state

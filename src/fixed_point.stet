@@ -22,15 +22,14 @@ table Stage | damping: F64 | stretches: Int | looks_ahead: Bool {
   careful   | 0.1          | 400            | true
 }
 
-// Returns whether the rates settled. They may instead swing forever. Long steps can also ring out
-// of one solution and settle in another, so `is_gentle` leaves them out.
-pub fn settle(
-  edit rates: [F64],
-  caused_by: fn([F64]) -> List<F64>,
-  is_gentle: Bool = false,
-) -> Bool {
+pub type Pace =
+  | hasty   // Long steps come first. They can ring out of one solution and settle in another.
+  | gentle  // Only short steps are taken, which is several times slower.
+
+// Returns whether the rates settled. They may instead swing forever.
+pub fn settle(edit rates: [F64], caused_by: fn([F64]) -> List<F64>, pace: Pace = :hasty) -> Bool {
   for stage in Stage.all {
-    if is_gentle and stage is :quick { continue }
+    if pace is :gentle and stage is :quick { continue }
 
     var earlier: List<F64>? = none
     for _ in 0..stage.stretches {

@@ -4,7 +4,7 @@
 import ./backlogs { Backlog }
 import ./chances
 import ./effort { Metered }
-import ./fixed_point
+import ./fixed_point { Pace }
 import ./loops
 import ./model { System }
 import ./queueing { Queue, Wait }
@@ -17,21 +17,21 @@ const effort_per_part = 25
 // down.
 const largest_checked_group = 3
 
-// How the rates are moved until they settle.
-pub type Pace =
-  | hasty    // In long steps, which can knock a storm out.
-  | gentle   // In short ones, which is several times slower, and keeps more storms.
-  | checked  // In long steps, but an overload only clears if it does so on the true path too.
+// The solver's steps can knock out an overload that would really last.
+pub type Clearing =
+  | unchecked  // If they clear one, that's believed.
+  | checked    // It only clears if it does so on the rates' true path too.
 
 // Returns the state that the system reaches from an earlier one, or none if it doesn't settle.
 pub fn continue_from(
   system: System,
   traffic: F64,
   earlier: State,
+  clearing: Clearing = :unchecked,
   pace: Pace = :hasty,
 ) -> Metered<State?> {
   var effort = 0
-  value = settle(system, traffic, earlier.attempts, edit effort, pace)
+  value = settle(system, traffic, earlier.attempts, edit effort, clearing, pace)
   Metered { value, effort }
 }
 
@@ -57,7 +57,7 @@ pub fn metered_after_spike(
   system: System,
   traffic: F64,
   backlog: Backlog,
-  pace: Pace = :checked,
+  clearing: Clearing = :checked,
 ) -> Metered<State?> {
   var attempts = List.filled(system.jobs.size, 0.0), effort = 0
 
@@ -74,7 +74,14 @@ pub fn metered_after_spike(
   }
 
   is_large_group = backlog is :in_pools(pools) and pools.size > largest_checked_group
-  value = settle(system, traffic, attempts, edit effort, if is_large_group { :hasty } else { pace })
+  value = settle(
+    system,
+    traffic,
+    attempts,
+    edit effort,
+    if is_large_group { :unchecked } else { clearing },
+    :hasty,
+  )
   if is_endless and value is some(state) and not state.is_swamped() {
     return Metered { value: none, effort }
   }
@@ -90,11 +97,18 @@ fn never_shrinks(system: System, backlog: Backlog, attempts: [F64]) -> Bool {
   })
 }
 
-fn settle(system: System, traffic: F64, start: [F64], edit effort: Int, pace: Pace) -> State? {
+fn settle(
+  system: System,
+  traffic: F64,
+  start: [F64],
+  edit effort: Int,
+  clearing: Clearing,
+  pace: Pace,
+) -> State? {
   claim if result is some(state) and not state.is_swamped() { states.is_unthrottled(system, state) }
 
-  state = try come_to_rest(system, traffic, start, edit effort, pace is :gentle)
-  if pace is not :checked or state.is_swamped() or not is_crowded(system, start) { return state }
+  state = try come_to_rest(system, traffic, start, edit effort, pace)
+  if clearing is :unchecked or state.is_swamped() or not is_crowded(system, start) { return state }
 
   // A check that changes nothing isn't counted, so that it doesn't make a search give up sooner.
   var extra = 0
@@ -121,7 +135,13 @@ fn trace_to_rest(
   )
 
   if ending is :swinging { return none }
-  come_to_rest(system, traffic, attempts, edit effort, ending is :creeping)
+  come_to_rest(
+    system,
+    traffic,
+    attempts,
+    edit effort,
+    if ending is :creeping { :gentle } else { :hasty },
+  )
 }
 
 // Whether some pool has more attempts than it can run.
@@ -145,11 +165,11 @@ fn come_to_rest(
   traffic: F64,
   take attempts: List<F64>,
   edit effort: Int,
-  is_gentle: Bool,
+  pace: Pace,
 ) -> State? {
   claim if result is some(state) and not state.is_swamped() { states.is_unthrottled(system, state) }
 
-  if not iterate(system, traffic, :nowhere, edit attempts, edit effort, :fair_share, is_gentle) {
+  if not iterate(system, traffic, :nowhere, edit attempts, edit effort, :fair_share, pace) {
     return none
   }
 
@@ -218,14 +238,14 @@ fn iterate(
   edit attempts: [F64],
   edit effort: Int,
   service: Service = :fair_share,
-  is_gentle: Bool = false,
+  pace: Pace = :hasty,
 ) -> Bool {
   self_fed = loops_fed_by(system, backlog)
   fixed_point.settle(
     edit attempts,
     rates => attempts_caused(system, traffic, backlog, service, rates, self_fed)
       .charge(edit effort),
-    is_gentle,
+    pace,
   )
 }
 
