@@ -1,6 +1,7 @@
 // Chooses the backlogs that a search for storms starts from.
 import ./model { System }
 import ./parts
+import ./queueing { Wait }
 
 // Backlogs are tried in every group of up to this many linked pools.
 const most_linked = 8
@@ -14,6 +15,11 @@ pub fn Backlog.covers(self, pool: Size) -> Bool {
     :in_pools(pools) => pools.has(pool)
     :everywhere => true
   }
+}
+
+// The wait in a pool while this backlog lasts, given what it would be otherwise.
+pub fn Backlog.wait_in(self, pool: Size, otherwise: Wait) -> Wait {
+  if @covers(pool) { :unbounded } else { otherwise }
 }
 
 // The spikes to try. One pool's storm can starve another pool and hide that pool's own storm, so

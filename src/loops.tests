@@ -1,4 +1,4 @@
-import ./model { Job, Spawn }
+import ./model { Spawn }
 import ./samples { job, pool }
 
 // Each job is given by its pool, and the jobs that it spawns with their counts.

@@ -1,3 +1,4 @@
+import ./chances
 import ./model { Job, Spawn }
 import ./plain
 import ./samples { job, one_pool, pool }
