@@ -52,17 +52,19 @@ pub fn suggest(system: System, goal: Goal, lever: Lever, most_effort: Int? = non
   // The analysis that a new report would make of that system meets the goal.
   claim if result is some(Suggestion { changed, .. }) {
     match goal {
-      :close_the_gap => sweep.thresholds(changed) is :no_gap(_)
-      :be_safe_at(traffic) => levels.at(changed, sweep.thresholds(changed), traffic).is_safe()
+      :close_the_gap => sweep.thresholds(changed).value is :no_gap(_)
+      :be_safe_at(traffic) => levels.at(changed, sweep.thresholds(changed).value, traffic).is_safe()
     }
   }
 
   // A system that's made safe at some traffic has its recovery level there too, or above.
   claim if result is some(Suggestion { changed, .. }) and goal is :be_safe_at(traffic) {
-    not (traffic > sweep.thresholds(changed).recovery() * 1.001)
+    not (traffic > sweep.thresholds(changed).value.recovery() * 1.001)
   }
 
-  claim if result is some(found) { identical(found.thresholds, sweep.thresholds(found.changed)) }
+  claim if result is some(found) {
+    identical(found.thresholds, sweep.thresholds(found.changed).value)
+  }
 
   dials = dials_of(system, lever)
   for proposed in starts(system, dials) {
@@ -83,7 +85,7 @@ pub fn suggest(system: System, goal: Goal, lever: Lever, most_effort: Int? = non
     )
 
     changed = with_settings(system, found.values)
-    thresholds = sweep.thresholds(changed)
+    thresholds = sweep.thresholds(changed).value
     if not goal.is_met_given(changed, thresholds) { panic("the search's answer passed this check") }
     return Suggestion { changed, thresholds, gave_up: found.gave_up }
   }
@@ -117,14 +119,14 @@ fn try_budget(system: System, traffic: F64, percent: BudgetPercent) -> Suggestio
   // The analysis that a new report would make of the changed system calls the level safe.
   claim if result is some(Suggestion { changed, thresholds, .. }) {
     identical(changed, with_budget(system, percent))
-      and identical(thresholds, sweep.thresholds(changed))
-      and levels.at(changed, sweep.thresholds(changed), traffic).is_safe()
+      and identical(thresholds, sweep.thresholds(changed).value)
+      and levels.at(changed, sweep.thresholds(changed).value, traffic).is_safe()
   }
 
   // A budget is only passed over if it changes nothing, or that analysis wouldn't.
   claim if result is none and with_budget(system, percent) != system {
-    if sweep.thresholds(with_budget(system, percent)) returns limits {
-      if levels.at(with_budget(system, percent), limits, traffic) returns level {
+    if sweep.thresholds(with_budget(system, percent)) returns thresholds {
+      if levels.at(with_budget(system, percent), thresholds.value, traffic) returns level {
         not level.is_safe()
       }
     }
@@ -133,7 +135,7 @@ fn try_budget(system: System, traffic: F64, percent: BudgetPercent) -> Suggestio
   changed = with_budget(system, percent)
   if changed == system or not levels.could_be_safe(changed, traffic) { return none }
 
-  thresholds = sweep.thresholds(changed)
+  thresholds = sweep.thresholds(changed).value
   if not Goal.be_safe_at(traffic).is_met_given(changed, thresholds) { return none }
   Suggestion { changed, thresholds, gave_up: false }
 }
@@ -179,9 +181,9 @@ spec fn differs_only_in_settings(before: System, after: System) -> Bool {
 fn Goal.seems_met(self, system: System) -> Metered<Bool> {
   var effort = 0
   value = match self {
-    :close_the_gap => sweep.seems_to_have_no_gap(system, edit effort)
+    :close_the_gap => sweep.seems_to_have_no_gap(system).charge(edit effort)
     :be_safe_at(traffic) => losses.could_keep_limits(system, traffic).charge(edit effort)
-      and sweep.seems_safe(system, traffic, edit effort)
+      and sweep.seems_safe(system, traffic).charge(edit effort)
       and losses.could_spare_jobs(system, traffic)  // It's not metered, since it repeats spikes.
   }
 
@@ -195,7 +197,7 @@ fn Goal.is_met(self, system: System) -> Metered<Bool> {
 
   // Searching the level itself isn't metered, since that mostly repeats the quick test.
   var effort = quick.effort
-  thresholds = sweep.metered_thresholds(system).charge(edit effort)
+  thresholds = sweep.thresholds(system).charge(edit effort)
   Metered { value: @is_met_given(system, thresholds), effort }
 }
 
@@ -283,7 +285,7 @@ fn with_needed_retries(
     invariant search.is_within(dials, values)
 
     tried = with_settings(system, values)
-    state = steady.after_spike(tried, traffic, :nowhere) else return values
+    state = steady.after_spike(tried, traffic, :nowhere).value else return values
     if state.is_swamped() { return values }
 
     before = copy values

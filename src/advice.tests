@@ -54,7 +54,7 @@ test "a suggestion isn't safe at just its own level, with a storm below it" {
   var system = samples.tangled(each(98, 196, 216))
   for edit pool in system.pools { pool.bounds.high = 1000 }
   expect suggested(system, :be_safe_at(1.0), :workers) is some(changed)
-    and sweep.thresholds(changed).recovery() > 0.999
+    and sweep.thresholds(changed).value.recovery() > 0.999
 }
 
 test "retries are shared out evenly" {
@@ -131,7 +131,7 @@ test "a present value outside its bounds isn't suggested" {
 
 test "suggested retry limits close the gap" (seed: u32) {
   changed = suggested(samples.generated(seed), :close_the_gap, :retries) else return
-  expect sweep.thresholds(changed) is :no_gap(_)
+  expect sweep.thresholds(changed).value is :no_gap(_)
 }
 
 test "a suggestion is safe, and none is missed that the bounds' ends give" (
@@ -140,7 +140,7 @@ test "a suggestion is safe, and none is missed that the bounds' ends give" (
 ) {
   var system = samples.generated(seed)
   if suggested(system, :be_safe_at(1.0), lever) is some(changed) {
-    thresholds = sweep.thresholds(changed)
+    thresholds = sweep.thresholds(changed).value
     expect levels.at(changed, thresholds, 1.0).is_safe() and thresholds.recovery() > 0.999
     return
   }
@@ -153,7 +153,7 @@ test "a suggestion is safe, and none is missed that the bounds' ends give" (
     if lever.moves_workers { pool.workers = pool.bounds.high }
   }
 
-  expect sweep.thresholds(system).recovery() < 1.001
+  expect sweep.thresholds(system).value.recovery() < 1.001
 }
 
 test "no worker counts are missed in a loop, anywhere on a grid of them" (seed: u32) {
@@ -173,7 +173,7 @@ test "no worker counts are missed in a loop, anywhere on a grid of them" (seed: 
 
 // Judges a system by the analysis that its report is written from, with no quick test.
 fn is_reported_to_meet(system: System, goal: Goal) -> Bool {
-  thresholds = sweep.thresholds(system)
+  thresholds = sweep.thresholds(system).value
   match goal {
     :close_the_gap => thresholds is :no_gap(_)
     :be_safe_at(traffic) => levels.at(system, thresholds, traffic).is_safe()
@@ -196,7 +196,7 @@ test "so does one that has limits to keep to" (seed: u32, lever: Lever) {
   var system = samples.limited(seed)
   for edit each in system.jobs { each.bounds = Bounds { low: 0, high: 25 } }
   for edit pool in system.pools { pool.bounds = Bounds { low: 1, high: 1000 } }
-  traffic = max(sweep.thresholds(system).collapse(), 0.001)
+  traffic = max(sweep.thresholds(system).value.collapse(), 0.001)
   expect_no_slack(system, :be_safe_at(traffic), lever, 30_000_000)
 }
 
@@ -284,7 +284,7 @@ test "the suggested budget is safe by the plain model, and no higher one is call
   other: u8,
 ) {
   system = samples.flaky(seed)
-  traffic = max(sweep.thresholds(system).collapse(), 0.001) * (F64(level) + 100.0) / 350.0
+  traffic = max(sweep.thresholds(system).value.collapse(), 0.001) * (F64(level) + 100.0) / 350.0
   if is_reported_to_meet(system, :be_safe_at(traffic)) { return }
 
   var highest = 0

@@ -104,7 +104,7 @@ fn step_down(
     if not is_healthy(state) { return Metered { value: Point { traffic, state }, effort } }
   }
 
-  state = steady.metered_after_spike(system, traffic, backlog, clearing).charge(edit effort)
+  state = steady.after_spike(system, traffic, backlog, clearing).charge(edit effort)
   Metered { value: Point { traffic, state }, effort }
 }
 

@@ -17,8 +17,8 @@ test "a storm that's easily knocked out is followed to its end in one go" {
     """)
 
   backlog = each(backlogs.spikes(system))
-  state = steady.after_spike(system, 0.02, backlog)
+  state = steady.after_spike(system, 0.02, backlog).value
   if is_healthy(state) { return }
   end = follow_down(system, Point { traffic: 0.02, state }, backlog).value
-  expect is_healthy(steady.after_spike(system, end.traffic * 0.999, backlog))
+  expect is_healthy(steady.after_spike(system, end.traffic * 0.999, backlog).value)
 }

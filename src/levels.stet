@@ -39,9 +39,9 @@ pub fn at(system: System, thresholds: Thresholds, traffic: F64) -> Level {
   claim identical(result.traffic, traffic)
 
   // What idle and each spike lead to is kept.
-  claim if is_healthy(steady.after_spike(system, traffic, :nowhere)) { result.has_healthy() }
+  claim if is_healthy(steady.after_spike(system, traffic, :nowhere).value) { result.has_healthy() }
   claim every backlog in backlogs.spikes(system) {
-    if steady.after_spike(system, traffic, backlog) is some(state) and state.is_swamped() {
+    if steady.after_spike(system, traffic, backlog).value is some(state) and state.is_swamped() {
       result.has_swamped()
     }
   }
@@ -49,20 +49,23 @@ pub fn at(system: System, thresholds: Thresholds, traffic: F64) -> Level {
   // A level is only clear once idle and every spike have settled in a healthy state, and neither of
   // the slower searches has found a storm.
   claim if result.is_clear() {
-    is_healthy(steady.after_spike(system, traffic, :nowhere))
+    is_healthy(steady.after_spike(system, traffic, :nowhere).value)
       and (every backlog in backlogs.spikes(system) {
-        is_healthy(steady.after_spike(system, traffic, backlog))
+        is_healthy(steady.after_spike(system, traffic, backlog).value)
       })
       and sweep.last_storm_raised_to(system, thresholds, traffic) is none
-      and (every backlog in backlogs.linked_spikes(system, steady.pools_at_risk(system, traffic)) {
-        is_healthy(steady.after_spike(system, traffic, backlog))
+      and (every backlog in backlogs.linked_spikes(
+        system,
+        steady.pools_at_risk(system, traffic).value,
+      ) {
+        is_healthy(steady.after_spike(system, traffic, backlog).value)
       })
   }
 
   // A level is never said to recover where a spike leaves a pool throttled.
   claim if result.recovers() {
     every backlog in backlogs.spikes(system) {
-      steady.after_spike(system, traffic, backlog) is some(state)
+      steady.after_spike(system, traffic, backlog).value is some(state)
         and states.is_unthrottled(system, state)
     }
   }
@@ -71,11 +74,14 @@ pub fn at(system: System, thresholds: Thresholds, traffic: F64) -> Level {
   claim if result.seems_to_recover() {
     result.healthy() is some(shown)
       and (every backlog in backlogs.spikes(system) {
-        steady.after_spike(system, traffic, backlog) is some(later)
+        steady.after_spike(system, traffic, backlog).value is some(later)
           and losses.spares_every_job(system, shown, later)
       })
-      and (every backlog in backlogs.linked_spikes(system, steady.pools_at_risk(system, traffic)) {
-        steady.after_spike(system, traffic, backlog) is some(later)
+      and (every backlog in backlogs.linked_spikes(
+        system,
+        steady.pools_at_risk(system, traffic).value,
+      ) {
+        steady.after_spike(system, traffic, backlog).value is some(later)
           and losses.spares_every_job(system, shown, later)
       })
   }
@@ -102,16 +108,17 @@ pub fn at(system: System, thresholds: Thresholds, traffic: F64) -> Level {
 
   // A clear level is marked just when some groups of pools weren't tried there.
   claim if result.is_clear() {
-    result.is_cut_short == backlogs.is_cut_short(system, steady.pools_at_risk(system, traffic))
+    result.is_cut_short
+      == backlogs.is_cut_short(system, steady.pools_at_risk(system, traffic).value)
   }
 
-  var outcomes: List<State?> = [steady.after_spike(system, traffic, :nowhere)]
+  var outcomes: List<State?> = [steady.after_spike(system, traffic, :nowhere).value]
   for state in thresholds.end_states() {
     outcomes.push(steady.continue_from(system, traffic, state).value)
   }
 
   spikes = backlogs.spikes(system)
-  outcomes.append(spikes.map(backlog => steady.after_spike(system, traffic, backlog)))
+  outcomes.append(spikes.map(backlog => steady.after_spike(system, traffic, backlog).value))
 
   // These searches are slower, so they're only made if the level would otherwise be clear.
   var is_cut_short = false
@@ -121,7 +128,7 @@ pub fn at(system: System, thresholds: Thresholds, traffic: F64) -> Level {
       outcomes.push(storm)
     }
 
-    at_risk = steady.pools_at_risk(system, traffic)
+    at_risk = steady.pools_at_risk(system, traffic).value
     is_cut_short = backlogs.is_cut_short(system, at_risk)
     outcomes.append(until_a_storm(system, traffic, backlogs.linked_spikes(system, at_risk)))
   }
@@ -146,13 +153,13 @@ pub fn at(system: System, thresholds: Thresholds, traffic: F64) -> Level {
 fn until_a_storm(system: System, traffic: F64, spikes: [Backlog]) -> List<State?> {
   claim if result.all(found => is_healthy(found)) {
     result.size == spikes.size and every position, backlog in spikes {
-      identical(result[position], steady.after_spike(system, traffic, backlog))
+      identical(result[position], steady.after_spike(system, traffic, backlog).value)
     }
   }
 
   var outcomes = List<State?>()
   for backlog in spikes {
-    outcome = steady.after_spike(system, traffic, backlog)
+    outcome = steady.after_spike(system, traffic, backlog).value
     outcomes.push(outcome)
     if not is_healthy(outcome) { break }
   }
@@ -165,24 +172,27 @@ pub fn could_be_safe(system: System, traffic: F64) -> Bool {
   claim if not result {
     not losses.could_keep_limits(system, traffic).value
       or (any backlog in backlogs.spikes(system) {
-        not is_healthy(steady.after_spike(system, traffic, backlog))
+        not is_healthy(steady.after_spike(system, traffic, backlog).value)
       })
-      or backlogs.is_cut_short(system, steady.pools_at_risk(system, traffic))
-      or any backlog in backlogs.linked_spikes(system, steady.pools_at_risk(system, traffic)) {
-        not is_healthy(steady.after_spike(system, traffic, backlog))
+      or backlogs.is_cut_short(system, steady.pools_at_risk(system, traffic).value)
+      or any backlog in backlogs.linked_spikes(
+        system,
+        steady.pools_at_risk(system, traffic).value,
+      ) {
+        not is_healthy(steady.after_spike(system, traffic, backlog).value)
       }
   }
 
   if not losses.could_keep_limits(system, traffic).value { return false }
 
-  clears =
-    backlogs.spikes(system).all(backlog => is_healthy(steady.after_spike(system, traffic, backlog)))
+  clears = backlogs.spikes(system)
+    .all(backlog => is_healthy(steady.after_spike(system, traffic, backlog).value))
   if not clears { return false }
 
-  at_risk = steady.pools_at_risk(system, traffic)
+  at_risk = steady.pools_at_risk(system, traffic).value
   not backlogs.is_cut_short(system, at_risk)
     and backlogs.linked_spikes(system, at_risk)
-      .all(backlog => is_healthy(steady.after_spike(system, traffic, backlog)))
+      .all(backlog => is_healthy(steady.after_spike(system, traffic, backlog).value))
 }
 
 // Many starts lead to the same state, which is kept once.

@@ -4,7 +4,7 @@ import ./plain
 import ./samples { job, one_pool, pool }
 
 fn overloaded_at(system: System, traffic: F64) -> List<List<Size>> {
-  at(system, sweep.thresholds(system), traffic).states.map(state => state.overloaded_pools())
+  at(system, sweep.thresholds(system).value, traffic).states.map(state => state.overloaded_pools())
 }
 
 test "there's one state on either side of the gap, and two inside it" {
@@ -22,7 +22,7 @@ test "pools that can be swamped apart give a state for each" {
 
 test "states that differ only in their throttled pools are each shown" {
   system = samples.side_by_side(List.filled(2, samples.checkout(41)))
-  states = at(system, sweep.thresholds(system), 1.0).states
+  states = at(system, sweep.thresholds(system).value, 1.0).states
   expect states.all(state => state.overloaded_pools().is_empty())
   expect states.map(state => state.throttled_pools).sorted() == [[], [0], [0, 1], [1]]
 }
@@ -30,7 +30,7 @@ test "states that differ only in their throttled pools are each shown" {
 test "no level is safe where the plain model leaves a pool throttled" (seed: u32, level: u8) {
   // Throttled storms are commonest just above recovery.
   system = samples.flaky(seed)
-  thresholds = sweep.thresholds(system)
+  thresholds = sweep.thresholds(system).value
   traffic = max(thresholds.recovery(), 0.001) * (F64(level) + 30.0) / 256.0
   if at(system, thresholds, traffic).is_safe() {
     expect plain.lasting_storm(system, traffic) is none
@@ -43,7 +43,7 @@ test "no level seems to recover where a spike costs a job more, by the plain mod
 ) {
   // A second healthy state is commonest just under recovery.
   system = samples.bystanders(seed)
-  thresholds = sweep.thresholds(system)
+  thresholds = sweep.thresholds(system).value
   traffic = thresholds.recovery() * (1.0 - 0.00001 * F64(1.02).powi(Int(level)))
   if not at(system, thresholds, traffic).seems_to_recover() { return }
 
@@ -95,7 +95,7 @@ test "a storm is shown that long steps would ring out of" {
 
 test "a storm is shown that only very short steps settle in, and recovery is below it" {
   system = samples.seesaw()
-  thresholds = sweep.thresholds(system)
+  thresholds = sweep.thresholds(system).value
   expect thresholds.recovery() < 0.8
 
   (traffic, loads) = each((1.0, "94.3% 148.7%"), (0.8, "94.9% 146.5%"))
@@ -109,7 +109,7 @@ test "no level inside a gap is called clear where the plain model finds a storm"
   // These systems have storms that come and go as traffic rises.
   systems = [158, 194, 13443, 14459, 17882, 129900].map(seed => samples.tangled(u32(seed)))
   system = (systems + [samples.relay()])[each(0..7)]
-  thresholds = sweep.thresholds(system)
+  thresholds = sweep.thresholds(system).value
   for step in 1..1000 {
     traffic = thresholds.recovery() * F64(1.001).powi(step)
     if at(system, thresholds, traffic).is_clear() {
@@ -120,7 +120,7 @@ test "no level inside a gap is called clear where the plain model finds a storm"
 
 test "both states are found at both ends of the gap" (seed: u32) {
   system = samples.generated(seed)
-  thresholds = sweep.thresholds(system)
+  thresholds = sweep.thresholds(system).value
 
   // A storm that lasts with no traffic needn't last all the way up to collapse.
   if thresholds is not :gap(_, _) or thresholds.recovery() == 0.0 { return }
@@ -130,7 +130,7 @@ test "both states are found at both ends of the gap" (seed: u32) {
 
 test "every state at a level is steady at that level, wherever it started" (seed: u32, level: u8) {
   system = samples.tangled(seed)
-  thresholds = sweep.thresholds(system)
+  thresholds = sweep.thresholds(system).value
   traffic = max(thresholds.collapse(), 0.001) * (F64(level) + 1.0) / 200.0
   for state in at(system, thresholds, traffic).states {
     plain.expect_steady(system, traffic, state.attempts)
@@ -139,7 +139,7 @@ test "every state at a level is steady at that level, wherever it started" (seed
 
 test "in every state, each job's retries are within its budget" (seed: u32, level: u8) {
   system = samples.flaky(seed)
-  thresholds = sweep.thresholds(system)
+  thresholds = sweep.thresholds(system).value
   traffic = max(thresholds.collapse(), 0.001) * (F64(level) + 1.0) / 200.0
   for state in at(system, thresholds, traffic).states {
     plain.expect_steady(system, traffic, state.attempts)
@@ -151,14 +151,14 @@ test "in every state, each job's retries are within its budget" (seed: u32, leve
 }
 
 test "the levels shown are round, and pass collapse" {
-  expect worth_showing(sweep.thresholds(one_pool(6, [job(2.0, none, 0)])))
+  expect worth_showing(sweep.thresholds(one_pool(6, [job(2.0, none, 0)])).value)
     == [0.5, 1.0, 1.5, 2.0, 2.5, 3.0, 3.5]
-  expect worth_showing(sweep.thresholds(one_pool(3, [job(4.0, none, 0)])))
+  expect worth_showing(sweep.thresholds(one_pool(3, [job(4.0, none, 0)])).value)
     == [0.1, 0.2, 0.3, 0.4, 0.5, 0.6, 0.7, 0.8]
 }
 
 test "the levels shown are few, and never step over a gap" (seed: u32) {
-  thresholds = sweep.thresholds(samples.generated(seed))
+  thresholds = sweep.thresholds(samples.generated(seed)).value
   shown = worth_showing(thresholds)
   expect shown.size <= 12
   if thresholds is :gap(_, _) {

@@ -118,8 +118,8 @@ fn worst_share(job: Job, position: Size, shown: State, outcomes: [State?]) -> Ch
 
 // A quick test that every safe level passes. It only tries a backlog in every pool.
 pub fn could_spare_jobs(system: System, traffic: F64) -> Bool {
-  shown = steady.after_spike(system, traffic, :nowhere) else return false
-  worse_off(system, shown, [steady.after_spike(system, traffic, :everywhere)]).is_empty()
+  shown = steady.after_spike(system, traffic, :nowhere).value else return false
+  worse_off(system, shown, [steady.after_spike(system, traffic, :everywhere).value]).is_empty()
 }
 
 // A quick test that every safe level passes, since its healthy state is the one reached from idle.
@@ -127,7 +127,7 @@ pub fn could_spare_jobs(system: System, traffic: F64) -> Bool {
 pub fn could_keep_limits(system: System, traffic: F64) -> Metered<Bool> {
   if not system.has_limit() { return Metered { value: true, effort: 0 } }
 
-  idle = steady.metered_after_spike(system, traffic, :nowhere)
+  idle = steady.after_spike(system, traffic, :nowhere)
   value = idle.value is some(state) and over_limit(system, state).is_empty()
   Metered { value, effort: idle.effort }
 }

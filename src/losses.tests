@@ -4,7 +4,7 @@ import ./samples { job, one_pool }
 // chance of e^(-10 * (1 - load)).
 fn loaded_to(load: F64) -> State {
   system = one_pool(1, [job(1e-9, 10.0, 0), job(load, none, 0)])
-  steady.after_spike(system, 1.0, :nowhere) else panic("nothing is retried")
+  steady.after_spike(system, 1.0, :nowhere).value else panic("nothing is retried")
 }
 
 fn shares_worse_off(rare: Job, shown: F64, later: [F64]) -> List<Text> {

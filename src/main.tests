@@ -483,7 +483,7 @@ test "so do those for systems with failures and budgets" (seed: u32, level: u8) 
   for edit pool in described.pools { pool.bounds.high = min(pool.bounds.high, 1000) }
 
   // A budget is only found below or near collapse.
-  collapse = max(sweep.thresholds(described).collapse(), 0.001)
+  collapse = max(sweep.thresholds(described).value.collapse(), 0.001)
   with_tool(() => {
     _ = expect_promises_kept(described, collapse * (F64(level) + 100.0) / 300.0)
   })
@@ -494,7 +494,7 @@ test "and those for systems with limits, which they never leave LOSSY" (seed: u3
   var described = samples.limited(seed)
   for edit pool in described.pools { pool.bounds.high = min(pool.bounds.high, 1000) }
 
-  collapse = max(sweep.thresholds(described).collapse(), 0.001)
+  collapse = max(sweep.thresholds(described).value.collapse(), 0.001)
   with_tool(() => {
     _ = expect_promises_kept(described, collapse * (F64(level) + 100.0) / 300.0)
   })

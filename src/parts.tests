@@ -15,8 +15,8 @@ test "a part's storm is a steady state of the whole" {
   (position, overloaded, throttled): (Int, List<Size>, List<Size>) =
     each((1, [], [2]), (2, [3, 4], []))
   chosen = of(whole)[position]
-  storm = steady.after_spike(chosen.system, 1.0, :everywhere)
-  state = states.with_part(steady.after_spike(whole, 1.0, :nowhere), chosen, storm)
+  storm = steady.after_spike(chosen.system, 1.0, :everywhere).value
+  state = states.with_part(steady.after_spike(whole, 1.0, :nowhere).value, chosen, storm)
     else panic("both settle")
 
   plain.expect_steady(whole, 1.0, state.attempts)

@@ -13,20 +13,20 @@ import ./sweep { Thresholds }
 
 pub fn write(system: System, traffic: F64) -> Text {
   // Each state that's found at the level that was asked about has its section in the report.
-  claim every state in levels.at(system, sweep.thresholds(system), traffic).states {
+  claim every state in levels.at(system, sweep.thresholds(system).value, traffic).states {
     result.contains(details(system, traffic, state))
   }
 
   // So do the verdict on that level, and the table of states at other levels.
-  claim result.contains(verdict(levels.at(system, sweep.thresholds(system), traffic)))
-  claim if not levels.listed(system, sweep.thresholds(system)).is_empty() {
-    result.contains(overview(system, levels.listed(system, sweep.thresholds(system))))
+  claim result.contains(verdict(levels.at(system, sweep.thresholds(system).value, traffic)))
+  claim if not levels.listed(system, sweep.thresholds(system).value).is_empty() {
+    result.contains(overview(system, levels.listed(system, sweep.thresholds(system).value)))
   }
 
   // The thresholds are given with any warning about them.
-  claim result.contains(summary(system, sweep.thresholds(system)))
+  claim result.contains(summary(system, sweep.thresholds(system).value))
 
-  thresholds = sweep.thresholds(system)
+  thresholds = sweep.thresholds(system).value
   level = levels.at(system, thresholds, traffic)
 
   var sections: List<Text> = [summary(system, thresholds), verdict(level)]

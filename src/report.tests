@@ -18,7 +18,7 @@ test "a system with no gap says so" {
 
 // The level under which the report says that the system recovers, if it gives one.
 fn printed_recovery(system: System) -> F64? {
-  text = summary(system, sweep.thresholds(system))
+  text = summary(system, sweep.thresholds(system).value)
   lines = text.lines()
   figure = match (try lines.get(1)).words().list() {
     ["Recovery", "begins", "below", level, ..] => level
@@ -49,7 +49,7 @@ test "at the printed recovery level, the report and the plain model agree that i
 ) {
   system = if is_tangled { samples.tangled(seed) } else { samples.generated(seed) }
   recovery = printed_recovery(system) else return
-  expect verdict(levels.at(system, sweep.thresholds(system), recovery)).contains("SAFE")
+  expect verdict(levels.at(system, sweep.thresholds(system).value, recovery)).contains("SAFE")
   expect plain.lasting_storm(system, recovery) is none
 }
 
@@ -66,7 +66,7 @@ test "a storm among many linked pools is either found or warned of" (
 
   // The plain model is too slow for the whole, so it judges each part alone.
   system = samples.linked(parts)
-  thresholds = sweep.thresholds(system)
+  thresholds = sweep.thresholds(system).value
   traffic = 0.5 + F64(level) / 100.0
   if verdict(levels.at(system, thresholds, traffic)).contains("SAFE") {
     expect parts.all(part => plain.lasting_storm(part, traffic * 0.99) is none)
@@ -89,14 +89,14 @@ test "a recovery level with no gap is warned of too, but not the lack of one" {
 
   page = Job { ..job(1.0, 30.0, 3), spawns: [Spawn { job: 0, count: 0.5 }] }
   endless = samples.linked(List.filled(9, one_pool(8, [page, job(0.0, none, 0)])))
-  thresholds = sweep.thresholds(endless)
+  thresholds = sweep.thresholds(endless).value
   expect summary(endless, thresholds).ends_with(" can't keep up.\n")
   expect outlook(endless, thresholds).ends_with("and no recovery is found.\n")
 }
 
 // Asks about levels from below recovery to past collapse.
 fn expect_no_comfort_inside_gap(system: System) {
-  thresholds = sweep.thresholds(system)
+  thresholds = sweep.thresholds(system).value
   recovery = printed_recovery(system) else 0.0
   low = max(recovery * 0.99, branches.least_traffic)
   for step in 0..=50 {
@@ -122,7 +122,7 @@ test "nor is one where storms come and go as traffic rises" {
 test "a clear level is AT RISK from 0.1% above recovery, or if there's no recovery" {
   // The thresholds are another system's, which recovers at 0.5x or never.
   quiet = one_pool(100, [job(1.0, none, 0)])
-  half = sweep.thresholds(one_pool(8, [job(4.0, 20.0, 3)]))
+  half = sweep.thresholds(one_pool(8, [job(4.0, 20.0, 3)])).value
   expect finding(levels.at(quiet, half, 0.50049)).starts_with("SAFE")
   expect finding(levels.at(quiet, half, 0.50051)).starts_with("AT RISK")
   expect finding(levels.at(quiet, :never_healthy, 0.001)).starts_with("AT RISK")
@@ -130,7 +130,7 @@ test "a clear level is AT RISK from 0.1% above recovery, or if there's no recove
 
 test "a level inside the gap is AT RISK and not UNSURE, but keeps its row in the table" {
   system = samples.side_by_side([samples.linked(samples.three_copies()), samples.dips()])
-  level = levels.at(system, sweep.thresholds(system), 1.1)
+  level = levels.at(system, sweep.thresholds(system).value, 1.1)
   expect verdict(level)
     == "At 1.1x the system is AT RISK: it's healthy, but may not recover after a spike.\n"
       + "No storm was found at this level, but one lasts at lower traffic.\n"
@@ -141,7 +141,8 @@ test "a storm that needs no traffic is given no recovery level" {
   page = Job { ..job(1.0, 30.0, 3), spawns: [Spawn { job: 0, count: 0.5 }] }
   expect first_lines(one_pool(8, [page]), 1.0, 2)[1]
     == "Recovery never begins: with no traffic, main can't keep up."
-  expect then_line(sweep.thresholds(one_pool(8, [page]))).ends_with("and no recovery is found.\n")
+  expect then_line(sweep.thresholds(one_pool(8, [page])).value)
+    .ends_with("and no recovery is found.\n")
 }
 
 test "a storm that needs a trickle of traffic isn't said to last with none" {
@@ -149,7 +150,7 @@ test "a storm that needs a trickle of traffic isn't said to last with none" {
   system = one_pool(4, [job(5.0, 30.0, 1_000_000)])
   expect first_lines(system, 0.5, 2)[1]
     == "No recovery was found: even at 0.000001x, main can't keep up."
-  expect then_line(sweep.thresholds(system)).ends_with("and no recovery is found.\n")
+  expect then_line(sweep.thresholds(system).value).ends_with("and no recovery is found.\n")
 }
 
 test "a storm lasts with no traffic while other jobs die away" {
@@ -163,7 +164,7 @@ test "the report says that a storm lasts with no traffic only if it does" (seed:
   var system = samples.generated(seed)
   for edit each in system.jobs { each.per_second *= F64(10).powi(Int(scale) % 8) }
 
-  thresholds = sweep.thresholds(system)
+  thresholds = sweep.thresholds(system).value
   :gap(recovery, _) = thresholds else return
   storm = recovery.state else return
   if summary(system, thresholds).contains("with no traffic") {
@@ -207,7 +208,7 @@ test "a tight budget makes a pool collapse by being throttled, before it's full"
 
 test "throttled and overloaded pools are named together, in the order they were described" {
   system = samples.side_by_side([samples.checkout(41), one_pool(1, [job(2.0, none, 0)])])
-  storm = steady.after_spike(system, 1.0, :everywhere) else panic("the storm settles")
+  storm = steady.after_spike(system, 1.0, :everywhere).value else panic("the storm settles")
   expect trouble(system, storm) == "web (throttled), main can't keep up"
   expect overview_row(system, 1.0, storm).last() == "web (throttled), main"
 }
@@ -245,7 +246,7 @@ test "a budget is only offered to an unsafe system that has failures or a budget
 }
 
 fn verdict_on(system: System, traffic: F64) -> Text {
-  verdict(levels.at(system, sweep.thresholds(system), traffic))
+  verdict(levels.at(system, sweep.thresholds(system).value, traffic))
 }
 
 // A system of its own, which gives up 3% of its jobs at any traffic that it can bear.
@@ -262,7 +263,7 @@ test "a job that's over its limit is named last under UNSURE or AT RISK" {
       + lossy_part_line
 
   dips = samples.side_by_side([samples.dips(), lossy_part()])
-  level = levels.at(dips, sweep.thresholds(dips), 1.0)
+  level = levels.at(dips, sweep.thresholds(dips).value, 1.0)
   at_risk = "At 1x the system is AT RISK: it's healthy, but may not recover after a spike.\n"
   expect verdict(level)
     == at_risk
@@ -343,7 +344,7 @@ test "limits change the verdict as the table says, and no state or threshold" (
 ) {
   var system = samples.limited(seed)
   for edit each in system.pools { each.bounds.high = min(each.bounds.high, 1000) }
-  traffic = max(sweep.thresholds(system).collapse(), 0.001) * (F64(level) + 1.0) / 230.0
+  traffic = max(sweep.thresholds(system).value.collapse(), 0.001) * (F64(level) + 1.0) / 230.0
   expect_limits_only_change_verdict(system, traffic)
 }
 
@@ -364,8 +365,8 @@ fn expect_limits_only_change_verdict(system: System, traffic: F64) {
   expect unaffected_sections(printed) == unaffected_sections(before)
 
   // A spike that takes a job over its limit leaves it worse off, so limits can add to those jobs.
-  found = levels.at(unlimited, sweep.thresholds(unlimited), traffic)
-  worse_off = levels.at(system, sweep.thresholds(system), traffic).worse_off
+  found = levels.at(unlimited, sweep.thresholds(unlimited).value, traffic)
+  worse_off = levels.at(system, sweep.thresholds(system).value, traffic).worse_off
   expect found.worse_off.all(setback => worse_off.has(setback))
   for setback in worse_off {
     expect found.worse_off.has(setback)
@@ -405,7 +406,7 @@ test "if limits rule out every cure, those without limits are given instead" (
 ) {
   var system = samples.limited(seed)
   for edit each in system.pools { each.bounds.high = min(each.bounds.high, 1000) }
-  traffic = max(sweep.thresholds(system).collapse(), 0.001) * (1.2 - F64(level) / 300.0)
+  traffic = max(sweep.thresholds(system).value.collapse(), 0.001) * (1.2 - F64(level) / 300.0)
   sections = safety_sections(write(system, traffic))
 
   for edit each in system.jobs { each.max_given_up_percent = none }
@@ -539,7 +540,7 @@ test "the report shows each state, and no finite wait beside an overload" (seed:
   traffic = 0.02 * (F64(level) + 1.0)
   lines = write(system, traffic).lines().map(line => Text(line))
 
-  states = levels.at(system, sweep.thresholds(system), traffic).states
+  states = levels.at(system, sweep.thresholds(system).value, traffic).states
   swamped = states.count(state => state.is_swamped())
   expect lines.count(line => line.starts_with("Swamped state")) == swamped
   expect lines.count(line => line.starts_with("Healthy state")) == states.size - swamped
@@ -575,13 +576,13 @@ test "adding an unrelated pool never makes a level seem to recover, nor raises r
     else => samples.flaky(seed)
   }
 
-  var before = sweep.thresholds(system)
+  var before = sweep.thresholds(system).value
   traffic = max(before.recovery(), 0.001) * (1.2 - F64(level) / 500.0)
   var full = max(before.recovery(), 0.001) * 1.4
   for _ in 0..8 {
     full *= 0.85 + 0.15 * rng.float()
     larger = samples.side_by_side([system, samples.full_at(full)])
-    after = sweep.thresholds(larger)
+    after = sweep.thresholds(larger).value
     expect after.recovery() <= before.recovery() * 1.0001
     if levels.at(larger, after, traffic).seems_to_recover() {
       expect levels.at(system, before, traffic).seems_to_recover()

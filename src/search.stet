@@ -70,16 +70,16 @@ fn relax(
   claim if check(old values).value { check(result.values).value }
   claim if not result.gave_up { has_no_slack(dials, result.values, check) }
 
-  var budget = Budget { left: most_effort }
-  values = relax_in_turn(dials, values, edit budget, check)
+  var allowance = Allowance { left: most_effort }
+  values = relax_in_turn(dials, values, edit allowance, check)
 
   // Moving one setting can make room for another that was moved before it.
-  while find_slack(dials, values, edit budget, check) is some(at) {
+  while find_slack(dials, values, edit allowance, check) is some(at) {
     values[at] = dials[at].step_from(values[at])
-    values[at] = nearest_passing(values, at, dials[at].wanted, edit budget, check)
+    values[at] = nearest_passing(values, at, dials[at].wanted, edit allowance, check)
   }
 
-  Found { values, gave_up: budget.has_refused }
+  Found { values, gave_up: allowance.has_refused }
 }
 
 // Raised settings that feed each other only come down a little at a time if they take turns. This
@@ -95,10 +95,10 @@ fn shrink_together(
   claim is_within(dials, result)
   claim if check(values).value { check(result).value }
 
-  var budget = Budget { left: most_effort }
+  var allowance = Allowance { left: most_effort }
   for halvings in reverse 1..20 {  // Twenty would take back a raise of a million.
     trial = List.filled_by(dials.size, at => dials[at].shrunk(values[at], halvings))
-    if trial != values and budget.passes(trial, check) { return trial }
+    if trial != values and allowance.passes(trial, check) { return trial }
   }
 
   values
@@ -110,10 +110,11 @@ fn Dial.shrunk(self, value: Int, halvings: Int) -> Int {
   if value > @wanted { @wanted + ((value - @wanted) >> halvings) } else { value }
 }
 
-type Budget { left: Int, has_refused: Bool = false }
+// The effort that one stage of the search may still spend.
+type Allowance { left: Int, has_refused: Bool = false }
 
-// Once the budget is spent, every trial fails unchecked, so the search ends where it stands.
-fn Budget.passes(edit self, trial: [Int], check: fn([Int]) -> Metered<Bool>) -> Bool {
+// Once the allowance is spent, every trial fails unchecked, so the search ends where it stands.
+fn Allowance.passes(edit self, trial: [Int], check: fn([Int]) -> Metered<Bool>) -> Bool {
   if @left <= 0 {
     @has_refused = true
     return false
@@ -132,7 +133,7 @@ fn Dial.step_from(self, value: Int) -> Int {
 fn find_slack(
   dials: [Dial],
   values: [Int],
-  edit budget: Budget,
+  edit allowance: Allowance,
   check: fn([Int]) -> Metered<Bool>,
 ) -> Size? {
   claim if result is some(at) {
@@ -141,7 +142,7 @@ fn find_slack(
       and check(values.with_item_at(at, dials[at].step_from(values[at]))).value
   }
 
-  claim if result is none and not budget.has_refused {
+  claim if result is none and not allowance.has_refused {
     every at in 0..dials.size {
       values[at] == dials[at].wanted
         or not check(values.with_item_at(at, dials[at].step_from(values[at]))).value
@@ -152,7 +153,7 @@ fn find_slack(
     if values[at] == dial.wanted { continue }
     var trial = copy values
     trial[at] = dial.step_from(values[at])
-    if budget.passes(trial, check) { return at }
+    if allowance.passes(trial, check) { return at }
   }
 
   none
@@ -161,7 +162,7 @@ fn find_slack(
 fn relax_in_turn(
   dials: [Dial],
   take values: List<Int>,
-  edit budget: Budget,
+  edit allowance: Allowance,
   check: fn([Int]) -> Metered<Bool>,
 ) -> List<Int> {
   proved require is_within(dials, values)
@@ -174,14 +175,14 @@ fn relax_in_turn(
   while at < dials.size {
     end = min(at + width, dials.size)
     restored = restore(dials, values, at, end)
-    if restored == values or budget.passes(restored, check) {
+    if restored == values or allowance.passes(restored, check) {
       values = restored
       width = 2 * (end - at)
       at = end
     } else if end - at > 1 {
       width = (end - at) / 2
     } else {
-      values[at] = nearest_passing(values, at, dials[at].wanted, edit budget, check)
+      values[at] = nearest_passing(values, at, dials[at].wanted, edit allowance, check)
       at += 1
     }
   }
@@ -198,7 +199,7 @@ fn nearest_passing(
   values: [Int],
   at: Size,
   failing: Int,
-  edit budget: Budget,
+  edit allowance: Allowance,
   check: fn([Int]) -> Metered<Bool>,
 ) -> Int {
   claim min(values[at], failing) <= result <= max(values[at], failing)
@@ -211,7 +212,7 @@ fn nearest_passing(
 
     middle = good + (bad - good) / 2
     trial[at] = middle
-    if budget.passes(trial, check) { good = middle } else { bad = middle }
+    if allowance.passes(trial, check) { good = middle } else { bad = middle }
   }
 
   good

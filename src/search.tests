@@ -13,10 +13,10 @@ test "settings move up or down to the edge of what passes" {
     == [2, 5, 37]
 }
 
-test "the answer passes, and no setting can move further" (wanted: List<u8>, budget: u8) {
+test "the answer passes, and no setting can move further" (wanted: List<u8>, total: u8) {
   dials = wanted.map(value => dial(0, value, 255))
-  found = relaxed(dials, List.filled(dials.size, 0), values => values.sum() <= budget)
-  expect found.sum() == min(Int(budget), wanted.sum(value => Int(value)))
+  found = relaxed(dials, List.filled(dials.size, 0), values => values.sum() <= total)
+  expect found.sum() == min(Int(total), wanted.sum(value => Int(value)))
   for at, value in found { expect value <= wanted[at] }
 }
 

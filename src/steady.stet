@@ -39,19 +39,17 @@ pub fn after_traffic_stops(system: System, storm: State) -> State? {
 
 // Returns the state that the system reaches after a spike, or none if it doesn't settle. With no
 // backlog, that's the state that it reaches from idle.
-pub fn after_spike(system: System, traffic: F64, backlog: Backlog) -> State? {
-  // A spike that leaves a pool throttled never counts as having cleared.
-  claim if result is some(state) and not state.is_swamped() { states.is_unthrottled(system, state) }
-
-  metered_after_spike(system, traffic, backlog).value
-}
-
-pub fn metered_after_spike(
+pub fn after_spike(
   system: System,
   traffic: F64,
   backlog: Backlog,
   clearing: Clearing = :checked,
 ) -> Metered<State?> {
+  // A spike that leaves a pool throttled never counts as having cleared.
+  claim if result.value is some(state) and not state.is_swamped() {
+    states.is_unthrottled(system, state)
+  }
+
   var effort = 0
   peak = build_up(system, traffic, backlog).charge(edit effort)
   is_large_group = backlog is :in_pools(pools) and pools.size > largest_checked_group
@@ -148,11 +146,7 @@ fn state_by_true_path(system: System, traffic: F64, take attempts: List<F64>) ->
 // The pools that a storm could overload at this traffic or below, or throttle at this traffic. It's
 // worked out as if no job were ever crowded out by another, since less traffic or a smaller backlog
 // then never adds work.
-pub fn pools_at_risk(system: System, traffic: F64) -> List<Size> {
-  metered_pools_at_risk(system, traffic).value
-}
-
-pub fn metered_pools_at_risk(system: System, traffic: F64) -> Metered<List<Size>> {
+pub fn pools_at_risk(system: System, traffic: F64) -> Metered<List<Size>> {
   var attempts = List.filled(system.jobs.size, 0.0), effort = 0
 
   // The rates come down from above, so they're high enough even if they don't settle.

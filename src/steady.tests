@@ -7,7 +7,7 @@ import ./sweep
 fn is_close(a: F64, b: F64) -> Bool { (a - b).abs() <= 1e-7 * b.abs() }
 
 fn reached(system: System, traffic: F64, backlog: Backlog) -> State {
-  after_spike(system, traffic, backlog) else panic("the system didn't settle")
+  after_spike(system, traffic, backlog).value else panic("the system didn't settle")
 }
 
 test "one traffic level can have a healthy and a swamped state" {
@@ -78,7 +78,7 @@ test "a loop of ten thousand spawns settles" {
 test "every state that's reached is steady by a plain model" (seed: u32, level: u8, spike: Bool) {
   system = samples.generated(seed)
   traffic = 0.02 * (F64(level) + 1.0)
-  state = after_spike(system, traffic, if spike { :everywhere } else { :nowhere }) else return
+  state = after_spike(system, traffic, if spike { :everywhere } else { :nowhere }).value else return
   plain.expect_steady(system, traffic, state.attempts)
 
   for position, queue in state.queues {
@@ -90,7 +90,7 @@ test "every state that's reached is steady by a plain model" (seed: u32, level: 
 test "the plain model agrees about what becomes of flaky jobs" (seed: u32, level: u8, spike: Bool) {
   system = samples.flaky(seed)
   traffic = 0.02 * (F64(level) + 1.0)
-  state = after_spike(system, traffic, if spike { :everywhere } else { :nowhere }) else return
+  state = after_spike(system, traffic, if spike { :everywhere } else { :nowhere }).value else return
   plain.expect_steady(system, traffic, state.attempts)
 
   for kind in system.jobs {
@@ -131,8 +131,8 @@ test "no pool is throttled or overloaded that isn't at risk at that traffic" (
   share: u8,
 ) {
   system = samples.flaky(seed)
-  traffic = max(sweep.thresholds(system).collapse(), 0.001) * (F64(share) + 250.0) / 512.0
-  at_risk = pools_at_risk(system, traffic)
+  traffic = max(sweep.thresholds(system).value.collapse(), 0.001) * (F64(share) + 250.0) / 512.0
+  at_risk = pools_at_risk(system, traffic).value
   storm = plain.lasting_storm(system, traffic) else return
   expect storm.all(pool => at_risk.has(pool))
 }
@@ -144,7 +144,7 @@ test "no pool is overloaded that isn't at risk, at that traffic or below" (
 ) {
   system = samples.tangled(seed)
   top = 0.02 * (F64(level) + 1.0)
-  at_risk = pools_at_risk(system, top)
+  at_risk = pools_at_risk(system, top).value
   storm = plain.lasting_storm(system, top * (F64(share) + 1.0) / 256.0) else return
   expect storm.all(pool => at_risk.has(pool))
 }
@@ -155,7 +155,7 @@ test "a backlog in just the pools of a lasting storm leads to that storm" {
     system = samples.tangled(u32(seed))
     traffic = F64(10).pow(F64(seed * 37 % 256) / 85.0 - 2.0)
     for storm in plain.lasting_storms(system, traffic) {
-      state = after_spike(system, traffic, :in_pools(storm))
+      state = after_spike(system, traffic, :in_pools(storm)).value
       if state.map(found => found.overloaded_pools()) != storm { missed.push_unique(seed) }
     }
   }
@@ -171,8 +171,8 @@ test "a backlog that exactly replaces itself never clears, and that's quick to f
 ) {
   system = samples.self_fed(seed)
   traffic = F64(10).powi(-(Int(scale) % 7))
-  spike = metered_after_spike(system, traffic, :in_pools([0]))
-  at_risk = metered_pools_at_risk(system, traffic)
+  spike = after_spike(system, traffic, :in_pools([0]))
+  at_risk = pools_at_risk(system, traffic)
   expect spike.value is some(storm) and storm.queues[0].is_overloaded() and at_risk.value.has(0)
 
   // That's a few milliseconds.

@@ -55,9 +55,7 @@ fn Plan.stops_below(self, top: F64) -> List<F64> {
   }
 }
 
-pub fn thresholds(system: System) -> Thresholds { metered_thresholds(system).value }
-
-pub fn metered_thresholds(system: System) -> Metered<Thresholds> {
+pub fn thresholds(system: System) -> Metered<Thresholds> {
   if parts.is_one_piece(system) { return find_thresholds(system, :as_one_piece) }
 
   var searched = List<SearchedPart>(), effort = 0
@@ -95,7 +93,7 @@ fn find_thresholds(system: System, plan: Plan) -> Metered<Thresholds> {
   if not is_narrow { return Metered { value: :gap(recovery, collapse), effort } }
 
   // A gap this narrow is reported as one level, which has to be its lower end.
-  state = steady.metered_after_spike(system, traffic, :nowhere).charge(edit effort)
+  state = steady.after_spike(system, traffic, :nowhere).charge(edit effort)
   Metered { value: :no_gap(Collapse { ..collapse, last: Point { traffic, state } }), effort }
 }
 
@@ -109,7 +107,7 @@ spec fn has_no_storm(system: System, plan: Plan, traffic: F64) -> Bool {
 // Returns none if the system isn't healthy even at the least traffic.
 fn find_collapse(system: System, plan: Plan) -> Metered<Collapse?> {
   var effort = 0
-  state = steady.metered_after_spike(system, least_traffic, :nowhere).charge(edit effort)
+  state = steady.after_spike(system, least_traffic, :nowhere).charge(edit effort)
   if not is_healthy(state) { return Metered { value: none, effort } }
 
   var below = Point { traffic: least_traffic, state }
@@ -151,7 +149,7 @@ fn SearchedPart.last_storm_in(self, whole: System) -> Metered<Point> {
     :gap(recovery, _) => recovery
   }
 
-  idle = steady.metered_after_spike(whole, storm.traffic, :nowhere)
+  idle = steady.after_spike(whole, storm.traffic, :nowhere)
   state = states.with_part(idle.value, @part, storm.state)
   Metered { value: Point { ..storm, state }, effort: idle.effort }
 }
@@ -162,7 +160,7 @@ fn SearchedPart.last_storm_in(self, whole: System) -> Metered<Point> {
 fn find_storm(system: System, top: F64, coverage: Coverage) -> Metered<(Point, Backlog)?> {
   claim if result.value is none {
     every backlog in backlogs.spikes(system) {
-      is_healthy(steady.after_spike(system, top, backlog))
+      is_healthy(steady.after_spike(system, top, backlog).value)
     }
   }
 
@@ -171,7 +169,7 @@ fn find_storm(system: System, top: F64, coverage: Coverage) -> Metered<(Point, B
   for level in reverse 0..=coverage.intervals {
     if found is not none { break }
     traffic = max(top * F64(level) / F64(coverage.intervals), least_traffic)
-    at_risk = steady.metered_pools_at_risk(system, traffic).charge(edit effort)
+    at_risk = steady.pools_at_risk(system, traffic).charge(edit effort)
     if at_risk.is_empty() and not system.has_budget() { break }
     spikes = [Backlog.everywhere] + backlogs.linked_spikes(system, at_risk)
     found = first_storm(system, traffic, spikes).charge(edit effort)
@@ -183,12 +181,14 @@ fn find_storm(system: System, top: F64, coverage: Coverage) -> Metered<(Point, B
 fn first_storm(system: System, traffic: F64, spikes: [Backlog]) -> Metered<(Point, Backlog)?> {
   claim match result.value {
     some((storm, _)) => not is_healthy(storm.state)
-    none => every backlog in spikes { is_healthy(steady.after_spike(system, traffic, backlog)) }
+    none => every backlog in spikes {
+      is_healthy(steady.after_spike(system, traffic, backlog).value)
+    }
   }
 
   var effort = 0
   for backlog in spikes {
-    state = steady.metered_after_spike(system, traffic, backlog).charge(edit effort)
+    state = steady.after_spike(system, traffic, backlog).charge(edit effort)
     if not is_healthy(state) {
       return Metered { value: (Point { traffic, state }, backlog), effort }
     }
@@ -203,23 +203,28 @@ fn closed_gap_floor(collapse: Collapse) -> F64 { collapse.last.traffic * (1.0 - 
 // Whether a recovery level was found, by a search that left out some backlogs there.
 pub fn is_recovery_unsure(system: System, thresholds: Thresholds) -> Bool {
   thresholds.recovery() > 0.0
-    and backlogs.is_cut_short(system, steady.pools_at_risk(system, thresholds.cleared()))
+    and backlogs.is_cut_short(system, steady.pools_at_risk(system, thresholds.cleared()).value)
 }
 
 // A quick test, which nearly always agrees with whether `thresholds` would be `:no_gap`.
-pub fn seems_to_have_no_gap(system: System, edit effort: Int) -> Bool {
-  collapse = find_collapse(system, :as_one_piece).charge(edit effort) else return false
+pub fn seems_to_have_no_gap(system: System) -> Metered<Bool> {
+  var effort = 0
+  collapse = find_collapse(system, :as_one_piece).charge(edit effort)
+    else return Metered { value: false, effort }
   traffic = closed_gap_floor(collapse)
-  steady.metered_pools_at_risk(system, traffic).charge(edit effort).is_empty()
+  value = steady.pools_at_risk(system, traffic).charge(edit effort).is_empty()
     or find_storm(system, traffic, :both_ends).charge(edit effort) is none
+  Metered { value, effort }
 }
 
 // This is a quick test too. It looks at this traffic and the least, but not between them.
-pub fn seems_safe(system: System, traffic: F64, edit effort: Int) -> Bool {
-  at_risk = steady.metered_pools_at_risk(system, traffic).charge(edit effort)
-  if at_risk.is_empty() { return true }
-  not backlogs.is_cut_short(system, at_risk)
-    and find_storm(system, traffic, :both_ends).charge(edit effort) is none
+pub fn seems_safe(system: System, traffic: F64) -> Metered<Bool> {
+  var effort = 0
+  at_risk = steady.pools_at_risk(system, traffic).charge(edit effort)
+  value = at_risk.is_empty()
+    or (not backlogs.is_cut_short(system, at_risk)
+      and find_storm(system, traffic, :both_ends).charge(edit effort) is none)
+  Metered { value, effort }
 }
 
 // Follows the storm that's last to clear upward to this traffic, and returns it if it lasts that

@@ -17,19 +17,19 @@ test "with one worker, both thresholds match the curve of traffic against load" 
     highest = max(highest, load * (1.0 - chance) / (1.0 - chance.powi(retries + 1)))
   }
 
-  found = thresholds(one_pool(1, [job(1.0, timeout, retries)]))
+  found = thresholds(one_pool(1, [job(1.0, timeout, retries)])).value
   expect is_close(found.collapse(), highest)
   expect is_close(found.recovery(), 1.0 / F64(retries + 1))
 }
 
 test "without retries there's no gap, and collapse begins at capacity" {
-  found = thresholds(one_pool(8, [job(2.0, each(none, some(10.0)), 0)]))
+  found = thresholds(one_pool(8, [job(2.0, each(none, some(10.0)), 0)])).value
   expect found is :no_gap(_)
   expect is_close(found.collapse(), 4.0) and found.recovery() == found.collapse()
 }
 
 test "a few retries of a rare job open no gap" {
-  expect thresholds(one_pool(8, [job(4.0, none, 0), job(0.01, 5.0, 2)])) is :no_gap(_)
+  expect thresholds(one_pool(8, [job(4.0, none, 0), job(0.01, 5.0, 2)])).value is :no_gap(_)
 }
 
 test "a storm is found even where another pool's storm would starve it" {
@@ -38,22 +38,22 @@ test "a storm is found even where another pool's storm would starve it" {
   feeder = Job { ..job(1.0, none, 0), spawns: [Spawn { job: 2, count: 1.0 }] }
   child = Job { ..job(0.0, 30.0, 3), pool: 1 }
   system = System { pools: [pool("a", 10), pool("b", 3)], jobs: [flood, feeder, child] }
-  expect is_close(thresholds(system).recovery(), 0.75)
+  expect is_close(thresholds(system).value.recovery(), 0.75)
 }
 
 test "retries in a loop of spawns can keep a storm going with no traffic" {
   page = Job { ..job(1.0, 30.0, 3), spawns: [Spawn { job: 0, count: 0.5 }] }
-  found = thresholds(one_pool(8, [page]))
+  found = thresholds(one_pool(8, [page])).value
   expect found.collapse() > 1.0 and found.recovery() == 0.0
 }
 
 test "a storm that's lost on the way down is found again" {
   // Two pools keep each other swamped, but a long step down lets one of them recover.
-  expect thresholds(samples.generated(3048345018)).recovery() == 0.0
+  expect thresholds(samples.generated(3048345018)).value.recovery() == 0.0
 }
 
 test "a storm that lasts only at low traffic is found" {
-  expect thresholds(samples.generated(each(2810, 12893, 57775))).recovery() == 0.0
+  expect thresholds(samples.generated(each(2810, 12893, 57775))).value.recovery() == 0.0
 }
 
 test "a storm is found where two pools push back on each other hard" {
@@ -69,19 +69,19 @@ test "a storm is found where two pools push back on each other hard" {
     ]}
     """)
 
-  found = thresholds(system)
+  found = thresholds(system).value
   expect found.recovery() < 2.5 < found.collapse()
 }
 
 // Checks that the plain model finds a storm at the recovery level, and none just under it.
 fn expect_exact_recovery(system: System) {
-  recovery = thresholds(system).recovery()
+  recovery = thresholds(system).value.recovery()
   expect plain.lasting_storm(system, recovery * 1.001) is not none
   expect plain.lasting_storm(system, recovery * 0.999) is none
 }
 
 test "a storm is found that needs a backlog in two pools out of three" {
-  expect is_close(thresholds(samples.two_of_three()).recovery(), 1.5)
+  expect is_close(thresholds(samples.two_of_three()).value.recovery(), 1.5)
   expect_exact_recovery(samples.two_of_three())
   expect_exact_recovery(samples.tangled(each(2836, 3145, 3704, 6647, 24253)))
 }
@@ -89,7 +89,7 @@ test "a storm is found that needs a backlog in two pools out of three" {
 test "a storm that a budget holds short of overload isn't recovery" {
   system = samples.checkout(each(20, 41, 100))
   expect_exact_recovery(system)
-  expect thresholds(system) is :gap(recovery, _)
+  expect thresholds(system).value is :gap(recovery, _)
     and recovery.state is some(storm)
     and storm.throttled_pools == [0]
     and storm.queues[0].utilization() < 1.0
@@ -104,13 +104,13 @@ test "a throttled storm is found that needs a backlog in two pools out of three"
 test "collapse begins where a pool is first throttled, though it's healthy again higher up" {
   system = samples.diluted()
   expect plain.lasting_storm(system, 0.8) == [1] and plain.lasting_storm(system, 1.05) is none
-  expect thresholds(system) is :no_gap(_) and thresholds(system).collapse() < 0.6
+  expect thresholds(system).value is :no_gap(_) and thresholds(system).value.collapse() < 0.6
   expect_exact_recovery(system)
 }
 
 test "a throttled pool is looked for below a level where no pool is at risk" {
   system = samples.diluted()
-  expect steady.pools_at_risk(system, 1.05).is_empty()
+  expect steady.pools_at_risk(system, 1.05).value.is_empty()
   expect find_storm(system, 1.05, :every_level).value is not none
 }
 
@@ -118,20 +118,20 @@ test "a storm is found that lasts only in a middle range of traffic" {
   (seed, traffic) = each((158, 0.0229), (194, 0.348), (13443, 2.81), (14459, 0.374), (17882, 0.112))
   system = samples.tangled(u32(seed))
   expect plain.lasting_storm(system, traffic) is not none
-  expect thresholds(system).recovery() < traffic
+  expect thresholds(system).value.recovery() < traffic
   expect_exact_recovery(system)
 }
 
 test "a storm is found that one more overloaded pool would starve" {
   system = samples.tangled(129900)
   expect plain.lasting_storm(system, 0.11) == [2, 3]
-  expect thresholds(system).recovery() < 0.11
+  expect thresholds(system).value.recovery() < 0.11
   expect_exact_recovery(system)
 }
 
 test "a storm is still found when its system is described three times over" {
   system = samples.side_by_side(List.filled(each(1, 3), samples.three_of_four()))
-  expect is_close(thresholds(system).recovery(), 1.0)
+  expect is_close(thresholds(system).value.recovery(), 1.0)
 }
 
 test "unrelated systems recover when the slowest of them does" (picks: [(Bool, u8); 4]) {
@@ -141,8 +141,9 @@ test "unrelated systems recover when the slowest of them does" (picks: [(Bool, u
     part
   })
 
-  lowest = parts.map(part => thresholds(part).recovery()).min() else panic("there are four parts")
-  expect is_close(thresholds(samples.side_by_side(parts)).recovery(), lowest)
+  lowest =
+    parts.map(part => thresholds(part).value.recovery()).min() else panic("there are four parts")
+  expect is_close(thresholds(samples.side_by_side(parts)).value.recovery(), lowest)
 }
 
 test "a storm that's barely overloaded isn't shaken off by the solver's own steps" {
@@ -157,7 +158,7 @@ test "two long loops of spawns don't make a quiet system look broken" {
     Job { ..crawl, spawns: [Spawn { job: 1, count: 0.999 }] },
   ])
 
-  found = thresholds(system)
+  found = thresholds(system).value
   expect found is :no_gap(_) and is_close(found.collapse(), 20.0 / 1.5)
 }
 
@@ -167,13 +168,13 @@ test "a loop through fifty kinds of job doesn't either" {
     spawns: [Spawn { job: (step + 1) % 50, count: if step == 49 { 0.9 } else { 1.0 } }],
   })
 
-  expect steady.after_spike(one_pool(1000, steps), 1.0, :nowhere) is some(state)
+  expect steady.after_spike(one_pool(1000, steps), 1.0, :nowhere).value is some(state)
     and is_close(state.queues[0].load, 500.0)
 }
 
 test "jobs that replace themselves are never healthy" {
   page = Job { ..job(1.0, none, 0), spawns: [Spawn { job: 0, count: each(1.0, 2.0) }] }
-  expect thresholds(one_pool(8, [page])) is :never_healthy
+  expect thresholds(one_pool(8, [page])).value is :never_healthy
 }
 
 test "jobs that replace themselves are never healthy, however much room there is to grow" {
@@ -188,8 +189,8 @@ test "jobs that replace themselves are never healthy, however much room there is
   )
 
   system = one_pool(100, jobs)
-  expect thresholds(system) is :never_healthy
-  expect not is_healthy(steady.after_spike(system, 1.0, :nowhere))
+  expect thresholds(system).value is :never_healthy
+  expect not is_healthy(steady.after_spike(system, 1.0, :nowhere).value)
 }
 
 test "jobs that can fail only replace themselves if retries make up for the failures" {
@@ -200,33 +201,33 @@ test "jobs that can fail only replace themselves if retries make up for the fail
     spawns: [Spawn { job: 0, count: 1.0 }],
   }
 
-  expect thresholds(one_pool(100, [poll])) is :never_healthy
-  expect not is_healthy(steady.after_spike(one_pool(100, [poll]), 1.0, :nowhere))
+  expect thresholds(one_pool(100, [poll])).value is :never_healthy
+  expect not is_healthy(steady.after_spike(one_pool(100, [poll]), 1.0, :nowhere).value)
 
   // With no retries, a chain ends at its first failure, which is ten jobs in.
-  found = thresholds(one_pool(100, [Job { ..poll, retries: 0 }]))
+  found = thresholds(one_pool(100, [Job { ..poll, retries: 0 }])).value
   expect is_close(found.collapse(), 100.0 / (0.01 * poll.work_seconds))
 }
 
 test "no spike outlasts recovery, and nothing is healthy past collapse" (seed: u32, share: u8) {
   system = samples.generated(seed)
-  found = thresholds(system)
+  found = thresholds(system).value
   expect found.recovery() <= found.collapse()
 
   factor = 0.998 * (F64(share) + 1.0) / 256.0
   for backlog in backlogs.spikes(system) + [:nowhere] {
     if found.recovery() > 0.0 {
-      expect is_healthy(steady.after_spike(system, found.recovery() * factor, backlog))
+      expect is_healthy(steady.after_spike(system, found.recovery() * factor, backlog).value)
     }
 
     above = max(found.collapse(), least_traffic) / factor
-    expect not is_healthy(steady.after_spike(system, above, backlog))
+    expect not is_healthy(steady.after_spike(system, above, backlog).value)
   }
 }
 
 test "the plain model finds no storm below recovery, from any start" (seed: u32, share: u8) {
   system = samples.tangled(seed)
-  recovery = thresholds(system).recovery()
+  recovery = thresholds(system).value.recovery()
   for factor in [0.999, 0.999 * (F64(share) + 1.0) / 256.0] {
     if recovery * factor < least_traffic { continue }
     expect plain.lasting_storm(system, recovery * factor) is none
@@ -235,15 +236,15 @@ test "the plain model finds no storm below recovery, from any start" (seed: u32,
 
 test "nor does it with very short steps, where pools rock back and forth" (seed: u32, share: u8) {
   system = samples.jittered(samples.seesaw(), 1.5, seed)
-  traffic = thresholds(system).recovery() * 0.99 * (1.0 - F64(share) / 512.0)
+  traffic = thresholds(system).value.recovery() * 0.99 * (1.0 - F64(share) / 512.0)
   expect traffic < least_traffic or not plain.settles_overloaded(system, traffic)
 }
 
 test "a backlog that replaces itself doesn't clear while another pool swings" {
-  expect thresholds(samples.crowded_crawl(847 + 250 * each(0..16))).recovery() == 0.0
+  expect thresholds(samples.crowded_crawl(847 + 250 * each(0..16))).value.recovery() == 0.0
 }
 
 test "a storm that only survives tiny changes of traffic in long steps is still quick to follow" {
-  found = metered_thresholds(samples.jittered(samples.seesaw(), 1.5, each(274, 390, 3807)))
+  found = thresholds(samples.jittered(samples.seesaw(), 1.5, each(274, 390, 3807)))
   expect found.value.recovery() == 0.0 and found.effort < 500_000_000  // That's about a second.
 }
