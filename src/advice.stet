@@ -1,6 +1,6 @@
 // Suggests retry limits, worker counts and budgets that meet a goal, and stay near the present
 // ones.
-import ./effort { Metered }
+import ./goals { Goal }
 import ./levels
 import ./losses
 import ./model { Bounds, BudgetPercent, Job, Pool, System }
@@ -8,8 +8,6 @@ import ./queueing { Wait }
 import ./search { Dial }
 import ./steady
 import ./sweep { Thresholds }
-
-pub type Goal = close_the_gap | be_safe_at(F64)
 
 // What a suggestion may change.
 pub table Lever | moves_retries: Bool | moves_workers: Bool {
@@ -133,7 +131,7 @@ fn try_budget(system: System, traffic: F64, percent: BudgetPercent) -> Suggestio
   }
 
   changed = with_budget(system, percent)
-  if changed == system or not levels.could_be_safe(changed, traffic) { return none }
+  if changed == system or not goals.could_be_safe(changed, traffic) { return none }
 
   thresholds = sweep.thresholds(changed).value
   if not Goal.be_safe_at(traffic).is_met_given(changed, thresholds) { return none }
@@ -175,39 +173,6 @@ spec fn differs_only_in_settings(before: System, after: System) -> Bool {
     and (every at, pool in before.pools {
       identical(after.pools[at], Pool { ..pool, workers: after.pools[at].workers })
     })
-}
-
-// A quick test, which nearly always agrees with `is_met`.
-fn Goal.seems_met(self, system: System) -> Metered<Bool> {
-  var effort = 0
-  value = match self {
-    :close_the_gap => sweep.seems_to_have_no_gap(system).charge(edit effort)
-    :be_safe_at(traffic) => losses.could_keep_limits(system, traffic).charge(edit effort)
-      and sweep.seems_safe(system, traffic).charge(edit effort)
-      and losses.could_spare_jobs(system, traffic)  // It's not metered, since it repeats spikes.
-  }
-
-  Metered { value, effort }
-}
-
-// Whether a report on this system would say that it meets the goal.
-fn Goal.is_met(self, system: System) -> Metered<Bool> {
-  quick = @seems_met(system)
-  if not quick.value { return quick }
-
-  // Searching the level itself isn't metered, since that mostly repeats the quick test.
-  var effort = quick.effort
-  thresholds = sweep.thresholds(system).charge(edit effort)
-  Metered { value: @is_met_given(system, thresholds), effort }
-}
-
-fn Goal.is_met_given(self, system: System, thresholds: Thresholds) -> Bool {
-  match self {
-    :close_the_gap => thresholds is :no_gap(_)
-    // The first test only saves searching a level that can't be safe.
-    :be_safe_at(traffic) =>
-      not thresholds.is_above_recovery(traffic) and levels.at(system, thresholds, traffic).is_safe()
-  }
 }
 
 // Settings are listed as each job's retry limit, and then each pool's worker count.

@@ -110,12 +110,6 @@ test "a limit can take more workers than ending the storm does" {
   expect workers(system, :workers) is none
 }
 
-test "the quick tests rule out a level where a job is over its limit" {
-  (traffic, is_safe) = each((1.0, true), (2.2, false))
-  expect Goal.be_safe_at(traffic).seems_met(samples.render(1.0)).value == is_safe
-  expect levels.could_be_safe(samples.render(1.0), traffic) == is_safe
-}
-
 test "both settings can do what neither can alone" {
   var system = one_pool(4, [Job { ..job(2.0, 20.0, 9), bounds: Bounds { low: 2, high: 9 } }])
   system.pools[0].bounds.high = 10

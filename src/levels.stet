@@ -26,11 +26,11 @@ pub fn Level.healthy(self) -> read State? { @states.first_where(state => not sta
 pub fn Level.is_clear(self) -> Bool { @has_healthy() and not @has_swamped() and not @can_swing }
 
 // Whether nothing that was found stands against recovery, as at a SAFE, LOSSY or UNSURE level.
-pub fn Level.seems_to_recover(self) -> Bool {
+pub fn Level.shows_no_risk(self) -> Bool {
   @is_clear() and not @is_above_recovery and @worse_off.is_empty()
 }
 
-pub fn Level.recovers(self) -> Bool { @seems_to_recover() and not @is_cut_short }
+pub fn Level.recovers(self) -> Bool { @shows_no_risk() and not @is_cut_short }
 
 pub fn Level.is_safe(self) -> Bool { @recovers() and @over_limit.is_empty() }
 
@@ -70,8 +70,8 @@ pub fn at(system: System, thresholds: Thresholds, traffic: F64) -> Level {
     }
   }
 
-  // A level never even seems to recover where a spike that's tried leaves a job worse off.
-  claim if result.seems_to_recover() {
+  // A level always shows a risk where a spike that's tried leaves a job worse off.
+  claim if result.shows_no_risk() {
     result.healthy() is some(shown)
       and (every backlog in backlogs.spikes(system) {
         steady.after_spike(system, traffic, backlog).value is some(later)
@@ -99,8 +99,11 @@ pub fn at(system: System, thresholds: Thresholds, traffic: F64) -> Level {
     result.over_limit.is_empty()
   }
 
-  // The quick test of the limits never rules out a safe level.
-  claim if result.is_safe() { losses.could_keep_limits(system, traffic).value }
+  // A level is never safe where a job is over its limit in the state that's reached from idle.
+  claim if result.is_safe() {
+    steady.after_spike(system, traffic, :nowhere).value is some(idle)
+      and losses.is_within_limits(system, idle)
+  }
 
   // A level is marked just when it's more than 0.1% above recovery, and then it never recovers.
   claim result.is_above_recovery == (traffic > thresholds.recovery() * 1.001)
@@ -165,34 +168,6 @@ fn until_a_storm(system: System, traffic: F64, spikes: [Backlog]) -> List<State?
   }
 
   outcomes
-}
-
-// A quick test that needs no thresholds. Every safe level passes it.
-pub fn could_be_safe(system: System, traffic: F64) -> Bool {
-  claim if not result {
-    not losses.could_keep_limits(system, traffic).value
-      or (any backlog in backlogs.spikes(system) {
-        not is_healthy(steady.after_spike(system, traffic, backlog).value)
-      })
-      or backlogs.is_cut_short(system, steady.pools_at_risk(system, traffic).value)
-      or any backlog in backlogs.linked_spikes(
-        system,
-        steady.pools_at_risk(system, traffic).value,
-      ) {
-        not is_healthy(steady.after_spike(system, traffic, backlog).value)
-      }
-  }
-
-  if not losses.could_keep_limits(system, traffic).value { return false }
-
-  clears = backlogs.spikes(system)
-    .all(backlog => is_healthy(steady.after_spike(system, traffic, backlog).value))
-  if not clears { return false }
-
-  at_risk = steady.pools_at_risk(system, traffic).value
-  not backlogs.is_cut_short(system, at_risk)
-    and backlogs.linked_spikes(system, at_risk)
-      .all(backlog => is_healthy(steady.after_spike(system, traffic, backlog).value))
 }
 
 // Many starts lead to the same state, which is kept once.

@@ -45,7 +45,7 @@ test "no level seems to recover where a spike costs a job more, by the plain mod
   system = samples.bystanders(seed)
   thresholds = sweep.thresholds(system).value
   traffic = thresholds.recovery() * (1.0 - 0.00001 * F64(1.02).powi(Int(level)))
-  if not at(system, thresholds, traffic).seems_to_recover() { return }
+  if not at(system, thresholds, traffic).shows_no_risk() { return }
 
   // The margins allow for the model's own error, and for a share being rounded when it's printed.
   outcomes = plain.shares_after_spikes(system, traffic)

@@ -1,11 +1,9 @@
 // Finds the jobs that are given up more often than their limits allow, or than before a spike.
 import ./chances { Chance }
-import ./effort { Metered }
 import ./figures
 import ./model { GivenUpPercent, Job, System }
 import ./queueing { Wait }
 import ./states { State }
-import ./steady
 
 // A job is worse off once a spike adds this much to its share given up.
 const worsening_loss = 0.01
@@ -114,20 +112,4 @@ fn worst_share(job: Job, position: Size, shown: State, outcomes: [State?]) -> Ch
   }
 
   shares.max_by(given_up => given_up.share())
-}
-
-// A quick test that every safe level passes. It only tries a backlog in every pool.
-pub fn could_spare_jobs(system: System, traffic: F64) -> Bool {
-  shown = steady.after_spike(system, traffic, :nowhere).value else return false
-  worse_off(system, shown, [steady.after_spike(system, traffic, :everywhere).value]).is_empty()
-}
-
-// A quick test that every safe level passes, since its healthy state is the one reached from idle.
-// It takes no effort if there are no limits.
-pub fn could_keep_limits(system: System, traffic: F64) -> Metered<Bool> {
-  if not system.has_limit() { return Metered { value: true, effort: 0 } }
-
-  idle = steady.after_spike(system, traffic, :nowhere)
-  value = idle.value is some(state) and over_limit(system, state).is_empty()
-  Metered { value, effort: idle.effort }
 }

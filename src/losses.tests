@@ -1,4 +1,5 @@
 import ./samples { job, one_pool }
+import ./steady
 
 // The state of one worker with this load, where a rare job that's described first times out with a
 // chance of e^(-10 * (1 - load)).

@@ -1,9 +1,10 @@
 // Writes the report. Each section is a text that ends with a newline.
 import unicode { Align }
-import ./advice { Goal, Suggestion }
+import ./advice { Suggestion }
 import ./branches { Collapse }
 import ./chances
 import ./figures
+import ./goals { Goal }
 import ./levels { Level }
 import ./losses { Loss, Setback }
 import ./model { Job, System }
@@ -152,14 +153,14 @@ fn finding(level: Level) -> Str {
   claim result.starts_with("LOSSY") == (level.recovers() and not level.over_limit.is_empty())
 
   // It's called unsure just when only the backlogs that were left out keep it from recovering.
-  claim result.starts_with("UNSURE") == (level.seems_to_recover() and level.is_cut_short)
+  claim result.starts_with("UNSURE") == (level.shows_no_risk() and level.is_cut_short)
 
   // A healthy level where a spike leaves a job worse off is always at risk.
   claim if level.has_healthy() and not level.worse_off.is_empty() { result.starts_with("AT RISK") }
 
   if not level.has_healthy() {
     "FAILING: no healthy state was found"
-  } else if not level.seems_to_recover() {
+  } else if not level.shows_no_risk() {
     "AT RISK: it's healthy, but may not recover after a spike"
   } else if level.is_cut_short {
     "UNSURE: it's healthy, but not every backlog was tried"

@@ -584,8 +584,8 @@ test "adding an unrelated pool never makes a level seem to recover, nor raises r
     larger = samples.side_by_side([system, samples.full_at(full)])
     after = sweep.thresholds(larger).value
     expect after.recovery() <= before.recovery() * 1.0001
-    if levels.at(larger, after, traffic).seems_to_recover() {
-      expect levels.at(system, before, traffic).seems_to_recover()
+    if levels.at(larger, after, traffic).shows_no_risk() {
+      expect levels.at(system, before, traffic).shows_no_risk()
     }
 
     (system, before) = (larger, after)

@@ -15,9 +15,9 @@ const least_gap = 1e-3
 const search_levels = 20
 
 // The levels at which storms are looked for, from some traffic down to the least.
-table Coverage | intervals: Int {
-  both_ends    | 1
-  every_level  | search_levels
+pub table Coverage | intervals: Int {
+  both_ends        | 1
+  every_level      | search_levels
 }
 
 // `recovery` is the lowest point at which a storm was found.
@@ -28,7 +28,7 @@ pub type Thresholds =
 
 // What a search finds between its thresholds depends on the levels that it tries. So where no
 // spawns link a system's parts, each is searched alone, and adding a pool can't move its levels.
-type Plan =
+pub type Plan =
   | as_one_piece  // The whole is searched at evenly spaced levels.
   // The parts already have been, and the whole goes by their results.
   | by_parts(List<SearchedPart>)
@@ -105,7 +105,7 @@ spec fn has_no_storm(system: System, plan: Plan, traffic: F64) -> Bool {
 }
 
 // Returns none if the system isn't healthy even at the least traffic.
-fn find_collapse(system: System, plan: Plan) -> Metered<Collapse?> {
+pub fn find_collapse(system: System, plan: Plan) -> Metered<Collapse?> {
   var effort = 0
   state = steady.after_spike(system, least_traffic, :nowhere).charge(edit effort)
   if not is_healthy(state) { return Metered { value: none, effort } }
@@ -157,7 +157,7 @@ fn SearchedPart.last_storm_in(self, whole: System) -> Metered<Point> {
 // Looks for a spike that doesn't clear, at this traffic or below. Less traffic nearly always makes
 // recovery easier. But new jobs can crowd out the ones that feed a storm, which then lasts only
 // when traffic is lower. And a pool can be throttled below a level where it isn't at risk.
-fn find_storm(system: System, top: F64, coverage: Coverage) -> Metered<(Point, Backlog)?> {
+pub fn find_storm(system: System, top: F64, coverage: Coverage) -> Metered<(Point, Backlog)?> {
   claim if result.value is none {
     every backlog in backlogs.spikes(system) {
       is_healthy(steady.after_spike(system, top, backlog).value)
@@ -198,33 +198,12 @@ fn first_storm(system: System, traffic: F64, spikes: [Backlog]) -> Metered<(Poin
 }
 
 // A storm that ends above this level leaves no gap worth the name.
-fn closed_gap_floor(collapse: Collapse) -> F64 { collapse.last.traffic * (1.0 - least_gap) }
+pub fn closed_gap_floor(collapse: Collapse) -> F64 { collapse.last.traffic * (1.0 - least_gap) }
 
 // Whether a recovery level was found, by a search that left out some backlogs there.
 pub fn is_recovery_unsure(system: System, thresholds: Thresholds) -> Bool {
   thresholds.recovery() > 0.0
     and backlogs.is_cut_short(system, steady.pools_at_risk(system, thresholds.cleared()).value)
-}
-
-// A quick test, which nearly always agrees with whether `thresholds` would be `:no_gap`.
-pub fn seems_to_have_no_gap(system: System) -> Metered<Bool> {
-  var effort = 0
-  collapse = find_collapse(system, :as_one_piece).charge(edit effort)
-    else return Metered { value: false, effort }
-  traffic = closed_gap_floor(collapse)
-  value = steady.pools_at_risk(system, traffic).charge(edit effort).is_empty()
-    or find_storm(system, traffic, :both_ends).charge(edit effort) is none
-  Metered { value, effort }
-}
-
-// This is a quick test too. It looks at this traffic and the least, but not between them.
-pub fn seems_safe(system: System, traffic: F64) -> Metered<Bool> {
-  var effort = 0
-  at_risk = steady.pools_at_risk(system, traffic).charge(edit effort)
-  value = at_risk.is_empty()
-    or (not backlogs.is_cut_short(system, at_risk)
-      and find_storm(system, traffic, :both_ends).charge(edit effort) is none)
-  Metered { value, effort }
 }
 
 // Follows the storm that's last to clear upward to this traffic, and returns it if it lasts that
