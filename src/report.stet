@@ -3,8 +3,8 @@ import unicode { Align }
 import ./advice { Suggestion }
 import ./branches { Collapse }
 import ./chances
+import ./cures { Cures, Kind, Way }
 import ./figures
-import ./goals { Goal }
 import ./levels { Level }
 import ./losses { Loss, Setback }
 import ./model { Job, System }
@@ -31,13 +31,12 @@ pub fn write(system: System, traffic: F64) -> Text {
   level = levels.at(system, thresholds, traffic)
 
   var sections: List<Text> = [summary(system, thresholds), verdict(level)]
-  if thresholds is not :no_gap(_) {
-    closing = advice.suggest(system, :close_the_gap, :retries)
-    sections.push(suggestion("Retry limits that close the gap", system, traffic, closing))
+  if cures.for_gap(system, thresholds) is some(way) {
+    sections.push(way_section(system, traffic, way))
   }
 
-  if not level.recovers() {
-    sections.append(ways_to_be_safe(system, thresholds, traffic))
+  if cures.for_level(system, thresholds, level) is some(found) {
+    sections.append(cure_sections(system, traffic, found))
   }
 
   for state in level.states { sections.push(details(system, traffic, state)) }
@@ -286,83 +285,48 @@ fn overview_row(system: System, traffic: F64, state: State) -> List<Text> {
   ]
 }
 
-// One kind of change that might make a level safe, and what's said if none was found.
-data Way { title: Text, suggested: Suggestion?, none_line: Text = none_within_bounds }
-
-fn Way.section(self, system: System, traffic: F64, title_ending: Str = "") -> Text {
-  title = @title + title_ending
-  found = @suggested else return "{title}\n{@none_line}"
-  suggestion(title, system, traffic, found)
-}
-
-// If the limits on jobs given up rule out every way, this gives the ways that there'd be without
-// them.
-fn ways_to_be_safe(system: System, thresholds: Thresholds, traffic: F64) -> List<Text> {
-  ways = search_ways(system, traffic)
-  sections = ways.map(way => way.section(system, traffic))
-  if has_any_suggestion(ways) or not system.has_limit() { return sections }
-
-  // Limits change no threshold. A level that recovers without them would get no such sections.
-  unlimited = system.without_limits()
-  if levels.at(unlimited, thresholds, traffic).recovers() { return sections }
-  other_ways = search_ways(unlimited, traffic)
-  if not has_any_suggestion(other_ways) { return sections }
+fn cure_sections(system: System, traffic: F64, found: Cures) -> List<Text> {
+  if not found.leaves_out_limits {
+    return found.ways.map(way => way_section(system, traffic, way))
+  }
 
   notice = "No change was found that makes {figures.traffic(traffic)} safe "
     + "and keeps every job within its limit.\n"
-  [notice] + other_ways.map(way => way.section(unlimited, traffic, ", apart from jobs given up"))
+  [notice] + found.ways.map(way => way_section(system, traffic, way, ", apart from jobs given up"))
 }
 
-fn has_any_suggestion(ways: [Way]) -> Bool { ways.any(way => way.suggested is not none) }
-
-// Changing both kinds of setting is only offered if neither is enough alone.
-fn search_ways(system: System, traffic: F64) -> List<Way> {
-  at = figures.traffic(traffic)
-  goal: Goal = :be_safe_at(traffic)
-  var ways: List<Way> = [
-    Way {
-      title: "Retry limits that make {at} safe",
-      suggested: advice.suggest(system, goal, :retries),
-    },
-    Way {
-      title: "Worker counts that make {at} safe",
-      suggested: advice.suggest(system, goal, :workers),
-    },
-  ]
-
-  if not has_any_suggestion(ways) {
-    ways.push(Way {
-      title: "Retry limits and worker counts that make {at} safe together",
-      suggested: advice.suggest(system, goal, :both),
-    })
-  }
-
-  if system.has_budget() or system.jobs.any(job => job.fail_percent > 0.0) {
-    ways.push(Way {
-      title: "Retry budget that makes {at} safe",
-      suggested: advice.suggest_budget(system, traffic),
-      none_line: "  None was found.\n",
-    })
-  }
-
-  ways
-}
-
-fn budget_figure(job: Job) -> Text {
-  percent = job.retry_budget_percent else return "none"
-  "{percent}%"
-}
-
-const none_within_bounds = "  None were found within your bounds.\n"
 const gave_up_line = "  A smaller change may also do.\n"
 
-fn suggestion(title: Str, system: System, traffic: F64, suggested: Suggestion?) -> Text {
+fn way_section(system: System, traffic: F64, way: Way, title_ending: Str = "") -> Text {
   // A suggestion whose search gave up ends by saying so.
-  claim if suggested is some(found) and found.gave_up { result.ends_with(gave_up_line) }
+  claim if way.suggested is some(found) and found.gave_up { result.ends_with(gave_up_line) }
 
+  title = way_title(way.kind, figures.traffic(traffic)) + title_ending
   Suggestion { changed, thresholds, gave_up } =
-    suggested else return "{title}\n{none_within_bounds}"
+    way.suggested else return "{title}\n{none_found_line(way.kind)}"
 
+  level = levels.at(changed, thresholds, traffic)
+  text = "{title}\n{changes(system, changed)}{outlook(changed, thresholds)}{cost(changed, level)}"
+  if gave_up { text + gave_up_line } else { text }
+}
+
+fn way_title(kind: Kind, at: Str) -> Text {
+  match kind {
+    :retries_for_gap => "Retry limits that close the gap"
+    :retries => "Retry limits that make {at} safe"
+    :workers => "Worker counts that make {at} safe"
+    :retries_and_workers => "Retry limits and worker counts that make {at} safe together"
+    :budget => "Retry budget that makes {at} safe"
+  }
+}
+
+// The user gives no bounds for a budget.
+fn none_found_line(kind: Kind) -> Str {
+  if kind is :budget { "  None was found.\n" } else { "  None were found within your bounds.\n" }
+}
+
+// The table of the settings that differ.
+fn changes(system: System, changed: System) -> Text {
   var rows: List<List<Text>> = [["setting", "now", "suggested"]]
   for position, job in system.jobs {
     after = changed.jobs[position]
@@ -382,10 +346,12 @@ fn suggestion(title: Str, system: System, traffic: F64, suggested: Suggestion?) 
     }
   }
 
-  changes = indented_table(rows, [:left, :right, :right])
-  level = levels.at(changed, thresholds, traffic)
-  text = "{title}\n{changes}{outlook(changed, thresholds)}{cost(changed, level)}"
-  if gave_up { text + gave_up_line } else { text }
+  indented_table(rows, [:left, :right, :right])
+}
+
+fn budget_figure(job: Job) -> Text {
+  percent = job.retry_budget_percent else return "none"
+  "{percent}%"
 }
 
 fn outlook(changed: System, thresholds: Thresholds) -> Text {

@@ -484,7 +484,12 @@ test "a suggestion says what it costs, and when it isn't enough" {
 
 test "a suggestion whose search gave up ends by saying so" {
   system = one_pool(1, [job(0.5, 6.0, 3)])
-  expect suggestion("Title", system, 1.0, advice.suggest(system, :close_the_gap, :retries, 0))
+  way = Way {
+    kind: :retries_for_gap,
+    suggested: advice.suggest(system, :close_the_gap, :retries, 0),
+  }
+
+  expect way_section(system, 1.0, way)
     .ends_with("of job jobs would be given up.\n  A smaller change may also do.\n")
 }
 
