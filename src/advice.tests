@@ -1,5 +1,7 @@
-import ./plain
-import ./samples { job, one_pool }
+import ./testing/builders { job, one_pool }
+import ./testing/generators
+import ./testing/plain
+import ./testing/samples
 
 fn suggested(system: System, goal: Goal, lever: Lever) -> System? {
   suggest(system, goal, lever)?.changed
@@ -51,7 +53,7 @@ test "worker counts are found when giving every pool its most would feed the sto
 }
 
 test "a suggestion isn't safe at just its own level, with a storm below it" {
-  var system = samples.tangled(each(98, 196, 216))
+  var system = generators.tangled(each(98, 196, 216))
   for edit pool in system.pools { pool.bounds.high = 1000 }
   expect suggested(system, :be_safe_at(1.0), :workers) is some(changed)
     and sweep.thresholds(changed).value.recovery() > 0.999
@@ -124,7 +126,7 @@ test "a present value outside its bounds isn't suggested" {
 }
 
 test "suggested retry limits close the gap" (seed: u32) {
-  changed = suggested(samples.generated(seed), :close_the_gap, :retries) else return
+  changed = suggested(generators.generated(seed), :close_the_gap, :retries) else return
   expect sweep.thresholds(changed).value is :no_gap(_)
 }
 
@@ -132,7 +134,7 @@ test "a suggestion is safe, and none is missed that the bounds' ends give" (
   seed: u32,
   lever: Lever,
 ) {
-  var system = samples.generated(seed)
+  var system = generators.generated(seed)
   if suggested(system, :be_safe_at(1.0), lever) is some(changed) {
     thresholds = sweep.thresholds(changed).value
     expect levels.at(changed, thresholds, 1.0).is_safe() and thresholds.recovery() > 0.999
@@ -151,7 +153,7 @@ test "a suggestion is safe, and none is missed that the bounds' ends give" (
 }
 
 test "no worker counts are missed in a loop, anywhere on a grid of them" (seed: u32) {
-  system = samples.ring(seed)
+  system = generators.ring(seed)
   if worker_counts(system) is not none { return }
 
   var trial = copy system
@@ -180,14 +182,14 @@ test "a suggestion meets its goal, and can't be cut by one unless its search gav
   lever: Lever,
   doublings: u8,
 ) {
-  var system = samples.tangled(seed)
+  var system = generators.tangled(seed)
   for edit pool in system.pools { pool.bounds.high = 1000 }
   goal: Goal = if is_for_gap { :close_the_gap } else { :be_safe_at(1.0) }
   expect_no_slack(system, goal, lever, 1000 << (Int(doublings) % 16))
 }
 
 test "so does one that has limits to keep to" (seed: u32, lever: Lever) {
-  var system = samples.limited(seed)
+  var system = generators.limited(seed)
   for edit each in system.jobs { each.bounds = Bounds { low: 0, high: 25 } }
   for edit pool in system.pools { pool.bounds = Bounds { low: 1, high: 1000 } }
   traffic = max(sweep.thresholds(system).value.collapse(), 0.001)
@@ -223,7 +225,7 @@ test "a search with no effort to spend suggests where it began, and says that it
 
 test "ordinary systems don't make the search give up" {
   for seed in 0..40 {
-    system = samples.tangled(u32(seed))
+    system = generators.tangled(u32(seed))
     expect suggest(system, :close_the_gap, :retries)?.gave_up != true
     expect suggest(system, :be_safe_at(1.0), :both)?.gave_up != true
   }
@@ -277,7 +279,7 @@ test "the suggested budget is safe by the plain model, and no higher one is call
   level: u8,
   other: u8,
 ) {
-  system = samples.flaky(seed)
+  system = generators.flaky(seed)
   traffic = max(sweep.thresholds(system).value.collapse(), 0.001) * (F64(level) + 100.0) / 350.0
   if is_reported_to_meet(system, :be_safe_at(traffic)) { return }
 

@@ -1,4 +1,4 @@
-import ./samples { job, one_pool }
+import ./testing/builders { job, one_pool }
 
 test "every group of a few pools is tried, and only small groups of many" {
   expect group_spikes([4, 7]) == [:in_pools([4]), :in_pools([7]), :in_pools([4, 7])]
@@ -10,8 +10,8 @@ test "a search is called cut short just when it leaves out a group of linked poo
   // Two rows of linked pools, where the first pool of each isn't at risk.
   (first, second) = (each(1, 8, 9, 10, 13), each(1, 9, 10))
   part = one_pool(1, [job(1.0, none, 0), job(1.0, none, 0)])
-  rows = [first, second].map(size => samples.linked(List.filled(size, part)))
-  system = samples.side_by_side(rows)
+  rows = [first, second].map(size => builders.linked(List.filled(size, part)))
+  system = builders.side_by_side(rows)
   var at_risk = List<Size>()
   for pool in 1..first + second {
     if pool != first { at_risk.push(pool) }

@@ -1,4 +1,5 @@
-import ./samples
+import ./testing/generators
+import ./testing/writing
 
 const photos: [u8] = embed "../examples/photos.json"
 
@@ -33,8 +34,8 @@ test "bounds are read as given" {
 }
 
 test "every field of a generated system is read as it was written" (seed: u32) {
-  system = each(samples.generated(seed), samples.flaky(seed), samples.limited(seed))
-  expect parse(samples.described(system)) == system
+  system = each(generators.generated(seed), generators.flaky(seed), generators.limited(seed))
+  expect parse(writing.described(system)) == system
 }
 
 test "names must be unique, printable and known" {

@@ -1,4 +1,4 @@
-import ./samples
+import ./testing/samples
 
 test "the quick tests rule out a level where a job is over its limit" {
   (traffic, is_safe) = each((1.0, true), (2.2, false))

@@ -1,7 +1,9 @@
 import ./description
 import ./model { Job }
-import ./plain
-import ./samples { job, one_pool, pool }
+import ./testing/builders { job, one_pool, pool }
+import ./testing/generators
+import ./testing/plain
+import ./testing/samples
 
 fn overloaded_at(system: System, traffic: F64) -> List<List<Size>> {
   at(system, sweep.thresholds(system).value, traffic).states.map(state => state.overloaded_pools())
@@ -21,7 +23,7 @@ test "pools that can be swamped apart give a state for each" {
 }
 
 test "states that differ only in their throttled pools are each shown" {
-  system = samples.side_by_side(List.filled(2, samples.checkout(41)))
+  system = builders.side_by_side(List.filled(2, samples.checkout(41)))
   states = at(system, sweep.thresholds(system).value, 1.0).states
   expect states.all(state => state.overloaded_pools().is_empty())
   expect states.map(state => state.throttled_pools).sorted() == [[], [0], [0, 1], [1]]
@@ -29,7 +31,7 @@ test "states that differ only in their throttled pools are each shown" {
 
 test "no level is safe where the plain model leaves a pool throttled" (seed: u32, level: u8) {
   // Throttled storms are commonest just above recovery.
-  system = samples.flaky(seed)
+  system = generators.flaky(seed)
   thresholds = sweep.thresholds(system).value
   traffic = max(thresholds.recovery(), 0.001) * (F64(level) + 30.0) / 256.0
   if at(system, thresholds, traffic).is_safe() {
@@ -42,7 +44,7 @@ test "no level seems to recover where a spike costs a job more, by the plain mod
   level: u8,
 ) {
   // A second healthy state is commonest just under recovery.
-  system = samples.bystanders(seed)
+  system = generators.bystanders(seed)
   thresholds = sweep.thresholds(system).value
   traffic = thresholds.recovery() * (1.0 - 0.00001 * F64(1.02).powi(Int(level)))
   if not at(system, thresholds, traffic).shows_no_risk() { return }
@@ -107,7 +109,7 @@ test "a storm is shown that only very short steps settle in, and recovery is bel
 
 test "no level inside a gap is called clear where the plain model finds a storm" {
   // These systems have storms that come and go as traffic rises.
-  systems = [158, 194, 13443, 14459, 17882, 129900].map(seed => samples.tangled(u32(seed)))
+  systems = [158, 194, 13443, 14459, 17882, 129900].map(seed => generators.tangled(u32(seed)))
   system = (systems + [samples.relay()])[each(0..7)]
   thresholds = sweep.thresholds(system).value
   for step in 1..1000 {
@@ -119,7 +121,7 @@ test "no level inside a gap is called clear where the plain model finds a storm"
 }
 
 test "both states are found at both ends of the gap" (seed: u32) {
-  system = samples.generated(seed)
+  system = generators.generated(seed)
   thresholds = sweep.thresholds(system).value
 
   // A storm that lasts with no traffic needn't last all the way up to collapse.
@@ -129,7 +131,7 @@ test "both states are found at both ends of the gap" (seed: u32) {
 }
 
 test "every state at a level is steady at that level, wherever it started" (seed: u32, level: u8) {
-  system = samples.tangled(seed)
+  system = generators.tangled(seed)
   thresholds = sweep.thresholds(system).value
   traffic = max(thresholds.collapse(), 0.001) * (F64(level) + 1.0) / 200.0
   for state in at(system, thresholds, traffic).states {
@@ -138,7 +140,7 @@ test "every state at a level is steady at that level, wherever it started" (seed
 }
 
 test "in every state, each job's retries are within its budget" (seed: u32, level: u8) {
-  system = samples.flaky(seed)
+  system = generators.flaky(seed)
   thresholds = sweep.thresholds(system).value
   traffic = max(thresholds.collapse(), 0.001) * (F64(level) + 1.0) / 200.0
   for state in at(system, thresholds, traffic).states {
@@ -158,7 +160,7 @@ test "the levels shown are round, and pass collapse" {
 }
 
 test "the levels shown are few, and never step over a gap" (seed: u32) {
-  thresholds = sweep.thresholds(samples.generated(seed)).value
+  thresholds = sweep.thresholds(generators.generated(seed)).value
   shown = worth_showing(thresholds)
   expect shown.size <= 12
   if thresholds is :gap(_, _) {

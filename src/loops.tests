@@ -1,5 +1,5 @@
 import ./model { Spawn }
-import ./samples { job, pool }
+import ./testing/builders { job, pool }
 
 // Each job is given by its pool, and the jobs that it spawns with their counts.
 fn found_in(jobs: [(Size, List<(Size, F64)>)]) -> List<List<Size>> {

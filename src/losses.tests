@@ -1,5 +1,5 @@
-import ./samples { job, one_pool }
 import ./steady
+import ./testing/builders { job, one_pool }
 
 // The state of one worker with this load, where a rare job that's described first times out with a
 // chance of e^(-10 * (1 - load)).

@@ -1,8 +1,11 @@
 // These tests run the real main on a simulated machine.
 import server/scenarios { CommandResult, run_command, start_command }
 import ./model { Bounds, Job, Spawn, System }
-import ./samples
 import ./sweep
+import ./testing/builders { job, one_pool, pool }
+import ./testing/generators
+import ./testing/samples
+import ./testing/writing
 
 const photos: [u8] = embed "../examples/photos.json"
 const photos_report: [u8] = embed "../examples/photos.txt"
@@ -55,7 +58,7 @@ test "a reader that goes away ends the tool with 141" with scenarios {
 
 // The helpers below know only what a user does: the description and the printed report.
 fn report_on(described: System, traffic: F64) -> Text {
-  outcome = run_command("- --traffic {traffic}", input: samples.described(described))
+  outcome = run_command("- --traffic {traffic}", input: writing.described(described))
   expect outcome.exit_code == 0
   outcome.stdout
 }
@@ -68,37 +71,38 @@ fn expect_report(described: System, traffic: F64, name: Str) {
 }
 
 test "twelve linked pools at risk make a healthy level UNSURE" with scenarios {
-  expect_report(samples.pinned(samples.linked(samples.three_copies())), 1.5, "linked_unsure.txt")
+  expect_report(builders.pinned(builders.linked(samples.three_copies())), 1.5, "linked_unsure.txt")
 }
 
 test "a level with few pools at risk is SAFE, though recovery has a warning" with scenarios {
-  expect_report(samples.linked(samples.three_copies()), 0.5, "linked_safe.txt")
+  expect_report(builders.linked(samples.three_copies()), 0.5, "linked_safe.txt")
 }
 
 test "twelve pools at risk get no warning if they aren't all linked" with scenarios {
-  expect_report(samples.pinned(samples.side_by_side(samples.three_copies())), 0.9, "unlinked.txt")
+  expect_report(builders.pinned(builders.side_by_side(samples.three_copies())), 0.9, "unlinked.txt")
 }
 
 test "a suggestion has the warning that the changed system's report would have" with scenarios {
-  send = Job { ..samples.job(1.0, 1000.0, 25), name: "send" }
-  mail = System { pools: [samples.pool("mail", 13)], jobs: [send] }
-  var whole = samples.pinned(samples.side_by_side([samples.linked(samples.three_copies()), mail]))
+  send = Job { ..job(1.0, 1000.0, 25), name: "send" }
+  mail = System { pools: [pool("mail", 13)], jobs: [send] }
+  var whole =
+    builders.pinned(builders.side_by_side([builders.linked(samples.three_copies()), mail]))
   whole.jobs[whole.jobs.size - 1].bounds = Bounds { low: 0, high: 0 }
   expect_report(whole, 0.8, "linked_with_mail.txt")
 }
 
 test "a level inside the gap is AT RISK, even if no storm is found there" with scenarios {
-  expect_report(samples.pinned(samples.dips()), 1.0, "dips_above.txt")
+  expect_report(builders.pinned(samples.dips()), 1.0, "dips_above.txt")
 }
 
 test "no lower storm is mentioned at a level with its own, or below recovery" with scenarios {
   (traffic, name) = each((0.5, "dips_swamped.txt"), (0.3, "dips_below.txt"))
-  expect_report(samples.pinned(samples.dips()), traffic, name)
+  expect_report(builders.pinned(samples.dips()), traffic, name)
 }
 
 test "failures and a spent budget give jobs up, with no timeouts" with scenarios {
   order = Job {
-    ..samples.job(3.8, none, 4),
+    ..job(3.8, none, 4),
     name: "order",
     work_seconds: 1.1,
     fail_percent: 20.0,
@@ -107,14 +111,14 @@ test "failures and a spent budget give jobs up, with no timeouts" with scenarios
   }
 
   receipt = Job {
-    ..samples.job(0.0, none, 1),
+    ..job(0.0, none, 1),
     name: "receipt",
     pool: 1,
     work_seconds: 0.3,
     fail_percent: 12.5,
   }
 
-  shop = System { pools: [samples.pool("api", 8), samples.pool("mail", 6)], jobs: [order, receipt] }
+  shop = System { pools: [pool("api", 8), pool("mail", 6)], jobs: [order, receipt] }
   expect_report(shop, 1.0, "orders.txt")
 }
 
@@ -132,12 +136,12 @@ test "a throttled state is shown with its real load and wait" with scenarios {
 
 test "a job with a lower budget or no retries is left out of the suggested budget" with scenarios {
   jobs: List<Job> = [
-    Job { ..samples.job(5.4, 8.0, 4), name: "sync", work_seconds: 1.1, fail_percent: 3.0 },
-    Job { ..samples.job(2.1, 5.0, 2), name: "index", work_seconds: 0.7, retry_budget_percent: 20 },
-    Job { ..samples.job(0.3, none, 0), name: "backup", work_seconds: 2.0 },
+    Job { ..job(5.4, 8.0, 4), name: "sync", work_seconds: 1.1, fail_percent: 3.0 },
+    Job { ..job(2.1, 5.0, 2), name: "index", work_seconds: 0.7, retry_budget_percent: 20 },
+    Job { ..job(0.3, none, 0), name: "backup", work_seconds: 2.0 },
   ]
 
-  expect_report(samples.pinned(samples.one_pool(12, jobs)), 1.0, "budget_shared.txt")
+  expect_report(builders.pinned(one_pool(12, jobs)), 1.0, "budget_shared.txt")
 }
 
 test "the report says when no budget will do" with scenarios {
@@ -149,7 +153,7 @@ test "the report says when no budget will do" with scenarios {
 test "a wrong fail_percent or budget exits with 1, and names the field" with scenarios {
   (field, right, wrong) = each(("fail_percent", "5", "100"), ("retry_budget_percent", "40", "12.5"))
   input =
-    samples.described(samples.checkout(40)).replace("{field}\": {right}", "{field}\": {wrong}")
+    writing.described(samples.checkout(40)).replace("{field}\": {right}", "{field}\": {wrong}")
   with_tool(() => {
     outcome = run_command("-", input: input)
     expect outcome.exit_code == 1 and outcome.stdout == "" and outcome.stderr.contains(field)
@@ -157,13 +161,13 @@ test "a wrong fail_percent or budget exits with 1, and names the field" with sce
 }
 
 test "a system that recovers, but gives up too many jobs, is LOSSY" with scenarios {
-  search = Job { ..samples.job(1.0, 0.2, 2), name: "search", max_given_up_percent: 5.0 }
-  expect_report(System { pools: [samples.pool("web", 4)], jobs: [search] }, 1.0, "limit_search.txt")
+  search = Job { ..job(1.0, 0.2, 2), name: "search", max_given_up_percent: 5.0 }
+  expect_report(System { pools: [pool("web", 4)], jobs: [search] }, 1.0, "limit_search.txt")
 }
 
 // A job with no timeout or retries, which fails and has a limit.
 fn failing(name: Str, fail_percent: F64, limit: model.GivenUpPercent) -> Job {
-  Job { ..samples.job(0.0, none, 0), name, fail_percent, max_given_up_percent: limit }
+  Job { ..job(0.0, none, 0), name, fail_percent, max_given_up_percent: limit }
 }
 
 test "a share that's printed as its limit is within it" with scenarios {
@@ -172,7 +176,7 @@ test "a share that's printed as its limit is within it" with scenarios {
     Job { ..failing("digest", 2.004, 2.0), per_second: 0.7 },
   ]
 
-  expect_report(System { pools: [samples.pool("mail", 6)], jobs }, 1.0, "limit_as_printed.txt")
+  expect_report(System { pools: [pool("mail", 6)], jobs }, 1.0, "limit_as_printed.txt")
 }
 
 test "each job that runs and is over its limit has a line" with scenarios {
@@ -184,7 +188,7 @@ test "each job that runs and is over its limit has a line" with scenarios {
     Job { ..failing("import", 50.0, 1.0), work_seconds: 2.0 },
   ]
 
-  expect_report(System { pools: [samples.pool("web", 8)], jobs }, 1.0, "limit_two_jobs.txt")
+  expect_report(System { pools: [pool("web", 8)], jobs }, 1.0, "limit_two_jobs.txt")
 }
 
 test "a limit is judged at the traffic that's asked about" with scenarios {
@@ -193,13 +197,13 @@ test "a limit is judged at the traffic that's asked about" with scenarios {
 }
 
 test "a level that's AT RISK stays so, and names the job that's over its limit" with scenarios {
-  charge = Job { ..samples.job(6.1, 3.0, 1), name: "charge", max_given_up_percent: 0.1 }
-  described = samples.pinned(System { pools: [samples.pool("web", 10)], jobs: [charge] })
+  charge = Job { ..job(6.1, 3.0, 1), name: "charge", max_given_up_percent: 0.1 }
+  described = builders.pinned(System { pools: [pool("web", 10)], jobs: [charge] })
   expect_report(described, 1.0, "limit_at_risk.txt")
 }
 
 test "a limit of 0% or 100% exits with 1, and names the field" with scenarios {
-  input = samples.described(samples.render(1.0))
+  input = writing.described(samples.render(1.0))
     .replace(`"max_given_up_percent": 1`, `"max_given_up_percent": ` + each("0", "100"))
   with_tool(() => {
     outcome = run_command("-", input: input)
@@ -226,9 +230,9 @@ test "no worker count cures a storm that exactly replaces itself" with scenarios
 
 // Emails are over their limit whatever is changed, and orders have a storm.
 fn with_unmet_limit(max_workers: Int) -> System {
-  order = Job { ..samples.job(4.0, 10.0, 3), name: "order" }
+  order = Job { ..job(4.0, 10.0, 3), name: "order" }
   email = Job { ..failing("email", 2.0, 1.0), per_second: 2.0, work_seconds: 0.1 }
-  var web = samples.pool("web", 10)
+  var web = pool("web", 10)
   web.bounds.high = max_workers
   System { pools: [web], jobs: [order, email] }
 }
@@ -243,7 +247,7 @@ test "nothing is suggested if only a limit puts a level AT RISK, and no change k
   var described = samples.shop(65)
   described.jobs[0].max_given_up_percent = 0.25
   described.jobs[1].timeout_seconds = none
-  described.pools.push(samples.pool("mail", 4))
+  described.pools.push(pool("mail", 4))
   described.jobs.push(Job {
     ..failing("email", 2.0, 1.0),
     pool: 1,
@@ -256,25 +260,21 @@ test "nothing is suggested if only a limit puts a level AT RISK, and no change k
 }
 
 test "a system that's never healthy has its swamped state shown, and no cure" with scenarios {
-  page = Job { ..samples.job(1.0, none, 0), name: "page", spawns: [Spawn { job: 0, count: 2.0 }] }
-  expect_report(
-    System { pools: [samples.pool("crawl", 8)], jobs: [page] },
-    1.0,
-    "never_healthy.txt",
-  )
+  page = Job { ..job(1.0, none, 0), name: "page", spawns: [Spawn { job: 0, count: 2.0 }] }
+  expect_report(System { pools: [pool("crawl", 8)], jobs: [page] }, 1.0, "never_healthy.txt")
 }
 
 test "a storm that lasts at the least traffic is cured by fewer retries" with scenarios {
-  sync = Job { ..samples.job(5.44, 30.0, 1_000_000), name: "sync" }
-  var described = System { pools: [samples.pool("web", 4)], jobs: [sync] }
+  sync = Job { ..job(5.44, 30.0, 1_000_000), name: "sync" }
+  var described = System { pools: [pool("web", 4)], jobs: [sync] }
   described.pools[0].bounds.high = 4
   expect_report(described, 0.5, "no_recovery.txt")
 }
 
 test "retry limits and worker counts are suggested together, within both bounds" with scenarios {
-  var order = Job { ..samples.job(2.16, 20.0, 9), name: "order" }
+  var order = Job { ..job(2.16, 20.0, 9), name: "order" }
   order.bounds.low = 3
-  var described = System { pools: [samples.pool("web", 4)], jobs: [order] }
+  var described = System { pools: [pool("web", 4)], jobs: [order] }
   described.pools[0].bounds.high = 10
   expect_report(described, 1.0, "both_settings.txt")
 }
@@ -289,17 +289,13 @@ test "a level whose only state is throttled is FAILING, and more workers cure it
 
 test "a share that's printed as >99.9% is over the highest limit" with scenarios {
   export = Job {
-    ..samples.job(0.0013, 1.0, 0),
+    ..job(0.0013, 1.0, 0),
     name: "export",
     work_seconds: 2000.0,
     max_given_up_percent: 99.9,
   }
 
-  expect_report(
-    System { pools: [samples.pool("batch", 7)], jobs: [export] },
-    0.5,
-    "limit_highest.txt",
-  )
+  expect_report(System { pools: [pool("batch", 7)], jobs: [export] }, 0.5, "limit_highest.txt")
 }
 
 test "a spawn of an unknown job exits with 1, and names it" with scenarios {
@@ -438,11 +434,11 @@ test "each kind of suggestion does what it says when it's applied" with scenario
     expect expect_promises_kept(samples.checkout(41), 1.0) == 4
     expect expect_promises_kept(samples.shop(65), 1.0) == 4
     expect expect_promises_kept(with_unmet_limit(100), 1.0) == 4
-    expect expect_promises_kept(samples.one_pool(1, [samples.job(0.5, 6.0, 3)]), 0.66666) == 3
+    expect expect_promises_kept(one_pool(1, [job(0.5, 6.0, 3)]), 0.66666) == 3
 
     // Only retry limits and worker counts together are enough here.
-    limited = Job { ..samples.job(2.0, 20.0, 9), bounds: Bounds { low: 2, high: 9 } }
-    var tight = samples.one_pool(4, [limited])
+    limited = Job { ..job(2.0, 20.0, 9), bounds: Bounds { low: 2, high: 9 } }
+    var tight = one_pool(4, [limited])
     tight.pools[0].bounds.high = 10
     expect expect_promises_kept(tight, 1.0) == 1
   })
@@ -451,14 +447,14 @@ test "each kind of suggestion does what it says when it's applied" with scenario
 test "each suggestion for a level with no storm of its own makes it SAFE" with scenarios {
   with_tool(() => {
     expect expect_promises_kept(samples.dips(), 1.0) == 3
-    expect expect_promises_kept(samples.linked(samples.three_copies()), 1.5) == 3
+    expect expect_promises_kept(builders.linked(samples.three_copies()), 1.5) == 3
   })
 }
 
 test "a suggestion whose search gave up says so, and still does what it says" with scenarios {
   set_time_limit(120s)  // The search has to use up its effort.
 
-  var described = samples.tangled(13386)
+  var described = generators.tangled(13386)
   for edit pool in described.pools { pool.bounds.high = 1000 }
   with_tool(() => {
     expect report_on(described, 3.58).contains("given up.\n  A smaller change may also do.\n\n")
@@ -468,7 +464,7 @@ test "a suggestion whose search gave up says so, and still does what it says" wi
 
 test "suggestions for generated systems do what they say" (seed: u32, is_tangled: Bool, level: u8)
     with scenarios {
-  var described = if is_tangled { samples.tangled(seed) } else { samples.generated(seed) }
+  var described = if is_tangled { generators.tangled(seed) } else { generators.generated(seed) }
 
   // A search through a million workers can take half a minute if the load is slow to settle.
   for edit pool in described.pools { pool.bounds.high = min(pool.bounds.high, 1000) }
@@ -479,7 +475,7 @@ test "suggestions for generated systems do what they say" (seed: u32, is_tangled
 }
 
 test "so do those for systems with failures and budgets" (seed: u32, level: u8) with scenarios {
-  var described = samples.flaky(seed)
+  var described = generators.flaky(seed)
   for edit pool in described.pools { pool.bounds.high = min(pool.bounds.high, 1000) }
 
   // A budget is only found below or near collapse.
@@ -491,7 +487,7 @@ test "so do those for systems with failures and budgets" (seed: u32, level: u8) 
 
 test "and those for systems with limits, which they never leave LOSSY" (seed: u32, level: u8)
     with scenarios {
-  var described = samples.limited(seed)
+  var described = generators.limited(seed)
   for edit pool in described.pools { pool.bounds.high = min(pool.bounds.high, 1000) }
 
   collapse = max(sweep.thresholds(described).value.collapse(), 0.001)

@@ -1,7 +1,9 @@
 import random
 import ./model { Spawn }
-import ./plain
-import ./samples { job, one_pool, pool }
+import ./testing/builders { job, one_pool, pool }
+import ./testing/generators
+import ./testing/plain
+import ./testing/samples
 
 fn first_lines(system: System, traffic: F64, count: Size) -> List<Text> {
   write(system, traffic).lines().first_items(count).map(line => Text(line))
@@ -47,7 +49,7 @@ test "at the printed recovery level, the report and the plain model agree that i
   seed: u32,
   is_tangled: Bool,
 ) {
-  system = if is_tangled { samples.tangled(seed) } else { samples.generated(seed) }
+  system = if is_tangled { generators.tangled(seed) } else { generators.generated(seed) }
   recovery = printed_recovery(system) else return
   expect verdict(levels.at(system, sweep.thresholds(system).value, recovery)).contains("SAFE")
   expect plain.lasting_storm(system, recovery) is none
@@ -65,7 +67,7 @@ test "a storm among many linked pools is either found or warned of" (
   })
 
   // The plain model is too slow for the whole, so it judges each part alone.
-  system = samples.linked(parts)
+  system = builders.linked(parts)
   thresholds = sweep.thresholds(system).value
   traffic = 0.5 + F64(level) / 100.0
   if verdict(levels.at(system, thresholds, traffic)).contains("SAFE") {
@@ -80,15 +82,15 @@ test "a storm among many linked pools is either found or warned of" (
 
 test "a recovery level with no gap is warned of too, but not the lack of one" {
   // An unrelated pool collapses at 1.5x, before any storm is found in the linked ones.
-  many = samples.linked(samples.three_copies())
-  no_gap = samples.side_by_side([many, one_pool(3, [job(2.0, none, 0)])])
+  many = builders.linked(samples.three_copies())
+  no_gap = builders.side_by_side([many, one_pool(3, [job(2.0, none, 0)])])
   expect first_lines(no_gap, 0.5, 3)[1..] == [
     "Recovery begins at the same level, so there's no gap.",
     "Not every backlog was tried, so recovery may begin lower.",
   ]
 
   page = Job { ..job(1.0, 30.0, 3), spawns: [Spawn { job: 0, count: 0.5 }] }
-  endless = samples.linked(List.filled(9, one_pool(8, [page, job(0.0, none, 0)])))
+  endless = builders.linked(List.filled(9, one_pool(8, [page, job(0.0, none, 0)])))
   thresholds = sweep.thresholds(endless).value
   expect summary(endless, thresholds).ends_with(" can't keep up.\n")
   expect outlook(endless, thresholds).ends_with("and no recovery is found.\n")
@@ -112,11 +114,11 @@ fn expect_no_comfort_inside_gap(system: System) {
 }
 
 test "no level above the printed recovery level is SAFE or UNSURE" (seed: u32) {
-  expect_no_comfort_inside_gap(samples.tangled(seed))
+  expect_no_comfort_inside_gap(generators.tangled(seed))
 }
 
 test "nor is one where storms come and go as traffic rises" {
-  expect_no_comfort_inside_gap(samples.tangled(each(158, 194, 13443, 14459, 17882, 129900)))
+  expect_no_comfort_inside_gap(generators.tangled(each(158, 194, 13443, 14459, 17882, 129900)))
 }
 
 test "a clear level is AT RISK from 0.1% above recovery, or if there's no recovery" {
@@ -129,7 +131,7 @@ test "a clear level is AT RISK from 0.1% above recovery, or if there's no recove
 }
 
 test "a level inside the gap is AT RISK and not UNSURE, but keeps its row in the table" {
-  system = samples.side_by_side([samples.linked(samples.three_copies()), samples.dips()])
+  system = builders.side_by_side([builders.linked(samples.three_copies()), samples.dips()])
   level = levels.at(system, sweep.thresholds(system).value, 1.1)
   expect verdict(level)
     == "At 1.1x the system is AT RISK: it's healthy, but may not recover after a spike.\n"
@@ -154,14 +156,14 @@ test "a storm that needs a trickle of traffic isn't said to last with none" {
 }
 
 test "a storm lasts with no traffic while other jobs die away" {
-  system = samples.generated(1438775031)
+  system = generators.generated(1438775031)
   expect first_lines(system, 1.0, 2)[1]
     == "Recovery never begins: with no traffic, p2 can't keep up."
 }
 
 test "the report says that a storm lasts with no traffic only if it does" (seed: u32, scale: u8) {
   // Higher rates bring the least traffic that's examined into the gap.
-  var system = samples.generated(seed)
+  var system = generators.generated(seed)
   for edit each in system.jobs { each.per_second *= F64(10).powi(Int(scale) % 8) }
 
   thresholds = sweep.thresholds(system).value
@@ -207,7 +209,7 @@ test "a tight budget makes a pool collapse by being throttled, before it's full"
 }
 
 test "throttled and overloaded pools are named together, in the order they were described" {
-  system = samples.side_by_side([samples.checkout(41), one_pool(1, [job(2.0, none, 0)])])
+  system = builders.side_by_side([samples.checkout(41), one_pool(1, [job(2.0, none, 0)])])
   storm = steady.after_spike(system, 1.0, :everywhere).value else panic("the storm settles")
   expect trouble(system, storm) == "web (throttled), main can't keep up"
   expect overview_row(system, 1.0, storm).last() == "web (throttled), main"
@@ -257,12 +259,12 @@ fn lossy_part() -> System {
 const lossy_part_line = "3% of job jobs are given up, over the limit of 2.34567%.\n"
 
 test "a job that's over its limit is named last under UNSURE or AT RISK" {
-  unsure = samples.side_by_side([samples.linked(samples.three_copies()), lossy_part()])
+  unsure = builders.side_by_side([builders.linked(samples.three_copies()), lossy_part()])
   expect verdict_on(unsure, 1.5)
     == "At 1.5x the system is UNSURE: it's healthy, but not every backlog was tried.\n"
       + lossy_part_line
 
-  dips = samples.side_by_side([samples.dips(), lossy_part()])
+  dips = builders.side_by_side([samples.dips(), lossy_part()])
   level = levels.at(dips, sweep.thresholds(dips).value, 1.0)
   at_risk = "At 1x the system is AT RISK: it's healthy, but may not recover after a spike.\n"
   expect verdict(level)
@@ -277,7 +279,7 @@ const searches_line = "After a spike, 59.5% of search jobs may be given up.\n"
 
 test "a job that's worse off is named last, at a level that would be LOSSY, UNSURE or AT RISK" {
   at_risk = "At 1x the system is AT RISK: it's healthy, but may not recover after a spike.\n"
-  var linked = samples.linked(samples.three_copies())
+  var linked = builders.linked(samples.three_copies())
   for edit each in linked.jobs { each.per_second *= 1.5 }
   (other, lines) = each(
     (lossy_part(), lossy_part_line),
@@ -286,7 +288,7 @@ test "a job that's worse off is named last, at a level that would be LOSSY, UNSU
     (samples.dips(), "No storm was found at this level, but one lasts at lower traffic.\n"),
   )
 
-  expect verdict_on(samples.side_by_side([other, samples.shop(65)]), 1.0)
+  expect verdict_on(builders.side_by_side([other, samples.shop(65)]), 1.0)
     == at_risk + lines + searches_line
 }
 
@@ -342,7 +344,7 @@ test "limits change the verdict as the table says, and no state or threshold" (
   seed: u32,
   level: u8,
 ) {
-  var system = samples.limited(seed)
+  var system = generators.limited(seed)
   for edit each in system.pools { each.bounds.high = min(each.bounds.high, 1000) }
   traffic = max(sweep.thresholds(system).value.collapse(), 0.001) * (F64(level) + 1.0) / 230.0
   expect_limits_only_change_verdict(system, traffic)
@@ -404,7 +406,7 @@ test "if limits rule out every cure, those without limits are given instead" (
   seed: u32,
   level: u8,
 ) {
-  var system = samples.limited(seed)
+  var system = generators.limited(seed)
   for edit each in system.pools { each.bounds.high = min(each.bounds.high, 1000) }
   traffic = max(sweep.thresholds(system).value.collapse(), 0.001) * (1.2 - F64(level) / 300.0)
   sections = safety_sections(write(system, traffic))
@@ -427,7 +429,7 @@ test "if limits rule out every cure, those without limits are given instead" (
 test "limits are only set aside if that finds a cure, and keeping them finds none" {
   var both = one_pool(4, [Job { ..job(2.0, 20.0, 9), bounds: model.Bounds { low: 2, high: 9 } }])
   both.pools[0].bounds.high = 10
-  expect write(samples.side_by_side([both, lossy_part()]), 1.0)
+  expect write(builders.side_by_side([both, lossy_part()]), 1.0)
     .contains("worker counts that make 1x safe together, apart from jobs given up\n  setting")
 
   // Only more workers keep the first to its limit, and nothing cures the second. The third is only
@@ -438,8 +440,8 @@ test "limits are only set aside if that finds a cure, and keeping them finds non
   shop.jobs[1].timeout_seconds = none
   system = each(
     one_pool(9, [flaky]),
-    samples.side_by_side([samples.pinned(samples.full_at(0.5)), lossy_part()]),
-    samples.side_by_side([shop, lossy_part()]),
+    builders.side_by_side([builders.pinned(samples.full_at(0.5)), lossy_part()]),
+    builders.side_by_side([shop, lossy_part()]),
   )
 
   printed = write(system, 1.0)
@@ -529,7 +531,7 @@ test "a chance that rounds to 1 isn't shown as certain" {
 }
 
 test "every suggestion that's printed is a whole number within its bounds" (seed: u32) {
-  system = samples.generated(seed)
+  system = generators.generated(seed)
   for line in write(system, 1.0).lines() {
     [name, "retries" | "workers", _, suggested] = line.words().list() else continue
     bounds = system.jobs.first_where(each => each.name == name)?.bounds
@@ -541,7 +543,7 @@ test "every suggestion that's printed is a whole number within its bounds" (seed
 }
 
 test "the report shows each state, and no finite wait beside an overload" (seed: u32, level: u8) {
-  system = samples.generated(seed)
+  system = generators.generated(seed)
   traffic = 0.02 * (F64(level) + 1.0)
   lines = write(system, traffic).lines().map(line => Text(line))
 
@@ -562,7 +564,7 @@ test "the report shows each state, and no finite wait beside an overload" (seed:
 test "an unrelated pool doesn't hide a narrow range of throttling" {
   system = samples.barely_diluted(88.85)
   expect verdict_on(system, 0.9).contains("AT RISK")
-  expect verdict_on(samples.side_by_side([system, samples.full_at(0.92826)]), 0.9)
+  expect verdict_on(builders.side_by_side([system, samples.full_at(0.92826)]), 0.9)
     .contains("AT RISK")
 }
 
@@ -577,8 +579,8 @@ test "adding an unrelated pool never makes a level seem to recover, nor raises r
   var rng = random.new(u64(seed))
   var system = match kind % 4 {
     0 | 1 => samples.barely_diluted(88.85 + 0.06 * rng.float())
-    2 => samples.tangled(u32([158, 194, 13443, 14459, 17882, 129900][rng.below(6)]))
-    else => samples.flaky(seed)
+    2 => generators.tangled(u32([158, 194, 13443, 14459, 17882, 129900][rng.below(6)]))
+    else => generators.flaky(seed)
   }
 
   var before = sweep.thresholds(system).value
@@ -586,7 +588,7 @@ test "adding an unrelated pool never makes a level seem to recover, nor raises r
   var full = max(before.recovery(), 0.001) * 1.4
   for _ in 0..8 {
     full *= 0.85 + 0.15 * rng.float()
-    larger = samples.side_by_side([system, samples.full_at(full)])
+    larger = builders.side_by_side([system, samples.full_at(full)])
     after = sweep.thresholds(larger).value
     expect after.recovery() <= before.recovery() * 1.0001
     if levels.at(larger, after, traffic).shows_no_risk() {

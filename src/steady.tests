@@ -1,8 +1,9 @@
 import ./chances
 import ./model { Job, Spawn }
-import ./plain
-import ./samples { job, one_pool, pool }
 import ./sweep
+import ./testing/builders { job, one_pool, pool }
+import ./testing/generators
+import ./testing/plain
 
 fn is_close(a: F64, b: F64) -> Bool { (a - b).abs() <= 1e-7 * b.abs() }
 
@@ -76,7 +77,7 @@ test "a loop of ten thousand spawns settles" {
 }
 
 test "every state that's reached is steady by a plain model" (seed: u32, level: u8, spike: Bool) {
-  system = samples.generated(seed)
+  system = generators.generated(seed)
   traffic = 0.02 * (F64(level) + 1.0)
   state = after_spike(system, traffic, if spike { :everywhere } else { :nowhere }).value else return
   plain.expect_steady(system, traffic, state.attempts)
@@ -88,7 +89,7 @@ test "every state that's reached is steady by a plain model" (seed: u32, level: 
 }
 
 test "the plain model agrees about what becomes of flaky jobs" (seed: u32, level: u8, spike: Bool) {
-  system = samples.flaky(seed)
+  system = generators.flaky(seed)
   traffic = 0.02 * (F64(level) + 1.0)
   state = after_spike(system, traffic, if spike { :everywhere } else { :nowhere }).value else return
   plain.expect_steady(system, traffic, state.attempts)
@@ -130,7 +131,7 @@ test "no pool is throttled or overloaded that isn't at risk at that traffic" (
   seed: u32,
   share: u8,
 ) {
-  system = samples.flaky(seed)
+  system = generators.flaky(seed)
   traffic = max(sweep.thresholds(system).value.collapse(), 0.001) * (F64(share) + 250.0) / 512.0
   at_risk = pools_at_risk(system, traffic).value
   storm = plain.lasting_storm(system, traffic) else return
@@ -142,7 +143,7 @@ test "no pool is overloaded that isn't at risk, at that traffic or below" (
   level: u8,
   share: u8,
 ) {
-  system = samples.tangled(seed)
+  system = generators.tangled(seed)
   top = 0.02 * (F64(level) + 1.0)
   at_risk = pools_at_risk(system, top).value
   storm = plain.lasting_storm(system, top * (F64(share) + 1.0) / 256.0) else return
@@ -152,7 +153,7 @@ test "no pool is overloaded that isn't at risk, at that traffic or below" (
 test "a backlog in just the pools of a lasting storm leads to that storm" {
   var missed = List<Int>()
   for seed in 0..2000 {
-    system = samples.tangled(u32(seed))
+    system = generators.tangled(u32(seed))
     traffic = F64(10).pow(F64(seed * 37 % 256) / 85.0 - 2.0)
     for storm in plain.lasting_storms(system, traffic) {
       state = after_spike(system, traffic, :in_pools(storm)).value
@@ -169,7 +170,7 @@ test "a backlog that exactly replaces itself never clears, and that's quick to f
   seed: u32,
   scale: u8,
 ) {
-  system = samples.self_fed(seed)
+  system = generators.self_fed(seed)
   traffic = F64(10).powi(-(Int(scale) % 7))
   spike = after_spike(system, traffic, :in_pools([0]))
   at_risk = pools_at_risk(system, traffic)

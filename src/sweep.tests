@@ -1,7 +1,9 @@
 import ./description
 import ./model { Job, Spawn }
-import ./plain
-import ./samples { job, one_pool, pool }
+import ./testing/builders { job, one_pool, pool }
+import ./testing/generators
+import ./testing/plain
+import ./testing/samples
 
 fn is_close(a: F64, b: F64) -> Bool { (a - b).abs() <= 3e-5 * b }
 
@@ -49,11 +51,11 @@ test "retries in a loop of spawns can keep a storm going with no traffic" {
 
 test "a storm that's lost on the way down is found again" {
   // Two pools keep each other swamped, but a long step down lets one of them recover.
-  expect thresholds(samples.generated(3048345018)).value.recovery() == 0.0
+  expect thresholds(generators.generated(3048345018)).value.recovery() == 0.0
 }
 
 test "a storm that lasts only at low traffic is found" {
-  expect thresholds(samples.generated(each(2810, 12893, 57775))).value.recovery() == 0.0
+  expect thresholds(generators.generated(each(2810, 12893, 57775))).value.recovery() == 0.0
 }
 
 test "a storm is found where two pools push back on each other hard" {
@@ -83,7 +85,7 @@ fn expect_exact_recovery(system: System) {
 test "a storm is found that needs a backlog in two pools out of three" {
   expect is_close(thresholds(samples.two_of_three()).value.recovery(), 1.5)
   expect_exact_recovery(samples.two_of_three())
-  expect_exact_recovery(samples.tangled(each(2836, 3145, 3704, 6647, 24253)))
+  expect_exact_recovery(generators.tangled(each(2836, 3145, 3704, 6647, 24253)))
 }
 
 test "a storm that a budget holds short of overload isn't recovery" {
@@ -116,21 +118,21 @@ test "a throttled pool is looked for below a level where no pool is at risk" {
 
 test "a storm is found that lasts only in a middle range of traffic" {
   (seed, traffic) = each((158, 0.0229), (194, 0.348), (13443, 2.81), (14459, 0.374), (17882, 0.112))
-  system = samples.tangled(u32(seed))
+  system = generators.tangled(u32(seed))
   expect plain.lasting_storm(system, traffic) is not none
   expect thresholds(system).value.recovery() < traffic
   expect_exact_recovery(system)
 }
 
 test "a storm is found that one more overloaded pool would starve" {
-  system = samples.tangled(129900)
+  system = generators.tangled(129900)
   expect plain.lasting_storm(system, 0.11) == [2, 3]
   expect thresholds(system).value.recovery() < 0.11
   expect_exact_recovery(system)
 }
 
 test "a storm is still found when its system is described three times over" {
-  system = samples.side_by_side(List.filled(each(1, 3), samples.three_of_four()))
+  system = builders.side_by_side(List.filled(each(1, 3), samples.three_of_four()))
   expect is_close(thresholds(system).value.recovery(), 1.0)
 }
 
@@ -143,11 +145,11 @@ test "unrelated systems recover when the slowest of them does" (picks: [(Bool, u
 
   lowest =
     parts.map(part => thresholds(part).value.recovery()).min() else panic("there are four parts")
-  expect is_close(thresholds(samples.side_by_side(parts)).value.recovery(), lowest)
+  expect is_close(thresholds(builders.side_by_side(parts)).value.recovery(), lowest)
 }
 
 test "a storm that's barely overloaded isn't shaken off by the solver's own steps" {
-  expect_exact_recovery(samples.tangled(each(2476, 9639, 11843)))
+  expect_exact_recovery(generators.tangled(each(2476, 9639, 11843)))
 }
 
 test "two long loops of spawns don't make a quiet system look broken" {
@@ -210,7 +212,7 @@ test "jobs that can fail only replace themselves if retries make up for the fail
 }
 
 test "no spike outlasts recovery, and nothing is healthy past collapse" (seed: u32, share: u8) {
-  system = samples.generated(seed)
+  system = generators.generated(seed)
   found = thresholds(system).value
   expect found.recovery() <= found.collapse()
 
@@ -226,7 +228,7 @@ test "no spike outlasts recovery, and nothing is healthy past collapse" (seed: u
 }
 
 test "the plain model finds no storm below recovery, from any start" (seed: u32, share: u8) {
-  system = samples.tangled(seed)
+  system = generators.tangled(seed)
   recovery = thresholds(system).value.recovery()
   for factor in [0.999, 0.999 * (F64(share) + 1.0) / 256.0] {
     if recovery * factor < least_traffic { continue }
@@ -235,7 +237,7 @@ test "the plain model finds no storm below recovery, from any start" (seed: u32,
 }
 
 test "nor does it with very short steps, where pools rock back and forth" (seed: u32, share: u8) {
-  system = samples.jittered(samples.seesaw(), 1.5, seed)
+  system = generators.jittered(samples.seesaw(), 1.5, seed)
   traffic = thresholds(system).value.recovery() * 0.99 * (1.0 - F64(share) / 512.0)
   expect traffic < least_traffic or not plain.settles_overloaded(system, traffic)
 }
@@ -245,6 +247,6 @@ test "a backlog that replaces itself doesn't clear while another pool swings" {
 }
 
 test "a storm that only survives tiny changes of traffic in long steps is still quick to follow" {
-  found = thresholds(samples.jittered(samples.seesaw(), 1.5, each(274, 390, 3807)))
+  found = thresholds(generators.jittered(samples.seesaw(), 1.5, each(274, 390, 3807)))
   expect found.value.recovery() == 0.0 and found.effort < 500_000_000  // That's about a second.
 }

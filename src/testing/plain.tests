@@ -1,7 +1,7 @@
 // A slow model for the tests to judge the program by. It follows README.md's words with textbook
 // formulas, and calls none of the program's code.
 import random
-import ./model { Job, System }
+import ../model { Job, System }
 
 pub fn load(system: System, attempts: [F64], pool: Int, power: Int = 1) -> F64 {
   var sum = 0.0
