@@ -1,5 +1,6 @@
 import ./testing/builders { job, one_pool }
 import ./testing/generators
+import ./testing/measures
 import ./testing/plain
 import ./testing/samples
 
@@ -53,8 +54,7 @@ test "worker counts are found when giving every pool its most would feed the sto
 }
 
 test "a suggestion isn't safe at just its own level, with a storm below it" {
-  var system = generators.tangled(each(98, 196, 216))
-  for edit pool in system.pools { pool.bounds.high = 1000 }
+  system = builders.capped(generators.tangled(each(98, 196, 216)))
   expect suggested(system, :be_safe_at(1.0), :workers) is some(changed)
     and sweep.thresholds(changed).value.recovery() > 0.999
 }
@@ -113,8 +113,7 @@ test "a limit can take more workers than ending the storm does" {
 }
 
 test "both settings can do what neither can alone" {
-  var system = one_pool(4, [Job { ..job(2.0, 20.0, 9), bounds: Bounds { low: 2, high: 9 } }])
-  system.pools[0].bounds.high = 10
+  system = samples.needs_both()
   expect workers(system, each(Lever.retries, Lever.workers)) is none
   expect workers(system, :both) == 9 and retries(system, :be_safe_at(1.0), :both) == [3]
 }
@@ -182,8 +181,7 @@ test "a suggestion meets its goal, and can't be cut by one unless its search gav
   lever: Lever,
   doublings: u8,
 ) {
-  var system = generators.tangled(seed)
-  for edit pool in system.pools { pool.bounds.high = 1000 }
+  system = builders.capped(generators.tangled(seed))
   goal: Goal = if is_for_gap { :close_the_gap } else { :be_safe_at(1.0) }
   expect_no_slack(system, goal, lever, 1000 << (Int(doublings) % 16))
 }
@@ -191,8 +189,8 @@ test "a suggestion meets its goal, and can't be cut by one unless its search gav
 test "so does one that has limits to keep to" (seed: u32, lever: Lever) {
   var system = generators.limited(seed)
   for edit each in system.jobs { each.bounds = Bounds { low: 0, high: 25 } }
-  for edit pool in system.pools { pool.bounds = Bounds { low: 1, high: 1000 } }
-  traffic = max(sweep.thresholds(system).value.collapse(), 0.001)
+  for edit pool in system.pools { pool.bounds = Bounds { low: 1, high: builders.worker_cap } }
+  traffic = measures.collapse_of(system)
   expect_no_slack(system, :be_safe_at(traffic), lever, 30_000_000)
 }
 
@@ -280,7 +278,7 @@ test "the suggested budget is safe by the plain model, and no higher one is call
   other: u8,
 ) {
   system = generators.flaky(seed)
-  traffic = max(sweep.thresholds(system).value.collapse(), 0.001) * (F64(level) + 100.0) / 350.0
+  traffic = measures.collapse_of(system) * (F64(level) + 100.0) / 350.0
   if is_reported_to_meet(system, :be_safe_at(traffic)) { return }
 
   var highest = 0

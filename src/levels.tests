@@ -2,11 +2,12 @@ import ./description
 import ./model { Job }
 import ./testing/builders { job, one_pool, pool }
 import ./testing/generators
+import ./testing/measures
 import ./testing/plain
 import ./testing/samples
 
 fn overloaded_at(system: System, traffic: F64) -> List<List<Size>> {
-  at(system, sweep.thresholds(system).value, traffic).states.map(state => state.overloaded_pools())
+  measures.level_at(system, traffic).states.map(state => state.overloaded_pools())
 }
 
 test "there's one state on either side of the gap, and two inside it" {
@@ -24,7 +25,7 @@ test "pools that can be swamped apart give a state for each" {
 
 test "states that differ only in their throttled pools are each shown" {
   system = builders.side_by_side(List.filled(2, samples.checkout(41)))
-  states = at(system, sweep.thresholds(system).value, 1.0).states
+  states = measures.level_at(system, 1.0).states
   expect states.all(state => state.overloaded_pools().is_empty())
   expect states.map(state => state.throttled_pools).sorted() == [[], [0], [0, 1], [1]]
 }
@@ -33,7 +34,7 @@ test "no level is safe where the plain model leaves a pool throttled" (seed: u32
   // Throttled storms are commonest just above recovery.
   system = generators.flaky(seed)
   thresholds = sweep.thresholds(system).value
-  traffic = max(thresholds.recovery(), 0.001) * (F64(level) + 30.0) / 256.0
+  traffic = measures.usable(thresholds.recovery()) * (F64(level) + 30.0) / 256.0
   if at(system, thresholds, traffic).is_safe() {
     expect plain.lasting_storm(system, traffic) is none
   }
@@ -108,9 +109,7 @@ test "a storm is shown that only very short steps settle in, and recovery is bel
 }
 
 test "no level inside a gap is called clear where the plain model finds a storm" {
-  // These systems have storms that come and go as traffic rises.
-  systems = [158, 194, 13443, 14459, 17882, 129900].map(seed => generators.tangled(u32(seed)))
-  system = (systems + [samples.relay()])[each(0..7)]
+  system = each(samples.fickle().map(((fickle, _)) => fickle) + [samples.relay()])
   thresholds = sweep.thresholds(system).value
   for step in 1..1000 {
     traffic = thresholds.recovery() * F64(1.001).powi(step)
@@ -133,7 +132,7 @@ test "both states are found at both ends of the gap" (seed: u32) {
 test "every state at a level is steady at that level, wherever it started" (seed: u32, level: u8) {
   system = generators.tangled(seed)
   thresholds = sweep.thresholds(system).value
-  traffic = max(thresholds.collapse(), 0.001) * (F64(level) + 1.0) / 200.0
+  traffic = measures.usable(thresholds.collapse()) * (F64(level) + 1.0) / 200.0
   for state in at(system, thresholds, traffic).states {
     plain.expect_steady(system, traffic, state.attempts)
   }
@@ -142,7 +141,7 @@ test "every state at a level is steady at that level, wherever it started" (seed
 test "in every state, each job's retries are within its budget" (seed: u32, level: u8) {
   system = generators.flaky(seed)
   thresholds = sweep.thresholds(system).value
-  traffic = max(thresholds.collapse(), 0.001) * (F64(level) + 1.0) / 200.0
+  traffic = measures.usable(thresholds.collapse()) * (F64(level) + 1.0) / 200.0
   for state in at(system, thresholds, traffic).states {
     plain.expect_steady(system, traffic, state.attempts)
     for position, first in plain.first_attempts(system, traffic, state.attempts) {

@@ -1,9 +1,9 @@
 // These tests run the real main on a simulated machine.
 import server/scenarios { CommandResult, run_command, start_command }
 import ./model { Bounds, Job, Spawn, System }
-import ./sweep
 import ./testing/builders { job, one_pool, pool }
 import ./testing/generators
+import ./testing/measures
 import ./testing/samples
 import ./testing/writing
 
@@ -400,7 +400,7 @@ fn expect_promises_kept(described: System, traffic: F64) -> Int {
     count += 1
     var changed = applied(described, section)
     if section.lines()[0].ends_with(", apart from jobs given up") {
-      for edit each in changed.jobs { each.max_given_up_percent = none }
+      changed = builders.unlimited(changed)
     }
 
     printed = report_on(changed, traffic)
@@ -435,12 +435,7 @@ test "each kind of suggestion does what it says when it's applied" with scenario
     expect expect_promises_kept(samples.shop(65), 1.0) == 4
     expect expect_promises_kept(with_unmet_limit(100), 1.0) == 4
     expect expect_promises_kept(one_pool(1, [job(0.5, 6.0, 3)]), 0.66666) == 3
-
-    // Only retry limits and worker counts together are enough here.
-    limited = Job { ..job(2.0, 20.0, 9), bounds: Bounds { low: 2, high: 9 } }
-    var tight = one_pool(4, [limited])
-    tight.pools[0].bounds.high = 10
-    expect expect_promises_kept(tight, 1.0) == 1
+    expect expect_promises_kept(samples.needs_both(), 1.0) == 1
   })
 }
 
@@ -454,8 +449,7 @@ test "each suggestion for a level with no storm of its own makes it SAFE" with s
 test "a suggestion whose search gave up says so, and still does what it says" with scenarios {
   set_time_limit(120s)  // The search has to use up its effort.
 
-  var described = generators.tangled(13386)
-  for edit pool in described.pools { pool.bounds.high = 1000 }
+  described = builders.capped(generators.tangled(13386))
   with_tool(() => {
     expect report_on(described, 3.58).contains("given up.\n  A smaller change may also do.\n\n")
     expect expect_promises_kept(described, 3.58) == 3
@@ -464,10 +458,8 @@ test "a suggestion whose search gave up says so, and still does what it says" wi
 
 test "suggestions for generated systems do what they say" (seed: u32, is_tangled: Bool, level: u8)
     with scenarios {
-  var described = if is_tangled { generators.tangled(seed) } else { generators.generated(seed) }
-
-  // A search through a million workers can take half a minute if the load is slow to settle.
-  for edit pool in described.pools { pool.bounds.high = min(pool.bounds.high, 1000) }
+  described =
+    builders.capped(if is_tangled { generators.tangled(seed) } else { generators.generated(seed) })
 
   with_tool(() => {
     _ = expect_promises_kept(described, F64(Int(level) + 1) / 50.0)
@@ -475,11 +467,10 @@ test "suggestions for generated systems do what they say" (seed: u32, is_tangled
 }
 
 test "so do those for systems with failures and budgets" (seed: u32, level: u8) with scenarios {
-  var described = generators.flaky(seed)
-  for edit pool in described.pools { pool.bounds.high = min(pool.bounds.high, 1000) }
+  described = builders.capped(generators.flaky(seed))
 
   // A budget is only found below or near collapse.
-  collapse = max(sweep.thresholds(described).value.collapse(), 0.001)
+  collapse = measures.collapse_of(described)
   with_tool(() => {
     _ = expect_promises_kept(described, collapse * (F64(level) + 100.0) / 300.0)
   })
@@ -487,10 +478,9 @@ test "so do those for systems with failures and budgets" (seed: u32, level: u8) 
 
 test "and those for systems with limits, which they never leave LOSSY" (seed: u32, level: u8)
     with scenarios {
-  var described = generators.limited(seed)
-  for edit pool in described.pools { pool.bounds.high = min(pool.bounds.high, 1000) }
+  described = builders.capped(generators.limited(seed))
 
-  collapse = max(sweep.thresholds(described).value.collapse(), 0.001)
+  collapse = measures.collapse_of(described)
   with_tool(() => {
     _ = expect_promises_kept(described, collapse * (F64(level) + 100.0) / 300.0)
   })

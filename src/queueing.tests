@@ -1,6 +1,5 @@
 import random
-
-fn is_close(a: F64, b: F64) -> Bool { (a - b).abs() <= 1e-9 * b.abs() + 1e-25 }
+import ./testing/measures { is_close }
 
 // Erlang's C formula by the textbook recurrence.
 fn plain_chance_of_waiting(workers: Int, load: F64) -> F64 {
@@ -10,9 +9,9 @@ fn plain_chance_of_waiting(workers: Int, load: F64) -> F64 {
 }
 
 test "the chance of waiting matches known values" {
-  expect is_close(chance_of_waiting(1.0, 0.8).value, 0.8)
-  expect is_close(chance_of_waiting(2.0, 1.0).value, 1.0 / 3.0)
-  expect is_close(chance_of_waiting(3.0, 2.0).value, 4.0 / 9.0)
+  expect is_close(chance_of_waiting(1.0, 0.8).value, 0.8, :formula)
+  expect is_close(chance_of_waiting(2.0, 1.0).value, 1.0 / 3.0, :formula)
+  expect is_close(chance_of_waiting(3.0, 2.0).value, 4.0 / 9.0, :formula)
 }
 
 test "the chance of waiting matches the recurrence in pools of any size" {
@@ -21,6 +20,7 @@ test "the chance of waiting matches the recurrence in pools of any size" {
   expect is_close(
     chance_of_waiting(F64(workers), load).value,
     plain_chance_of_waiting(workers, load),
+    :formula,
   )
 }
 
@@ -41,12 +41,16 @@ test "with one worker, the time to finish is exponential" {
   load = each(0.0, 1e-13, 0.3, 0.9, 0.9999)
   timeout = each(0.01, 2.0, 50.0)
   chance = Queue.new(1.0, load, 2.0).wait.timeout_chance(2.0, timeout)
-  expect is_close(chance, (-(1.0 - load) * timeout / 2.0).exp())
+  expect is_close(chance, (-(1.0 - load) * timeout / 2.0).exp(), :formula)
 }
 
 test "a wait as long as the work is no special case" {
   load = each(1.0, 1.0 + 1e-13, 1.0 - 1e-13)
-  expect is_close(Queue.new(2.0, load, 1.0).wait.timeout_chance(1.0, 3.0), 2.0 * (-3.0).exp())
+  expect is_close(
+    Queue.new(2.0, load, 1.0).wait.timeout_chance(1.0, 3.0),
+    2.0 * (-3.0).exp(),
+    :formula,
+  )
 }
 
 test "the timeout chance matches a simulated pool" {
@@ -67,5 +71,5 @@ test "the mean number of attempts is the sum of the chances of making each" {
   retries = each(0, 1, 3, 25)
   var sum = 0.0
   for retry in 0..=retries { sum += chance.powi(retry) }
-  expect is_close(mean_attempts(chance, retries), sum)
+  expect is_close(mean_attempts(chance, retries), sum, :formula)
 }

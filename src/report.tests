@@ -2,6 +2,7 @@ import random
 import ./model { Spawn }
 import ./testing/builders { job, one_pool, pool }
 import ./testing/generators
+import ./testing/measures
 import ./testing/plain
 import ./testing/samples
 
@@ -51,7 +52,7 @@ test "at the printed recovery level, the report and the plain model agree that i
 ) {
   system = if is_tangled { generators.tangled(seed) } else { generators.generated(seed) }
   recovery = printed_recovery(system) else return
-  expect verdict(levels.at(system, sweep.thresholds(system).value, recovery)).contains("SAFE")
+  expect verdict(measures.level_at(system, recovery)).contains("SAFE")
   expect plain.lasting_storm(system, recovery) is none
 }
 
@@ -60,11 +61,7 @@ test "a storm among many linked pools is either found or warned of" (
   has_fourth: Bool,
   level: u8,
 ) {
-  parts = picks[..if has_fourth { 4 } else { 3 }].map(((is_larger, share)) => {
-    var part = if is_larger { samples.three_of_four() } else { samples.two_of_three() }
-    part.jobs[0].per_second *= 1.0 + F64(share) / 256.0
-    part
-  })
+  parts = samples.needing_groups(picks[..if has_fourth { 4 } else { 3 }])
 
   // The plain model is too slow for the whole, so it judges each part alone.
   system = builders.linked(parts)
@@ -118,7 +115,8 @@ test "no level above the printed recovery level is SAFE or UNSURE" (seed: u32) {
 }
 
 test "nor is one where storms come and go as traffic rises" {
-  expect_no_comfort_inside_gap(generators.tangled(each(158, 194, 13443, 14459, 17882, 129900)))
+  (system, _) = each(samples.fickle())
+  expect_no_comfort_inside_gap(system)
 }
 
 test "a clear level is AT RISK from 0.1% above recovery, or if there's no recovery" {
@@ -132,7 +130,7 @@ test "a clear level is AT RISK from 0.1% above recovery, or if there's no recove
 
 test "a level inside the gap is AT RISK and not UNSURE, but keeps its row in the table" {
   system = builders.side_by_side([builders.linked(samples.three_copies()), samples.dips()])
-  level = levels.at(system, sweep.thresholds(system).value, 1.1)
+  level = measures.level_at(system, 1.1)
   expect verdict(level)
     == "At 1.1x the system is AT RISK: it's healthy, but may not recover after a spike.\n"
       + "No storm was found at this level, but one lasts at lower traffic.\n"
@@ -247,9 +245,7 @@ test "a budget is only offered to an unsafe system that has failures or a budget
   expect not write(system, 0.4).contains("budget")
 }
 
-fn verdict_on(system: System, traffic: F64) -> Text {
-  verdict(levels.at(system, sweep.thresholds(system).value, traffic))
-}
+fn verdict_on(system: System, traffic: F64) -> Text { verdict(measures.level_at(system, traffic)) }
 
 // A system of its own, which gives up 3% of its jobs at any traffic that it can bear.
 fn lossy_part() -> System {
@@ -265,7 +261,7 @@ test "a job that's over its limit is named last under UNSURE or AT RISK" {
       + lossy_part_line
 
   dips = builders.side_by_side([samples.dips(), lossy_part()])
-  level = levels.at(dips, sweep.thresholds(dips).value, 1.0)
+  level = measures.level_at(dips, 1.0)
   at_risk = "At 1x the system is AT RISK: it's healthy, but may not recover after a spike.\n"
   expect verdict(level)
     == at_risk
@@ -344,9 +340,8 @@ test "limits change the verdict as the table says, and no state or threshold" (
   seed: u32,
   level: u8,
 ) {
-  var system = generators.limited(seed)
-  for edit each in system.pools { each.bounds.high = min(each.bounds.high, 1000) }
-  traffic = max(sweep.thresholds(system).value.collapse(), 0.001) * (F64(level) + 1.0) / 230.0
+  system = builders.capped(generators.limited(seed))
+  traffic = measures.collapse_of(system) * (F64(level) + 1.0) / 230.0
   expect_limits_only_change_verdict(system, traffic)
 }
 
@@ -358,17 +353,13 @@ test "so does a limit that a job only goes over after a spike" {
 }
 
 fn expect_limits_only_change_verdict(system: System, traffic: F64) {
-  unlimited = System {
-    ..system,
-    jobs: system.jobs.map(each => Job { ..each, max_given_up_percent: none }),
-  }
-
+  unlimited = builders.unlimited(system)
   (printed, before) = (write(system, traffic), write(unlimited, traffic))
   expect unaffected_sections(printed) == unaffected_sections(before)
 
   // A spike that takes a job over its limit leaves it worse off, so limits can add to those jobs.
-  found = levels.at(unlimited, sweep.thresholds(unlimited).value, traffic)
-  worse_off = levels.at(system, sweep.thresholds(system).value, traffic).worse_off
+  found = measures.level_at(unlimited, traffic)
+  worse_off = measures.level_at(system, traffic).worse_off
   expect found.worse_off.all(setback => worse_off.has(setback))
   for setback in worse_off {
     expect found.worse_off.has(setback)
@@ -406,13 +397,10 @@ test "if limits rule out every cure, those without limits are given instead" (
   seed: u32,
   level: u8,
 ) {
-  var system = generators.limited(seed)
-  for edit each in system.pools { each.bounds.high = min(each.bounds.high, 1000) }
-  traffic = max(sweep.thresholds(system).value.collapse(), 0.001) * (1.2 - F64(level) / 300.0)
+  system = builders.capped(generators.limited(seed))
+  traffic = measures.collapse_of(system) * (1.2 - F64(level) / 300.0)
   sections = safety_sections(write(system, traffic))
-
-  for edit each in system.jobs { each.max_given_up_percent = none }
-  unlimited = safety_sections(write(system, traffic))
+  unlimited = safety_sections(write(builders.unlimited(system), traffic))
   if suggests_any(unlimited) { expect suggests_any(sections) }
   if not sections.any(section => section.contains("apart from")) { return }
 
@@ -427,9 +415,7 @@ test "if limits rule out every cure, those without limits are given instead" (
 }
 
 test "limits are only set aside if that finds a cure, and keeping them finds none" {
-  var both = one_pool(4, [Job { ..job(2.0, 20.0, 9), bounds: model.Bounds { low: 2, high: 9 } }])
-  both.pools[0].bounds.high = 10
-  expect write(builders.side_by_side([both, lossy_part()]), 1.0)
+  expect write(builders.side_by_side([samples.needs_both(), lossy_part()]), 1.0)
     .contains("worker counts that make 1x safe together, apart from jobs given up\n  setting")
 
   // Only more workers keep the first to its limit, and nothing cures the second. The third is only
@@ -454,9 +440,7 @@ test "a safe system with no gap gets no suggestions" {
 }
 
 test "both kinds of setting are changed when neither is enough" {
-  var system = one_pool(4, [Job { ..job(2.0, 20.0, 9), bounds: model.Bounds { low: 2, high: 9 } }])
-  system.pools[0].bounds.high = 10
-  expect write(system, 1.0).contains("""
+  expect write(samples.needs_both(), 1.0).contains("""
     Retry limits that close the gap
       None were found within your bounds.
 
@@ -547,7 +531,7 @@ test "the report shows each state, and no finite wait beside an overload" (seed:
   traffic = 0.02 * (F64(level) + 1.0)
   lines = write(system, traffic).lines().map(line => Text(line))
 
-  states = levels.at(system, sweep.thresholds(system).value, traffic).states
+  states = measures.level_at(system, traffic).states
   swamped = states.count(state => state.is_swamped())
   expect lines.count(line => line.starts_with("Swamped state")) == swamped
   expect lines.count(line => line.starts_with("Healthy state")) == states.size - swamped
@@ -577,15 +561,16 @@ test "adding an unrelated pool never makes a level seem to recover, nor raises r
 
   // Whether these storms are found depends most on where the search happens to look.
   var rng = random.new(u64(seed))
+  fickle = samples.fickle()
   var system = match kind % 4 {
     0 | 1 => samples.barely_diluted(88.85 + 0.06 * rng.float())
-    2 => generators.tangled(u32([158, 194, 13443, 14459, 17882, 129900][rng.below(6)]))
+    2 => fickle[rng.below(fickle.size)].0
     else => generators.flaky(seed)
   }
 
   var before = sweep.thresholds(system).value
-  traffic = max(before.recovery(), 0.001) * (1.2 - F64(level) / 500.0)
-  var full = max(before.recovery(), 0.001) * 1.4
+  traffic = measures.usable(before.recovery()) * (1.2 - F64(level) / 500.0)
+  var full = measures.usable(before.recovery()) * 1.4
   for _ in 0..8 {
     full *= 0.85 + 0.15 * rng.float()
     larger = builders.side_by_side([system, samples.full_at(full)])

@@ -1,11 +1,9 @@
 import ./chances
 import ./model { Job, Spawn }
-import ./sweep
 import ./testing/builders { job, one_pool, pool }
 import ./testing/generators
+import ./testing/measures { is_close }
 import ./testing/plain
-
-fn is_close(a: F64, b: F64) -> Bool { (a - b).abs() <= 1e-7 * b.abs() }
 
 fn reached(system: System, traffic: F64, backlog: Backlog) -> State {
   after_spike(system, traffic, backlog).value else panic("the system didn't settle")
@@ -17,10 +15,10 @@ test "one traffic level can have a healthy and a swamped state" {
   healthy = reached(system, 1.0, :nowhere)
   chance = (-(1.0 - healthy.attempts[0]) * 20.0).exp()
   expect not healthy.is_swamped()
-  expect is_close(healthy.attempts[0], 0.5 * (1.0 + chance + chance * chance))
+  expect is_close(healthy.attempts[0], 0.5 * (1.0 + chance + chance * chance), :rate)
 
   swamped = reached(system, 1.0, :everywhere)
-  expect swamped.is_swamped() and is_close(swamped.attempts[0], 1.5)
+  expect swamped.is_swamped() and is_close(swamped.attempts[0], 1.5, :rate)
 }
 
 test "a backlog clears if the pool can keep up with every retry" {
@@ -28,7 +26,11 @@ test "a backlog clears if the pool can keep up with every retry" {
 }
 
 test "a job with no timeout is never retried" {
-  expect is_close(reached(one_pool(1, [job(2.0, none, 9)]), 1.0, :everywhere).attempts[0], 2.0)
+  expect is_close(
+    reached(one_pool(1, [job(2.0, none, 9)]), 1.0, :everywhere).attempts[0],
+    2.0,
+    :rate,
+  )
 }
 
 test "a pool at exactly its capacity is overloaded" {
@@ -40,7 +42,7 @@ test "an overloaded pool spawns only as fast as it can run" {
   child = Job { ..job(0.0, none, 0), pool: 1 }
   system = System { pools: [pool("a", 2), pool("b", 7)], jobs: [parent, child] }
   state = reached(system, 1.0, :nowhere)
-  expect is_close(state.attempts[0], 20.0) and is_close(state.attempts[1], 6.0)
+  expect is_close(state.attempts[0], 20.0, :rate) and is_close(state.attempts[1], 6.0, :rate)
   expect state.queues.map(queue => queue.is_overloaded()) == [true, false]
 }
 
@@ -50,12 +52,12 @@ test "a failed attempt is retried and spawns nothing, in an overloaded pool too"
   (workers, children) = each((20, 26.25), (2, 3.0))
   system = System { pools: [pool("a", workers), pool("b", 50)], jobs: [parent, child] }
   state = reached(system, 1.0, :nowhere)
-  expect is_close(state.attempts[0], 17.5) and is_close(state.attempts[1], children)
+  expect is_close(state.attempts[0], 17.5, :rate) and is_close(state.attempts[1], children, :rate)
 }
 
 test "an attempt that both fails and times out causes one retry" {
   system = one_pool(1, [Job { ..job(1.0, 20.0, 2), fail_percent: each(0.1, 30.0, 99.0) }])
-  expect is_close(reached(system, 1.0, :everywhere).attempts[0], 3.0)
+  expect is_close(reached(system, 1.0, :everywhere).attempts[0], 3.0, :rate)
 }
 
 test "retries stop at the budget or the limit, whichever comes first" {
@@ -63,12 +65,12 @@ test "retries stop at the budget or the limit, whichever comes first" {
   (percent, attempts) = each((1, 5.05), (150, 12.5), (200, 15.0), (1000, 15.0))
   budgeted = Job { ..job(2.0, 20.0, 2), retry_budget_percent: percent }
   system = System { pools: [pool("a", 1), pool("b", 2)], jobs: [budgeted, parent] }
-  expect is_close(reached(system, 1.0, :everywhere).attempts[0], attempts)
+  expect is_close(reached(system, 1.0, :everywhere).attempts[0], attempts, :rate)
 }
 
 test "a job may spawn itself" {
   page = Job { ..job(1.0, none, 0), spawns: [Spawn { job: 0, count: 0.99 }] }
-  expect is_close(reached(one_pool(200, [page]), 1.0, :nowhere).attempts[0], 100.0)
+  expect is_close(reached(one_pool(200, [page]), 1.0, :nowhere).attempts[0], 100.0, :rate)
 }
 
 test "a loop of ten thousand spawns settles" {
@@ -83,7 +85,7 @@ test "every state that's reached is steady by a plain model" (seed: u32, level: 
   plain.expect_steady(system, traffic, state.attempts)
 
   for position, queue in state.queues {
-    expect is_close(queue.load, plain.load(system, state.attempts, position))
+    expect is_close(queue.load, plain.load(system, state.attempts, position), :rate)
     expect queue.is_overloaded() == plain.is_overloaded(system, state.attempts, position)
   }
 }
@@ -132,7 +134,7 @@ test "no pool is throttled or overloaded that isn't at risk at that traffic" (
   share: u8,
 ) {
   system = generators.flaky(seed)
-  traffic = max(sweep.thresholds(system).value.collapse(), 0.001) * (F64(share) + 250.0) / 512.0
+  traffic = measures.collapse_of(system) * (F64(share) + 250.0) / 512.0
   at_risk = pools_at_risk(system, traffic).value
   storm = plain.lasting_storm(system, traffic) else return
   expect storm.all(pool => at_risk.has(pool))

@@ -2,10 +2,9 @@ import ./description
 import ./model { Job, Spawn }
 import ./testing/builders { job, one_pool, pool }
 import ./testing/generators
+import ./testing/measures { is_close }
 import ./testing/plain
 import ./testing/samples
-
-fn is_close(a: F64, b: F64) -> Bool { (a - b).abs() <= 3e-5 * b }
 
 test "with one worker, both thresholds match the curve of traffic against load" {
   retries = each(1, 2, 25)
@@ -20,14 +19,14 @@ test "with one worker, both thresholds match the curve of traffic against load" 
   }
 
   found = thresholds(one_pool(1, [job(1.0, timeout, retries)])).value
-  expect is_close(found.collapse(), highest)
-  expect is_close(found.recovery(), 1.0 / F64(retries + 1))
+  expect is_close(found.collapse(), highest, :threshold)
+  expect is_close(found.recovery(), 1.0 / F64(retries + 1), :threshold)
 }
 
 test "without retries there's no gap, and collapse begins at capacity" {
   found = thresholds(one_pool(8, [job(2.0, each(none, some(10.0)), 0)])).value
   expect found is :no_gap(_)
-  expect is_close(found.collapse(), 4.0) and found.recovery() == found.collapse()
+  expect is_close(found.collapse(), 4.0, :threshold) and found.recovery() == found.collapse()
 }
 
 test "a few retries of a rare job open no gap" {
@@ -40,7 +39,7 @@ test "a storm is found even where another pool's storm would starve it" {
   feeder = Job { ..job(1.0, none, 0), spawns: [Spawn { job: 2, count: 1.0 }] }
   child = Job { ..job(0.0, 30.0, 3), pool: 1 }
   system = System { pools: [pool("a", 10), pool("b", 3)], jobs: [flood, feeder, child] }
-  expect is_close(thresholds(system).value.recovery(), 0.75)
+  expect is_close(thresholds(system).value.recovery(), 0.75, :threshold)
 }
 
 test "retries in a loop of spawns can keep a storm going with no traffic" {
@@ -83,7 +82,7 @@ fn expect_exact_recovery(system: System) {
 }
 
 test "a storm is found that needs a backlog in two pools out of three" {
-  expect is_close(thresholds(samples.two_of_three()).value.recovery(), 1.5)
+  expect is_close(thresholds(samples.two_of_three()).value.recovery(), 1.5, :threshold)
   expect_exact_recovery(samples.two_of_three())
   expect_exact_recovery(generators.tangled(each(2836, 3145, 3704, 6647, 24253)))
 }
@@ -117,8 +116,7 @@ test "a throttled pool is looked for below a level where no pool is at risk" {
 }
 
 test "a storm is found that lasts only in a middle range of traffic" {
-  (seed, traffic) = each((158, 0.0229), (194, 0.348), (13443, 2.81), (14459, 0.374), (17882, 0.112))
-  system = generators.tangled(u32(seed))
+  (system, traffic) = each(samples.fickle())
   expect plain.lasting_storm(system, traffic) is not none
   expect thresholds(system).value.recovery() < traffic
   expect_exact_recovery(system)
@@ -133,19 +131,14 @@ test "a storm is found that one more overloaded pool would starve" {
 
 test "a storm is still found when its system is described three times over" {
   system = builders.side_by_side(List.filled(each(1, 3), samples.three_of_four()))
-  expect is_close(thresholds(system).value.recovery(), 1.0)
+  expect is_close(thresholds(system).value.recovery(), 1.0, :threshold)
 }
 
 test "unrelated systems recover when the slowest of them does" (picks: [(Bool, u8); 4]) {
-  parts = picks.map(((is_larger, share)) => {
-    var part = if is_larger { samples.three_of_four() } else { samples.two_of_three() }
-    part.jobs[0].per_second *= 1.0 + F64(share) / 256.0
-    part
-  })
-
+  parts = samples.needing_groups(picks)
   lowest =
     parts.map(part => thresholds(part).value.recovery()).min() else panic("there are four parts")
-  expect is_close(thresholds(builders.side_by_side(parts)).value.recovery(), lowest)
+  expect is_close(thresholds(builders.side_by_side(parts)).value.recovery(), lowest, :threshold)
 }
 
 test "a storm that's barely overloaded isn't shaken off by the solver's own steps" {
@@ -161,7 +154,7 @@ test "two long loops of spawns don't make a quiet system look broken" {
   ])
 
   found = thresholds(system).value
-  expect found is :no_gap(_) and is_close(found.collapse(), 20.0 / 1.5)
+  expect found is :no_gap(_) and is_close(found.collapse(), 20.0 / 1.5, :threshold)
 }
 
 test "a loop through fifty kinds of job doesn't either" {
@@ -171,7 +164,7 @@ test "a loop through fifty kinds of job doesn't either" {
   })
 
   expect steady.after_spike(one_pool(1000, steps), 1.0, :nowhere).value is some(state)
-    and is_close(state.queues[0].load, 500.0)
+    and is_close(state.queues[0].load, 500.0, :threshold)
 }
 
 test "jobs that replace themselves are never healthy" {
@@ -208,7 +201,7 @@ test "jobs that can fail only replace themselves if retries make up for the fail
 
   // With no retries, a chain ends at its first failure, which is ten jobs in.
   found = thresholds(one_pool(100, [Job { ..poll, retries: 0 }])).value
-  expect is_close(found.collapse(), 100.0 / (0.01 * poll.work_seconds))
+  expect is_close(found.collapse(), 100.0 / (0.01 * poll.work_seconds), :threshold)
 }
 
 test "no spike outlasts recovery, and nothing is healthy past collapse" (seed: u32, share: u8) {

@@ -59,3 +59,19 @@ pub fn pinned(take system: System) -> System {
   for edit each in system.jobs { each.bounds.low = each.retries }
   system
 }
+
+// A search through a million workers can take half a minute if the load is slow to settle.
+pub const worker_cap = 1000
+
+// The system with bounds that allow no pool more workers than the cap.
+pub fn capped(take system: System) -> System {
+  for edit each in system.pools { each.bounds.high = min(each.bounds.high, worker_cap) }
+  system
+}
+
+// The system with no limits on jobs given up. The tests check `System.without_limits` against this,
+// so it doesn't call that.
+pub fn unlimited(take system: System) -> System {
+  for edit each in system.jobs { each.max_given_up_percent = none }
+  system
+}

@@ -117,7 +117,7 @@ pub fn ring(seed: u32) -> System {
 
   var pools = List<Pool>(), jobs = List<Job>()
   for position in 0..size {
-    bounds = Bounds { low: 1, high: 1000 }
+    bounds = Bounds { low: 1, high: builders.worker_cap }
     pools.push(Pool { name: "p{position}", workers: rng.between(1, 20), bounds })
 
     count = if position == 0 { spread(edit rng, 0.1, 0.8) } else { 1.0 }

@@ -1,7 +1,8 @@
 // Named systems for the tests to study.
 import ../description
-import ../model { Job, Spawn, System }
+import ../model { Bounds, Job, Spawn, System }
 import ./builders { job, one_pool, pool }
+import ./generators
 
 const photos_json: [u8] = embed "../../examples/photos.json"
 
@@ -9,6 +10,13 @@ pub fn photos() -> System { description.parse(photos_json) }
 
 // A pool with no timeouts, which is full at this traffic.
 pub fn full_at(traffic: F64) -> System { one_pool(1, [job(1.0 / traffic, none, 0)]) }
+
+// Within its bounds, only fewer retries and more workers together make 1x safe.
+pub fn needs_both() -> System {
+  var system = one_pool(4, [Job { ..job(2.0, 20.0, 9), bounds: Bounds { low: 2, high: 9 } }])
+  system.pools[0].bounds.high = 10
+  system
+}
 
 // A job that isn't retried, so it has no storm, but more of it times out as its pool fills.
 pub fn render(max_given_up_percent: model.GivenUpPercent) -> System {
@@ -110,6 +118,15 @@ pub fn three_of_four() -> System {
   }
 }
 
+// For each pick, `three_of_four` or else `two_of_three`, with up to twice its traffic.
+pub fn needing_groups(picks: [(Bool, u8)]) -> List<System> {
+  picks.map(((is_larger, share)) => {
+    var part = if is_larger { three_of_four() } else { two_of_three() }
+    part.jobs[0].per_second *= 1.0 + F64(share) / 256.0
+    part
+  })
+}
+
 // Three copies of `three_of_four`, with the copy's number in each name.
 pub fn three_copies() -> List<System> {
   List.filled_by(3, position => {
@@ -164,6 +181,13 @@ pub fn dips() -> System {
       \{"name": "push", "pool": "sync", "work_seconds": 0.4}
     ]}
     """)
+}
+
+// Systems whose storms come and go as traffic rises, each with a level at which one lasts.
+pub fn fickle() -> List<(System, F64)> {
+  [(158, 0.0229), (194, 0.348), (13443, 2.81), (14459, 0.374), (17882, 0.112), (129900, 0.11)].map(
+    ((seed, traffic)) => (generators.tangled(u32(seed)), traffic)
+  )
 }
 
 // A storm in p2 floods p1, whose retries feed it. But the more p2 is swamped, the less it sends to
