@@ -4,6 +4,7 @@ import ./model { Bounds, Job, Spawn, System }
 import ./testing/builders { job, one_pool, pool }
 import ./testing/generators
 import ./testing/measures
+import ./testing/reading
 import ./testing/samples
 import ./testing/writing
 
@@ -347,26 +348,14 @@ fn applied(take changed: System, suggestion: Str) -> System {
 const recovery_warning = "Not every backlog was tried, so recovery may begin lower."
 
 // The "Then" line that would have foretold this report.
-fn thresholds_in(printed: Str) -> Text {
-  lines = printed.lines()
-  ["Collapse", "begins", "at", collapse, ..] = lines[0].words().list() else return "never healthy"
-  match lines[1].words().list() {
-    ["Recovery", "begins", "below", recovery, ..] =>
-      "  Then collapse begins at {collapse}, and recovery below {recovery}"
-    ["Recovery", "begins", "at", "the", "same", ..] =>
-      "  Then collapse and recovery both begin at {collapse}."
-    else => "  Then collapse begins at {collapse}, and no recovery is found."
+fn then_line_for(printed: Str) -> Text {
+  match reading.headline(printed) {
+    :never_healthy => "never healthy"
+    :no_recovery(collapse) => "  Then collapse begins at {collapse}, and no recovery is found."
+    :no_gap(both) => "  Then collapse and recovery both begin at {both}."
+    :gap(recovery, collapse) =>
+      "  Then collapse begins at {collapse}, and recovery below {recovery}."
   }
-}
-
-// The name and the share given up of each job that runs in the report's healthy state.
-fn given_up_in(printed: Str) -> List<(Text, Text)>? {
-  sections = printed.split_text("\n\n").list()
-  healthy = try sections.find_where(section => section.starts_with("Healthy state"))
-  sections[healthy + 1].lines()[1..].filter_map(line => {
-    [name, attempts, _, share] = line.words().list() else panic("a job's row has four cells")
-    if attempts == "0" { none } else { (Text(name), Text(share)) }
-  })
 }
 
 fn percent(share: Str) -> F64 {
@@ -375,20 +364,22 @@ fn percent(share: Str) -> F64 {
 }
 
 fn expect_cost_was_told(notes: [Text], printed: Str, traffic: F64) {
-  shares = given_up_in(printed) else {
-    expect notes == ["  There would be no healthy state at {traffic.without_exponent()}x."]
+  at = "{traffic.without_exponent()}x"
+  rows = reading.healthy_jobs(printed) else {
+    expect notes == ["  There would be no healthy state at {at}."]
     return
   }
 
-  worst = shares.map(((_, share)) => percent(share)).max() else panic("a system has a job")
+  running = rows.filter(row => row.is_running)
+  worst = running.map(row => percent(row.given_up)).max() else panic("a system has a job")
   if worst == 0.0 {
     expect notes.is_empty()
     return
   }
 
-  expect shares.any(((name, share)) => {
-    percent(share) == worst
-      and notes == ["  At {traffic.without_exponent()}x, {share} of {name} jobs would be given up."]
+  expect running.any(row => {
+    percent(row.given_up) == worst
+      and notes == ["  At {at}, {row.given_up} of {row.name} jobs would be given up."]
   })
 }
 
@@ -405,7 +396,7 @@ fn expect_promises_kept(described: System, traffic: F64) -> Int {
 
     printed = report_on(changed, traffic)
     (_, some(ending)) =
-      section.cut_text("\n{thresholds_in(printed)}") else panic("the thresholds weren't foretold")
+      section.cut_text("\n{then_line_for(printed)}") else panic("the thresholds weren't foretold")
     var notes = ending.lines().filter(line => not line.is_empty()).map(line => Text(line))
     if printed.lines()[2] == recovery_warning {
       expect notes.first() == "  {recovery_warning}"

@@ -4,6 +4,7 @@ import ./testing/builders { job, one_pool, pool }
 import ./testing/generators
 import ./testing/measures
 import ./testing/plain
+import ./testing/reading
 import ./testing/samples
 
 fn first_lines(system: System, traffic: F64, count: Size) -> List<Text> {
@@ -19,17 +20,8 @@ test "a system with no gap says so" {
   ]
 }
 
-// The level under which the report says that the system recovers, if it gives one.
 fn printed_recovery(system: System) -> F64? {
-  text = summary(system, sweep.thresholds(system).value)
-  lines = text.lines()
-  figure = match (try lines.get(1)).words().list() {
-    ["Recovery", "begins", "below", level, ..] => level
-    ["Recovery", "begins", "at", "the", "same", ..] => try lines[0].words().get(3)
-    else => return none
-  }
-
-  figure.trim_suffix(".").trim_suffix("x").to_float()
+  reading.headline(summary(system, sweep.thresholds(system).value)).recovery()
 }
 
 test "a recovery level of two thirds is rounded down, and the level asked about isn't rounded" {
@@ -320,15 +312,14 @@ fn unaffected_sections(printed: Str) -> List<Text> {
 
 // The lines that are due under the verdict, going by the table of the healthy state in a report.
 fn lines_due(system: System, printed: Str) -> Text {
-  (_, some(healthy)) = printed.cut_text("Healthy state at") else return ""
-  rows = healthy.split_text("\n\n").list()[1].lines()[1..]
+  rows = reading.healthy_jobs(printed) else return ""
   var due = ""
   for position, each in system.jobs {
     limit = each.max_given_up_percent else continue
-    [_, attempts, _, share] = rows[position].words().list() else panic("a job's row has four cells")
+    share = rows[position].given_up
     is_over =
       share == ">99.9%" or (share.trim_suffix("%").to_float() is some(shown) and shown > limit)
-    if attempts != "0" and is_over {
+    if rows[position].is_running and is_over {
       due += "{share} of {each.name} jobs are given up, over the limit of {limit}%.\n"
     }
   }
