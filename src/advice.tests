@@ -112,7 +112,7 @@ test "a limit can take more workers than ending the storm does" {
   expect workers(system, :workers) is none
 }
 
-test "both settings can do what neither can alone" {
+test "retry limits and worker counts together can do what neither can alone" {
   system = samples.needs_both()
   expect workers(system, each(Lever.retries, Lever.workers)) is none
   expect workers(system, :both) == 9 and retries(system, :be_safe_at(1.0), :both) == [3]
@@ -186,7 +186,10 @@ test "a suggestion meets its goal, and can't be cut by one unless its search gav
   expect_no_slack(system, goal, lever, 1000 << (Int(doublings) % 16))
 }
 
-test "so does one that has limits to keep to" (seed: u32, lever: Lever) {
+test "a suggestion keeps to the limits, and can't be cut by one unless its search gave up" (
+  seed: u32,
+  lever: Lever,
+) {
   var system = generators.limited(seed)
   for edit each in system.jobs { each.bounds = Bounds { low: 0, high: 25 } }
   for edit pool in system.pools { pool.bounds = Bounds { low: 1, high: builders.worker_cap } }

@@ -16,7 +16,7 @@ fn with_tool(scene: fn()) {
   scenarios.run(main, autostart: false, files: [("photos.json", photos.utf8_lossy())], scene)
 }
 
-test "the example's report, from a file or standard input" with scenarios {
+test "the example gets its report, from a file or standard input" with scenarios {
   with_tool(() => {
     expected = CommandResult { stdout: photos_report.utf8_lossy() }
     expect run_command("photos.json") == expected
@@ -457,7 +457,8 @@ test "suggestions for generated systems do what they say" (seed: u32, is_tangled
   })
 }
 
-test "so do those for systems with failures and budgets" (seed: u32, level: u8) with scenarios {
+test "suggestions for systems with failures and budgets do what they say" (seed: u32, level: u8)
+    with scenarios {
   described = builders.capped(generators.flaky(seed))
 
   // A budget is only found below or near collapse.
@@ -467,8 +468,10 @@ test "so do those for systems with failures and budgets" (seed: u32, level: u8) 
   })
 }
 
-test "and those for systems with limits, which they never leave LOSSY" (seed: u32, level: u8)
-    with scenarios {
+test "suggestions for systems with limits do what they say, and never leave them LOSSY" (
+  seed: u32,
+  level: u8,
+) with scenarios {
   described = builders.capped(generators.limited(seed))
 
   collapse = measures.collapse_of(described)

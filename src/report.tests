@@ -69,7 +69,7 @@ test "a storm among many linked pools is either found or warned of" (
   }
 }
 
-test "a recovery level with no gap is warned of too, but not the lack of one" {
+test "the recovery warning comes even with no gap, but not if there's no recovery" {
   // An unrelated pool collapses at 1.5x, before any storm is found in the linked ones.
   many = builders.linked(samples.three_copies())
   no_gap = builders.side_by_side([many, one_pool(3, [job(2.0, none, 0)])])
@@ -106,7 +106,7 @@ test "no level above the printed recovery level is SAFE or UNSURE" (seed: u32) {
   expect_no_comfort_inside_gap(generators.tangled(seed))
 }
 
-test "nor is one where storms come and go as traffic rises" {
+test "no level above recovery is SAFE or UNSURE, even if storms come and go as traffic rises" {
   (system, _) = each(samples.fickle())
   expect_no_comfort_inside_gap(system)
 }
@@ -336,7 +336,7 @@ test "limits change the verdict as the table says, and no state or threshold" (
   expect_limits_only_change_verdict(system, traffic)
 }
 
-test "so does a limit that a job only goes over after a spike" {
+test "a limit that a job only goes over after a spike changes no state or threshold" {
   var system = samples.shop(65)
   system.jobs[0].max_given_up_percent = 0.25
   system.jobs[1].timeout_seconds = each(none, some(5.0))

@@ -157,7 +157,7 @@ test "two long loops of spawns don't make a quiet system look broken" {
   expect found is :no_gap(_) and is_close(found.collapse(), 20.0 / 1.5, :threshold)
 }
 
-test "a loop through fifty kinds of job doesn't either" {
+test "a loop through fifty kinds of job settles at its exact load" {
   steps = List.filled_by(50, step => Job {
     ..job(if step == 0 { 1.0 } else { 0.0 }, none, 0),
     spawns: [Spawn { job: (step + 1) % 50, count: if step == 49 { 0.9 } else { 1.0 } }],
@@ -229,7 +229,10 @@ test "the plain model finds no storm below recovery, from any start" (seed: u32,
   }
 }
 
-test "nor does it with very short steps, where pools rock back and forth" (seed: u32, share: u8) {
+test "very short steps find no storm below recovery, where pools rock back and forth" (
+  seed: u32,
+  share: u8,
+) {
   system = generators.jittered(samples.seesaw(), 1.5, seed)
   traffic = thresholds(system).value.recovery() * 0.99 * (1.0 - F64(share) / 512.0)
   expect traffic < least_traffic or not plain.settles_overloaded(system, traffic)
