@@ -16,6 +16,22 @@ fn with_tool(scene: fn()) {
   scenarios.run(main, autostart: false, files: [("photos.json", photos.utf8_lossy())], scene)
 }
 
+// This file's helpers know only what a user does: the description and the printed report.
+fn report_on(described: System, traffic: F64) -> Text {
+  outcome = run_command("- --traffic {traffic}", input: writing.described(described))
+  expect outcome.exit_code == 0
+  outcome.stdout
+}
+
+fn expect_report(described: System, traffic: F64, name: Str) {
+  (_, expected) = reports.first_where(file => file.0 == name) else panic("no report is {name}")
+  with_tool(() => {
+    expect report_on(described, traffic) == expected.utf8_lossy()
+  })
+}
+
+// --- The command line and exit codes ---
+
 test "the example gets its report, from a file or standard input" with scenarios {
   with_tool(() => {
     expected = CommandResult { stdout: photos_report.utf8_lossy() }
@@ -31,13 +47,6 @@ test "the verdict depends on the traffic that's asked about" with scenarios {
   })
 }
 
-test "a mistake in the description exits with 1" with scenarios {
-  with_tool(() => {
-    expect run_command("-", input: photos.replace("digest", "upload"))
-      == CommandResult { exit_code: 1, stderr: "retrystorm: two jobs are named \"upload\"\n" }
-  })
-}
-
 test "a wrong command line or a missing file exits with 2" with scenarios {
   with_tool(() => {
     expect run_command("x")
@@ -49,6 +58,47 @@ test "a wrong command line or a missing file exits with 2" with scenarios {
   })
 }
 
+test "a traffic level of 0 exits with 2, and names the option" with scenarios {
+  with_tool(() => {
+    outcome = run_command("photos.json --traffic 0")
+    expect outcome.exit_code == 2 and outcome.stdout == "" and outcome.stderr.contains("traffic")
+  })
+}
+
+test "a mistake in the description exits with 1" with scenarios {
+  with_tool(() => {
+    expect run_command("-", input: photos.replace("digest", "upload"))
+      == CommandResult { exit_code: 1, stderr: "retrystorm: two jobs are named \"upload\"\n" }
+  })
+}
+
+test "a spawn of an unknown job exits with 1, and names it" with scenarios {
+  with_tool(() => {
+    outcome = run_command("-", input: photos.replace(`"job": "notify"`, `"job": "reciept"`))
+    expect outcome.exit_code == 1 and outcome.stdout == "" and outcome.stderr.contains("reciept")
+  })
+}
+
+test "a wrong fail_percent or budget exits with 1, and names the field" with scenarios {
+  (field, right, wrong) = each(("fail_percent", "5", "100"), ("retry_budget_percent", "40", "12.5"))
+  input =
+    writing.described(samples.checkout(40)).replace("{field}\": {right}", "{field}\": {wrong}")
+  with_tool(() => {
+    outcome = run_command("-", input: input)
+    expect outcome.exit_code == 1 and outcome.stdout == "" and outcome.stderr.contains(field)
+  })
+}
+
+test "a limit of 0% or 100% exits with 1, and names the field" with scenarios {
+  input = writing.described(samples.render(1.0))
+    .replace(`"max_given_up_percent": 1`, `"max_given_up_percent": ` + each("0", "100"))
+  with_tool(() => {
+    outcome = run_command("-", input: input)
+    expect outcome.exit_code == 1 and outcome.stdout == ""
+    expect outcome.stderr.contains("max_given_up_percent")
+  })
+}
+
 test "a reader that goes away ends the tool with 141" with scenarios {
   with_tool(() => {
     process = start_command("photos.json")
@@ -57,19 +107,43 @@ test "a reader that goes away ends the tool with 141" with scenarios {
   })
 }
 
-// The helpers below know only what a user does: the description and the printed report.
-fn report_on(described: System, traffic: F64) -> Text {
-  outcome = run_command("- --traffic {traffic}", input: writing.described(described))
-  expect outcome.exit_code == 0
-  outcome.stdout
+// --- Reports on thresholds, and on the cures for a storm ---
+
+test "a level inside the gap is AT RISK, even if no storm is found there" with scenarios {
+  expect_report(builders.pinned(samples.dips()), 1.0, "dips_above.txt")
 }
 
-fn expect_report(described: System, traffic: F64, name: Str) {
-  (_, expected) = reports.first_where(file => file.0 == name) else panic("no report is {name}")
-  with_tool(() => {
-    expect report_on(described, traffic) == expected.utf8_lossy()
-  })
+test "no lower storm is mentioned at a level with its own, or below recovery" with scenarios {
+  (traffic, name) = each((0.5, "dips_swamped.txt"), (0.3, "dips_below.txt"))
+  expect_report(builders.pinned(samples.dips()), traffic, name)
 }
+
+test "a system that's never healthy has its swamped state shown, and no cure" with scenarios {
+  page = Job { ..job(1.0, none, 0), name: "page", spawns: [Spawn { job: 0, count: 2.0 }] }
+  expect_report(System { pools: [pool("crawl", 8)], jobs: [page] }, 1.0, "never_healthy.txt")
+}
+
+test "a storm that lasts at the least traffic is cured by fewer retries" with scenarios {
+  sync = Job { ..job(5.44, 30.0, 1_000_000), name: "sync" }
+  var described = System { pools: [pool("web", 4)], jobs: [sync] }
+  described.pools[0].bounds.high = 4
+  expect_report(described, 0.5, "no_recovery.txt")
+}
+
+test "no worker count cures a storm that exactly replaces itself" with scenarios {
+  (workers, name) = each((20, "self_fed.txt"), (700_000, "self_fed_large.txt"))
+  expect_report(samples.endless_crawl(workers), 1.0, name)
+}
+
+test "retry limits and worker counts are suggested together, within both bounds" with scenarios {
+  var order = Job { ..job(2.16, 20.0, 9), name: "order" }
+  order.bounds.low = 3
+  var described = System { pools: [pool("web", 4)], jobs: [order] }
+  described.pools[0].bounds.high = 10
+  expect_report(described, 1.0, "both_settings.txt")
+}
+
+// --- Reports from a search that was cut short ---
 
 test "twelve linked pools at risk make a healthy level UNSURE" with scenarios {
   expect_report(builders.pinned(builders.linked(samples.three_copies())), 1.5, "linked_unsure.txt")
@@ -92,14 +166,7 @@ test "a suggestion has the warning that the changed system's report would have" 
   expect_report(whole, 0.8, "linked_with_mail.txt")
 }
 
-test "a level inside the gap is AT RISK, even if no storm is found there" with scenarios {
-  expect_report(builders.pinned(samples.dips()), 1.0, "dips_above.txt")
-}
-
-test "no lower storm is mentioned at a level with its own, or below recovery" with scenarios {
-  (traffic, name) = each((0.5, "dips_swamped.txt"), (0.3, "dips_below.txt"))
-  expect_report(builders.pinned(samples.dips()), traffic, name)
-}
+// --- Reports on failures, budgets and throttled pools ---
 
 test "failures and a spent budget give jobs up, with no timeouts" with scenarios {
   order = Job {
@@ -127,12 +194,20 @@ test "a budget makes a level SAFE, though a throttled storm lasts just above it"
   expect_report(samples.checkout(40), 1.0, "budget_40.txt")
 }
 
-test "a budget is suggested for a job that can fail" with scenarios {
-  expect_report(samples.checkout(none), 1.0, "budget_none.txt")
-}
-
 test "a throttled state is shown with its real load and wait" with scenarios {
   expect_report(samples.checkout(41), 1.0, "budget_41.txt")
+}
+
+test "a level whose only state is throttled is FAILING, and more workers cure it" with scenarios {
+  var described = samples.checkout(1)
+  described.jobs[0].per_second = 7.72
+  described.jobs[0].bounds.low = 3
+  described.pools[0].bounds.high = 30
+  expect_report(described, 1.35, "throttled_collapse.txt")
+}
+
+test "a budget is suggested for a job that can fail" with scenarios {
+  expect_report(samples.checkout(none), 1.0, "budget_none.txt")
 }
 
 test "a job with a lower budget or no retries is left out of the suggested budget" with scenarios {
@@ -151,24 +226,16 @@ test "the report says when no budget will do" with scenarios {
   expect_report(described, 2.0, "budget_not_found.txt")
 }
 
-test "a wrong fail_percent or budget exits with 1, and names the field" with scenarios {
-  (field, right, wrong) = each(("fail_percent", "5", "100"), ("retry_budget_percent", "40", "12.5"))
-  input =
-    writing.described(samples.checkout(40)).replace("{field}\": {right}", "{field}\": {wrong}")
-  with_tool(() => {
-    outcome = run_command("-", input: input)
-    expect outcome.exit_code == 1 and outcome.stdout == "" and outcome.stderr.contains(field)
-  })
+// --- Reports on jobs that are over their limits or worse off ---
+
+// A job with no timeout or retries, which fails and has a limit.
+fn failing(name: Str, fail_percent: F64, limit: model.GivenUpPercent) -> Job {
+  Job { ..job(0.0, none, 0), name, fail_percent, max_given_up_percent: limit }
 }
 
 test "a system that recovers, but gives up too many jobs, is LOSSY" with scenarios {
   search = Job { ..job(1.0, 0.2, 2), name: "search", max_given_up_percent: 5.0 }
   expect_report(System { pools: [pool("web", 4)], jobs: [search] }, 1.0, "limit_search.txt")
-}
-
-// A job with no timeout or retries, which fails and has a limit.
-fn failing(name: Str, fail_percent: F64, limit: model.GivenUpPercent) -> Job {
-  Job { ..job(0.0, none, 0), name, fail_percent, max_given_up_percent: limit }
 }
 
 test "a share that's printed as its limit is within it" with scenarios {
@@ -178,6 +245,17 @@ test "a share that's printed as its limit is within it" with scenarios {
   ]
 
   expect_report(System { pools: [pool("mail", 6)], jobs }, 1.0, "limit_as_printed.txt")
+}
+
+test "a share that's printed as >99.9% is over the highest limit" with scenarios {
+  export = Job {
+    ..job(0.0013, 1.0, 0),
+    name: "export",
+    work_seconds: 2000.0,
+    max_given_up_percent: 99.9,
+  }
+
+  expect_report(System { pools: [pool("batch", 7)], jobs: [export] }, 0.5, "limit_highest.txt")
 }
 
 test "each job that runs and is over its limit has a line" with scenarios {
@@ -203,16 +281,6 @@ test "a level that's AT RISK stays so, and names the job that's over its limit" 
   expect_report(described, 1.0, "limit_at_risk.txt")
 }
 
-test "a limit of 0% or 100% exits with 1, and names the field" with scenarios {
-  input = writing.described(samples.render(1.0))
-    .replace(`"max_given_up_percent": 1`, `"max_given_up_percent": ` + each("0", "100"))
-  with_tool(() => {
-    outcome = run_command("-", input: input)
-    expect outcome.exit_code == 1 and outcome.stdout == ""
-    expect outcome.stderr.contains("max_given_up_percent")
-  })
-}
-
 test "a level is AT RISK if a spike leaves jobs worse off, and each has a line" with scenarios {
   (limited, limit, name) = each((1, 10.0, "worse_off.txt"), (0, 0.25, "worse_off_two_jobs.txt"))
   var described = samples.shop(65)
@@ -222,11 +290,6 @@ test "a level is AT RISK if a spike leaves jobs worse off, and each has a line" 
 
 test "no budget is suggested with which a spike leaves a job worse off" with scenarios {
   expect_report(samples.shop(100), 1.0, "worse_off_budget.txt")
-}
-
-test "no worker count cures a storm that exactly replaces itself" with scenarios {
-  (workers, name) = each((20, "self_fed.txt"), (700_000, "self_fed_large.txt"))
-  expect_report(samples.endless_crawl(workers), 1.0, name)
 }
 
 // Emails are over their limit whatever is changed, and orders have a storm.
@@ -260,58 +323,7 @@ test "nothing is suggested if only a limit puts a level AT RISK, and no change k
   expect_report(described, 1.0, "worse_off_no_cure.txt")
 }
 
-test "a system that's never healthy has its swamped state shown, and no cure" with scenarios {
-  page = Job { ..job(1.0, none, 0), name: "page", spawns: [Spawn { job: 0, count: 2.0 }] }
-  expect_report(System { pools: [pool("crawl", 8)], jobs: [page] }, 1.0, "never_healthy.txt")
-}
-
-test "a storm that lasts at the least traffic is cured by fewer retries" with scenarios {
-  sync = Job { ..job(5.44, 30.0, 1_000_000), name: "sync" }
-  var described = System { pools: [pool("web", 4)], jobs: [sync] }
-  described.pools[0].bounds.high = 4
-  expect_report(described, 0.5, "no_recovery.txt")
-}
-
-test "retry limits and worker counts are suggested together, within both bounds" with scenarios {
-  var order = Job { ..job(2.16, 20.0, 9), name: "order" }
-  order.bounds.low = 3
-  var described = System { pools: [pool("web", 4)], jobs: [order] }
-  described.pools[0].bounds.high = 10
-  expect_report(described, 1.0, "both_settings.txt")
-}
-
-test "a level whose only state is throttled is FAILING, and more workers cure it" with scenarios {
-  var described = samples.checkout(1)
-  described.jobs[0].per_second = 7.72
-  described.jobs[0].bounds.low = 3
-  described.pools[0].bounds.high = 30
-  expect_report(described, 1.35, "throttled_collapse.txt")
-}
-
-test "a share that's printed as >99.9% is over the highest limit" with scenarios {
-  export = Job {
-    ..job(0.0013, 1.0, 0),
-    name: "export",
-    work_seconds: 2000.0,
-    max_given_up_percent: 99.9,
-  }
-
-  expect_report(System { pools: [pool("batch", 7)], jobs: [export] }, 0.5, "limit_highest.txt")
-}
-
-test "a spawn of an unknown job exits with 1, and names it" with scenarios {
-  with_tool(() => {
-    outcome = run_command("-", input: photos.replace(`"job": "notify"`, `"job": "reciept"`))
-    expect outcome.exit_code == 1 and outcome.stdout == "" and outcome.stderr.contains("reciept")
-  })
-}
-
-test "a traffic level of 0 exits with 2, and names the option" with scenarios {
-  with_tool(() => {
-    outcome = run_command("photos.json --traffic 0")
-    expect outcome.exit_code == 2 and outcome.stdout == "" and outcome.stderr.contains("traffic")
-  })
-}
+// --- Applying the suggestions ---
 
 // Makes the changes in a suggestion's rows, each of which has to be a change within the bounds.
 fn applied(take changed: System, suggestion: Str) -> System {
