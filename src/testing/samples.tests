@@ -18,6 +18,11 @@ pub fn needs_both() -> System {
   system
 }
 
+// A system of its own, which gives up 3% of its jobs at any traffic that it can bear.
+pub fn lossy_part() -> System {
+  one_pool(100, [Job { ..job(1.0, none, 0), fail_percent: 3.0, max_given_up_percent: 2.34567 }])
+}
+
 // A job that isn't retried, so it has no storm, but more of it times out as its pool fills.
 pub fn render(max_given_up_percent: model.GivenUpPercent) -> System {
   System {
