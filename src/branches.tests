@@ -1,4 +1,7 @@
 import ./description
+import ./sweep
+import ./testing/generators
+import ./testing/samples
 
 test "a storm that's easily knocked out is followed to its end in one go" {
   system = description.parse("""
@@ -21,4 +24,9 @@ test "a storm that's easily knocked out is followed to its end in one go" {
   if is_healthy(state) { return }
   end = follow_down(system, Point { traffic: 0.02, state }, backlog).value
   expect is_healthy(steady.after_spike(system, end.traffic * 0.999, backlog).value)
+}
+
+test "a storm that only survives tiny changes of traffic in long steps is still quick to follow" {
+  found = sweep.thresholds(generators.jittered(samples.seesaw(), 1.5, each(274, 390, 3807)))
+  expect found.value.recovery() == 0.0 and found.effort < 500_000_000  // That's about a second.
 }

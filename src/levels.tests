@@ -10,6 +10,8 @@ fn overloaded_at(system: System, traffic: F64) -> List<List<Size>> {
   measures.level_at(system, traffic).states.map(state => state.overloaded_pools())
 }
 
+// --- The states at a level ---
+
 test "there's one state on either side of the gap, and two inside it" {
   system = one_pool(8, [job(4.0, 20.0, 3)])
   expect overloaded_at(system, 0.499) == [[]]
@@ -30,36 +32,39 @@ test "states that differ only in their throttled pools are each shown" {
   expect states.map(state => state.throttled_pools).sorted() == [[], [0], [0, 1], [1]]
 }
 
-test "no level is safe where the plain model leaves a pool throttled" (seed: u32, level: u8) {
-  // Throttled storms are commonest just above recovery.
-  system = generators.flaky(seed)
+test "both states are found at both ends of the gap" (seed: u32) {
+  system = generators.generated(seed)
   thresholds = sweep.thresholds(system).value
-  traffic = measures.usable(thresholds.recovery()) * (F64(level) + 30.0) / 256.0
-  if at(system, thresholds, traffic).is_safe() {
-    expect plain.lasting_storm(system, traffic) is none
+
+  // A storm that lasts with no traffic needn't last all the way up to collapse.
+  if thresholds is not :gap(_, _) or thresholds.recovery() == 0.0 { return }
+  level = at(system, thresholds, each(thresholds.recovery(), thresholds.collapse()))
+  expect level.has_healthy() and (level.has_swamped() or level.can_swing)
+}
+
+test "every state at a level is steady at that level, wherever it started" (seed: u32, level: u8) {
+  system = generators.tangled(seed)
+  thresholds = sweep.thresholds(system).value
+  traffic = measures.usable(thresholds.collapse()) * (F64(level) + 1.0) / 200.0
+  for state in at(system, thresholds, traffic).states {
+    plain.expect_steady(system, traffic, state.attempts)
   }
 }
 
-test "no level seems to recover where a spike costs a job more, by the plain model" (
-  seed: u32,
-  level: u8,
-) {
-  // A second healthy state is commonest just under recovery.
-  system = generators.bystanders(seed)
+test "in every state, each job's retries are within its budget" (seed: u32, level: u8) {
+  system = generators.flaky(seed)
   thresholds = sweep.thresholds(system).value
-  traffic = thresholds.recovery() * (1.0 - 0.00001 * F64(1.02).powi(Int(level)))
-  if not at(system, thresholds, traffic).shows_no_risk() { return }
-
-  // The margins allow for the model's own error, and for a share being rounded when it's printed.
-  outcomes = plain.shares_after_spikes(system, traffic)
-  for shares in outcomes {
-    for position, share in shares {
-      (before, after) = (100.0 * outcomes[0][position], 100.0 * share)
-      limit = system.jobs[position].max_given_up_percent else 100.0
-      expect after < before + 1.01 and not (before < limit * 0.99 and after > limit * 1.01)
+  traffic = measures.usable(thresholds.collapse()) * (F64(level) + 1.0) / 200.0
+  for state in at(system, thresholds, traffic).states {
+    plain.expect_steady(system, traffic, state.attempts)
+    for position, first in plain.first_attempts(system, traffic, state.attempts) {
+      percent = system.jobs[position].retry_budget_percent else continue
+      expect state.attempts[position] - first <= first * (F64(percent) / 100.0 + 1e-8)
     }
   }
 }
+
+// --- Storms that are hard to find ---
 
 test "a level isn't safe if a backlog in only some of the pools lasts" {
   system = samples.two_of_three()
@@ -108,6 +113,8 @@ test "a storm is shown that only very short steps settle in, and recovery is bel
   plain.expect_steady(system, traffic, level.states[1].attempts)
 }
 
+// --- Verdicts, against the plain model ---
+
 test "no level inside a gap is called clear where the plain model finds a storm" {
   system = each(samples.fickle().map(((fickle, _)) => fickle) + [samples.relay()])
   thresholds = sweep.thresholds(system).value
@@ -119,37 +126,38 @@ test "no level inside a gap is called clear where the plain model finds a storm"
   }
 }
 
-test "both states are found at both ends of the gap" (seed: u32) {
-  system = generators.generated(seed)
+test "no level is safe where the plain model leaves a pool throttled" (seed: u32, level: u8) {
+  // Throttled storms are commonest just above recovery.
+  system = generators.flaky(seed)
   thresholds = sweep.thresholds(system).value
-
-  // A storm that lasts with no traffic needn't last all the way up to collapse.
-  if thresholds is not :gap(_, _) or thresholds.recovery() == 0.0 { return }
-  level = at(system, thresholds, each(thresholds.recovery(), thresholds.collapse()))
-  expect level.has_healthy() and (level.has_swamped() or level.can_swing)
-}
-
-test "every state at a level is steady at that level, wherever it started" (seed: u32, level: u8) {
-  system = generators.tangled(seed)
-  thresholds = sweep.thresholds(system).value
-  traffic = measures.usable(thresholds.collapse()) * (F64(level) + 1.0) / 200.0
-  for state in at(system, thresholds, traffic).states {
-    plain.expect_steady(system, traffic, state.attempts)
+  traffic = measures.usable(thresholds.recovery()) * (F64(level) + 30.0) / 256.0
+  if at(system, thresholds, traffic).is_safe() {
+    expect plain.lasting_storm(system, traffic) is none
   }
 }
 
-test "in every state, each job's retries are within its budget" (seed: u32, level: u8) {
-  system = generators.flaky(seed)
+test "no level seems to recover where a spike costs a job more, by the plain model" (
+  seed: u32,
+  level: u8,
+) {
+  // A second healthy state is commonest just under recovery.
+  system = generators.bystanders(seed)
   thresholds = sweep.thresholds(system).value
-  traffic = measures.usable(thresholds.collapse()) * (F64(level) + 1.0) / 200.0
-  for state in at(system, thresholds, traffic).states {
-    plain.expect_steady(system, traffic, state.attempts)
-    for position, first in plain.first_attempts(system, traffic, state.attempts) {
-      percent = system.jobs[position].retry_budget_percent else continue
-      expect state.attempts[position] - first <= first * (F64(percent) / 100.0 + 1e-8)
+  traffic = thresholds.recovery() * (1.0 - 0.00001 * F64(1.02).powi(Int(level)))
+  if not at(system, thresholds, traffic).shows_no_risk() { return }
+
+  // The margins allow for the model's own error, and for a share being rounded when it's printed.
+  outcomes = plain.shares_after_spikes(system, traffic)
+  for shares in outcomes {
+    for position, share in shares {
+      (before, after) = (100.0 * outcomes[0][position], 100.0 * share)
+      limit = system.jobs[position].max_given_up_percent else 100.0
+      expect after < before + 1.01 and not (before < limit * 0.99 and after > limit * 1.01)
     }
   }
 }
+
+// --- The levels that are listed ---
 
 test "the levels shown are round, and pass collapse" {
   expect worth_showing(sweep.thresholds(one_pool(6, [job(2.0, none, 0)])).value)

@@ -6,6 +6,15 @@ import ./testing/measures { is_close }
 import ./testing/plain
 import ./testing/samples
 
+// Checks that the plain model finds a storm at the recovery level, and none just under it.
+fn expect_exact_recovery(system: System) {
+  recovery = thresholds(system).value.recovery()
+  expect plain.lasting_storm(system, recovery * 1.001) is not none
+  expect plain.lasting_storm(system, recovery * 0.999) is none
+}
+
+// --- Thresholds with exact answers ---
+
 test "with one worker, both thresholds match the curve of traffic against load" {
   retries = each(1, 2, 25)
   timeout = each(5.0, 20.0, 300.0)
@@ -33,6 +42,8 @@ test "a few retries of a rare job open no gap" {
   expect thresholds(one_pool(8, [job(4.0, none, 0), job(0.01, 5.0, 2)])).value is :no_gap(_)
 }
 
+// --- Storms that need just the right backlog ---
+
 test "a storm is found even where another pool's storm would starve it" {
   // When the first pool is swamped, the flood of retries crowds out the job that feeds the second.
   flood = job(1.0, 30.0, 9)
@@ -42,11 +53,20 @@ test "a storm is found even where another pool's storm would starve it" {
   expect is_close(thresholds(system).value.recovery(), 0.75, :threshold)
 }
 
-test "retries in a loop of spawns can keep a storm going with no traffic" {
-  page = Job { ..job(1.0, 30.0, 3), spawns: [Spawn { job: 0, count: 0.5 }] }
-  found = thresholds(one_pool(8, [page])).value
-  expect found.collapse() > 1.0 and found.recovery() == 0.0
+test "a storm is found that needs a backlog in two pools out of three" {
+  expect is_close(thresholds(samples.two_of_three()).value.recovery(), 1.5, :threshold)
+  expect_exact_recovery(samples.two_of_three())
+  expect_exact_recovery(generators.tangled(each(2836, 3145, 3704, 6647, 24253)))
 }
+
+test "a storm is found that one more overloaded pool would starve" {
+  system = generators.tangled(129900)
+  expect plain.lasting_storm(system, 0.11) == [2, 3]
+  expect thresholds(system).value.recovery() < 0.11
+  expect_exact_recovery(system)
+}
+
+// --- Storms that are easily lost ---
 
 test "a storm that's lost on the way down is found again" {
   // Two pools keep each other swamped, but a long step down lets one of them recover.
@@ -55,6 +75,13 @@ test "a storm that's lost on the way down is found again" {
 
 test "a storm that lasts only at low traffic is found" {
   expect thresholds(generators.generated(each(2810, 12893, 57775))).value.recovery() == 0.0
+}
+
+test "a storm is found that lasts only in a middle range of traffic" {
+  (system, traffic) = each(samples.fickle())
+  expect plain.lasting_storm(system, traffic) is not none
+  expect thresholds(system).value.recovery() < traffic
+  expect_exact_recovery(system)
 }
 
 test "a storm is found where two pools push back on each other hard" {
@@ -74,18 +101,11 @@ test "a storm is found where two pools push back on each other hard" {
   expect found.recovery() < 2.5 < found.collapse()
 }
 
-// Checks that the plain model finds a storm at the recovery level, and none just under it.
-fn expect_exact_recovery(system: System) {
-  recovery = thresholds(system).value.recovery()
-  expect plain.lasting_storm(system, recovery * 1.001) is not none
-  expect plain.lasting_storm(system, recovery * 0.999) is none
+test "a storm that's barely overloaded isn't shaken off by the solver's own steps" {
+  expect_exact_recovery(generators.tangled(each(2476, 9639, 11843)))
 }
 
-test "a storm is found that needs a backlog in two pools out of three" {
-  expect is_close(thresholds(samples.two_of_three()).value.recovery(), 1.5, :threshold)
-  expect_exact_recovery(samples.two_of_three())
-  expect_exact_recovery(generators.tangled(each(2836, 3145, 3704, 6647, 24253)))
-}
+// --- Throttled pools ---
 
 test "a storm that a budget holds short of overload isn't recovery" {
   system = samples.checkout(each(20, 41, 100))
@@ -115,19 +135,7 @@ test "a throttled pool is looked for below a level where no pool is at risk" {
   expect find_storm(system, 1.05, :every_level).value is not none
 }
 
-test "a storm is found that lasts only in a middle range of traffic" {
-  (system, traffic) = each(samples.fickle())
-  expect plain.lasting_storm(system, traffic) is not none
-  expect thresholds(system).value.recovery() < traffic
-  expect_exact_recovery(system)
-}
-
-test "a storm is found that one more overloaded pool would starve" {
-  system = generators.tangled(129900)
-  expect plain.lasting_storm(system, 0.11) == [2, 3]
-  expect thresholds(system).value.recovery() < 0.11
-  expect_exact_recovery(system)
-}
+// --- Unlinked parts ---
 
 test "a storm is still found when its system is described three times over" {
   system = builders.side_by_side(List.filled(each(1, 3), samples.three_of_four()))
@@ -141,9 +149,7 @@ test "unrelated systems recover when the slowest of them does" (picks: [(Bool, u
   expect is_close(thresholds(builders.side_by_side(parts)).value.recovery(), lowest, :threshold)
 }
 
-test "a storm that's barely overloaded isn't shaken off by the solver's own steps" {
-  expect_exact_recovery(generators.tangled(each(2476, 9639, 11843)))
-}
+// --- Loops of spawns ---
 
 test "two long loops of spawns don't make a quiet system look broken" {
   // One crawl has 500 pages and the other 1,000, which together keep 1.5 workers busy.
@@ -165,6 +171,12 @@ test "a loop through fifty kinds of job settles at its exact load" {
 
   expect steady.after_spike(one_pool(1000, steps), 1.0, :nowhere).value is some(state)
     and is_close(state.queues[0].load, 500.0, :threshold)
+}
+
+test "retries in a loop of spawns can keep a storm going with no traffic" {
+  page = Job { ..job(1.0, 30.0, 3), spawns: [Spawn { job: 0, count: 0.5 }] }
+  found = thresholds(one_pool(8, [page])).value
+  expect found.collapse() > 1.0 and found.recovery() == 0.0
 }
 
 test "jobs that replace themselves are never healthy" {
@@ -204,6 +216,12 @@ test "jobs that can fail only replace themselves if retries make up for the fail
   expect is_close(found.collapse(), 100.0 / (0.01 * poll.work_seconds), :threshold)
 }
 
+test "a backlog that replaces itself doesn't clear while another pool swings" {
+  expect thresholds(samples.crowded_crawl(847 + 250 * each(0..16))).value.recovery() == 0.0
+}
+
+// --- Generated systems ---
+
 test "no spike outlasts recovery, and nothing is healthy past collapse" (seed: u32, share: u8) {
   system = generators.generated(seed)
   found = thresholds(system).value
@@ -236,13 +254,4 @@ test "very short steps find no storm below recovery, where pools rock back and f
   system = generators.jittered(samples.seesaw(), 1.5, seed)
   traffic = thresholds(system).value.recovery() * 0.99 * (1.0 - F64(share) / 512.0)
   expect traffic < least_traffic or not plain.settles_overloaded(system, traffic)
-}
-
-test "a backlog that replaces itself doesn't clear while another pool swings" {
-  expect thresholds(samples.crowded_crawl(847 + 250 * each(0..16))).value.recovery() == 0.0
-}
-
-test "a storm that only survives tiny changes of traffic in long steps is still quick to follow" {
-  found = thresholds(generators.jittered(samples.seesaw(), 1.5, each(274, 390, 3807)))
-  expect found.value.recovery() == 0.0 and found.effort < 500_000_000  // That's about a second.
 }
