@@ -16,26 +16,43 @@ fn workers(system: System, lever: Lever) -> Int? {
   suggested(system, :be_safe_at(1.0), lever).map(changed => Int(changed.pools[0].workers))
 }
 
+fn worker_counts(system: System) -> List<Int>? {
+  suggested(system, :be_safe_at(1.0), :workers)
+    .map(changed => { changed.pools.map(pool => Int(pool.workers)) })
+}
+
+// Judges a system by the analysis that its report is written from, with no quick test.
+fn is_reported_to_meet(system: System, goal: Goal) -> Bool {
+  thresholds = sweep.thresholds(system).value
+  match goal {
+    :close_the_gap => thresholds is :no_gap(_)
+    :be_safe_at(traffic) => levels.at(system, thresholds, traffic).is_safe()
+  }
+}
+
+// --- Retry limits ---
+
 test "the gap closes when a busy job stops retrying, and other jobs keep their retries" {
   system = one_pool(8, [job(4.0, 20.0, 3), job(1.0, none, 7), job(0.0001, 20.0, 2)])
   expect retries(system, :close_the_gap, :retries) == [0, 7, 2]
 }
 
-test "nothing is suggested if the bounds rule out every answer" {
-  var system = one_pool(8, [Job { ..job(4.0, 20.0, 3), bounds: Bounds { low: 1, high: 3 } }])
-  system.pools[0].bounds.high = 8
-  expect suggested(system, each(Goal.close_the_gap, Goal.be_safe_at(1.0)), each(Lever.all)) is none
+test "suggested retry limits close the gap" (seed: u32) {
+  changed = suggested(generators.generated(seed), :close_the_gap, :retries) else return
+  expect sweep.thresholds(changed).value is :no_gap(_)
 }
+
+test "retries are shared out evenly" {
+  system = one_pool(9, [job(1.0, 20.0, 25), job(1.0, 20.0, 25)])
+  expect retries(system, :be_safe_at(1.0), :retries) == [3, 3]
+}
+
+// --- Worker counts ---
 
 test "a pool is safe only if it has room to spare when every retry is used" {
   system = one_pool(8, [job(2.0, 20.0, 25)])
   expect retries(system, :be_safe_at(1.0), :retries) == [2]  // Three would fill the pool exactly.
   expect workers(system, :workers) == 53
-}
-
-fn worker_counts(system: System) -> List<Int>? {
-  suggested(system, :be_safe_at(1.0), :workers)
-    .map(changed => { changed.pools.map(pool => Int(pool.workers)) })
 }
 
 test "one pool isn't sized for workers that another is never given" {
@@ -59,10 +76,64 @@ test "a suggestion isn't safe at just its own level, with a storm below it" {
     and sweep.thresholds(changed).value.recovery() > 0.999
 }
 
-test "retries are shared out evenly" {
-  system = one_pool(9, [job(1.0, 20.0, 25), job(1.0, 20.0, 25)])
-  expect retries(system, :be_safe_at(1.0), :retries) == [3, 3]
+test "no worker counts are missed in a loop, anywhere on a grid of them" (seed: u32) {
+  system = generators.ring(seed)
+  if worker_counts(system) is not none { return }
+
+  var trial = copy system
+  for point in 0..Int(5).pow(system.pools.size) {
+    for position, pool in system.pools {
+      notch = point / Int(5).pow(position) % 5
+      trial.pools[position].workers = min(pool.workers * Int(4).pow(notch), pool.bounds.high)
+    }
+
+    expect not Goal.be_safe_at(1.0).is_met(trial).value
+  }
 }
+
+// --- The user's bounds ---
+
+test "nothing is suggested if the bounds rule out every answer" {
+  var system = one_pool(8, [Job { ..job(4.0, 20.0, 3), bounds: Bounds { low: 1, high: 3 } }])
+  system.pools[0].bounds.high = 8
+  expect suggested(system, each(Goal.close_the_gap, Goal.be_safe_at(1.0)), each(Lever.all)) is none
+}
+
+test "retry limits and worker counts together can do what neither can alone" {
+  system = samples.needs_both()
+  expect workers(system, each(Lever.retries, Lever.workers)) is none
+  expect workers(system, :both) == 9 and retries(system, :be_safe_at(1.0), :both) == [3]
+}
+
+test "a present value outside its bounds isn't suggested" {
+  var system = one_pool(100, [Job { ..job(2.0, 20.0, 9), bounds: Bounds { low: 0, high: 4 } }])
+  system.pools[0].bounds.high = 50
+  expect workers(system, :both) == 50 and retries(system, :be_safe_at(1.0), :both) == [4]
+}
+
+test "a suggestion is safe, and none is missed that the bounds' ends give" (
+  seed: u32,
+  lever: Lever,
+) {
+  var system = generators.generated(seed)
+  if suggested(system, :be_safe_at(1.0), lever) is some(changed) {
+    thresholds = sweep.thresholds(changed).value
+    expect levels.at(changed, thresholds, 1.0).is_safe() and thresholds.recovery() > 0.999
+    return
+  }
+
+  for edit each in system.jobs {
+    if lever.moves_retries { each.retries = each.bounds.low }
+  }
+
+  for edit pool in system.pools {
+    if lever.moves_workers { pool.workers = pool.bounds.high }
+  }
+
+  expect sweep.thresholds(system).value.recovery() < 1.001
+}
+
+// --- Limits on jobs given up ---
 
 test "a job keeps the retries that its limit needs, and the others give up more of theirs" {
   // One in 2^(retries + 1) is given up, and there's room for six retries between the two jobs.
@@ -112,66 +183,26 @@ test "a limit can take more workers than ending the storm does" {
   expect workers(system, :workers) is none
 }
 
-test "retry limits and worker counts together can do what neither can alone" {
-  system = samples.needs_both()
-  expect workers(system, each(Lever.retries, Lever.workers)) is none
-  expect workers(system, :both) == 9 and retries(system, :be_safe_at(1.0), :both) == [3]
-}
+// --- Smallest changes, and giving up ---
 
-test "a present value outside its bounds isn't suggested" {
-  var system = one_pool(100, [Job { ..job(2.0, 20.0, 9), bounds: Bounds { low: 0, high: 4 } }])
-  system.pools[0].bounds.high = 50
-  expect workers(system, :both) == 50 and retries(system, :be_safe_at(1.0), :both) == [4]
-}
+fn expect_no_slack(system: System, goal: Goal, lever: Lever, most_effort: Int) {
+  Suggestion { changed, gave_up, .. } = suggest(system, goal, lever, most_effort) else return
 
-test "suggested retry limits close the gap" (seed: u32) {
-  changed = suggested(generators.generated(seed), :close_the_gap, :retries) else return
-  expect sweep.thresholds(changed).value is :no_gap(_)
-}
+  expect is_reported_to_meet(changed, goal)
+  if gave_up { return }
 
-test "a suggestion is safe, and none is missed that the bounds' ends give" (
-  seed: u32,
-  lever: Lever,
-) {
-  var system = generators.generated(seed)
-  if suggested(system, :be_safe_at(1.0), lever) is some(changed) {
-    thresholds = sweep.thresholds(changed).value
-    expect levels.at(changed, thresholds, 1.0).is_safe() and thresholds.recovery() > 0.999
-    return
+  for at, now in system.jobs {
+    if changed.jobs[at].retries == now.retries { continue }
+    var cut = copy changed
+    cut.jobs[at].retries += 1
+    expect not is_reported_to_meet(cut, goal)
   }
 
-  for edit each in system.jobs {
-    if lever.moves_retries { each.retries = each.bounds.low }
-  }
-
-  for edit pool in system.pools {
-    if lever.moves_workers { pool.workers = pool.bounds.high }
-  }
-
-  expect sweep.thresholds(system).value.recovery() < 1.001
-}
-
-test "no worker counts are missed in a loop, anywhere on a grid of them" (seed: u32) {
-  system = generators.ring(seed)
-  if worker_counts(system) is not none { return }
-
-  var trial = copy system
-  for point in 0..Int(5).pow(system.pools.size) {
-    for position, pool in system.pools {
-      notch = point / Int(5).pow(position) % 5
-      trial.pools[position].workers = min(pool.workers * Int(4).pow(notch), pool.bounds.high)
-    }
-
-    expect not Goal.be_safe_at(1.0).is_met(trial).value
-  }
-}
-
-// Judges a system by the analysis that its report is written from, with no quick test.
-fn is_reported_to_meet(system: System, goal: Goal) -> Bool {
-  thresholds = sweep.thresholds(system).value
-  match goal {
-    :close_the_gap => thresholds is :no_gap(_)
-    :be_safe_at(traffic) => levels.at(system, thresholds, traffic).is_safe()
+  for at, now in system.pools {
+    if changed.pools[at].workers == now.workers { continue }
+    var cut = copy changed
+    cut.pools[at].workers -= 1
+    expect not is_reported_to_meet(cut, goal)
   }
 }
 
@@ -197,27 +228,6 @@ test "a suggestion keeps to the limits, and can't be cut by one unless its searc
   expect_no_slack(system, :be_safe_at(traffic), lever, 30_000_000)
 }
 
-fn expect_no_slack(system: System, goal: Goal, lever: Lever, most_effort: Int) {
-  Suggestion { changed, gave_up, .. } = suggest(system, goal, lever, most_effort) else return
-
-  expect is_reported_to_meet(changed, goal)
-  if gave_up { return }
-
-  for at, now in system.jobs {
-    if changed.jobs[at].retries == now.retries { continue }
-    var cut = copy changed
-    cut.jobs[at].retries += 1
-    expect not is_reported_to_meet(cut, goal)
-  }
-
-  for at, now in system.pools {
-    if changed.pools[at].workers == now.workers { continue }
-    var cut = copy changed
-    cut.pools[at].workers -= 1
-    expect not is_reported_to_meet(cut, goal)
-  }
-}
-
 test "a search with no effort to spend suggests where it began, and says that it gave up" {
   expect suggest(one_pool(8, [job(2.0, 20.0, 25)]), :be_safe_at(1.0), :retries, 0) is some(found)
     and found.gave_up
@@ -231,6 +241,8 @@ test "ordinary systems don't make the search give up" {
     expect suggest(system, :be_safe_at(1.0), :both)?.gave_up != true
   }
 }
+
+// --- Budgets ---
 
 fn budgets(system: System, traffic: F64) -> List<Int>? {
   suggest_budget(system, traffic)
