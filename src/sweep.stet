@@ -1,5 +1,5 @@
-// Follows the healthy state upward in traffic until it's lost, and the swamped states downward
-// until they clear. Traffic is a multiple of the described rates.
+// Finds the thresholds, by following the healthy state upward in traffic until it's lost, and each
+// storm downward until it clears. Traffic is a multiple of the described rates.
 import ./backlogs { Backlog }
 import ./branches { Collapse, Point, least_traffic }
 import ./effort { Metered }
@@ -29,9 +29,8 @@ pub type Thresholds =
 // What a search finds between its thresholds depends on the levels that it tries. So where no
 // spawns link a system's parts, each is searched alone, and adding a pool can't move its levels.
 pub type Plan =
-  | as_one_piece  // The whole is searched at evenly spaced levels.
-  // The parts already have been, and the whole goes by their results.
-  | by_parts(List<SearchedPart>)
+  | as_one_piece                  // The whole is searched at evenly spaced levels.
+  | by_parts(List<SearchedPart>)  // The whole goes by what was found in its parts.
 
 // A part of a system, and the thresholds that it has by itself.
 data SearchedPart { part: Part, thresholds: Thresholds }
